@@ -1,0 +1,21 @@
+# Notes
+
+## Open questions
+- **Where do pennants hang when an echo meets the horn itself?** The spec hangs them between two
+  ridges, so every voice needs one. Here the nearest ridge answers at once and stands for the horn,
+  and the two or three behind it are the late echoes.
+- **Does a long note that overlaps its own echo get pennants?** It isn't "a later note", but they
+  are "overlapping notes" that agree. Here it does, and unisons count as agreeing.
+- **How short is a short melody?** Here it is at most 48 beats, since on one sheet the notes of a
+  longer one would be too narrow to read.
+
+## Rules that must always hold
+1. I can read my tune from every ridge: one summit for each note, as high as its pitch and as wide
+   as its length, and no nearer slope covers it.
+2. No other delays that the valley allows would sound better, and each ridge is shifted sideways by
+   exactly its delay.
+3. A string of pennants hangs wherever two overlapping notes agree, and nowhere else.
+4. One black pen can draw it all: only strokes, all on the paper, which stays mostly white.
+5. No line shows through a nearer slope.
+6. There is one cow, and the last echo arrives above her.
+7. The same tune always gives the same valley, and the same seed the same tune.
