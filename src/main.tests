@@ -1,0 +1,21 @@
+// These tests run the real main on a simulated machine.
+import server/scenarios { CommandResult, run_command }
+
+fn with_tool(scene: fn()) { scenarios.run(main, autostart: false, scene) }
+
+test "notes come as several arguments or as one" with scenarios {
+  with_tool(() => {
+    expect run_command("g4 C5:1 e5:2").stderr.starts_with("tune: g4 c5 e5:2\n")
+    expect run_command("'g4 c5 e5:2'") == run_command("g4 c5 e5:2")
+  })
+}
+
+test "a wrong note is refused with the notes that would do" with scenarios {
+  with_tool(() => {
+    expect run_command("c4 d4") == CommandResult {
+      exit_code: 2,
+      stderr: "valley: \"d4\" isn't an alphorn note. It can play "
+        + "c3 g3 c4 e4 g4 bb4 c5 d5 e5 f5 g5 a5 bb5 b5 c6\n",
+    }
+  })
+}
