@@ -2,14 +2,21 @@
 import cli
 import io
 import system
-import ./tune
+import ./compose
+import ./tune { Tune }
 
 // Draws the valley whose echoes would harmonize best with an alphorn tune.
 data Options {
   notes: List<Text>,  // the tune, as in: g4 c5 e5:2 d5 c5:4
-}
+  seed: Int?,  // let this number pick the tune. With no notes and no seed, any tune is picked
+} where notes.is_empty() or seed is none, "give notes or --seed, but not both"
 
 Options is cli.Cli { notes as "NOTE" }
+
+fn choose_tune(options: Options) -> Tune {
+  if not options.notes.is_empty() { return tune.parse(options.notes.join(" ")) }
+  compose.from_seed(options.seed else Random.below(1 << 32))
+}
 
 fn report_error(exit_code: u8, message: Str) -> u8 {
   io.report(exit_code, "valley: {system.unquoted_line(message)}")
@@ -17,7 +24,7 @@ fn report_error(exit_code: u8, message: Str) -> u8 {
 
 fn main() -> u8 {
   options = cli.read<Options>("valley") catch e { return cli.report(e) }
-  melody = tune.parse(options.notes.join(" ")) catch e { return report_error(2, e.message()) }
+  melody = choose_tune(options) catch e { return report_error(2, e.message()) }
 
   io.print_error("tune: {melody.text()}")
   0

@@ -19,3 +19,11 @@ test "a wrong note is refused with the notes that would do" with scenarios {
     }
   })
 }
+
+test "a seed stands for the notes that it picks" with scenarios {
+  with_tool(() => {
+    expect run_command("--seed 7") == run_command(compose.from_seed(7).text())
+    expect run_command("").exit_code == 0
+    expect run_command("--seed 7 c4").exit_code == 2
+  })
+}

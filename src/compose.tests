@@ -1,0 +1,10 @@
+test "any seed gives four bars that end on a long c" (seed: Int) {
+  melody = from_seed(seed)
+  expect melody.beats() == 24
+  expect melody.notes.all(note => 3 <= note.pitch <= 12)
+  expect melody.notes.last() is some(Note { pitch: 4 | 8, beats: 6 })
+}
+
+test "different seeds give different tunes" {
+  expect Set.of(List.filled_by(100, seed => from_seed(seed).text())).size == 100
+}
