@@ -3,12 +3,14 @@ import cli
 import io
 import system
 import ./compose
+import ./echoes
 import ./tune { Tune }
 
 // Draws the valley whose echoes would harmonize best with an alphorn tune.
 data Options {
   notes: List<Text>,  // the tune, as in: g4 c5 e5:2 d5 c5:4
   seed: Int?,  // let this number pick the tune. With no notes and no seed, any tune is picked
+  ridges: echoes.RidgeCount = 4,  // how many ridges to draw
 } where notes.is_empty() or seed is none, "give notes or --seed, but not both"
 
 Options is cli.Cli { notes as "NOTE" }
@@ -26,6 +28,9 @@ fn main() -> u8 {
   options = cli.read<Options>("valley") catch e { return cli.report(e) }
   melody = choose_tune(options) catch e { return report_error(2, e.message()) }
 
+  delays = echoes.best_delays(melody, options.ridges)
+
   io.print_error("tune: {melody.text()}")
+  io.print_error("echoes: {delays[1..].map(delay => "{delay}").join(", ")} beats late")
   0
 }

@@ -27,3 +27,11 @@ test "a seed stands for the notes that it picks" with scenarios {
     expect run_command("--seed 7 c4").exit_code == 2
   })
 }
+
+test "there are three ridges or four" with scenarios {
+  with_tool(() => {
+    expect run_command("c4:4").stderr.contains("echoes: 1, 2, 3 beats late\n")
+    expect run_command("c4:4 --ridges 3").stderr.contains("echoes: 1, 2 beats late\n")
+    expect run_command("c4:4 --ridges {each(2, 5)}").exit_code == 2
+  })
+}

@@ -1,0 +1,59 @@
+import ./compose
+import ./tune
+
+// The pitch that's heard from a ridge on a beat, if any.
+fn heard(melody: Tune, delay: Int, beat: Int) -> Pitch? {
+  var start = delay
+  for note in melody.notes {
+    if start <= beat < start + note.beats { return note.pitch }
+    start += note.beats
+  }
+
+  none
+}
+
+// A plain model of the score, which listens to the whole valley one beat at a time.
+fn listen(melody: Tune, delays: [Int]) -> Int {
+  var total = 0
+  for beat in 0..3 * melody.beats() + 3 {
+    sounding = delays.filter_map(delay => heard(melody, delay, beat))
+    for index, pitch in sounding {
+      total += sounding[..index].sum(other => harmony.chord(pitch, other).sweetness)
+    }
+  }
+
+  total
+}
+
+fn expect_best(melody: Tune, ridges: RidgeCount) {
+  beats = melody.beats()
+  allowed = List
+    .filled_by(beats, gap => gap + 1)
+    .filter(gap => 4 * gap >= beats and (3 * gap <= 2 * beats or gap == 1))
+  found: List<Int> = best_delays(melody, ridges).map(delay => Int(delay))
+  for ridge in 1..ridges { expect allowed.has(found[ridge] - found[ridge - 1]) }
+
+  best = listen(melody, found)
+  for a in allowed {
+    for b in allowed {
+      for c in allowed {
+        expect listen(melody, [0, a, a + b, a + b + c][..ridges]) <= best
+      }
+    }
+  }
+}
+
+type FewNotes = List<(Pitch, FewBeats)> where 1 <= it.size <= 5
+type FewBeats = Int where 1 <= it <= 3
+
+test "no allowed delays sound better" (notes: FewNotes, ridges: RidgeCount) {
+  expect_best(Tune { notes: notes.map(((pitch, beats)) => tune.Note { pitch, beats }) }, ridges)
+}
+
+test "nor do any for a seed's tune" { expect_best(compose.from_seed(each(1, 2)), each(3, 4)) }
+
+test "a tune that rocks between two clashing notes is echoed in step" {
+  expect best_delays(tune.parse("c5 d5 c5 d5 c5 d5 c5 d5 c5 d5 c5 d5"), 4) == [0, 4, 8, 12]
+}
+
+test "even a single beat has echoes" { expect best_delays(tune.parse("c4"), 3) == [0, 1, 2] }
