@@ -5,6 +5,7 @@ import system
 import ./compose
 import ./echoes
 import ./tune { Tune }
+import ./valley { Valley }
 
 // Draws the valley whose echoes would harmonize best with an alphorn tune.
 data Options {
@@ -20,6 +21,12 @@ fn choose_tune(options: Options) -> Tune {
   compose.from_seed(options.seed else Random.below(1 << 32))
 }
 
+fn print_summary(found: Valley) {
+  io.print_error("tune: {found.melody.text()}")
+  io.print_error("echoes: {found.delays[1..].map(delay => "{delay}").join(", ")} beats late")
+  io.print_error("pennants: {found.meetings().size.with_noun("string", "strings")}")
+}
+
 fn report_error(exit_code: u8, message: Str) -> u8 {
   io.report(exit_code, "valley: {system.unquoted_line(message)}")
 }
@@ -28,9 +35,8 @@ fn main() -> u8 {
   options = cli.read<Options>("valley") catch e { return cli.report(e) }
   melody = choose_tune(options) catch e { return report_error(2, e.message()) }
 
-  delays = echoes.best_delays(melody, options.ridges)
+  found = Valley.best_for(melody, options.ridges)
 
-  io.print_error("tune: {melody.text()}")
-  io.print_error("echoes: {delays[1..].map(delay => "{delay}").join(", ")} beats late")
+  print_summary(found)
   0
 }

@@ -1,0 +1,39 @@
+import ./tune
+
+fn spans(notes: Str, delays: List<Size>) -> List<(Int, Int, Int, Int)> {
+  Valley { melody: tune.parse(notes), delays }.meetings().map(
+    meeting => (Int(meeting.near.ridge), Int(meeting.far.ridge), meeting.start(), meeting.end())
+  )
+}
+
+// The g meets the c's echo. The d clashes with that, but agrees with the g's echo.
+expect spans("c5:3 g4 d5:2", [0, 2]) == [(0, 1, 2, 3), (0, 1, 3, 4), (0, 1, 5, 6)]
+
+// Notes that only touch don't meet, and ridges needn't be neighbors to meet.
+expect spans("c4:2", [0, 2]) == []
+expect spans("c4 d5 e4", [0, 1, 2]) == [(0, 2, 2, 3)]
+
+test "on every beat, two ridges have one meeting if they agree and else none" (
+  melody: Tune,
+  ridges: echoes.RidgeCount,
+) {
+  valley = Valley.best_for(melody, ridges)
+  meetings = valley.meetings()
+  pitches = melody.notes.flat_map(note => List.filled(note.beats, note.pitch))
+  for beat in 0..=valley.beats() {
+    for near in 0..ridges {
+      for far in 0..ridges {
+        agrees = near < far
+          and pitches.get(beat - valley.delays[near]) is some(a)
+          and pitches.get(beat - valley.delays[far]) is some(b)
+          and harmony.agree(a, b)
+        found = meetings.count(
+          meeting => meeting.near.ridge == near
+            and meeting.far.ridge == far
+            and meeting.start() <= beat < meeting.end()
+        )
+        expect found == if agrees { 1 } else { 0 }
+      }
+    }
+  }
+}
