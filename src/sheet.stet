@@ -1,0 +1,145 @@
+// A sheet of paper for one pen. It's drawn from front to back, and whatever has been drawn as
+// solid hides the lines that come after it, since a plotter can't paint over anything.
+import vectors { Vec2, vec2 }
+
+// The paper is A3. Points are in millimeters from its bottom left corner.
+pub const paper_width = 420.0
+pub const paper_height = 297.0
+pub const margin = 12.0
+pub const pen_width = 0.25
+
+pub type Point = Vec2<F64>
+
+// What the pen draws between touching the paper and leaving it.
+pub type Stroke = List<Point>
+pub data Layer { name: Text, strokes: List<Stroke> }
+
+data Bounds { low: Point, high: Point }
+data Edge { from: Point, to: Point }
+data Cover { edges: List<Edge>, bounds: Bounds }
+
+pub type Sheet { pub readonly layers: List<Layer>, covers: List<Cover> }
+
+// The margins start out covered, so that no stroke can leave the paper.
+pub fn Sheet.new() -> Sheet {
+  var sheet = Sheet { layers: [], covers: [] }
+  far = 10_000.0
+  sheet.cover(rectangle(-far, -far, margin, far))
+  sheet.cover(rectangle(paper_width - margin, -far, far, far))
+  sheet.cover(rectangle(-far, -far, far, margin))
+  sheet.cover(rectangle(-far, paper_height - margin, far, far))
+  sheet
+}
+
+pub fn rectangle(left: F64, bottom: F64, right: F64, top: F64) -> Stroke {
+  [vec2(left, bottom), vec2(right, bottom), vec2(right, top), vec2(left, top)]
+}
+
+// Names the strokes that follow.
+pub fn Sheet.begin_layer(edit self, name: Str) { @layers.push(Layer { name, strokes: [] }) }
+
+// Draws the parts of a line that nothing hides.
+pub fn Sheet.draw(edit self, line: [Point]) {
+  require not @layers.is_empty()
+
+  if line.size < 2 { return }
+
+  bounds = bounds_of(line)
+  var pieces: List<Stroke> = [copy line]
+  for cover in @covers {
+    if not cover.bounds.touch(bounds) { continue }
+
+    // Only the edges straight above or below the line can cross it or enclose it.
+    edges = cover.edges.filter(
+      edge => max(edge.from.x, edge.to.x) >= bounds.low.x
+        and min(edge.from.x, edge.to.x) <= bounds.high.x
+    )
+    pieces = pieces.flat_map(piece => parts_outside(piece, edges))
+  }
+
+  // A shorter piece would only leave a blot.
+  pieces.retain(piece => length_of(piece) >= pen_width / 2.0)
+  @layers[@layers.size - 1].strokes.append(pieces)
+}
+
+// Hides whatever is drawn later inside this polygon.
+pub fn Sheet.cover(edit self, polygon: [Point]) {
+  edges = List.filled_by(polygon.size, i => Edge {
+    from: polygon[i],
+    to: polygon[(i + 1) % polygon.size],
+  })
+
+  @covers.push(Cover { edges, bounds: bounds_of(polygon) })
+}
+
+// Outlines a polygon, and hides what's behind it.
+pub fn Sheet.draw_solid(edit self, polygon: [Point]) {
+  @draw(polygon + [polygon[0]])
+  @cover(polygon)
+}
+
+pub fn length_of(line: [Point]) -> F64 {
+  var length = 0.0
+  for i in 1..line.size { length += (line[i] - line[i - 1]).length() }
+  length
+}
+
+fn bounds_of(points: [Point]) -> Bounds {
+  var low = points[0], high = points[0]
+  for point in points {
+    low = low.min(point)
+    high = high.max(point)
+  }
+
+  Bounds { low, high }
+}
+
+fn Bounds.touch(self, other: Bounds) -> Bool {
+  @low.x <= other.high.x
+    and other.low.x <= @high.x
+    and @low.y <= other.high.y
+    and other.low.y <= @high.y
+}
+
+// A point is inside a polygon if an odd number of its edges pass above it.
+fn is_inside(point: Point, edges: [Edge]) -> Bool {
+  above = edges.count(
+    Edge { from, to } => (from.x <= point.x) != (to.x <= point.x)
+      and from.y + (to.y - from.y) * (point.x - from.x) / (to.x - from.x) > point.y
+  )
+  above % 2 == 1
+}
+
+// How far along the segment the edge crosses it, between 0 and 1. A crossing at the edge's very end
+// must not be lost to rounding, and one too many does no harm.
+fn crossing(from: Point, to: Point, edge: Edge) -> F64? {
+  along = to - from
+  across = edge.to - edge.from
+  turn = along.cross(across)
+  if turn == 0.0 { return none }
+
+  on_segment = (edge.from - from).cross(across) / turn
+  on_edge = (edge.from - from).cross(along) / turn
+  if 0.0 < on_segment < 1.0 and -1e-9 <= on_edge <= 1.0 + 1e-9 { on_segment } else { none }
+}
+
+fn parts_outside(line: [Point], edges: [Edge]) -> List<Stroke> {
+  var parts = List<Stroke>(), part = List<Point>()
+  for i in 1..line.size {
+    var from = line[i - 1]
+    cuts = edges.filter_map(edge => crossing(line[i - 1], line[i], edge)).sorted_by(cut => cut)
+    for to in cuts.map(cut => line[i - 1].mix(line[i], cut)) + [line[i]] {
+      if not is_inside(from.mix(to, 0.5), edges) {
+        if part.is_empty() { part.push(from) }
+        part.push(to)
+      } else if not part.is_empty() {
+        parts.push(replace(edit part, []))
+      }
+
+      from = to
+    }
+  }
+
+  if not part.is_empty() { parts.push(part) }
+  parts
+}
