@@ -1,9 +1,11 @@
-// The command: it reads a tune from its arguments, and says what it made of it.
+// The command: it reads a tune from its arguments, and writes the picture of its valley.
 import cli
 import io
 import system
 import ./compose
 import ./echoes
+import ./picture
+import ./svg
 import ./tune { Tune }
 import ./valley { Valley }
 
@@ -12,9 +14,10 @@ data Options {
   notes: List<Text>,  // the tune, as in: g4 c5 e5:2 d5 c5:4
   seed: Int?,  // let this number pick the tune. With no notes and no seed, any tune is picked
   ridges: echoes.RidgeCount = 4,  // how many ridges to draw
+  out: cli.File?,  // save the SVG here, instead of printing it
 } where notes.is_empty() or seed is none, "give notes or --seed, but not both"
 
-Options is cli.Cli { notes as "NOTE" }
+Options is cli.Cli { notes as "NOTE", out as "-o --out FILE" }
 
 fn choose_tune(options: Options) -> Tune {
   if not options.notes.is_empty() { return tune.parse(options.notes.join(" ")) }
@@ -36,6 +39,11 @@ fn main() -> u8 {
   melody = choose_tune(options) catch e { return report_error(2, e.message()) }
 
   found = Valley.best_for(melody, options.ridges)
+
+  drawing = svg.encode(picture.draw(found))
+  io.save_or_print(options.out?.path(), add => add(drawing)) catch e {
+    return report_error(1, "{e}")
+  }
 
   print_summary(found)
   0

@@ -1,5 +1,5 @@
 // These tests run the real main on a simulated machine.
-import server/scenarios { CommandResult, run_command }
+import server/scenarios { CommandResult, read_file, run_command }
 
 fn with_tool(scene: fn()) { scenarios.run(main, autostart: false, scene) }
 
@@ -33,5 +33,15 @@ test "there are three ridges or four" with scenarios {
     expect run_command("c4:4").stderr.contains("echoes: 1, 2, 3 beats late\n")
     expect run_command("c4:4 --ridges 3").stderr.contains("echoes: 1, 2 beats late\n")
     expect run_command("c4:4 --ridges {each(2, 5)}").exit_code == 2
+  })
+}
+
+test "the picture is printed or saved" with scenarios {
+  with_tool(() => {
+    printed = run_command("c4 e4").stdout
+    expect printed.starts_with("<svg ") and printed.ends_with("</svg>\n")
+    expect run_command("c4 e4 -o valley.svg").stdout == ""
+    expect read_file("valley.svg") == printed
+    expect run_command("c4 e4 -o missing/valley.svg").exit_code == 1
   })
 }

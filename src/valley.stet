@@ -6,6 +6,8 @@ import ./tune { Pitch, Tune }
 // A note as it's heard from one ridge. Ridge 0 is the nearest, and times are in beats.
 pub data Sound { ridge: Size, pitch: Pitch, start: Int, end: Int }
 
+pub fn Sound.beats(self) -> Int { @end - @start }
+
 // Two sounds that overlap and agree. Each meeting gets one string of pennants.
 pub data Meeting { near: Sound, far: Sound }
 

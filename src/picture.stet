@@ -1,0 +1,29 @@
+// Puts the picture together, from the front of the valley to the back.
+import random
+import ./sheet { Sheet }
+import ./skyline { Skyline }
+import ./tune { Tune }
+import ./valley { Valley }
+
+// Every accident of the drawing comes from the tune, so a tune always gets the same picture.
+fn seed_of(melody: Tune) -> u64 {
+  var seed: u64 = 0
+  for byte in melody.text().bytes { seed = seed *% 1_000_003 +% u64(byte) }
+  seed
+}
+
+pub fn draw(valley: Valley) -> Sheet {
+  var rng = random.new(seed_of(valley.melody)), page = Sheet.new()
+  skylines = List.filled_by(valley.delays.size, ridge => Skyline.of(edit rng, valley, ridge))
+
+  for ridge, outline in skylines {
+    page.begin_layer("melody-{ridge + 1}")
+    page.draw(outline.crest())
+    page.begin_layer("slope-{ridge + 1}")
+    page.draw(outline.left_flank)
+    page.draw(outline.right_flank)
+    page.cover(skyline.ground_below(outline.line()))
+  }
+
+  page
+}

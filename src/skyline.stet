@@ -1,0 +1,126 @@
+// Where the ridges stand. Time runs to the right and pitch upward, at one scale for all of them,
+// and each ridge's melody has a band of the paper to itself, so that no other can cover it.
+import random
+import vectors { vec2 }
+import ./sheet { Point, Stroke }
+import ./tune { Pitch }
+import ./valley { Sound, Valley }
+
+const first_beat_x = 42.0
+const last_beat_x = 384.0
+const lowest_band_y = 88.0
+const highest_band_y = 274.0
+const gap_between_bands = 5.0
+
+// The height at which the slopes meet the valley's floor.
+const floor_y = 40.0
+
+// The mountain that stands for one note. Its outline rises from the col where the note starts to
+// one summit, and falls to the col where it ends.
+pub data Peak { outline: Stroke, summit: Point, beats: Int }
+
+pub data Skyline { left_flank: Stroke, peaks: List<Peak>, right_flank: Stroke }
+
+pub fn beat_width(valley: Valley) -> F64 { (last_beat_x - first_beat_x) / F64(valley.beats()) }
+pub fn x_of(valley: Valley, beat: Int) -> F64 { first_beat_x + F64(beat) * beat_width(valley) }
+
+// The heights of the melody on one ridge.
+data Band { lowest_pitch: Pitch, lowest_summit_y: F64, step: F64, deepest_col: F64 }
+
+fn Band.of(valley: Valley, ridge: Size) -> Band {
+  pitches = valley.melody.notes.map(note => note.pitch).sorted()
+  steps = F64(pitches[pitches.size - 1] - pitches[0])
+  spacing = (highest_band_y + gap_between_bands - lowest_band_y) / F64(valley.delays.size)
+  height = spacing - gap_between_bands
+
+  // A narrow tune leaves room for deeper cols.
+  step = min(0.76 * height / max(steps, 1.0), 6.5)
+  deepest_col = min(height - step * steps, 0.6 * height)
+  lowest_summit_y = lowest_band_y + spacing * F64(ridge) + height - step * steps
+  Band { lowest_pitch: pitches[0], lowest_summit_y, step, deepest_col }
+}
+
+fn Band.summit_y(self, sound: Sound) -> F64 {
+  @lowest_summit_y + @step * F64(sound.pitch - @lowest_pitch)
+}
+
+// A col lies below both of its neighbors, so that even a repeated note has a summit of its own.
+fn Band.col_y(self, before: Sound, after: Sound, beat_width: F64) -> F64 {
+  lower = if before.pitch < after.pitch
+      or (before.pitch == after.pitch and before.beats() < after.beats()) {
+    before
+  } else {
+    after
+  }
+
+  @summit_y(lower) - min(0.8 + 0.36 * beat_width * F64(lower.beats()), @deepest_col)
+}
+
+// A rough slope with ledges and cliffs. It never turns back up, which would add a false note.
+// With a `sag` above 1, it's steepest at the top.
+pub fn slope(edit rng: random.Rng, top: Point, foot: Point, sag: F64) -> Stroke {
+  count = 2 + ((foot - top).length() / 2.6).to_int_clamped(0, 200)
+  var sums: List<Point> = [vec2(0.0, 0.0)], ledge = rng.float()
+  for i in 0..count {
+    if rng.chance(0.55) { ledge = rng.float() }
+    steepness = (1.0 - F64(i) / F64(count + 1)).pow(sag - 1.0)
+    run = vec2(0.45 + ledge, steepness * (1.3 - ledge)) * (0.5 + rng.float())
+    sums.push(sums[i] + run)
+  }
+
+  sums[..count].map(sum => top + (foot - top) * (sum / sums[count])) + [foot]
+}
+
+pub fn Skyline.of(edit rng: random.Rng, valley: Valley, ridge: Size) -> Skyline {
+  band = Band.of(valley, ridge)
+  sounds = valley.sounds_from(ridge)
+  var cols = List<Point>()
+  for i in 0..=sounds.size {
+    before = sounds[max(i - 1, 0)]
+    after = sounds[min(i, sounds.size - 1)]
+    beat = if i == 0 { after.start } else { before.end }
+    cols.push(vec2(x_of(valley, beat), band.col_y(before, after, beat_width(valley))))
+  }
+
+  var peaks = List<Peak>()
+  for i, sound in sounds {
+    summit = vec2(cols[i].mix(cols[i + 1], 0.5).x, band.summit_y(sound))
+    rise = slope(edit rng, summit, cols[i], 1.15).reversed()
+    fall = slope(edit rng, summit, cols[i + 1], 1.15)
+    peaks.push(Peak { outline: rise + fall[1..], summit, beats: sound.beats() })
+  }
+
+  first = cols[0]
+  last = cols[sounds.size]
+  left_foot = vec2(first.x - 1.5 * (first.y - floor_y), floor_y)
+  right_foot = vec2(last.x + 30.0 + 1.2 * (last.y - floor_y), floor_y)
+  Skyline {
+    left_flank: slope(edit rng, first, left_foot, 1.3).reversed(),
+    peaks,
+    right_flank: slope(edit rng, last, right_foot, 1.5),
+  }
+}
+
+// The part of the skyline that is the melody.
+pub fn Skyline.crest(self) -> Stroke {
+  [@peaks[0].outline[0]] + @peaks.flat_map(peak => copy peak.outline[1..])
+}
+
+pub fn Skyline.line(self) -> Stroke {
+  @left_flank[..@left_flank.size - 1] + @crest() + @right_flank[1..]
+}
+
+// The height at x of a line that runs from left to right, and stays level beyond its ends.
+pub fn height_at(line: [Point], x: F64) -> F64 {
+  next = line.partition_point(point => point.x <= x)
+  if next == 0 { return line[0].y }
+  if next == line.size { return line[next - 1].y }
+
+  from = line[next - 1]
+  from.mix(line[next], (x - from.x) / (line[next].x - from.x)).y
+}
+
+// The polygon between a line that runs from left to right and the bottom of the paper.
+pub fn ground_below(line: [Point]) -> Stroke {
+  line + [vec2(line[line.size - 1].x, 0.0), vec2(line[0].x, 0.0)]
+}
