@@ -1,5 +1,6 @@
 // Puts the picture together, from the front of the valley to the back.
 import random
+import ./ridge
 import ./sheet { Sheet }
 import ./skyline { Skyline }
 import ./tune { Tune }
@@ -14,15 +15,13 @@ fn seed_of(melody: Tune) -> u64 {
 
 pub fn draw(valley: Valley) -> Sheet {
   var rng = random.new(seed_of(valley.melody)), page = Sheet.new()
-  skylines = List.filled_by(valley.delays.size, ridge => Skyline.of(edit rng, valley, ridge))
+  skylines = List.filled_by(valley.delays.size, index => Skyline.of(edit rng, valley, index))
 
-  for ridge, outline in skylines {
-    page.begin_layer("melody-{ridge + 1}")
+  for index, outline in skylines {
+    page.begin_layer("melody-{index + 1}")
     page.draw(outline.crest())
-    page.begin_layer("slope-{ridge + 1}")
-    page.draw(outline.left_flank)
-    page.draw(outline.right_flank)
-    page.cover(skyline.ground_below(outline.line()))
+    page.begin_layer("slope-{index + 1}")
+    ridge.draw(edit rng, edit page, outline, F64(index) / F64(skylines.size - 1))
   }
 
   page

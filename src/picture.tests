@@ -8,8 +8,8 @@ fn Sheet.strokes_of(self, name: Str) -> List<Stroke> {
 }
 
 // Reads a crest as a person would, by its summits and the cols between them.
-fn expect_readable(valley: Valley, page: Sheet, ridge: Size) {
-  [crest] = page.strokes_of("melody-{ridge + 1}") else panic("the melody isn't one unbroken line")
+fn expect_readable(valley: Valley, page: Sheet, index: Size) {
+  [crest] = page.strokes_of("melody-{index + 1}") else panic("the melody isn't one unbroken line")
   var summits = List<Point>(), cols = [crest[0]] + List<Point>()
   for i in 1..crest.size - 1 {
     if crest[i - 1].y <= crest[i].y and crest[i].y >= crest[i + 1].y { summits.push(crest[i]) }
@@ -21,7 +21,7 @@ fn expect_readable(valley: Valley, page: Sheet, ridge: Size) {
   notes = valley.melody.notes
   expect summits.size == notes.size and cols.size == notes.size + 1
   beat = 342.0 / F64(valley.beats())
-  expect cols[0].x.is_near(42.0 + beat * F64(valley.delays[ridge]), 1e-6)
+  expect cols[0].x.is_near(42.0 + beat * F64(valley.delays[index]), 1e-6)
   for i, note in notes {
     expect (cols[i + 1].x - cols[i].x).is_near(beat * F64(note.beats), 1e-6)
     expect summits[i].y - max(cols[i].y, cols[i + 1].y) > 1.5
@@ -32,10 +32,27 @@ fn expect_readable(valley: Valley, page: Sheet, ridge: Size) {
   }
 }
 
+// Nothing of a ridge is above its own skyline, or below the melody of a nearer one.
+fn expect_hidden(page: Sheet, index: Size) {
+  crests = List.filled_by(index + 1, nearer => page.strokes_of("melody-{nearer + 1}")[0])
+  for stroke in page.strokes_of("slope-{index + 1}") {
+    for nearer, crest in crests {
+      for point in stroke {
+        if not (crest[0].x <= point.x <= crest[crest.size - 1].x) { continue }
+        above = point.y - skyline.height_at(crest, point.x)
+        expect if nearer == index { above < 1e-6 } else { above > -1e-6 }
+      }
+    }
+  }
+}
+
 fn expect_rules(melody: Tune, ridges: RidgeCount) {
   valley = Valley.best_for(melody, ridges)
   page = draw(valley)
-  for ridge in 0..ridges { expect_readable(valley, page, ridge) }
+  for index in 0..ridges {
+    expect_readable(valley, page, index)
+    expect_hidden(page, index)
+  }
 }
 
 test "any tune's picture keeps the rules" (melody: Tune, ridges: RidgeCount) {
@@ -48,4 +65,12 @@ test "so do the shortest, longest, flattest and steepest tunes'" {
   notes =
     each("c4", "c6:48", "c4 ".repeat(48), "c3 c6 ".repeat(24), "c3 c6:46 g3", "c5 d5 ".repeat(24))
   expect_rules(tune.parse(notes), each(3, 4))
+}
+
+fn Sheet.ink_of(self, name: Str) -> F64 { @strokes_of(name).sum(stroke => sheet.length_of(stroke)) }
+
+test "the brush runs dry with distance" {
+  page = draw(Valley.best_for(compose.from_seed(each(0..3)), 4))
+  ink = List.filled_by(4, index => page.ink_of("slope-{index + 1}"))
+  expect ink.reversed().is_sorted() and ink[0] > 2.0 * ink[3]
 }

@@ -19,6 +19,8 @@ const floor_y = 40.0
 // one summit, and falls to the col where it ends.
 pub data Peak { outline: Stroke, summit: Point, beats: Int }
 
+pub fn Peak.width(self) -> F64 { @outline[@outline.size - 1].x - @outline[0].x }
+
 pub data Skyline { left_flank: Stroke, peaks: List<Peak>, right_flank: Stroke }
 
 pub fn beat_width(valley: Valley) -> F64 { (last_beat_x - first_beat_x) / F64(valley.beats()) }
@@ -33,10 +35,11 @@ fn Band.of(valley: Valley, ridge: Size) -> Band {
   spacing = (highest_band_y + gap_between_bands - lowest_band_y) / F64(valley.delays.size)
   height = spacing - gap_between_bands
 
-  // A narrow tune leaves room for deeper cols.
-  step = min(0.76 * height / max(steps, 1.0), 6.5)
+  // Narrow beats get small steps, or the peaks would be needles.
+  step = min(0.76 * height / max(steps, 1.0), min(1.2 + 0.5 * beat_width(valley), 9.0))
   deepest_col = min(height - step * steps, 0.6 * height)
-  lowest_summit_y = lowest_band_y + spacing * F64(ridge) + height - step * steps
+  lowest_summit_y =
+    lowest_band_y + spacing * F64(ridge) + (height - step * steps + deepest_col) / 2.0
   Band { lowest_pitch: pitches[0], lowest_summit_y, step, deepest_col }
 }
 
@@ -92,7 +95,7 @@ pub fn Skyline.of(edit rng: random.Rng, valley: Valley, ridge: Size) -> Skyline 
 
   first = cols[0]
   last = cols[sounds.size]
-  left_foot = vec2(first.x - 1.5 * (first.y - floor_y), floor_y)
+  left_foot = vec2(first.x - 25.0 - 0.55 * (first.y - floor_y), floor_y)
   right_foot = vec2(last.x + 30.0 + 1.2 * (last.y - floor_y), floor_y)
   Skyline {
     left_flank: slope(edit rng, first, left_foot, 1.3).reversed(),

@@ -1,0 +1,101 @@
+// Inks a ridge below its skyline. The light comes from the left.
+import random
+import vectors { vec2 }
+import ./brush
+import ./sheet { Point, Sheet, Stroke }
+import ./skyline { Peak, Skyline }
+
+// The brush swells with a note's length.
+fn swell(peak: Peak) -> F64 { 0.62 * peak.width().pow(0.66) }
+
+// A rib of rock that wanders down from a point.
+fn rib(edit rng: random.Rng, top: Point, drop: F64, lean: F64) -> Stroke {
+  var line: Stroke = [top], side = -1.0
+  while line[line.size - 1].y > top.y - drop {
+    fall = 1.8 + 3.0 * rng.float()
+    line.push(line[line.size - 1] + vec2(lean + side * (0.15 + 0.5 * rng.float()), -1.0) * fall)
+    if rng.chance(0.75) { side = -side }
+  }
+
+  line
+}
+
+// The shadow to the right of a rib: hatching that follows the slope, and thins out into the mist.
+fn shadow(edit rng: random.Rng, edge: [Point], reach: F64, dryness: F64) -> List<Stroke> {
+  starts = brush.subdivide(edge, 0.75 + 0.8 * dryness)
+  var strokes = List<Stroke>()
+  for i, start in starts {
+    down = F64(i) / F64(starts.size)
+    if rng.chance(0.55 * down * down + 0.25 * dryness) { continue }
+
+    length = reach * (1.0 - 0.8 * down) * (0.35 + 0.65 * rng.float())
+    bend = start + vec2(0.36, -0.36) * length
+    strokes.push(brush.subdivide([start, bend, bend + vec2(0.4, -0.3) * length], 0.8))
+  }
+
+  strokes
+}
+
+// A shaded rib runs down from the summit, and the right face carries on below its col as a spur.
+fn peak_ink(edit rng: random.Rng, peak: Peak, dryness: F64) -> List<Stroke> {
+  width = swell(peak)
+  drop = (8.0 + 2.8 * width) * (1.15 - 0.3 * dryness) * (0.8 + 0.4 * rng.float())
+  edge = rib(edit rng, peak.summit, drop, 0.3 * rng.float() - 0.05)
+  var strokes = brush.sweep(edit rng, peak.outline, vec2(0.0, -width), dryness)
+  strokes.append(brush.sweep(edit rng, edge, vec2(0.3 + 0.14 * width, 0.0), dryness))
+  strokes.append(shadow(edit rng, edge, 1.0 + 2.4 * width, dryness))
+
+  if peak.beats > 1 {
+    col = peak.outline[peak.outline.size - 1]
+    spur = skyline.slope(edit rng, col, col + vec2(0.55, -0.6) * drop, 1.3)
+    strokes.append(brush.sweep(edit rng, spur, vec2(-0.2, -0.3) * width, 0.3 + 0.7 * dryness))
+  }
+
+  strokes
+}
+
+// A flank has no notes, so it gets only light touches, and breaks up on its way down.
+fn flank_ink(edit rng: random.Rng, from_top: [Point], dryness: F64) -> List<Stroke> {
+  var strokes = List<Stroke>(), start = 0
+  while start + 2 < from_top.size {
+    end = min(start + rng.between(8, 16), from_top.size)
+    part = copy from_top[start..end]
+    strokes.append(brush.sweep(edit rng, part, vec2(0.0, -3.2), 0.5 + 0.5 * dryness))
+    strokes.push(part)
+    start = if rng.chance(dryness) { end } else { end - 1 }
+  }
+
+  strokes
+}
+
+// Folds in the long slope below the last note, which give the mountain its body.
+fn folds(edit rng: random.Rng, flank: [Point], dryness: F64) -> List<Stroke> {
+  var strokes = List<Stroke>(), at = rng.between(4, 8)
+  while at < flank.size * 2 / 3 {
+    edge = rib(edit rng, flank[at], 8.0 + 13.0 * rng.float(), 0.3)
+    strokes.append(brush.sweep(edit rng, edge, vec2(0.9, 0.0), 0.3 + 0.7 * dryness))
+    strokes.append(shadow(edit rng, edge, 10.0, 0.4 + 0.8 * dryness))
+    at += rng.between(7, 16)
+  }
+
+  strokes
+}
+
+// Draws all but the line of the melody itself, and hides what lies behind the ridge. `dryness` is
+// 0 for the nearest ridge and 1 for the farthest.
+pub fn draw(edit rng: random.Rng, edit page: Sheet, outline: Skyline, dryness: F64) {
+  line = outline.line()
+  var strokes = flank_ink(edit rng, outline.left_flank.reversed(), dryness)
+  strokes.append(flank_ink(edit rng, outline.right_flank, dryness))
+  strokes.append(folds(edit rng, outline.right_flank, dryness))
+  for peak in outline.peaks { strokes.append(peak_ink(edit rng, peak, dryness)) }
+
+  // No ink may stray above the skyline, where it would blur the tune.
+  for stroke in strokes {
+    for run in brush.runs_where(stroke, (_, point) => point.y <= skyline.height_at(line, point.x)) {
+      page.draw(run)
+    }
+  }
+
+  page.cover(skyline.ground_below(line))
+}
