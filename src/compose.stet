@@ -16,8 +16,16 @@ const favorites: List<(Pitch, F64)> = [
   (12, 2.0),
 ]
 
-// Each is one bar of six beats.
-const rhythms: List<List<Beats>> = [[2, 4], [4, 2], [2, 2, 2], [3, 3], [3, 1, 2], [1, 1, 4]]
+// Each is one bar of eight beats.
+const rhythms: List<List<Beats>> = [
+  [2, 2, 4],
+  [4, 2, 2],
+  [2, 4, 2],
+  [3, 3, 2],
+  [2, 3, 3],
+  [3, 1, 4],
+  [2, 2, 1, 3],
+]
 
 // Lips move most easily to a neighboring harmonic.
 table ease(leap: Int) -> F64 {
@@ -34,10 +42,10 @@ fn next_pitch(edit rng: random.Rng, from: Pitch) -> Pitch {
   favorites[rng.weighted(weights) else panic("every pitch has a neighbor")].0
 }
 
-// Three bars wander over the harmonics, and a long note comes home to the nearest c.
+// Two bars wander over the harmonics, and a long note comes home to the nearest c.
 pub fn from_seed(seed: Int) -> Tune {
   var rng = random.new(seed), notes = List<Note>(), pitch: Pitch = 5
-  for _ in 0..3 {
+  for _ in 0..2 {
     for beats in rhythms[rng.below(rhythms.size)] {
       pitch = next_pitch(edit rng, pitch)
       notes.push(Note { pitch, beats })

@@ -1,6 +1,6 @@
-test "any seed gives four bars that end on a long c" (seed: Int) {
+test "any seed gives two bars and a long c" (seed: Int) {
   melody = from_seed(seed)
-  expect melody.beats() == 24
+  expect melody.beats() == 22
   expect melody.notes.all(note => 3 <= note.pitch <= 12)
   expect melody.notes.last() is some(Note { pitch: 4 | 8, beats: 6 })
 }

@@ -8,9 +8,10 @@ pub type RidgeCount = Int where 3 <= it <= 4
 type Gap = Int where 1 <= it <= 32
 data Gaps { first: Gap, second: Gap, third: Gap }
 
-// An echo is late: it waits for a quarter of the tune. But it comes while a third is still to play,
-// or else the safest valley would be one in which no notes ever met.
-fn shortest_gap(beats: Beats) -> Gap { beats.ceil_div(4) }
+// An echo is late: it waits for two fifths of the tune, or the strings between the ridges would
+// bury them. But it comes while a third is still to play, or the safest valley would be one in
+// which no notes ever met.
+fn shortest_gap(beats: Beats) -> Gap { max(2 * beats / 5, 1) }
 fn longest_gap(beats: Beats) -> Gap { max(2 * beats / 3, 1) }
 
 // The pitch that sounds on each beat.

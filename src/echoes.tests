@@ -29,7 +29,7 @@ fn expect_best(melody: Tune, ridges: RidgeCount) {
   beats = melody.beats()
   allowed = List
     .filled_by(beats, gap => gap + 1)
-    .filter(gap => 4 * gap >= beats and (3 * gap <= 2 * beats or gap == 1))
+    .filter(gap => 5 * (gap + 1) > 2 * beats and (3 * gap <= 2 * beats or gap == 1))
   found: List<Int> = best_delays(melody, ridges).map(delay => Int(delay))
   for ridge in 1..ridges { expect allowed.has(found[ridge] - found[ridge - 1]) }
 

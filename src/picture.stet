@@ -1,5 +1,6 @@
 // Puts the picture together, from the front of the valley to the back.
 import random
+import ./pennants
 import ./ridge
 import ./sheet { Sheet }
 import ./skyline { Skyline }
@@ -17,9 +18,14 @@ pub fn draw(valley: Valley) -> Sheet {
   var rng = random.new(seed_of(valley.melody)), page = Sheet.new()
   skylines = List.filled_by(valley.delays.size, index => Skyline.of(edit rng, valley, index))
 
+  // The melodies come first, so that not even a pennant breaks them.
   for index, outline in skylines {
     page.begin_layer("melody-{index + 1}")
     page.draw(outline.crest())
+  }
+
+  pennants.draw(edit page, valley, skylines)
+  for index, outline in skylines {
     page.begin_layer("slope-{index + 1}")
     ridge.draw(edit rng, edit page, outline, F64(index) / F64(skylines.size - 1))
   }

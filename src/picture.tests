@@ -2,6 +2,7 @@ import ./compose
 import ./echoes { RidgeCount }
 import ./sheet { Point, Stroke }
 import ./tune
+import ./valley { Sound }
 
 fn Sheet.strokes_of(self, name: Str) -> List<Stroke> {
   @layers.filter(layer => layer.name == name).flat_map(layer => layer.strokes)
@@ -46,9 +47,43 @@ fn expect_hidden(page: Sheet, index: Size) {
   }
 }
 
+// The highest point of a ridge's melody while a sound lasts.
+fn highest_point(valley: Valley, page: Sheet, sound: Sound) -> Point {
+  beat = 342.0 / F64(valley.beats())
+  page.strokes_of("melody-{sound.ridge + 1}")[0]
+      .filter(point => F64(sound.start) < (point.x - 42.0) / beat < F64(sound.end))
+      .max_by(point => point.y)
+    else panic("the note has no skyline")
+}
+
+fn is_on(line: [Point], point: Point) -> Bool {
+  List
+    .filled_by(
+      line.size - 1,
+      i => sheet.length_of([line[i], point, line[i + 1]]) - sheet.length_of(line[i..i + 2]),
+    )
+    .any(detour => detour < 1e-9)
+}
+
+// Each meeting has one string between the summits of its notes, with pennants sewn to it.
+fn expect_strings(valley: Valley, page: Sheet) {
+  strings = page.strokes_of("strings")
+  pennants = page.strokes_of("pennants")
+  meetings = valley.meetings()
+  expect strings.size == meetings.size
+  expect pennants.is_empty() == meetings.is_empty()
+  for i, meeting in meetings {
+    expect strings[i][0] == highest_point(valley, page, meeting.far)
+    pole = strings[i][strings[i].size - 1] - highest_point(valley, page, meeting.near)
+    expect pole.x.abs() < 1e-6 and pole.y.is_near(4.0, 1e-6)
+    expect pennants.any(stroke => is_on(strings[i], stroke[0]))
+  }
+}
+
 fn expect_rules(melody: Tune, ridges: RidgeCount) {
   valley = Valley.best_for(melody, ridges)
   page = draw(valley)
+  expect_strings(valley, page)
   for index in 0..ridges {
     expect_readable(valley, page, index)
     expect_hidden(page, index)
@@ -73,4 +108,10 @@ test "the brush runs dry with distance" {
   page = draw(Valley.best_for(compose.from_seed(each(0..3)), 4))
   ink = List.filled_by(4, index => page.ink_of("slope-{index + 1}"))
   expect ink.reversed().is_sorted() and ink[0] > 2.0 * ink[3]
+}
+
+test "a string between a low note and a high one just below it still has a pennant" {
+  melody = tune.parse("g4:3 c5 bb4:2 e4:3 g3 e4:2 g4 d5 g5:4 c5:6")
+  valley = Valley { melody, delays: [0, 6, 12, 20] }
+  expect_strings(valley, draw(valley))
 }

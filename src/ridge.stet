@@ -30,7 +30,7 @@ fn shadow(edit rng: random.Rng, edge: [Point], reach: F64, dryness: F64) -> List
 
     length = reach * (1.0 - 0.8 * down) * (0.35 + 0.65 * rng.float())
     bend = start + vec2(0.36, -0.36) * length
-    strokes.push(brush.subdivide([start, bend, bend + vec2(0.4, -0.3) * length], 0.8))
+    strokes.push([start, bend, bend + vec2(0.4, -0.3) * length])
   }
 
   strokes
@@ -90,12 +90,8 @@ pub fn draw(edit rng: random.Rng, edit page: Sheet, outline: Skyline, dryness: F
   strokes.append(folds(edit rng, outline.right_flank, dryness))
   for peak in outline.peaks { strokes.append(peak_ink(edit rng, peak, dryness)) }
 
-  // No ink may stray above the skyline, where it would blur the tune.
-  for stroke in strokes {
-    for run in brush.runs_where(stroke, (_, point) => point.y <= skyline.height_at(line, point.x)) {
-      page.draw(run)
-    }
-  }
-
+  // No ink may stray above the skyline, where it would blur the tune. A flank's own line lies just
+  // on it.
+  page.draw_outside(strokes, skyline.sky_above(line.map(point => point + vec2(0.0, 1e-7))))
   page.cover(skyline.ground_below(line))
 }

@@ -35,6 +35,14 @@ pub fn rectangle(left: F64, bottom: F64, right: F64, top: F64) -> Stroke {
   [vec2(left, bottom), vec2(right, bottom), vec2(right, top), vec2(left, top)]
 }
 
+// A smooth line from one point to another, which is pulled toward a third.
+pub fn curve(from: Point, pull: Point, to: Point) -> Stroke {
+  List.filled_by(25, i => {
+    along = F64(i) / 24.0
+    from.mix(pull, along).mix(pull.mix(to, along), along)
+  })
+}
+
 // Names the strokes that follow.
 pub fn Sheet.begin_layer(edit self, name: Str) { @layers.push(Layer { name, strokes: [] }) }
 
@@ -60,6 +68,13 @@ pub fn Sheet.draw(edit self, line: [Point]) {
   // A shorter piece would only leave a blot.
   pieces.retain(piece => length_of(piece) >= pen_width / 2.0)
   @layers[@layers.size - 1].strokes.append(pieces)
+}
+
+// Draws lines, but keeps them out of a polygon.
+pub fn Sheet.draw_outside(edit self, lines: [Stroke], polygon: [Point]) {
+  @cover(polygon)
+  for line in lines { @draw(line) }
+  _ = @covers.pop()
 }
 
 // Hides whatever is drawn later inside this polygon.

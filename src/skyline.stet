@@ -104,6 +104,8 @@ pub fn Skyline.of(edit rng: random.Rng, valley: Valley, ridge: Size) -> Skyline 
   }
 }
 
+pub fn Skyline.mean_peak_width(self) -> F64 { @peaks.sum(peak => peak.width()) / F64(@peaks.size) }
+
 // The part of the skyline that is the melody.
 pub fn Skyline.crest(self) -> Stroke {
   [@peaks[0].outline[0]] + @peaks.flat_map(peak => copy peak.outline[1..])
@@ -121,6 +123,11 @@ pub fn height_at(line: [Point], x: F64) -> F64 {
 
   from = line[next - 1]
   from.mix(line[next], (x - from.x) / (line[next].x - from.x)).y
+}
+
+// The polygon between a line that runs from left to right and the top of the paper.
+pub fn sky_above(line: [Point]) -> Stroke {
+  line + [vec2(line[line.size - 1].x, sheet.paper_height), vec2(line[0].x, sheet.paper_height)]
 }
 
 // The polygon between a line that runs from left to right and the bottom of the paper.

@@ -3,8 +3,9 @@ import ./echoes
 import ./harmony
 import ./tune { Pitch, Tune }
 
-// A note as it's heard from one ridge. Ridge 0 is the nearest, and times are in beats.
-pub data Sound { ridge: Size, pitch: Pitch, start: Int, end: Int }
+// A note as it's heard from one ridge. Ridge 0 is the nearest, note 0 is the tune's first, and
+// times are in beats.
+pub data Sound { ridge: Size, note: Size, pitch: Pitch, start: Int, end: Int }
 
 pub fn Sound.beats(self) -> Int { @end - @start }
 
@@ -25,8 +26,8 @@ pub fn Valley.beats(self) -> Int { @delays[@delays.size - 1] + @melody.beats() }
 
 pub fn Valley.sounds_from(self, ridge: Size) -> List<Sound> {
   var sounds = List<Sound>(), start: Int = @delays[ridge]
-  for note in @melody.notes {
-    sounds.push(Sound { ridge, pitch: note.pitch, start, end: start + note.beats })
+  for index, note in @melody.notes {
+    sounds.push(Sound { ridge, note: index, pitch: note.pitch, start, end: start + note.beats })
     start += note.beats
   }
 

@@ -1,0 +1,117 @@
+// Hangs a string of pennants for each meeting, between the summits of its two notes.
+import vectors { vec2 }
+import ./harmony
+import ./sheet { Point, Sheet, Stroke }
+import ./skyline { Skyline }
+import ./valley { Meeting, Sound, Valley }
+
+// The near end is tied to a pole, to keep the strings off the skyline.
+const pole_height = 4.0
+
+fn summit_of(skylines: [Skyline], sound: Sound) -> Point {
+  skylines[sound.ridge].peaks[sound.note].summit
+}
+
+fn passes_a_ridge(meeting: Meeting) -> Bool { meeting.far.ridge > meeting.near.ridge + 1 }
+
+// A string sags under its weight, and the wind bellies out one that would hang straight down. A
+// long string swings the other way, so that it doesn't lie on a short one from the same summit.
+fn cord(skylines: [Skyline], meeting: Meeting) -> Stroke {
+  top = summit_of(skylines, meeting.far)
+  foot = summit_of(skylines, meeting.near) + vec2(0.0, pole_height)
+  span = foot - top
+  belly = max(0.14 * -span.y - 0.2 * span.x.abs(), 0.0)
+  wind = vec2(if passes_a_ridge(meeting) { belly } else { -belly }, 0.0)
+  sheet.curve(top, top + span * vec2(0.3, 0.82) + wind, foot)
+}
+
+// The point that lies `distance` along a line.
+fn point_along(line: [Point], distance: F64) -> Point {
+  var left = distance
+  for i in 1..line.size {
+    length = (line[i] - line[i - 1]).length()
+    if left < length { return line[i - 1].mix(line[i], left / length) }
+    left -= length
+  }
+
+  line[line.size - 1]
+}
+
+// A pennant is sewn to the cord from one point to another, and flies from its lower side.
+fn draw_pennant(edit page: Sheet, from: Point, to: Point, side: F64, is_inked: Bool) {
+  hem = to - from
+  tip = from.mix(to, 0.5) + vec2(hem.y, -hem.x) * side * 1.1 + vec2(0.0, -0.4 * hem.length())
+  if is_inked {
+    for i in 1..9 { page.draw([from.mix(to, F64(i) / 9.0), tip]) }
+  }
+
+  page.draw([from, tip, to])
+  page.cover([from, tip, to])
+}
+
+// The sweeter the chord, the more of its pennants are inked in.
+fn is_inked(chord: harmony.Chord, position: Int) -> Bool {
+  match chord {
+    :third_or_sixth => position % 2 == 0
+    :fourth_or_fifth => position % 4 == 0
+    :unison_or_octave | :clash => false
+  }
+}
+
+// Whether a pennant here would crowd a skyline, and make the tune hard to read.
+fn is_crowding(crests: [Stroke], point: Point) -> Bool {
+  crests.any(
+    crest => crest[0].x <= point.x <= crest[crest.size - 1].x
+      and -5.0 < point.y - skyline.height_at(crest, point.x) < 4.5
+  )
+}
+
+// How far along the cord each pennant starts. However short it is, a string gets at least one.
+fn places(line: [Point], crests: [Stroke], size: F64, spacing: F64) -> List<F64> {
+  length = sheet.length_of(line)
+  var free = List<F64>(), at = min(7.0, 0.25 * length)
+  while at + size < length - 1.5 {
+    if not is_crowding(crests, point_along(line, at)) { free.push(at) }
+    at += spacing
+  }
+
+  if free.is_empty() { [(length - size) / 2.0] } else { free }
+}
+
+fn dress(edit page: Sheet, line: [Point], meeting: Meeting, crests: [Stroke], size: F64) {
+  chord = harmony.chord(meeting.near.pitch, meeting.far.pitch)
+  sags_right = (line[line.size - 1] - line[0]).cross(line[line.size / 2] - line[0]) > 0.0
+  side = if sags_right { -1.0 } else { 1.0 }
+  spacing = size * if passes_a_ridge(meeting) { 2.0 } else { 1.35 }
+  for position, at in places(line, crests, size, spacing) {
+    draw_pennant(
+      edit page,
+      point_along(line, at),
+      point_along(line, at + size),
+      side,
+      is_inked(chord, position),
+    )
+  }
+}
+
+pub fn draw(edit page: Sheet, valley: Valley, skylines: [Skyline]) {
+  strings = valley.meetings().map(meeting => (meeting, cord(skylines, meeting)))
+  page.begin_layer("strings")
+  for (_, line) in strings { page.draw(line) }
+
+  page.begin_layer("poles")
+  for sound in valley.sounds() {
+    summit = summit_of(skylines, sound)
+    if strings.any(((meeting, _)) => meeting.near == sound) {
+      page.draw([summit, summit + vec2(0.0, pole_height + 0.8)])
+    }
+  }
+
+  // Short strings go in front, since they have no pennants to spare.
+  page.begin_layer("pennants")
+  crests = skylines.map(outline => outline.crest())
+  for (meeting, line) in strings.sorted_by(((_, line)) => sheet.length_of(line)) {
+    size = min(2.9 - 0.2 * F64(meeting.near.ridge), 0.7 + 0.11 * skylines[0].mean_peak_width())
+    dress(edit page, line, meeting, crests, size)
+  }
+}
