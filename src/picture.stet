@@ -1,5 +1,6 @@
 // Puts the picture together, from the front of the valley to the back.
 import random
+import ./meadow
 import ./pennants
 import ./ridge
 import ./sheet { Sheet }
@@ -18,7 +19,10 @@ pub fn draw(valley: Valley) -> Sheet {
   var rng = random.new(seed_of(valley.melody)), page = Sheet.new()
   skylines = List.filled_by(valley.delays.size, index => Skyline.of(edit rng, valley, index))
 
-  // The melodies come first, so that not even a pennant breaks them.
+  last_echo = skylines[skylines.size - 1].peaks
+  meadow.draw(edit rng, edit page, cow_x: last_echo[last_echo.size - 1].summit.x)
+
+  // The melodies come before the pennants, so that none of those breaks them.
   for index, outline in skylines {
     page.begin_layer("melody-{index + 1}")
     page.draw(outline.crest())

@@ -80,10 +80,21 @@ fn expect_strings(valley: Valley, page: Sheet) {
   }
 }
 
+// The cow stands under the summit of the last note that's heard.
+fn expect_cow(valley: Valley, page: Sheet) {
+  expect page.layers.count(layer => layer.name == "cow") == 1
+  last = valley.sounds().max_by(sound => sound.end) else panic("the valley is silent")
+  summit = highest_point(valley, page, last)
+  cow = page.strokes_of("cow").flat_map(stroke => copy stroke)
+  expect cow.all(point => point.y < summit.y and (point.x - summit.x).abs() < 16.0)
+  expect cow.any(point => point.x < summit.x) and cow.any(point => point.x > summit.x)
+}
+
 fn expect_rules(melody: Tune, ridges: RidgeCount) {
   valley = Valley.best_for(melody, ridges)
   page = draw(valley)
   expect_strings(valley, page)
+  expect_cow(valley, page)
   for index in 0..ridges {
     expect_readable(valley, page, index)
     expect_hidden(page, index)
