@@ -6,6 +6,7 @@ import ./figures
 import ./sheet { Sheet, Stroke }
 import ./sketch { Spot }
 import ./skyline
+import ./village
 
 const alp_y = 76.0
 
@@ -42,13 +43,14 @@ fn draw_ground(edit rng: random.Rng, edit page: Sheet, line: Stroke) {
     }
   }
 
-  for _ in 0..34 {
-    x = 20.0 + 380.0 * rng.float()
+  for _ in 0..16 {
+    // The grass is trodden flat where the player and the dancers stand.
+    x = 245.0 + 115.0 * rng.float()
     tuft(edit rng, edit page, x, 16.0 + (skyline.height_at(line, x) - 24.0) * rng.float())
   }
 }
 
-pub fn draw(edit rng: random.Rng, edit page: Sheet, cow_x: F64) {
+pub fn draw(edit rng: random.Rng, edit page: Sheet, cow_x: F64, dancers: Size) {
   line = edge(cow_x)
   page.begin_layer("player")
   figures.player(edit page, Spot { at: vec2(38.0, 24.0), scale: 1.15 })
@@ -58,6 +60,11 @@ pub fn draw(edit rng: random.Rng, edit page: Sheet, cow_x: F64) {
   figures.cow(edit page, pasture)
   page.begin_layer("last-echo")
   figures.arriving_echo(edit page, pasture)
+
+  page.begin_layer("dancers")
+  village.draw_dancers(edit rng, edit page, dancers)
+  page.begin_layer("village")
+  village.draw(edit rng, edit page, line)
 
   page.begin_layer("meadow")
   draw_ground(edit rng, edit page, line)

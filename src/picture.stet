@@ -7,6 +7,7 @@ import ./sheet { Sheet }
 import ./skyline { Skyline }
 import ./tune { Tune }
 import ./valley { Valley }
+import ./village
 
 // Every accident of the drawing comes from the tune, so a tune always gets the same picture.
 fn seed_of(melody: Tune) -> u64 {
@@ -20,7 +21,8 @@ pub fn draw(valley: Valley) -> Sheet {
   skylines = List.filled_by(valley.delays.size, index => Skyline.of(edit rng, valley, index))
 
   last_echo = skylines[skylines.size - 1].peaks
-  meadow.draw(edit rng, edit page, cow_x: last_echo[last_echo.size - 1].summit.x)
+  cow_x = last_echo[last_echo.size - 1].summit.x
+  meadow.draw(edit rng, edit page, cow_x, village.dancer_count(valley.meetings().size))
 
   // The melodies come before the pennants, so that none of those breaks them.
   for index, outline in skylines {

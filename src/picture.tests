@@ -126,3 +126,8 @@ test "a string between a low note and a high one just below it still has a penna
   valley = Valley { melody, delays: [0, 6, 12, 20] }
   expect_strings(valley, draw(valley))
 }
+
+test "a tune that never agrees with its echoes gets no festival" {
+  page = draw(Valley.best_for(tune.parse("bb4 d5 e5 f5 a5"), 3))
+  expect page.strokes_of(each("strings", "poles", "pennants", "dancers")).is_empty()
+}
