@@ -4,6 +4,7 @@ import ./meadow
 import ./pennants
 import ./ridge
 import ./sheet { Sheet }
+import ./sky
 import ./skyline { Skyline }
 import ./tune { Tune }
 import ./valley { Valley }
@@ -36,5 +37,7 @@ pub fn draw(valley: Valley) -> Sheet {
     ridge.draw(edit rng, edit page, outline, F64(index) / F64(skylines.size - 1))
   }
 
+  page.begin_layer("sky")
+  sky.draw(edit rng, edit page)
   page
 }

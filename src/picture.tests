@@ -131,3 +131,12 @@ test "a tune that never agrees with its echoes gets no festival" {
   page = draw(Valley.best_for(tune.parse("bb4 d5 e5 f5 a5"), 3))
   expect page.strokes_of(each("strings", "poles", "pennants", "dancers")).is_empty()
 }
+
+test "the sky is behind the ridges" {
+  page = draw(Valley.best_for(tune.parse("c6:3"), each(3, 4)))
+  expect not page.strokes_of("sky").is_empty()
+  crest = page.strokes_of("melody-3")[0]
+  for point in page.strokes_of("sky").flat_map(stroke => copy stroke) {
+    expect point.x < crest[0].x or point.y > skyline.height_at(crest, point.x) - 1e-6
+  }
+}
