@@ -2,6 +2,7 @@
 import cli
 import io
 import system
+import ./audio
 import ./compose
 import ./echoes
 import ./picture
@@ -15,13 +16,28 @@ data Options {
   seed: Int?,  // let this number pick the tune. With no notes and no seed, any tune is picked
   ridges: echoes.RidgeCount = 4,  // how many ridges to draw
   out: cli.File?,  // save the SVG here, instead of printing it
+  wav: cli.File?,  // also save the sound of the horn and its echoes
 } where notes.is_empty() or seed is none, "give notes or --seed, but not both"
 
-Options is cli.Cli { notes as "NOTE", out as "-o --out FILE" }
+Options is cli.Cli { notes as "NOTE", out as "-o --out FILE", wav as "--wav FILE" }
 
 fn choose_tune(options: Options) -> Tune {
   if not options.notes.is_empty() { return tune.parse(options.notes.join(" ")) }
   compose.from_seed(options.seed else Random.below(1 << 32))
+}
+
+type SameFile {}
+
+SameFile is Shown {
+  fn text(self) -> LogLine { "--wav names the picture's file, so the sound wasn't saved" }
+}
+
+fn save(found: Valley, picture_path: Path?, sound_path: Path?) {
+  io.save_or_print(picture_path, add => add(svg.encode(picture.draw(found))))
+
+  path = sound_path else return
+  if picture_path is some(saved) and io.is_same_file(saved, path) { fail SameFile {} }
+  io.save_or_print(path, add => add(audio.wav(found)))
 }
 
 fn print_summary(found: Valley) {
@@ -39,11 +55,7 @@ fn main() -> u8 {
   melody = choose_tune(options) catch e { return report_error(2, e.message()) }
 
   found = Valley.best_for(melody, options.ridges)
-
-  drawing = svg.encode(picture.draw(found))
-  io.save_or_print(options.out?.path(), add => add(drawing)) catch e {
-    return report_error(1, "{e}")
-  }
+  save(found, options.out?.path(), options.wav?.path()) catch e { return report_error(1, "{e}") }
 
   print_summary(found)
   0

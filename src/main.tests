@@ -1,5 +1,5 @@
 // These tests run the real main on a simulated machine.
-import server/scenarios { CommandResult, read_file, run_command }
+import server/scenarios { CommandResult, read_file, read_file_bytes, run_command }
 
 fn with_tool(scene: fn()) { scenarios.run(main, autostart: false, scene) }
 
@@ -43,5 +43,14 @@ test "the picture is printed or saved" with scenarios {
     expect run_command("c4 e4 -o valley.svg").stdout == ""
     expect read_file("valley.svg") == printed
     expect run_command("c4 e4 -o missing/valley.svg").exit_code == 1
+  })
+}
+
+test "the sound is saved beside the picture, and never over it" with scenarios {
+  with_tool(() => {
+    expect run_command("c4 -o valley.svg --wav valley.wav").exit_code == 0
+    expect read_file_bytes("valley.wav") is some(sound) and sound.starts_with("RIFF")
+    expect run_command("c4 -o both --wav ./both").exit_code == 1
+    expect read_file("both") == read_file("valley.svg")
   })
 }

@@ -1,0 +1,71 @@
+// Plays a valley: the horn and its echoes, each fainter and duller than the one before.
+import math { tau }
+import ./valley { Sound, Valley }
+
+const samples_per_second = 22_050
+const samples_per_beat = 6_615
+
+// The horn is in F, so a written c sounds as an f.
+const fundamental_hertz = 43.654
+
+// A note dies away under the start of the next.
+const attack_samples = 1_300
+const release_samples = 2_600
+
+// No two notes of a ridge are together louder than one, and the ridges add up to less than 1, so
+// nothing clips.
+fn loudness(ridge: Size) -> F64 { 0.39 * 0.64.powi(ridge) }
+
+// A wave between -1 and 1, whose overtones each have `brightness` times the strength of the last.
+fn wave(phase: F64, brightness: F64) -> F64 {
+  var sum = 0.0, strength = 1.0 - brightness
+  for overtone in 1..=6 {
+    sum += strength * (F64(overtone) * phase).sin()
+    strength *= brightness
+  }
+
+  sum
+}
+
+fn add_sound(edit mix: [F64], sound: Sound) {
+  length = sound.beats() * samples_per_beat
+  cycles_per_sample = fundamental_hertz * F64(sound.pitch) / F64(samples_per_second)
+  brightness = 0.55 - 0.11 * F64(sound.ridge)
+  gain = loudness(sound.ridge)
+  for i in 0..length + release_samples / 2 {
+    rise = F64(i) / F64(attack_samples)
+    fall = F64(length + release_samples / 2 - i) / F64(release_samples)
+    envelope = min(1.0, min(rise, fall))
+    phase = tau * (F64(i) * cycles_per_sample).floor_mod(1.0)
+    mix[sound.start * samples_per_beat + i] += gain * envelope * wave(phase, brightness * envelope)
+  }
+}
+
+fn samples(valley: Valley) -> List<F64> {
+  var mix = List.filled((valley.beats() + 1) * samples_per_beat, 0.0)
+  for sound in valley.sounds() { add_sound(edit mix, sound) }
+  mix
+}
+
+// One channel of 16-bit PCM.
+pub fn wav(valley: Valley) -> List<u8> {
+  mix = samples(valley)
+  var file = copy "RIFF".bytes
+  file.put_le32(u32(36 + 2 * mix.size))
+  file.extend("WAVEfmt ")
+  file.put_le32(16)  // The size of this chunk.
+  file.put_le16(1)   // PCM.
+  file.put_le16(1)   // Channels.
+  file.put_le32(samples_per_second)
+  file.put_le32(2 * samples_per_second)  // Bytes in a second.
+  file.put_le16(2)                       // Bytes in a sample.
+  file.put_le16(16)                      // Bits in a sample.
+  file.extend("data")
+  file.put_le32(u32(2 * mix.size))
+  for sample in mix {
+    level = (sample * 32767.0).round().to_int(-32767, 32767) else panic("the mix never clips")
+    file.put_le16(u16.wrap(level))
+  }
+
+  file
+}
