@@ -10,8 +10,13 @@ import ./village
 
 const alp_y = 76.0
 
+// The alp needs room to rise between the village and the cow.
+pub const first_cow_x = 340.0
+
 // The meadow's far edge. It's level where the cow stands.
 fn edge(cow_x: F64) -> Stroke {
+  require cow_x >= first_cow_x
+
   rest = [
     sheet.curve(vec2(130.0, 46.0), vec2(185.0, 44.0), vec2(215.0, 42.0)),
     sheet.curve(vec2(215.0, 42.0), vec2(cow_x - 82.0, 40.0), vec2(cow_x - 54.0, 58.0)),

@@ -21,8 +21,9 @@ pub fn draw(valley: Valley) -> Sheet {
   var rng = random.new(seed_of(valley.melody)), page = Sheet.new()
   skylines = List.filled_by(valley.delays.size, index => Skyline.of(edit rng, valley, index))
 
+  // Under a very wide last note, the cow moves over toward its end, away from the nearest ridge.
   last_echo = skylines[skylines.size - 1].peaks
-  cow_x = last_echo[last_echo.size - 1].summit.x
+  cow_x = max(last_echo[last_echo.size - 1].summit.x, meadow.first_cow_x)
   meadow.draw(edit rng, edit page, cow_x, village.dancer_count(valley.meetings().size))
 
   // The melodies come before the pennants, so that none of those breaks them.

@@ -80,14 +80,16 @@ fn expect_strings(valley: Valley, page: Sheet) {
   }
 }
 
-// The cow stands under the summit of the last note that's heard.
+// There's one cow's worth of ink, and its middle is under the last note that's heard.
 fn expect_cow(valley: Valley, page: Sheet) {
   expect page.layers.count(layer => layer.name == "cow") == 1
   last = valley.sounds().max_by(sound => sound.end) else panic("the valley is silent")
   summit = highest_point(valley, page, last)
   cow = page.strokes_of("cow").flat_map(stroke => copy stroke)
-  expect cow.all(point => point.y < summit.y and (point.x - summit.x).abs() < 16.0)
-  expect cow.any(point => point.x < summit.x) and cow.any(point => point.x > summit.x)
+  middle = max(summit.x, 340.0)
+  expect cow.all(point => point.y < summit.y and (point.x - middle).abs() < 16.0)
+  expect cow.any(point => point.x < middle) and cow.any(point => point.x > middle)
+  expect F64(last.start) < (middle - 42.0) / 342.0 * F64(valley.beats()) < F64(last.end)
 }
 
 fn expect_rules(melody: Tune, ridges: RidgeCount) {
@@ -139,4 +141,8 @@ test "the sky is behind the ridges" {
   for point in page.strokes_of("sky").flat_map(stroke => copy stroke) {
     expect point.x < crest[0].x or point.y > skyline.height_at(crest, point.x) - 1e-6
   }
+}
+
+test "the cow stays clear of the nearest ridge when one note spans most of the paper" {
+  expect_rules(tune.parse(each("c4:4", "c3 c6:3", "c6 c3:3")), 3)
 }
