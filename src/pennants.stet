@@ -20,7 +20,8 @@ fn cord(skylines: [Skyline], meeting: Meeting) -> Stroke {
   top = summit_of(skylines, meeting.far)
   foot = summit_of(skylines, meeting.near) + vec2(0.0, pole_height)
   span = foot - top
-  belly = max(0.14 * -span.y - 0.2 * span.x.abs(), 0.0)
+  room = 0.4 * skylines[0].mean_peak_width() * F64(meeting.far.ridge - meeting.near.ridge)
+  belly = max(min(0.4 * -span.y, room) - 0.45 * span.x.abs(), 0.0)
   wind = vec2(if passes_a_ridge(meeting) { belly } else { -belly }, 0.0)
   sheet.curve(top, top + span * vec2(0.3, 0.82) + wind, foot)
 }
