@@ -33,14 +33,15 @@ fn expect_readable(valley: Valley, page: Sheet, index: Size) {
   }
 }
 
-// Nothing of a ridge is above its own skyline, or below the melody of a nearer one.
-fn expect_hidden(page: Sheet, index: Size) {
-  crests = List.filled_by(index + 1, nearer => page.strokes_of("melody-{nearer + 1}")[0])
-  for stroke in page.strokes_of("slope-{index + 1}") {
-    for nearer, crest in crests {
+// Nothing of a ridge is above its own skyline, or below that of a nearer one, flanks included.
+fn expect_hidden(valley: Valley, page: Sheet, index: Size) {
+  var rng = random.new(seed_of(valley.melody))
+  lines = List.filled_by(index + 1, nearer => Skyline.of(edit rng, valley, nearer).line())
+  for stroke in page.strokes_of("slope-{index + 1}") + page.strokes_of("melody-{index + 1}") {
+    for nearer, line in lines {
       for point in stroke {
-        if not (crest[0].x <= point.x <= crest[crest.size - 1].x) { continue }
-        above = point.y - skyline.height_at(crest, point.x)
+        if not (line[0].x <= point.x <= line[line.size - 1].x) { continue }
+        above = point.y - skyline.height_at(line, point.x)
         expect if nearer == index { above < 1e-6 } else { above > -1e-6 }
       }
     }
@@ -99,7 +100,7 @@ fn expect_rules(melody: Tune, ridges: RidgeCount) {
   expect_cow(valley, page)
   for index in 0..ridges {
     expect_readable(valley, page, index)
-    expect_hidden(page, index)
+    expect_hidden(valley, page, index)
   }
 }
 
@@ -145,4 +146,19 @@ test "the sky is behind the ridges" {
 
 test "the cow stays clear of the nearest ridge when one note spans most of the paper" {
   expect_rules(tune.parse(each("c4:4", "c3 c6:3", "c6 c3:3")), 3)
+}
+
+test "the brush swells on a long note" {
+  page = draw(Valley { melody: tune.parse("c5:2 c5:8"), delays: [0, 6, 12] })
+  crest = page.strokes_of("melody-1")[0]
+  ink = page.strokes_of("slope-1").flat_map(stroke => copy stroke)
+
+  // How deep the ink goes, a third of the way through each note, where there's no rib.
+  depths = [0.7, 4.7].map(beats => {
+    near = ink.filter(point => (point.x - 42.0 - beats * 342.0 / 22.0).abs() < 1.0)
+    near.map(point => skyline.height_at(crest, point.x) - point.y).max_by(depth => depth)
+      else panic("no ink")
+  })
+
+  expect depths[1] > 1.8 * depths[0]
 }

@@ -1,0 +1,96 @@
+#!/usr/bin/env python3
+"""Reads the built program's files as a plotter and a musician would, sharing none of its code."""
+import math
+import os
+import subprocess
+import wave
+import xml.etree.ElementTree as xml
+from fractions import Fraction
+
+SVG = "{http://www.w3.org/2000/svg}"
+HARMONICS = dict(zip("c3 g3 c4 e4 g4 bb4 c5 d5 e5 f5 g5 a5 bb5 b5 c6".split(), range(2, 17)))
+CONSONANCES = {Fraction(ratio) for ratio in "1 6/5 5/4 4/3 3/2 8/5 5/3".split()}
+
+
+def run(arguments):
+    command = [os.environ["PROGRAM"], *arguments.split(), "--wav", "valley.wav"]
+    done = subprocess.run(command, capture_output=True, text=True, check=True)
+    summary = dict(line.split(": ") for line in done.stderr.splitlines())
+    words = [word.partition(":") for word in summary["tune"].split()]
+    notes = [(HARMONICS[name], int(beats or 1)) for name, _, beats in words]
+    delays = [0] + [int(word.strip(",")) for word in summary["echoes"].split()[:-2]]
+    return done.stdout, notes, delays
+
+
+def plot(text):
+    """Returns each layer's strokes, having checked that one black pen can draw them."""
+    root = xml.fromstring(text)
+    assert (root.get("fill"), root.get("stroke")) == ("none", "black")
+    layers, ink = {}, 0
+    for group in root:
+        assert group.tag == SVG + "g" and group.keys() == ["id"]
+        strokes = layers[group.get("id")] = []
+        for line in group:
+            assert line.tag == SVG + "polyline" and line.keys() == ["points"]
+            points = [tuple(map(float, pair.split(","))) for pair in line.get("points").split()]
+            assert len(points) >= 2 and all(12 <= x <= 408 and 12 <= y <= 285 for x, y in points)
+            ink += sum(map(math.dist, points, points[1:])) * float(root.get("stroke-width"))
+            strokes.append(points)
+    assert ink < 0.1 * 420 * 297, "the paper should stay nine tenths white"
+    return layers
+
+
+def agree(a, b):
+    ratio = Fraction(max(a, b), min(a, b))
+    while ratio >= 2:
+        ratio /= 2
+    return ratio in CONSONANCES
+
+
+def check(arguments):
+    text, notes, delays = run(arguments)
+    assert run(arguments)[0] == text
+    layers = plot(text)
+    beats = delays[-1] + sum(length for _, length in notes)
+
+    # Each note that's heard, with the highest point of its ridge while it lasts.
+    sounds = []
+    for ridge, start in enumerate(delays):
+        [crest] = layers[f"melody-{ridge + 1}"]
+        for pitch, length in notes:
+            middle = 42 + (start + length / 2) * 342 / beats
+            summit = min(crest, key=lambda point: abs(point[0] - middle))
+            assert summit[1] == min(y for x, y in crest if abs(x - middle) < length * 171 / beats)
+            sounds.append((ridge, pitch, range(start, start + length), summit))
+            start += length
+
+    expected = []
+    for near, near_pitch, near_beats, foot in sounds:
+        for far, far_pitch, far_beats, top in sounds:
+            if near == far:
+                assert (near_pitch > far_pitch) == (foot[1] < top[1])
+            if near < far and set(near_beats) & set(far_beats) and agree(near_pitch, far_pitch):
+                expected.append((top, foot))
+
+    def summit_near(knot):
+        return min((sound[3] for sound in sounds), key=lambda summit: math.dist(summit, knot))
+
+    tied = [(cord[0], summit_near((cord[-1][0], cord[-1][1] + 4))) for cord in layers["strings"]]
+    assert sorted(tied) == sorted(expected)
+
+    with wave.open("valley.wav") as sound:
+        assert sound.getnframes() == (beats + 1) * sound.getframerate() * 3 // 10
+
+
+for arguments in [
+    "g4:2 c5:2 e5:4 d5:2 g4:3 e4:3 c5:6",
+    "c4",
+    "c6:48",
+    "c4 " * 48,
+    "c3 c6 " * 24,
+    " ".join(list(HARMONICS) * 3) + " c3:3",
+    *(f"--seed {seed}" for seed in range(6)),
+]:
+    for ridges in (3, 4):
+        print(arguments, ridges)
+        check(f"{arguments} --ridges {ridges}")
