@@ -19,3 +19,14 @@
 5. No line shows through a nearer slope.
 6. There is one cow, and the last echo arrives above her.
 7. The same tune always gives the same valley, and the same seed the same tune.
+
+## Other rules
+- Of delays that score the same, the earliest win.
+- Every two ridges count alike in the score, however faint they sound.
+- A seed only picks the notes, so it can't be given along with them. The brushwork comes from the tune.
+- Note names can be in either case. There are no rests.
+- There is one dancer for every two strings, rounded up, and at most 13.
+- The horn is in F, and a beat lasts 0.3 seconds.
+- If `--wav` names the picture's file, the picture is kept and the command fails.
+- The SVG's groups are named (`melody-1`, `slope-1`, `strings`, `pennants`, `cow` and so on), so that a
+  plotter can draw them one at a time.
