@@ -47,15 +47,7 @@ fn all_gaps(shortest: Gap, longest: Gap) -> List<Gaps> {
 
   var all = List<Gaps>()
   for first in shortest..longest + 1 {
-    invariant every gaps: Gaps {
-      all.has(gaps) == (gaps.are_within(shortest, longest) and gaps.precede(first, 0, 0))
-    }
-
     for second in shortest..longest + 1 {
-      invariant every gaps: Gaps {
-        all.has(gaps) == (gaps.are_within(shortest, longest) and gaps.precede(first, second, 0))
-      }
-
       for third in shortest..longest + 1 {
         invariant every gaps: Gaps {
           all.has(gaps)
