@@ -12,13 +12,34 @@ fn heard(melody: Tune, delay: Int, beat: Int) -> Pitch? {
   none
 }
 
+// README.md's scores, by the ratio of two pitches once it's been brought within an octave.
+fn points(a: Pitch, b: Pitch) -> Int {
+  high: Int = max(a, b)
+  var low: Int = min(a, b)
+  while 2 * low <= high { low *= 2 }
+
+  common = high.gcd(low)
+  match (high / common, low / common) {
+    (6, 5) | (5, 4) | (8, 5) | (5, 3) => 3
+    (4, 3) | (3, 2) => 2
+    (1, 1) => 1
+    else => -4
+  }
+}
+
+test "a beat of any two notes scores what README.md says" {
+  for a in 2..=16 {
+    for b in 2..=16 { expect duet_score([a, b], 1) == points(a, b) }
+  }
+}
+
 // A plain model of the score, which listens to the whole valley one beat at a time.
 fn listen(melody: Tune, delays: [Int]) -> Int {
   var total = 0
   for beat in 0..3 * melody.beats() + 3 {
     sounding = delays.filter_map(delay => heard(melody, delay, beat))
     for index, pitch in sounding {
-      total += sounding[..index].sum(other => harmony.chord(pitch, other).sweetness)
+      total += sounding[..index].sum(other => points(pitch, other))
     }
   }
 

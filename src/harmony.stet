@@ -19,6 +19,11 @@ table without_octaves(pitch: Pitch) -> Int {
 }
 
 pub fn chord(a: Pitch, b: Pitch) -> Chord {
+  claim (result == :third_or_sixth) == is_third_or_sixth(a, b)
+  claim (result == :fourth_or_fifth) == is_fourth_or_fifth(a, b)
+  claim (result == :unison_or_octave) == is_interval(a, b, 1, 1)
+  claim result.sweetness == points(a, b)
+
   low = min(without_octaves(a), without_octaves(b))
   high = max(without_octaves(a), without_octaves(b))
   if high == low { return :unison_or_octave }
@@ -32,6 +37,25 @@ spec fn is_interval(a: Pitch, b: Pitch, above: Int, below: Int) -> Bool {
   low = min(a, b) * above
   high = max(a, b) * below
   high == low or high == 2 * low or high == 4 * low or high == 8 * low
+}
+
+spec fn is_third_or_sixth(a: Pitch, b: Pitch) -> Bool {
+  is_interval(a, b, 6, 5)
+    or is_interval(a, b, 5, 4)
+    or is_interval(a, b, 8, 5)
+    or is_interval(a, b, 5, 3)
+}
+
+spec fn is_fourth_or_fifth(a: Pitch, b: Pitch) -> Bool {
+  is_interval(a, b, 4, 3) or is_interval(a, b, 3, 2)
+}
+
+// What README.md says that a beat of two notes scores. It mustn't read Chord's table, which it
+// checks.
+pub spec fn points(a: Pitch, b: Pitch) -> Int {
+  if is_third_or_sixth(a, b) { return 3 }
+  if is_fourth_or_fifth(a, b) { return 2 }
+  if is_interval(a, b, 1, 1) { 1 } else { -4 }
 }
 
 // The consonances of just intonation, as a textbook lists them.
