@@ -1,8 +1,52 @@
 // Finds the delays at which a tune sounds best against itself.
+part proofs/echoes
+
 import ./harmony
-import ./tune { Beats, Pitch, Tune }
+import ./tune { Beats, Pitch, Tune, pitch_on }
 
 pub type RidgeCount = Int where 3 <= it <= 4
+
+// The rules for delays, as README.md gives them. They share nothing with the search below.
+
+spec fn is_allowed_gap(melody: Tune, gap: Int) -> Bool {
+  beats = melody.notes.sum(note => note.beats)
+  max(2 * beats / 5, 1) <= gap <= max(2 * beats / 3, 1)
+}
+
+spec fn are_allowed(melody: Tune, ridges: Int, delays: [Size]) -> Bool {
+  delays.size == ridges > 0
+    and delays[0] == 0
+    and every ridge in 1..ridges { is_allowed_gap(melody, delays[ridge] - delays[ridge - 1]) }
+}
+
+// What two ridges with these delays score on one beat.
+spec fn points_on(melody: Tune, near: Int, far: Int, beat: Int) -> Int {
+  a = pitch_on(melody.notes, beat - near) else return 0
+  b = pitch_on(melody.notes, beat - far) else return 0
+  harmony.points(a, b)
+}
+
+// What they score on all the beats until the later echo ends.
+spec fn duet_points(melody: Tune, near: Int, far: Int) -> Int {
+  range_list(0, far + melody.notes.sum(note => note.beats))
+    .sum(beat => points_on(melody, near, far, beat))
+}
+
+// What every two ridges score together.
+spec fn valley_points(melody: Tune, delays: [Size]) -> Int {
+  farthest = delays.last() else return 0
+  nearer = delays[..delays.size - 1]
+  valley_points(melody, nearer) + nearer.sum(near => duet_points(melody, near, farthest))
+}
+
+// The delays are allowed, and no others that are allowed score more.
+pub spec fn are_best(melody: Tune, ridges: Int, delays: [Size]) -> Bool {
+  are_allowed(melody, ridges, delays) and every other: List<Size> {
+    if are_allowed(melody, ridges, other) {
+      valley_points(melody, other) <= valley_points(melody, delays)
+    }
+  }
+}
 
 // The beats by which each echo follows the one before it.
 type Gap = Int where 1 <= it <= 32
@@ -16,11 +60,16 @@ fn longest_gap(beats: Beats) -> Gap { max(2 * beats / 3, 1) }
 
 // The pitch that sounds on each beat.
 fn pitches_by_beat(melody: Tune) -> List<Pitch> {
+  claim spells(result, melody.notes)
+
+  proof beats_spell(melody.notes)
   melody.notes.flat_map(note => List.filled(note.beats, note.pitch))
 }
 
 // How sweet the tune sounds against one copy of itself that's `lag` beats behind.
 fn duet_score(pitches: [Pitch], lag: Size) -> Int {
+  claim result == lag_points(pitches, lag, pitches.size)
+
   var total = 0
   for beat in lag..pitches.size {
     total += harmony.chord(pitches[beat], pitches[beat - lag]).sweetness
@@ -31,6 +80,8 @@ fn duet_score(pitches: [Pitch], lag: Size) -> Int {
 
 // Adds up the duets of every two ridges. With three ridges, the third gap doesn't count.
 fn score(pitches: [Pitch], ridges: RidgeCount, gaps: Gaps) -> Int {
+  claim never panics
+
   Gaps { first, second, third } = gaps
   of_three =
     duet_score(pitches, first) + duet_score(pitches, second) + duet_score(pitches, first + second)
@@ -87,12 +138,26 @@ fn best_gaps(pitches: [Pitch], ridges: RidgeCount, shortest: Gap, longest: Gap) 
 
 // Returns each ridge's delay in beats, from the nearest, which answers the horn at once.
 pub fn best_delays(melody: Tune, ridges: RidgeCount) -> List<Size> {
+  claim are_best(melody, ridges, result)
   claim result.size == ridges and result[0] == 0
   claim every ridge in 1..ridges { result[ridge - 1] < result[ridge] }
 
   beats = melody.beats()
-  gaps = best_gaps(pitches_by_beat(melody), ridges, shortest_gap(beats), longest_gap(beats))
+  pitches = pitches_by_beat(melody)
+  gaps = best_gaps(pitches, ridges, shortest_gap(beats), longest_gap(beats))
   var delays: List<Size> = [0, gaps.first, gaps.first + gaps.second]
   if ridges == 4 { delays.push(gaps.first + gaps.second + gaps.third) }
+
+  proof score_is_heard(melody, pitches, ridges, gaps, delays)
+  prove every other: List<Size> {
+    if are_allowed(melody, ridges, other) {
+      valley_points(melody, other) <= valley_points(melody, delays)
+    }
+  } by {
+    spec other_gaps = gaps_of(other)
+    prove other_gaps.are_within(shortest_gap(beats), longest_gap(beats))
+    score_is_heard(melody, pitches, ridges, other_gaps, other)
+  }
+
   delays
 }

@@ -56,3 +56,11 @@ fn Note.text(self) -> Text {
 pub fn Tune.text(self) -> Text { @notes.map(note => note.text()).join(" ") }
 
 pub fn Tune.beats(self) -> Beats { @notes.sum(note => note.beats) }
+
+// The pitch that the horn plays on a beat, if it has started and hasn't finished.
+pub spec fn pitch_on(notes: [Note], beat: Int) -> Pitch? {
+  last = notes.last() else return none
+  before = notes[..notes.size - 1]
+  start = before.sum(note => note.beats)
+  if start <= beat < start + last.beats { last.pitch } else { pitch_on(before, beat) }
+}
