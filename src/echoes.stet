@@ -39,12 +39,22 @@ spec fn valley_points(melody: Tune, delays: [Size]) -> Int {
   valley_points(melody, nearer) + nearer.sum(near => duet_points(melody, near, farthest))
 }
 
-// The delays are allowed, and no others that are allowed score more.
+// The first echo at which they differ, if any, comes sooner in `delays`.
+spec fn are_no_later(delays: [Size], other: [Size]) -> Bool {
+  every ridge in 0..min(delays.size, other.size) {
+    delays[ridge] <= other[ridge] or any nearer in 0..ridge { delays[nearer] < other[nearer] }
+  }
+}
+
+// They score more than the others, or the same and come no later.
+spec fn win_over(melody: Tune, delays: [Size], other: [Size]) -> Bool {
+  lead = valley_points(melody, delays) - valley_points(melody, other)
+  lead > 0 or (lead == 0 and are_no_later(delays, other))
+}
+
 pub spec fn are_best(melody: Tune, ridges: Int, delays: [Size]) -> Bool {
   are_allowed(melody, ridges, delays) and every other: List<Size> {
-    if are_allowed(melody, ridges, other) {
-      valley_points(melody, other) <= valley_points(melody, delays)
-    }
+    if are_allowed(melody, ridges, other) { win_over(melody, delays, other) }
   }
 }
 
@@ -95,6 +105,7 @@ fn score(pitches: [Pitch], ridges: RidgeCount, gaps: Gaps) -> Int {
 
 fn all_gaps(shortest: Gap, longest: Gap) -> List<Gaps> {
   claim every gaps: Gaps { result.has(gaps) == gaps.are_within(shortest, longest) }
+  claim are_in_order(result)
 
   var all = List<Gaps>()
   for first in shortest..longest + 1 {
@@ -104,6 +115,8 @@ fn all_gaps(shortest: Gap, longest: Gap) -> List<Gaps> {
           all.has(gaps)
             == (gaps.are_within(shortest, longest) and gaps.precede(first, second, third))
         }
+
+        invariant are_in_order(all)
 
         all.push(Gaps { first, second, third })
       }
@@ -122,6 +135,12 @@ spec fn Gaps.precede(self, first: Int, second: Int, third: Int) -> Bool {
     or (@first == first and (@second < second or (@second == second and @third < third)))
 }
 
+spec fn are_in_order(all: [Gaps]) -> Bool {
+  every i in 0..all.size {
+    every j in 0..i { all[j].precede(all[i].first, all[i].second, all[i].third) }
+  }
+}
+
 // Of gaps that tie, this takes the shortest, from the first on.
 fn best_gaps(pitches: [Pitch], ridges: RidgeCount, shortest: Gap, longest: Gap) -> Gaps {
   require shortest <= longest
@@ -129,6 +148,13 @@ fn best_gaps(pitches: [Pitch], ridges: RidgeCount, shortest: Gap, longest: Gap) 
   claim every other: Gaps {
     if other.are_within(shortest, longest) {
       score(pitches, ridges, other) <= score(pitches, ridges, result)
+    }
+  }
+
+  claim every other: Gaps {
+    if other.are_within(shortest, longest)
+        and other.precede(result.first, result.second, result.third) {
+      score(pitches, ridges, other) < score(pitches, ridges, result)
     }
   }
 
@@ -150,9 +176,7 @@ pub fn best_delays(melody: Tune, ridges: RidgeCount) -> List<Size> {
 
   proof score_is_heard(melody, pitches, ridges, gaps, delays)
   prove every other: List<Size> {
-    if are_allowed(melody, ridges, other) {
-      valley_points(melody, other) <= valley_points(melody, delays)
-    }
+    if are_allowed(melody, ridges, other) { win_over(melody, delays, other) }
   } by {
     spec other_gaps = gaps_of(other)
     prove other_gaps.are_within(shortest_gap(beats), longest_gap(beats))

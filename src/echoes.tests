@@ -58,7 +58,9 @@ fn expect_best(melody: Tune, ridges: RidgeCount) {
   for a in allowed {
     for b in allowed {
       for c in allowed {
-        expect listen(melody, [0, a, a + b, a + b + c][..ridges]) <= best
+        other: List<Int> = [0, a, a + b, a + b + c][..ridges]
+        total = listen(melody, other)
+        expect total < best or (total == best and found <= other)
       }
     }
   }
@@ -67,7 +69,7 @@ fn expect_best(melody: Tune, ridges: RidgeCount) {
 type FewNotes = List<(Pitch, FewBeats)> where 1 <= it.size <= 5
 type FewBeats = Int where 1 <= it <= 3
 
-test "no allowed delays sound better" (notes: FewNotes, ridges: RidgeCount) {
+test "no allowed delays sound better, or as good and sooner" (notes: FewNotes, ridges: RidgeCount) {
   expect_best(Tune { notes: notes.map(((pitch, beats)) => tune.Note { pitch, beats }) }, ridges)
 }
 
@@ -78,3 +80,9 @@ test "a tune that rocks between two clashing notes is echoed in step" {
 }
 
 test "even a single beat has echoes" { expect best_delays(tune.parse("c4"), 3) == [0, 1, 2] }
+
+test "of delays that tie, the earliest win" {
+  melody = tune.parse("c5 d5 e5 f5 g5 a5")
+  expect listen(melody, [0, 2, 6, 8]) == listen(melody, [0, 4, 8, 12])
+  expect best_delays(melody, 4) == [0, 2, 6, 8]
+}
