@@ -116,8 +116,6 @@ fn all_gaps(shortest: Gap, longest: Gap) -> List<Gaps> {
             == (gaps.are_within(shortest, longest) and gaps.precede(first, second, third))
         }
 
-        invariant are_in_order(all)
-
         all.push(Gaps { first, second, third })
       }
     }

@@ -64,3 +64,11 @@ pub spec fn pitch_on(notes: [Note], beat: Int) -> Pitch? {
   start = before.sum(note => note.beats)
   if start <= beat < start + last.beats { last.pitch } else { pitch_on(before, beat) }
 }
+
+pub proof fn note_is_played(notes: [Note], index: Int, beat: Int) {
+  require 0 <= index < notes.size
+  require 0 <= beat - notes[..index].sum(note => note.beats) < notes[index].beats
+  claim pitch_on(notes, beat) == notes[index].pitch
+
+  if index < notes.size - 1 { note_is_played(notes[..notes.size - 1], index, beat) }
+}

@@ -24,9 +24,35 @@ pub fn Valley.best_for(melody: Tune, ridges: echoes.RidgeCount) -> Valley {
 // The beat on which the last echo ends.
 pub fn Valley.beats(self) -> Int { @delays[@delays.size - 1] + @melody.beats() }
 
+// The sound is one of the tune's notes, which a ridge gives back after its delay and all the notes
+// before it.
+pub spec fn Valley.has_sound(self, sound: Sound) -> Bool {
+  sound.ridge < @delays.size
+    and @melody.notes.get(sound.note) is some(note)
+    and sound.pitch == note.pitch
+    and sound.start
+      == @delays[sound.ridge] + @melody.notes[..sound.note].sum(before => before.beats)
+    and sound.end == sound.start + note.beats
+}
+
 pub fn Valley.sounds_from(self, ridge: Size) -> List<Sound> {
+  claim result.size == @melody.notes.size
+  claim every index, sound in result {
+    sound.ridge == ridge and sound.note == index and @has_sound(sound)
+  }
+
+  claim every sound: Sound {
+    result.count_of(sound) == Int(sound.ridge == ridge and @has_sound(sound))
+  }
+
   var sounds = List<Sound>(), start: Int = @delays[ridge]
   for index, note in @melody.notes {
+    invariant start == @delays[ridge] + @melody.notes[..index].sum(before => before.beats)
+    invariant every sound: Sound {
+      sounds.count_of(sound)
+        == Int(sound.ridge == ridge and sound.note < index and @has_sound(sound))
+    }
+
     sounds.push(Sound { ridge, note: index, pitch: note.pitch, start, end: start + note.beats })
     start += note.beats
   }
@@ -35,14 +61,42 @@ pub fn Valley.sounds_from(self, ridge: Size) -> List<Sound> {
 }
 
 pub fn Valley.sounds(self) -> List<Sound> {
+  // Each note is heard once from each ridge, and nothing else is heard.
+  claim every sound: Sound { result.count_of(sound) == Int(@has_sound(sound)) }
+
   var sounds = List<Sound>()
-  for ridge in 0..@delays.size { sounds.append(@sounds_from(ridge)) }
+  for ridge in 0..@delays.size {
+    invariant every sound: Sound {
+      sounds.count_of(sound) == Int(sound.ridge < ridge and @has_sound(sound))
+    }
+
+    sounds.append(@sounds_from(ridge))
+  }
+
   sounds
 }
 
-pub fn Valley.meetings(self) -> List<Meeting> { meetings_among(@sounds()) }
+pub fn Valley.meetings(self) -> List<Meeting> {
+  // Two notes have one meeting if they're heard from different ridges, overlap and are consonant.
+  // Any others have none.
+  claim every near: Sound, far: Sound {
+    result.count_of(Meeting { near, far })
+      == Int(@has_sound(near) and @has_sound(far) and in_harmony(near, far))
+  }
+
+  meetings_among(@sounds())
+}
 
 spec fn Sound.is_heard_on(self, beat: Int) -> Bool { @start <= beat < @end }
+
+// The pennants go by the same timing as the search for delays: while a sound lasts, its pitch is
+// the one that the search scores.
+pub proof fn sounds_are_scored(valley: Valley, sound: Sound, beat: Int) {
+  require valley.has_sound(sound), sound.is_heard_on(beat)
+  claim tune.pitch_on(valley.melody.notes, beat - valley.delays[sound.ridge]) == sound.pitch
+
+  tune.note_is_played(valley.melody.notes, sound.note, beat - valley.delays[sound.ridge])
+}
 
 fn overlap(a: Sound, b: Sound) -> Bool {
   claim result == any beat: Int { a.is_heard_on(beat) and b.is_heard_on(beat) }
@@ -60,10 +114,13 @@ spec fn in_harmony(near: Sound, far: Sound) -> Bool {
 }
 
 fn meetings_among(sounds: [Sound]) -> List<Meeting> {
-  // Two sounds meet exactly when they're from different ridges, overlap and are consonant.
+  proved require every sound: Sound { sounds.count_of(sound) <= 1 }
+
+  // Two sounds meet once if they're from different ridges, overlap and are consonant, or else
+  // never.
   claim every near: Sound, far: Sound {
-    result.has(Meeting { near, far })
-      == (sounds.has(near) and sounds.has(far) and in_harmony(near, far))
+    result.count_of(Meeting { near, far })
+      == Int(sounds.has(near) and sounds.has(far) and in_harmony(near, far))
   }
 
   // No string is left with no time to span.
@@ -72,16 +129,16 @@ fn meetings_among(sounds: [Sound]) -> List<Meeting> {
   var meetings = List<Meeting>()
   for near_index, near in sounds {
     invariant every a: Sound, b: Sound {
-      meetings.has(Meeting { near: a, far: b })
-        == (sounds[..near_index].has(a) and sounds.has(b) and in_harmony(a, b))
+      meetings.count_of(Meeting { near: a, far: b })
+        == if sounds.has(b) and in_harmony(a, b) { sounds[..near_index].count_of(a) } else { 0 }
     }
 
     spec earlier = meetings
     for far_index, far in sounds {
       invariant every a: Sound, b: Sound {
-        meetings.has(Meeting { near: a, far: b })
-          == (earlier.has(Meeting { near: a, far: b })
-            or (a == near and sounds[..far_index].has(b) and in_harmony(a, b)))
+        meetings.count_of(Meeting { near: a, far: b })
+          == earlier.count_of(Meeting { near: a, far: b })
+            + if a == near and in_harmony(a, b) { sounds[..far_index].count_of(b) } else { 0 }
       }
 
       if near.ridge < far.ridge and overlap(near, far) and harmony.agree(near.pitch, far.pitch) {
