@@ -21,6 +21,22 @@ data Options {
 
 Options is cli.Cli { notes as "NOTE", out as "-o --out FILE", wav as "--wav FILE" }
 
+// Whatever is drawn, played or reported is the best valley for the tune and the ridges asked for.
+claim before picture.draw(found) { is_as_asked(found) }
+claim before audio.wav(found) { is_as_asked(found) }
+claim before print_summary(found) { is_as_asked(found) }
+
+spec fn is_as_asked(found: Valley) -> Bool {
+  any cli.read<Options>(_, _, _, _, _) returned options {
+    any choose_tune(given) returned melody {
+      given.notes == options.notes
+        and given.seed == options.seed
+        and found.melody == melody
+        and echoes.are_best(melody, options.ridges, found.delays)
+    }
+  }
+}
+
 fn choose_tune(options: Options) -> Tune {
   if not options.notes.is_empty() { return tune.parse(options.notes.join(" ")) }
   compose.from_seed(options.seed else Random.below(1 << 32))

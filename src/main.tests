@@ -20,6 +20,26 @@ test "a wrong note is refused with the notes that would do" with scenarios {
   })
 }
 
+test "a wrong length, or a tune that's empty or too long, is refused with the reason"
+    with scenarios {
+  with_tool(() => {
+    for (notes, reason) in [
+      ("c4:0", "the length in \"c4:0\" should be 1 to 48 whole beats"),
+      ("' '", "the tune has no notes"),
+      ("c4:48 e4", "a tune of more than 48 beats couldn't be read from the ridges"),
+    ] {
+      expect run_command(notes) == CommandResult { exit_code: 2, stderr: "valley: {reason}\n" }
+    }
+  })
+}
+
+test "the summary gives the tune, its delays and its strings" with scenarios {
+  with_tool(() => {
+    expect run_command("--seed 1").stderr
+      == "tune: g4:2 c5:3 bb4:3 e4:2 g3:3 e4:3 c4:6\nechoes: 8, 17, 25 beats late\npennants: 20 strings\n"
+  })
+}
+
 test "a seed stands for the notes that it picks" with scenarios {
   with_tool(() => {
     expect run_command("--seed 7") == run_command(compose.from_seed(7).text())

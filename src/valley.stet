@@ -18,6 +18,8 @@ pub fn Meeting.end(self) -> Int { min(@near.end, @far.end) }
 pub data Valley { melody: Tune, delays: List<Size> }
 
 pub fn Valley.best_for(melody: Tune, ridges: echoes.RidgeCount) -> Valley {
+  claim result.melody == melody and echoes.are_best(melody, ridges, result.delays)
+
   Valley { melody, delays: echoes.best_delays(melody, ridges) }
 }
 
