@@ -96,6 +96,15 @@ fn dress(edit page: Sheet, line: [Point], meeting: Meeting, crests: [Stroke], si
 }
 
 pub fn draw(edit page: Sheet, valley: Valley, skylines: [Skyline]) {
+  // Pennants are sewn to the cord of every meeting, and to nothing else.
+  claim before dress(_, line, meeting, _, _) {
+    valley.meetings().has(meeting) and identical(line, cord(skylines, meeting))
+  }
+
+  claim every met in valley.meetings() { dress(meeting: met) called }
+  claim dress.calls.size == valley.meetings().size
+  claim never uses draw_pennant except [dress]
+
   strings = valley.meetings().map(meeting => (meeting, cord(skylines, meeting)))
   page.begin_layer("strings")
   for (_, line) in strings { page.draw(line) }
