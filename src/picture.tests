@@ -1,16 +1,13 @@
 import ./compose
 import ./echoes { RidgeCount }
-import ./sheet { Point, Stroke }
+import ./ink { strokes_of }
+import ./sheet { Point }
 import ./tune
 import ./valley { Sound }
 
-fn Sheet.strokes_of(self, name: Str) -> List<Stroke> {
-  @layers.filter(layer => layer.name == name).flat_map(layer => layer.strokes)
-}
-
 // Reads a crest as a person would, by its summits and the cols between them.
 fn expect_readable(valley: Valley, page: Sheet, index: Size) {
-  [crest] = page.strokes_of("melody-{index + 1}") else panic("the melody isn't one unbroken line")
+  [crest] = strokes_of(page, "melody-{index + 1}") else panic("the melody isn't one unbroken line")
   var summits = List<Point>(), cols = [crest[0]] + List<Point>()
   for i in 1..crest.size - 1 {
     if crest[i - 1].y <= crest[i].y and crest[i].y >= crest[i + 1].y { summits.push(crest[i]) }
@@ -37,7 +34,7 @@ fn expect_readable(valley: Valley, page: Sheet, index: Size) {
 fn expect_hidden(valley: Valley, page: Sheet, index: Size) {
   var rng = random.new(seed_of(valley.melody))
   lines = List.filled_by(index + 1, nearer => Skyline.of(edit rng, valley, nearer).line())
-  for stroke in page.strokes_of("slope-{index + 1}") + page.strokes_of("melody-{index + 1}") {
+  for stroke in strokes_of(page, "slope-{index + 1}") + strokes_of(page, "melody-{index + 1}") {
     for nearer, line in lines {
       for point in stroke {
         if not (line[0].x <= point.x <= line[line.size - 1].x) { continue }
@@ -51,7 +48,7 @@ fn expect_hidden(valley: Valley, page: Sheet, index: Size) {
 // The highest point of a ridge's melody while a sound lasts.
 fn highest_point(valley: Valley, page: Sheet, sound: Sound) -> Point {
   beat = 342.0 / F64(valley.beats())
-  page.strokes_of("melody-{sound.ridge + 1}")[0]
+  strokes_of(page, "melody-{sound.ridge + 1}")[0]
       .filter(point => F64(sound.start) < (point.x - 42.0) / beat < F64(sound.end))
       .max_by(point => point.y)
     else panic("the note has no skyline")
@@ -68,8 +65,8 @@ fn is_on(line: [Point], point: Point) -> Bool {
 
 // Each meeting has one string between the summits of its notes, with pennants sewn to it.
 fn expect_strings(valley: Valley, page: Sheet) {
-  strings = page.strokes_of("strings")
-  pennants = page.strokes_of("pennants")
+  strings = strokes_of(page, "strings")
+  pennants = strokes_of(page, "pennants")
   meetings = valley.meetings()
   expect strings.size == meetings.size
   expect pennants.is_empty() == meetings.is_empty()
@@ -86,7 +83,7 @@ fn expect_cow(valley: Valley, page: Sheet) {
   expect page.layers.count(layer => layer.name == "cow") == 1
   last = valley.sounds().max_by(sound => sound.end) else panic("the valley is silent")
   summit = highest_point(valley, page, last)
-  cow = page.strokes_of("cow").flat_map(stroke => copy stroke)
+  cow = strokes_of(page, "cow").flat_map(stroke => copy stroke)
   middle = max(summit.x, 340.0)
   expect cow.all(point => point.y < summit.y and (point.x - middle).abs() < 16.0)
   expect cow.any(point => point.x < middle) and cow.any(point => point.x > middle)
@@ -116,7 +113,9 @@ test "so do the shortest, longest, flattest and steepest tunes'" {
   expect_rules(tune.parse(notes), each(3, 4))
 }
 
-fn Sheet.ink_of(self, name: Str) -> F64 { @strokes_of(name).sum(stroke => sheet.length_of(stroke)) }
+fn Sheet.ink_of(self, name: Str) -> F64 {
+  strokes_of(self, name).sum(stroke => sheet.length_of(stroke))
+}
 
 test "the brush runs dry with distance" {
   page = draw(Valley.best_for(compose.from_seed(each(0..3)), 4))
@@ -132,14 +131,14 @@ test "a string between a low note and a high one just below it still has a penna
 
 test "a tune that never agrees with its echoes gets no festival" {
   page = draw(Valley.best_for(tune.parse("bb4 d5 e5 f5 a5"), 3))
-  expect page.strokes_of(each("strings", "poles", "pennants", "dancers")).is_empty()
+  expect strokes_of(page, each("strings", "poles", "pennants", "dancers")).is_empty()
 }
 
 test "the sky is behind the ridges" {
   page = draw(Valley.best_for(tune.parse("c6:3"), each(3, 4)))
-  expect not page.strokes_of("sky").is_empty()
-  crest = page.strokes_of("melody-3")[0]
-  for point in page.strokes_of("sky").flat_map(stroke => copy stroke) {
+  expect not strokes_of(page, "sky").is_empty()
+  crest = strokes_of(page, "melody-3")[0]
+  for point in strokes_of(page, "sky").flat_map(stroke => copy stroke) {
     expect point.x < crest[0].x or point.y > skyline.height_at(crest, point.x) - 1e-6
   }
 }
@@ -150,8 +149,8 @@ test "the cow stays clear of the nearest ridge when one note spans most of the p
 
 test "the brush swells on a long note" {
   page = draw(Valley { melody: tune.parse("c5:2 c5:8"), delays: [0, 6, 12] })
-  crest = page.strokes_of("melody-1")[0]
-  ink = page.strokes_of("slope-1").flat_map(stroke => copy stroke)
+  crest = strokes_of(page, "melody-1")[0]
+  ink = strokes_of(page, "slope-1").flat_map(stroke => copy stroke)
 
   // How deep the ink goes, a third of the way through each note, where there's no rib.
   depths = [0.7, 4.7].map(beats => {

@@ -1,0 +1,75 @@
+// Ways for tests to read a sheet from its ink alone. They share no geometry with the drawing.
+import ./compose
+import ./sheet { Point, Sheet, Stroke }
+import ./tune { Tune }
+
+// Some seeds' tunes, and the shortest, longest, flattest, steepest and most festive.
+pub fn sample_tune() -> Tune {
+  tune.parse(
+    each(
+      compose.from_seed(0).text(),
+      compose.from_seed(1).text(),
+      "c4",
+      "c6:48",
+      "c4 ".repeat(48),
+      "c3 c6 ".repeat(24),
+      "c3 c6:46 g3",
+      "c4 e4 g4 ".repeat(16),
+    )
+  )
+}
+
+pub fn strokes_of(page: Sheet, name: Str) -> List<Stroke> {
+  page.layers.filter(layer => layer.name == name).flat_map(layer => layer.strokes)
+}
+
+// The strokes of every layer whose name starts with one of these, such as "slope" for all the
+// slopes.
+pub fn strokes_among(page: Sheet, names: [Str]) -> List<Stroke> {
+  page.layers
+    .filter(layer => names.any(name => layer.name.starts_with(name)))
+    .flat_map(layer => layer.strokes)
+}
+
+// Points all along the strokes, at most half a millimeter apart. A line can cross a shape and have
+// no corner in it.
+pub fn dots(strokes: [Stroke]) -> List<Point> {
+  var found = List<Point>()
+  for stroke in strokes {
+    found.push(stroke[0])
+    for i in 1..stroke.size {
+      steps = 1 + (2.0 * (stroke[i] - stroke[i - 1]).length()).to_int_clamped(0, 10_000)
+      for step in 1..=steps {
+        found.push(stroke[i - 1].mix(stroke[i], F64(step) / F64(steps)))
+      }
+    }
+  }
+
+  found
+}
+
+// Whether the line passes within `reach` of the point.
+pub fn passes(line: [Point], point: Point, reach: F64) -> Bool {
+  for i in 1..line.size {
+    from = line[i - 1]
+    to = line[i]
+    if point.y < min(from.y, to.y) - reach or point.y > max(from.y, to.y) + reach { continue }
+
+    along = (point - from).dot(to - from) / max((to - from).dot(to - from), 1e-18)
+    if (point - from.mix(to, along.clamp(0.0, 1.0))).length() <= reach { return true }
+  }
+
+  false
+}
+
+// Whether the point is inside a convex polygon, and not just on its outline.
+pub fn encloses(polygon: [Point], point: Point) -> Bool {
+  var left = 0, right = 0
+  for i, from in polygon {
+    side = polygon[(i + 1) % polygon.size] - from
+    turn = side.cross(point - from)
+    if turn > 1e-6 { left += 1 } else if turn < -1e-6 { right += 1 }
+  }
+
+  max(left, right) == polygon.size
+}

@@ -1,0 +1,83 @@
+import random
+import ./echoes { RidgeCount }
+import ./ink { dots, encloses, passes, strokes_among, strokes_of }
+import ./picture
+import ./tune { Note, Pitch, Tune }
+
+// A pennant that nothing hides is one stroke, from its string out to a tip and back.
+fn is_whole_pennant(stroke: Stroke, strings: [Stroke]) -> Bool {
+  stroke.size == 3
+    and strings.any(line => passes(line, stroke[0], 1e-6) and passes(line, stroke[2], 1e-6))
+}
+
+// Hangs the one string, if any, that two notes get. With a note between them that agrees with
+// neither, it passes a ridge.
+fn hang_alone(first: Pitch, second: Pitch, passes_ridge: Bool) -> Sheet {
+  pitches: List<Pitch> = if passes_ridge { [first, 11, second] } else { [first, second] }
+  melody = Tune { notes: pitches.map(pitch => Note { pitch, beats: 1 }) }
+  valley = Valley { melody, delays: if passes_ridge { [0, 1, 2] } else { [0, 1, 3] } }
+  var rng = random.new(0), page = Sheet.new()
+  draw(edit page, valley, List.filled_by(3, ridge => Skyline.of(edit rng, valley, ridge)))
+  page
+}
+
+// Reads the pennants of a lone string from its top, as # for a black one and . for a white one.
+fn colors(page: Sheet) -> Text {
+  strokes = strokes_of(page, "pennants")
+  var row = ""
+  for outline in strokes.filter(stroke => is_whole_pennant(stroke, strokes_of(page, "strings"))) {
+    area = (outline[1] - outline[0]).cross(outline[2] - outline[0]).abs() / 2.0
+    filling = strokes.filter(
+      stroke => stroke != outline and encloses(outline, stroke[0].mix(stroke[1], 0.5))
+    )
+    inked = filling.sum(stroke => sheet.length_of(stroke)) * sheet.pen_width
+    row.add(if inked >= area { "#" } else if inked == 0.0 { "." } else { "?" })
+  }
+
+  row
+}
+
+test "every second pennant is black for a third or a sixth, and every fourth for a fourth or a fifth" {
+  passes_ridge = each(false, true)
+  pitches: List<Pitch> = [2, 3, 4, 5, 6, 7, 8, 9, 10, 12, 13, 14, 15, 16]
+  for first in pitches {
+    for second in pitches {
+      page = hang_alone(first, second, passes_ridge)
+      row = colors(page)
+      pattern = match harmony.chord(first, second) {
+        :third_or_sixth => "#."
+        :fourth_or_fifth => "#..."
+        :unison_or_octave => "."
+        :clash => {
+          expect strokes_among(page, ["strings", "poles", "pennants"]).is_empty()
+          continue
+        }
+      }
+
+      expect row == pattern.repeat(row.size)[..row.size]
+
+      // A string is short only when it runs from a low note down to a high one.
+      expect row.size >= if first < second { 1 } else { 8 }
+    }
+  }
+}
+
+// Each stroke starts on a string or comes out from behind an earlier pennant, and stays within a
+// pennant's length of a string. The ink that fills a pennant starts on its straight hem.
+fn expect_only_on_strings(page: Sheet) {
+  strings = strokes_of(page, "strings")
+  strokes = strokes_of(page, "pennants")
+  for i, stroke in strokes {
+    expect strings.any(line => stroke.all(point => passes(line, point, 4.5)))
+    expect strings.any(line => passes(line, stroke[0], sheet.pen_width))
+      or strokes[..i].any(earlier => passes(earlier, stroke[0], sheet.pen_width))
+  }
+}
+
+test "pennants hang on strings, and nowhere else" (melody: Tune, ridges: RidgeCount) {
+  expect_only_on_strings(picture.draw(Valley.best_for(melody, ridges)))
+}
+
+test "they do so for the sample tunes too" {
+  expect_only_on_strings(picture.draw(Valley.best_for(ink.sample_tune(), each(3, 4))))
+}
