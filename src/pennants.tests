@@ -74,10 +74,32 @@ fn expect_only_on_strings(page: Sheet) {
   }
 }
 
-test "pennants hang on strings, and nowhere else" (melody: Tune, ridges: RidgeCount) {
-  expect_only_on_strings(picture.draw(Valley.best_for(melody, ridges)))
+// Neither a slope nor a later pennant shows through a pennant.
+fn expect_opaque(page: Sheet) {
+  strings = strokes_of(page, "strings")
+  var behind = dots(strokes_among(page, ["slope", "sky"]))
+  for stroke in reverse strokes_of(page, "pennants") {
+    if is_whole_pennant(stroke, strings) {
+      expect behind.first_where(
+        point => (point.x - stroke[1].x).abs() < 5.0 and encloses(stroke, point)
+      ) is none
+    }
+
+    behind.append(dots([stroke]))
+  }
 }
 
-test "they do so for the sample tunes too" {
-  expect_only_on_strings(picture.draw(Valley.best_for(ink.sample_tune(), each(3, 4))))
+fn expect_rules(melody: Tune, ridges: RidgeCount) {
+  page = picture.draw(Valley.best_for(melody, ridges))
+  expect_only_on_strings(page)
+  expect_opaque(page)
 }
+
+test "pennants hang only on strings, and hide what's behind them" (
+  melody: Tune,
+  ridges: RidgeCount,
+) {
+  expect_rules(melody, ridges)
+}
+
+test "they do so for the sample tunes too" { expect_rules(ink.sample_tune(), each(3, 4)) }

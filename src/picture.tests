@@ -1,6 +1,6 @@
 import ./compose
 import ./echoes { RidgeCount }
-import ./ink { strokes_of }
+import ./ink { dots, strokes_of }
 import ./sheet { Point }
 import ./tune
 import ./valley { Sound }
@@ -30,13 +30,23 @@ fn expect_readable(valley: Valley, page: Sheet, index: Size) {
   }
 }
 
-// Nothing of a ridge is above its own skyline, or below that of a nearer one, flanks included.
-fn expect_hidden(valley: Valley, page: Sheet, index: Size) {
+// Nothing of a ridge is above its own skyline, and nothing of a farther one or of the sky is below
+// it, flanks included.
+fn expect_hidden(valley: Valley, page: Sheet) {
   var rng = random.new(seed_of(valley.melody))
-  lines = List.filled_by(index + 1, nearer => Skyline.of(edit rng, valley, nearer).line())
-  for stroke in strokes_of(page, "slope-{index + 1}") + strokes_of(page, "melody-{index + 1}") {
-    for nearer, line in lines {
-      for point in stroke {
+  ridges = valley.delays.size
+  lines = List.filled_by(ridges, index => Skyline.of(edit rng, valley, index).line())
+  for index in 0..=ridges {
+    points = dots(
+      if index == ridges {
+        strokes_of(page, "sky")
+      } else {
+        strokes_of(page, "slope-{index + 1}") + strokes_of(page, "melody-{index + 1}")
+      }
+    )
+    expect not points.is_empty()
+    for nearer, line in lines.first_items(index + 1) {
+      for point in points {
         if not (line[0].x <= point.x <= line[line.size - 1].x) { continue }
         above = point.y - skyline.height_at(line, point.x)
         expect if nearer == index { above < 1e-6 } else { above > -1e-6 }
@@ -95,10 +105,8 @@ fn expect_rules(melody: Tune, ridges: RidgeCount) {
   page = draw(valley)
   expect_strings(valley, page)
   expect_cow(valley, page)
-  for index in 0..ridges {
-    expect_readable(valley, page, index)
-    expect_hidden(valley, page, index)
-  }
+  expect_hidden(valley, page)
+  for index in 0..ridges { expect_readable(valley, page, index) }
 }
 
 test "any tune's picture keeps the rules" (melody: Tune, ridges: RidgeCount) {

@@ -17,6 +17,14 @@ test "a cover hides what's drawn after it, and not before" {
   expect sheet.ends() == [(20.0, 90.0), (20.0, 40.0), (60.0, 90.0)]
 }
 
+test "a solid is outlined and hides what's drawn after it" {
+  var sheet = blank()
+  sheet.draw_solid(rectangle(40.0, 40.0, 60.0, 60.0))
+  sheet.draw([vec2(20.0, 50.0), vec2(90.0, 50.0)])
+  expect length_of(sheet.layers[0].strokes[0]) == 80.0
+  expect sheet.ends()[1..] == [(20.0, 40.0), (60.0, 90.0)]
+}
+
 test "a line shows in the gap between two peaks, and is cut where it runs through corners" {
   var sheet = blank()
   sheet.cover([
