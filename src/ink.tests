@@ -3,7 +3,7 @@ import ./compose
 import ./sheet { Point, Sheet, Stroke }
 import ./tune { Tune }
 
-// Some seeds' tunes, and the shortest, longest, flattest, steepest and most festive.
+// Some seeds' tunes, and the shortest, longest, flattest, steepest and one very festive.
 pub fn sample_tune() -> Tune {
   tune.parse(
     each(

@@ -28,6 +28,14 @@ fn expect_readable(valley: Valley, page: Sheet, index: Size) {
       if note.pitch > other.pitch { expect summits[i].y > summits[j].y + 2.0 }
     }
   }
+
+  // Each harmonic is the same step higher than the last, so that a leap can be told from a step.
+  if notes.find_where(note => note.pitch != notes[0].pitch) is some(j) {
+    step = (summits[j].y - summits[0].y) / F64(notes[j].pitch - notes[0].pitch)
+    for i, note in notes {
+      expect (summits[i].y - summits[0].y).is_near(step * F64(note.pitch - notes[0].pitch), 1e-6)
+    }
+  }
 }
 
 // Nothing of a ridge is above its own skyline, and nothing of a farther one or of the sky is below
@@ -77,6 +85,7 @@ fn is_on(line: [Point], point: Point) -> Bool {
 fn expect_strings(valley: Valley, page: Sheet) {
   strings = strokes_of(page, "strings")
   pennants = strokes_of(page, "pennants")
+  poles = strokes_of(page, "poles")
   meetings = valley.meetings()
   expect strings.size == meetings.size
   expect pennants.is_empty() == meetings.is_empty()
@@ -85,7 +94,10 @@ fn expect_strings(valley: Valley, page: Sheet) {
     pole = strings[i][strings[i].size - 1] - highest_point(valley, page, meeting.near)
     expect pole.x.abs() < 1e-6 and pole.y.is_near(4.0, 1e-6)
     expect pennants.any(stroke => is_on(strings[i], stroke[0]))
+    expect poles.any(stroke => is_on(stroke, strings[i][strings[i].size - 1]))
   }
+
+  expect poles.size == Set.of(meetings.map(meeting => (meeting.near.ridge, meeting.near.note))).size
 }
 
 // There's one cow's worth of ink, and its middle is under the last note that's heard.
@@ -98,6 +110,30 @@ fn expect_cow(valley: Valley, page: Sheet) {
   expect cow.all(point => point.y < summit.y and (point.x - middle).abs() < 16.0)
   expect cow.any(point => point.x < middle) and cow.any(point => point.x > middle)
   expect F64(last.start) < (middle - 42.0) / 342.0 * F64(valley.beats()) < F64(last.end)
+
+  rings = dots(strokes_of(page, "last-echo"))
+  top = cow.map(point => point.y).max_by(y => y) else panic("there's no cow")
+  expect not rings.is_empty()
+  expect rings.all(point => top < point.y < summit.y and (point.x - middle).abs() < 10.0)
+}
+
+// A head is the only round stroke that a dancer has.
+fn dancers_in(page: Sheet) -> Int {
+  strokes_of(page, "dancers").count(stroke => {
+    across = stroke.map(point => (point - stroke[0]).length()).max_by(length => length) else 0.0
+    stroke.size > 10 and sheet.length_of(stroke).is_near(3.1 * across, 0.1)
+  })
+}
+
+// The pen stays inside the margins, and leaves nine tenths of the paper white.
+fn expect_plottable(page: Sheet) {
+  strokes = page.layers.flat_map(layer => layer.strokes)
+  for stroke in strokes {
+    expect stroke.size >= 2
+    expect stroke.all(point => 11.999 < point.x < 408.001 and 11.999 < point.y < 285.001)
+  }
+
+  expect strokes.sum(stroke => sheet.length_of(stroke)) * 0.25 < 0.1 * 420.0 * 297.0
 }
 
 fn expect_rules(melody: Tune, ridges: RidgeCount) {
@@ -105,6 +141,8 @@ fn expect_rules(melody: Tune, ridges: RidgeCount) {
   page = draw(valley)
   expect_strings(valley, page)
   expect_cow(valley, page)
+  expect_plottable(page)
+  expect dancers_in(page) == min((strokes_of(page, "strings").size + 1) / 2, 13)
   expect_hidden(valley, page)
   for index in 0..ridges { expect_readable(valley, page, index) }
 }
@@ -119,6 +157,27 @@ test "so do the shortest, longest, flattest and steepest tunes'" {
   notes =
     each("c4", "c6:48", "c4 ".repeat(48), "c3 c6 ".repeat(24), "c3 c6:46 g3", "c5 d5 ".repeat(24))
   expect_rules(tune.parse(notes), each(3, 4))
+}
+
+test "so does a very festive tune's, which takes a lot of ink" {
+  expect_rules(tune.parse("c4 e4 g4 ".repeat(16)), each(3, 4))
+}
+
+test "a dancer comes for every two strings, until there are 13" {
+  for (notes, strings, dancers) in [("c4", 0, 0), ("c4:2", 3, 2), ("c4 ".repeat(48), 107, 13)] {
+    page = draw(Valley.best_for(tune.parse(notes), 4))
+    expect (strokes_of(page, "strings").size, dancers_in(page)) == (strings, dancers)
+  }
+}
+
+test "a tiny player stands at the bottom, with a very long horn" {
+  ink = dots(strokes_of(draw(Valley.best_for(compose.from_seed(0), 4)), "player"))
+  xs = ink.map(point => point.x).sorted_by(x => x)
+  ys = ink.map(point => point.y).sorted_by(y => y)
+  height = ys[ys.size - 1] - ys[0]
+  expect 10.0 < height < 20.0 and ys[ys.size - 1] < 45.0
+  expect xs[xs.size - 1] - xs[0] > 4.0 * height
+  for i in 1..xs.size { expect xs[i] - xs[i - 1] < 1.0 }
 }
 
 fn Sheet.ink_of(self, name: Str) -> F64 {
