@@ -38,16 +38,25 @@ fn point_along(line: [Point], distance: F64) -> Point {
   line[line.size - 1]
 }
 
-// A pennant is sewn to the cord from one point to another, and flies from its lower side.
-fn draw_pennant(edit page: Sheet, from: Point, to: Point, side: F64, is_inked: Bool) {
+// A pennant is sewn to the cord `at` some way along it, and flies from its lower side.
+fn pennant_at(line: [Point], at: F64, size: F64) -> Stroke {
+  sags_right = (line[line.size - 1] - line[0]).cross(line[line.size / 2] - line[0]) > 0.0
+  side = if sags_right { -1.0 } else { 1.0 }
+  from = point_along(line, at)
+  to = point_along(line, at + size)
   hem = to - from
   tip = from.mix(to, 0.5) + vec2(hem.y, -hem.x) * side * 1.1 + vec2(0.0, -0.4 * hem.length())
+  [from, tip, to]
+}
+
+fn draw_pennant(edit page: Sheet, outline: [Point], is_inked: Bool) {
+  [from, tip, to] = outline else panic("a pennant has three corners")
   if is_inked {
     for i in 1..9 { page.draw([from.mix(to, F64(i) / 9.0), tip]) }
   }
 
-  page.draw([from, tip, to])
-  page.cover([from, tip, to])
+  page.draw(outline)
+  page.cover(outline)
 }
 
 // The sweeter the chord, the more of its pennants are inked in.
@@ -79,19 +88,32 @@ fn places(line: [Point], crests: [Stroke], size: F64, spacing: F64) -> List<F64>
   if free.is_empty() { [(length - size) / 2.0] } else { free }
 }
 
+// Where a pennant would be seen whole, away from the skylines if there's such a place.
+fn open_place(page: Sheet, line: [Point], crests: [Stroke], size: F64) -> F64? {
+  var open = List<F64>(), at = 0.0
+  while at + size < sheet.length_of(line) {
+    if page.shows_whole(pennant_at(line, at, size)) { open.push(at) }
+    at += sheet.pen_width
+  }
+
+  open.first_where(place => not is_crowding(crests, point_along(line, place)))
+    else open.get(open.size / 2)
+}
+
 fn dress(edit page: Sheet, line: [Point], meeting: Meeting, crests: [Stroke], size: F64) {
   chord = harmony.chord(meeting.near.pitch, meeting.far.pitch)
-  sags_right = (line[line.size - 1] - line[0]).cross(line[line.size / 2] - line[0]) > 0.0
-  side = if sags_right { -1.0 } else { 1.0 }
   spacing = size * if passes_a_ridge(meeting) { 2.0 } else { 1.35 }
-  for position, at in places(line, crests, size, spacing) {
-    draw_pennant(
-      edit page,
-      point_along(line, at),
-      point_along(line, at + size),
-      side,
-      is_inked(chord, position),
-    )
+  var starts = places(line, crests, size, spacing)
+
+  // A string that runs close behind another could have all its pennants hidden, and look bare.
+  if not starts.any(at => page.shows_whole(pennant_at(line, at, size)))
+      and open_place(page, line, crests, size) is some(open) {
+    starts.retain(at => (at - open).abs() >= spacing)
+    starts.insert(starts.count(at => at < open), open)
+  }
+
+  for position, at in starts {
+    draw_pennant(edit page, pennant_at(line, at, size), is_inked(chord, position))
   }
 }
 

@@ -89,13 +89,21 @@ fn expect_opaque(page: Sheet) {
   }
 }
 
+fn expect_none_bare(page: Sheet) {
+  strokes = strokes_of(page, "pennants")
+  for line in strokes_of(page, "strings") {
+    expect strokes.any(stroke => is_whole_pennant(stroke, [line]))
+  }
+}
+
 fn expect_rules(melody: Tune, ridges: RidgeCount) {
   page = picture.draw(Valley.best_for(melody, ridges))
   expect_only_on_strings(page)
+  expect_none_bare(page)
   expect_opaque(page)
 }
 
-test "pennants hang only on strings, and hide what's behind them" (
+test "pennants hang on every string and nowhere else, and hide what's behind them" (
   melody: Tune,
   ridges: RidgeCount,
 ) {
@@ -103,3 +111,8 @@ test "pennants hang only on strings, and hide what's behind them" (
 }
 
 test "they do so for the sample tunes too" { expect_rules(ink.sample_tune(), each(3, 4)) }
+
+test "a string that runs close behind another still shows a whole pennant" {
+  melody = tune.parse(each("c3 e5:2 c5:14 c6:14", "e5:6 g4 g5:6", "c6:9 g4 g3 c5:10 c5:2 c4:2"))
+  expect_rules(melody, 4)
+}

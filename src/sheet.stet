@@ -52,6 +52,19 @@ pub fn Sheet.draw(edit self, line: [Point]) {
 
   if line.size < 2 { return }
 
+  var pieces = @visible_parts(line)
+
+  // A shorter piece would only leave a blot.
+  pieces.retain(piece => length_of(piece) >= pen_width / 2.0)
+  @layers[@layers.size - 1].strokes.append(pieces)
+}
+
+// Whether a line would be drawn just as it is, with nothing hiding or cutting it.
+pub fn Sheet.shows_whole(self, line: [Point]) -> Bool {
+  @visible_parts(line) is [part] and part == line
+}
+
+fn Sheet.visible_parts(self, line: [Point]) -> List<Stroke> {
   bounds = bounds_of(line)
   var pieces: List<Stroke> = [copy line]
   for cover in @covers {
@@ -65,9 +78,7 @@ pub fn Sheet.draw(edit self, line: [Point]) {
     pieces = pieces.flat_map(piece => parts_outside(piece, edges))
   }
 
-  // A shorter piece would only leave a blot.
-  pieces.retain(piece => length_of(piece) >= pen_width / 2.0)
-  @layers[@layers.size - 1].strokes.append(pieces)
+  pieces
 }
 
 // Draws lines, but keeps them out of a polygon.
