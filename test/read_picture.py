@@ -1,7 +1,9 @@
 #!/usr/bin/env python3
 """Reads the built program's files as a plotter and a musician would, sharing none of its code."""
+import cmath
 import math
 import os
+import struct
 import subprocess
 import wave
 import xml.etree.ElementTree as xml
@@ -26,9 +28,12 @@ def plot(text):
     """Returns each layer's strokes, having checked that one black pen can draw them."""
     root = xml.fromstring(text)
     assert (root.get("fill"), root.get("stroke")) == ("none", "black")
+    assert (root.get("width"), root.get("height")) == ("420mm", "297mm")
+    assert (root.get("viewBox"), root.get("stroke-width")) == ("0 0 420 297", "0.25")
     layers, ink = {}, 0
     for group in root:
         assert group.tag == SVG + "g" and group.keys() == ["id"]
+        assert group.get("id") not in layers
         strokes = layers[group.get("id")] = []
         for line in group:
             assert line.tag == SVG + "polyline" and line.keys() == ["points"]
@@ -45,6 +50,30 @@ def agree(a, b):
     while ratio >= 2:
         ratio /= 2
     return ratio in CONSONANCES
+
+
+def strength(samples, hertz):
+    turn = -1j * math.tau * hertz / 22050
+    return abs(sum(level * cmath.exp(turn * i) for i, level in enumerate(samples))) / len(samples)
+
+
+def listen(arguments):
+    """Hears each note of each ridge in the saved sound, on a horn in F, at 0.3 seconds a beat."""
+    _, notes, delays = run(arguments)
+    pitches = [pitch for pitch, length in notes for _ in range(length)]
+    with wave.open("valley.wav") as sound:
+        assert (sound.getnchannels(), sound.getsampwidth(), sound.getframerate()) == (1, 2, 22050)
+        samples = struct.unpack(f"<{sound.getnframes()}h", sound.readframes(sound.getnframes()))
+
+    for beat in range(delays[-1] + len(pitches) + 1):
+        playing = {pitches[beat - delay] for delay in delays if 0 <= beat - delay < len(pitches)}
+        middle = samples[beat * 6615 + 1500 : beat * 6615 + 5300]
+        for pitch in HARMONICS.values():
+            heard = strength(middle, 43.654 * pitch)
+            if pitch in playing:
+                assert heard > 800, (beat, pitch, heard)
+            elif all(pitch % lower for lower in playing):  # It isn't an overtone either.
+                assert heard < 300, (beat, pitch, heard)
 
 
 def check(arguments):
@@ -94,3 +123,6 @@ for arguments in [
     for ridges in (3, 4):
         print(arguments, ridges)
         check(f"{arguments} --ridges {ridges}")
+
+listen("g4:2 c5:2 e5:4 d5:2 g4:3 e4:3 c5:6")
+listen(" ".join(HARMONICS) + " --ridges 3")
