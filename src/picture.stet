@@ -1,5 +1,6 @@
 // Puts the picture together, from the front of the valley to the back.
 import random
+import ./figures
 import ./meadow
 import ./pennants
 import ./ridge
@@ -18,6 +19,12 @@ fn seed_of(melody: Tune) -> u64 {
 }
 
 pub fn draw(valley: Valley) -> Sheet {
+  // One cow is drawn, and the last echo comes down on the spot where she stands.
+  claim figures.cow.calls.size == 1 and figures.arriving_echo.calls.size == 1
+  claim before figures.arriving_echo(_, under) {
+    any figures.cow(_, spot) returned _ { identical(spot, under) }
+  }
+
   var rng = random.new(seed_of(valley.melody)), page = Sheet.new()
   skylines = List.filled_by(valley.delays.size, index => Skyline.of(edit rng, valley, index))
 
