@@ -1,4 +1,5 @@
 // Ways for tests to read a sheet from its ink alone. They share no geometry with the drawing.
+import vectors { vec2 }
 import ./compose
 import ./sheet { Point, Sheet, Stroke }
 import ./tune { Tune }
@@ -72,4 +73,11 @@ pub fn encloses(polygon: [Point], point: Point) -> Bool {
   }
 
   max(left, right) == polygon.size
+}
+
+// Whether a short line that's drawn now, at this point, leaves no ink.
+pub fn is_hidden(take page: Sheet, point: Point) -> Bool {
+  page.begin_layer("probe")
+  page.draw([point, point + vec2(0.3, 0.0)])
+  strokes_of(page, "probe").is_empty()
 }

@@ -1,4 +1,5 @@
 import random
+import ./compose
 import ./echoes { RidgeCount }
 import ./ink { dots, encloses, passes, strokes_among, strokes_of }
 import ./picture
@@ -115,4 +116,13 @@ test "they do so for the sample tunes too" { expect_rules(ink.sample_tune(), eac
 test "a string that runs close behind another still shows a whole pennant" {
   melody = tune.parse(each("c3 e5:2 c5:14 c6:14", "e5:6 g4 g5:6", "c6:9 g4 g3 c5:10 c5:2 c4:2"))
   expect_rules(melody, 4)
+}
+
+test "pennants keep off the skylines, so that the tune stays readable" {
+  page = picture.draw(Valley.best_for(compose.from_seed(each(0..3)), 4))
+  strings = strokes_of(page, "strings")
+  crests = strokes_among(page, ["melody"])
+  for outline in strokes_of(page, "pennants").filter(stroke => is_whole_pennant(stroke, strings)) {
+    expect not crests.any(crest => passes(crest, outline[0], 1.0))
+  }
 }
