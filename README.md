@@ -26,18 +26,33 @@ beats, and by at least one. All such delays are tried. On each beat, each two ri
 third or a sixth, 2 for a fourth or a fifth, 1 for a unison or an octave, and -4 for anything else.
 
 ## What's proved, and what's tested
-Proved:
-- Two notes agree exactly when their interval is a consonance of just intonation, give or take
-  octaves, and only those intervals add to the score.
-- Of all the gaps between echoes in the range that's searched, none scores higher than those chosen.
-  The range, the adding up of the score and the turning of gaps into delays are only tested, against
-  a model that listens beat by beat.
-- Among the notes that are heard, two meet exactly when they're from different ridges, overlap and
-  agree. Timing those notes, and drawing one string for each meeting, are only tested.
+Proved, for every tune, of the runs that finish:
+- **Harmony.** Two notes agree exactly when their interval is a consonance of just intonation, give
+  or take octaves, and each interval scores as above.
+- **Delays.** The delays are allowed, and no others that are allowed score more, counted beat by
+  beat from the tune's notes. Of those that tie, the earliest win.
+- **The command** hands just that valley, with the ridges that were asked for, to the drawing, the
+  sound and the summary. Reading the notes, picking them from a seed and writing out the results are
+  only tested.
+- **Meetings.** Each ridge gives back each note once, after its delay and the notes before it. Two
+  notes have one meeting if they're from different ridges, overlap and agree, and otherwise none.
+- **Pennants.** The code that sews pennants is run once for each meeting, on that meeting's cord, and
+  on no other.
+- **The cow** is drawn once, and the last echo's rings once, at the same spot.
 
-Tested, on generated and extreme tunes: the tune can be read back from every ridge, no line of a
-ridge shows through a nearer one, and the cow is under the last note. Tested on chosen tunes: the
-brush swells and dries, the SVG has only strokes and stays nine tenths white, a tune always gives
-the same picture, and the sound has the right pitches at the right times.
+The proofs stop there: none is about where ink lands on the paper. That's tested, on generated and
+extreme tunes:
+- The tune can be read back from every ridge, and each ridge is shifted by its delay.
+- Each meeting has one string between its notes' summits. Each string shows a whole pennant, and no
+  pennant is off a string.
+- No slope and nothing in the sky shows through a nearer ridge, the meadow, the cow or a whole
+  pennant.
+- The cow and the rings are under the last note, and there are as many dancers as the strings call for.
+- All ink is inside the margins, and nine tenths of the paper stay white.
 
-Checked at run time: the sound never clips.
+Tested on chosen tunes: which pennants are black, pennants keep off the skylines, the brush swells
+and dries, the player is tiny and the horn long, a tune always gives the same picture, and a seed
+the same tune. A script reads the saved files with none of the program's code. It finds only strokes
+for one black pen, the tune and the strings in the SVG, and each note at its time in the WAV.
+
+Checked at run time: a tune has 1 to 48 beats, and the sound never clips.
