@@ -19,6 +19,10 @@ fn seed_of(melody: Tune) -> u64 {
 }
 
 pub fn draw(valley: Valley) -> Sheet {
+  // The pennants are hung once, for this valley's meetings.
+  claim pennants.draw.calls.size == 1
+  claim before pennants.draw(_, dressed, _) { dressed == valley }
+
   // One cow is drawn, and the last echo comes down on the spot where she stands.
   claim figures.cow.calls.size == 1 and figures.arriving_echo.calls.size == 1
   claim before figures.arriving_echo(_, under) {
