@@ -9,3 +9,10 @@ code=0
 "$PROGRAM" d4 > out 2> err || code=$?
 test "$code" = 2
 test ! -s out
+
+# The sound doesn't replace a picture that was printed into the same file.
+"$PROGRAM" c4 e4 > picture 2> err
+code=0
+"$PROGRAM" c4 e4 --wav both > both 2> err || code=$?
+cmp picture both
+test "$code" = 1
