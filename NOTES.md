@@ -33,6 +33,7 @@
 - Note names can be in either case. There are no rests.
 - There is one dancer for every two strings, rounded up, and at most 13.
 - The horn is in F, and a beat lasts 0.3 seconds.
-- If `--wav` names the picture's file, the picture is kept and the command fails.
+- If `--wav` names the file or stream that the picture is saved or printed to, the picture is kept
+  and the command fails.
 - The SVG's groups are named (`melody-1`, `slope-1`, `strings`, `pennants`, `cow` and so on), so that a
   plotter can draw them one at a time.

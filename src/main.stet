@@ -48,12 +48,19 @@ SameFile is Shown {
   fn text(self) -> LogLine { "--wav names the picture's file, so the sound wasn't saved" }
 }
 
-fn save(found: Valley, picture_path: Path?, sound_path: Path?) {
-  io.save_or_print(picture_path, add => add(svg.encode(picture.draw(found))))
+// A picture that has no path is printed, and the shell may have sent that to the sound's file.
+fn is_one_file(picture_path: Path?, sound_path: Path?) -> Bool {
+  sound_path is some(path) and io.is_same_file(picture_path else "/dev/stdout", path)
+}
 
-  path = sound_path else return
-  if picture_path is some(saved) and io.is_same_file(saved, path) { fail SameFile {} }
-  io.save_or_print(path, add => add(audio.wav(found)))
+fn save(found: Valley, picture_path: Path?, sound_path: Path?) {
+  // Saving replaces an old file and makes a new one, so two names can match just before or just
+  // after.
+  was_one_file = is_one_file(picture_path, sound_path)
+  io.save_or_print(picture_path, add => add(svg.encode(picture.draw(found))))
+  if was_one_file or is_one_file(picture_path, sound_path) { fail SameFile {} }
+
+  if sound_path is some(path) { io.save_or_print(path, add => add(audio.wav(found))) }
 }
 
 fn print_summary(found: Valley) {
