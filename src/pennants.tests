@@ -126,3 +126,11 @@ test "pennants keep off the skylines, so that the tune stays readable" {
     expect not crests.any(crest => passes(crest, outline[0], 1.0))
   }
 }
+
+test "no pennant lies across the steep side of a short, high note" {
+  page = picture.draw(Valley.best_for(compose.from_seed(494), 3))
+  crests = strokes_among(page, ["melody"])
+  for point in dots(strokes_of(page, "pennants")) {
+    expect not crests.any(crest => passes(crest, point, sheet.pen_width))
+  }
+}
