@@ -97,14 +97,48 @@ fn expect_none_bare(page: Sheet) {
   }
 }
 
+// Whether the point is on a pennant's outline, or in the ink that fills it.
+fn is_part_of(outline: Stroke, point: Point) -> Bool {
+  encloses(outline, point) or passes(outline + [outline[0]], point, 1e-6)
+}
+
+// The part of a crest that's above or below a pennant which has a corner at x.
+fn stretch_around(crest: [Point], x: F64) -> [Point] {
+  first = crest.partition_point(point => point.x < x - 6.0)
+  end = crest.partition_point(point => point.x < x + 6.0)
+  crest[max(first - 1, 0)..min(end + 1, crest.size)]
+}
+
+// No ink of a pennant touches a melody, unless that's the only whole pennant that its string has.
+fn expect_off_skylines(page: Sheet) {
+  strokes = strokes_of(page, "pennants")
+  crests = strokes_among(page, ["melody"])
+  var only_ones = List<Stroke>()
+  for line in strokes_of(page, "strings") {
+    whole = strokes.filter(stroke => is_whole_pennant(stroke, [line]))
+    if whole.size == 1 { only_ones.append(whole) }
+  }
+
+  for stroke in strokes {
+    for crest in crests {
+      stretch = stretch_around(crest, stroke[0].x)
+      expect dots([stroke]).first_where(
+        point => passes(stretch, point, sheet.pen_width)
+          and not only_ones.any(outline => is_part_of(outline, point))
+      ) is none
+    }
+  }
+}
+
 fn expect_rules(melody: Tune, ridges: RidgeCount) {
   page = picture.draw(Valley.best_for(melody, ridges))
   expect_only_on_strings(page)
   expect_none_bare(page)
   expect_opaque(page)
+  expect_off_skylines(page)
 }
 
-test "pennants hang on every string and nowhere else, and hide what's behind them" (
+test "pennants hang on every string and nowhere else, off the skylines, and hide what's behind them" (
   melody: Tune,
   ridges: RidgeCount,
 ) {
