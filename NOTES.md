@@ -27,7 +27,7 @@
 ## Other rules
 - Of delays that score the same, the earliest win: the first echo decides, then the second, and so on.
 - Every two ridges count alike in the score, however faint they sound.
-- Every string shows at least one whole pennant, even if that has to be close to a skyline.
+- Every string shows at least one whole pennant, even if that has to touch a skyline.
 - A pennant hides the slopes and the pennants behind it, but never a melody or a string.
 - A seed only picks the notes, so it can't be given along with them. The brushwork comes from the tune.
 - Note names can be in either case. There are no rests.

@@ -45,14 +45,16 @@ extreme tunes:
 - The tune can be read back from every ridge, and each ridge is shifted by its delay.
 - Each meeting has one string between its notes' summits. Each string shows a whole pennant, and no
   pennant is off a string.
+- No pennant touches a melody, unless it's the only whole one on its string.
 - No slope and nothing in the sky shows through a nearer ridge, the meadow, the cow or a whole
   pennant.
 - The cow and the rings are under the last note, and there are as many dancers as the strings call for.
 - All ink is inside the margins, and nine tenths of the paper stay white.
 
-Tested on chosen tunes: which pennants are black, pennants keep off the skylines, the brush swells
-and dries, the player is tiny and the horn long, a tune always gives the same picture, and a seed
-the same tune. A script reads the saved files with none of the program's code. It finds only strokes
-for one black pen, the tune and the strings in the SVG, and each note at its time in the WAV.
+Tested on chosen tunes: which pennants are black, the brush swells and dries, the player is tiny and
+the horn long, a tune always gives the same picture, and a seed the same tune. A script reads the
+saved files with none of the program's code. It finds only strokes for one black pen, the tune and
+the strings in the SVG, and each note at its time in the WAV. Another checks that the sound never
+replaces or joins the picture, through names, links, redirections and pipes.
 
 Checked at run time: a tune has 1 to 48 beats, and the sound never clips.

@@ -68,27 +68,35 @@ fn is_inked(chord: harmony.Chord, position: Int) -> Bool {
   }
 }
 
-// Whether a pennant here would crowd a skyline, and make the tune hard to read.
-fn is_crowding(crests: [Stroke], point: Point) -> Bool {
-  crests.any(
-    crest => crest[0].x <= point.x <= crest[crest.size - 1].x
-      and -5.0 < point.y - skyline.height_at(crest, point.x) < 4.5
-  )
+fn touches_any(crests: [Stroke], pennant: [Point]) -> Bool {
+  crests.any(crest => skyline.comes_near(crest, pennant))
 }
 
-// How far along the cord each pennant starts. However short it is, a string gets at least one.
+// Whether a pennant would touch a skyline, or hang just over or under one, and make the tune hard
+// to read.
+fn is_crowding(crests: [Stroke], pennant: [Point]) -> Bool {
+  corner = pennant[0]
+  touches_any(crests, pennant)
+    or crests.any(
+      crest => crest[0].x <= corner.x <= crest[crest.size - 1].x
+        and -5.0 < corner.y - skyline.height_at(crest, corner.x) < 4.5
+    )
+}
+
+// How far along the cord each pennant starts.
 fn places(line: [Point], crests: [Stroke], size: F64, spacing: F64) -> List<F64> {
   length = sheet.length_of(line)
   var free = List<F64>(), at = min(7.0, 0.25 * length)
   while at + size < length - 1.5 {
-    if not is_crowding(crests, point_along(line, at)) { free.push(at) }
+    if not is_crowding(crests, pennant_at(line, at, size)) { free.push(at) }
     at += spacing
   }
 
-  if free.is_empty() { [(length - size) / 2.0] } else { free }
+  free
 }
 
-// Where a pennant would be seen whole, away from the skylines if there's such a place.
+// Where a pennant would be seen whole: well away from the skylines if there's such a place, or else
+// at least off them.
 fn open_place(page: Sheet, line: [Point], crests: [Stroke], size: F64) -> F64? {
   var open = List<F64>(), at = 0.0
   while at + size < sheet.length_of(line) {
@@ -96,7 +104,9 @@ fn open_place(page: Sheet, line: [Point], crests: [Stroke], size: F64) -> F64? {
     at += sheet.pen_width
   }
 
-  open.first_where(place => not is_crowding(crests, point_along(line, place)))
+  clear = open.filter(place => not touches_any(crests, pennant_at(line, place, size)))
+  clear.first_where(place => not is_crowding(crests, pennant_at(line, place, size)))
+    else clear.get(clear.size / 2)
     else open.get(open.size / 2)
 }
 
@@ -105,7 +115,7 @@ fn dress(edit page: Sheet, line: [Point], meeting: Meeting, crests: [Stroke], si
   spacing = size * if passes_a_ridge(meeting) { 2.0 } else { 1.35 }
   var starts = places(line, crests, size, spacing)
 
-  // A string that runs close behind another could have all its pennants hidden, and look bare.
+  // A string could look bare if it's short, follows a skyline or runs close behind another.
   if not starts.any(at => page.shows_whole(pennant_at(line, at, size)))
       and open_place(page, line, crests, size) is some(open) {
     starts.retain(at => (at - open).abs() >= spacing)

@@ -14,7 +14,7 @@ pub type Point = Vec2<F64>
 pub type Stroke = List<Point>
 pub data Layer { name: Text, strokes: List<Stroke> }
 
-data Bounds { low: Point, high: Point }
+pub data Bounds { low: Point, high: Point }
 data Edge { from: Point, to: Point }
 data Cover { edges: List<Edge>, bounds: Bounds }
 
@@ -110,7 +110,7 @@ pub fn length_of(line: [Point]) -> F64 {
   length
 }
 
-fn bounds_of(points: [Point]) -> Bounds {
+pub fn bounds_of(points: [Point]) -> Bounds {
   var low = points[0], high = points[0]
   for point in points {
     low = low.min(point)

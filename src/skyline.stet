@@ -125,6 +125,21 @@ pub fn height_at(line: [Point], x: F64) -> F64 {
   from.mix(line[next], (x - from.x) / (line[next].x - from.x)).y
 }
 
+// Whether a line that runs from left to right enters the box around a shape, or passes so close
+// that their ink would run together.
+pub fn comes_near(line: [Point], shape: [Point]) -> Bool {
+  reach = 2.0 * sheet.pen_width
+  box = sheet.bounds_of(shape)
+  left = max(box.low.x - reach, line[0].x)
+  right = min(box.high.x + reach, line[line.size - 1].x)
+  if left > right { return false }
+
+  first = line.partition_point(point => point.x < left)
+  end = line.partition_point(point => point.x <= right)
+  heights = line[first..end].map(point => point.y) + [height_at(line, left), height_at(line, right)]
+  heights.any(y => y >= box.low.y - reach) and heights.any(y => y <= box.high.y + reach)
+}
+
 // The polygon between a line that runs from left to right and the top of the paper.
 pub fn sky_above(line: [Point]) -> Stroke {
   line + [vec2(line[line.size - 1].x, sheet.paper_height), vec2(line[0].x, sheet.paper_height)]
