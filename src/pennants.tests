@@ -168,3 +168,11 @@ test "no pennant lies across the steep side of a short, high note" {
     expect not crests.any(crest => passes(crest, point, sheet.pen_width))
   }
 }
+
+test "a string to a low summit doesn't show through the high peak beside it" {
+  page = picture.draw(Valley.best_for(tune.parse("c3 g3:8 e5 g3"), 4))
+  crest = strokes_of(page, "melody-1")[0]
+  for point in dots(strokes_of(page, "strings")) {
+    expect point.x > crest[crest.size - 1].x or point.y > skyline.height_at(crest, point.x)
+  }
+}
