@@ -130,8 +130,28 @@ fn expect_off_skylines(page: Sheet) {
   }
 }
 
+// A string comes from behind the ridge that has its pole. So neither it nor a pennant that's sewn
+// to it may be drawn on that ridge, or on a nearer one.
+fn expect_above_nearer_ridges(valley: Valley, page: Sheet) {
+  strings = strokes_of(page, "strings")
+  strokes = strokes_of(page, "pennants")
+  crests = strokes_among(page, ["melody"])
+  for i, meeting in valley.meetings() {
+    sewn = strokes.filter(stroke => passes(strings[i], stroke[0], 1e-6))
+    points = dots(sewn + [strings[i]])
+    for crest in crests[..meeting.near.ridge + 1] {
+      expect points.first_where(
+        point => crest[0].x <= point.x <= crest[crest.size - 1].x
+          and point.y <= skyline.height_at(crest, point.x)
+      ) is none
+    }
+  }
+}
+
 fn expect_rules(melody: Tune, ridges: RidgeCount) {
-  page = picture.draw(Valley.best_for(melody, ridges))
+  valley = Valley.best_for(melody, ridges)
+  page = picture.draw(valley)
+  expect_above_nearer_ridges(valley, page)
   expect_only_on_strings(page)
   expect_none_bare(page)
   expect_opaque(page)
@@ -146,6 +166,25 @@ test "pennants hang on every string and nowhere else, off the skylines, and hide
 }
 
 test "they do so for the sample tunes too" { expect_rules(ink.sample_tune(), each(3, 4)) }
+
+type LongNote = Int where 1 <= it <= 22
+
+// A long note's summit is far to one side of the short notes that meet it, so its strings slant
+// across their neighbors.
+test "and for tunes with short notes between long ones" (
+  pitches: (Pitch, Pitch, Pitch, Pitch, Pitch),
+  lengths: (LongNote, LongNote),
+  ridges: RidgeCount,
+) {
+  notes: List<Note> = [
+    Note { pitch: pitches.0, beats: lengths.0 },
+    Note { pitch: pitches.1, beats: 1 },
+    Note { pitch: pitches.2, beats: 1 },
+    Note { pitch: pitches.3, beats: 1 },
+    Note { pitch: pitches.4, beats: lengths.1 },
+  ]
+  expect_rules(Tune { notes }, ridges)
+}
 
 test "a string that runs close behind another still shows a whole pennant" {
   melody = tune.parse(each("c3 e5:2 c5:14 c6:14", "e5:6 g4 g5:6", "c6:9 g4 g3 c5:10 c5:2 c4:2"))
