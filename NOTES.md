@@ -6,10 +6,8 @@
   and the two or three behind it are the late echoes.
 - **Does a long note that overlaps its own echo get pennants?** It isn't "a later note", but they
   are "overlapping notes" that agree. Here it does, and unisons count as agreeing.
-- **May a string cross a peak of the ridge that it's tied to?** A string to a low summit can pass over
-  a higher one beside it, as in `e4:9 g5 g3:2`. It comes from farther back, so that slope could be
-  said to hide it. Here strings hang in front of all the ridges, so that each can be followed from
-  end to end.
+- **May a string pass in front of a ridge that it skips?** One from the third ridge to the first
+  crosses the second's skyline. Here it's taken to fly over that ridge, so it's drawn whole.
 - **How short is a short melody?** Here it is at most 48 beats, since on one sheet the notes of a
   longer one would be too narrow to read.
 
@@ -27,7 +25,8 @@
 ## Other rules
 - Of delays that score the same, the earliest win: the first echo decides, then the second, and so on.
 - Every two ridges count alike in the score, however faint they sound.
-- Every string shows at least one whole pennant, even if that has to touch a skyline.
+- Every string shows at least one whole pennant, even if that has to touch a farther ridge's skyline.
+- A string is tied 4 mm up its pole, or as much higher as lifts it clear of that ridge's other peaks.
 - A pennant hides the slopes and the pennants behind it, but never a melody or a string.
 - A seed only picks the notes, so it can't be given along with them. The brushwork comes from the tune.
 - Note names can be in either case. There are no rests.

@@ -45,6 +45,7 @@ extreme tunes:
 - The tune can be read back from every ridge, and each ridge is shifted by its delay.
 - Each meeting has one string between its notes' summits. Each string shows a whole pennant, and no
   pennant is off a string.
+- Strings and their pennants stay above the ridge that has their pole, and above nearer ones.
 - No pennant touches a melody, unless it's the only whole one on its string.
 - No slope and nothing in the sky shows through a nearer ridge, the meadow, the cow or a whole
   pennant.

@@ -6,7 +6,10 @@ import ./skyline { Skyline }
 import ./valley { Meeting, Sound, Valley }
 
 // The near end is tied to a pole, to keep the strings off the skyline.
-const pole_height = 4.0
+const shortest_pole = 4.0
+
+// A string that passed closer over a peak would look tied to it.
+const headroom = 2.0
 
 fn summit_of(skylines: [Skyline], sound: Sound) -> Point {
   skylines[sound.ridge].peaks[sound.note].summit
@@ -16,7 +19,7 @@ fn passes_a_ridge(meeting: Meeting) -> Bool { meeting.far.ridge > meeting.near.r
 
 // A string sags under its weight, and the wind bellies out one that would hang straight down. A
 // long string swings the other way, so that it doesn't lie on a short one from the same summit.
-fn cord(skylines: [Skyline], meeting: Meeting) -> Stroke {
+fn hang(skylines: [Skyline], meeting: Meeting, pole_height: F64) -> Stroke {
   top = summit_of(skylines, meeting.far)
   foot = summit_of(skylines, meeting.near) + vec2(0.0, pole_height)
   span = foot - top
@@ -24,6 +27,25 @@ fn cord(skylines: [Skyline], meeting: Meeting) -> Stroke {
   belly = max(min(0.4 * -span.y, room) - 0.45 * span.x.abs(), 0.0)
   wind = vec2(if passes_a_ridge(meeting) { belly } else { -belly }, 0.0)
   sheet.curve(top, top + span * vec2(0.3, 0.82) + wind, foot)
+}
+
+fn clears(line: [Point], crest: [Point]) -> Bool {
+  for i in 1..line.size {
+    if skyline.comes_near(crest, [line[i - 1], line[i], line[i] - vec2(0.0, headroom)]) {
+      return false
+    }
+  }
+
+  true
+}
+
+// A string comes from behind the near ridge, so it's tied high enough to clear that ridge's peaks.
+// It never sags below its knot, so a pole a little higher than all of them will do.
+fn cord(skylines: [Skyline], meeting: Meeting) -> Stroke {
+  crest = skylines[meeting.near.ridge].crest()
+  var pole_height = shortest_pole
+  while not clears(hang(skylines, meeting, pole_height), crest) { pole_height += 1.0 }
+  hang(skylines, meeting, pole_height)
 }
 
 // The point that lies `distance` along a line.
@@ -96,11 +118,15 @@ fn places(line: [Point], crests: [Stroke], size: F64, spacing: F64) -> List<F64>
 }
 
 // Where a pennant would be seen whole: well away from the skylines if there's such a place, or else
-// at least off them.
-fn open_place(page: Sheet, line: [Point], crests: [Stroke], size: F64) -> F64? {
+// at least off them. It's never on the near ridge, which is in front of it.
+fn open_place(page: Sheet, line: [Point], crests: [Stroke], near_ridge: Size, size: F64) -> F64? {
   var open = List<F64>(), at = 0.0
   while at + size < sheet.length_of(line) {
-    if page.shows_whole(pennant_at(line, at, size)) { open.push(at) }
+    pennant = pennant_at(line, at, size)
+    if page.shows_whole(pennant) and not skyline.comes_near(crests[near_ridge], pennant) {
+      open.push(at)
+    }
+
     at += sheet.pen_width
   }
 
@@ -117,7 +143,7 @@ fn dress(edit page: Sheet, line: [Point], meeting: Meeting, crests: [Stroke], si
 
   // A string could look bare if it's short, follows a skyline or runs close behind another.
   if not starts.any(at => page.shows_whole(pennant_at(line, at, size)))
-      and open_place(page, line, crests, size) is some(open) {
+      and open_place(page, line, crests, meeting.near.ridge, size) is some(open) {
     starts.retain(at => (at - open).abs() >= spacing)
     starts.insert(starts.count(at => at < open), open)
   }
@@ -143,9 +169,10 @@ pub fn draw(edit page: Sheet, valley: Valley, skylines: [Skyline]) {
 
   page.begin_layer("poles")
   for sound in valley.sounds() {
-    summit = summit_of(skylines, sound)
-    if strings.any(((meeting, _)) => meeting.near == sound) {
-      page.draw([summit, summit + vec2(0.0, pole_height + 0.8)])
+    tied = strings.filter(((meeting, _)) => meeting.near == sound)
+    knots = tied.map(((_, line)) => line[line.size - 1])
+    if knots.max_by(knot => knot.y) is some(highest) {
+      page.draw([summit_of(skylines, sound), highest + vec2(0.0, 0.8)])
     }
   }
 

@@ -91,8 +91,19 @@ fn expect_strings(valley: Valley, page: Sheet) {
   expect pennants.is_empty() == meetings.is_empty()
   for i, meeting in meetings {
     expect strings[i][0] == highest_point(valley, page, meeting.far)
-    pole = strings[i][strings[i].size - 1] - highest_point(valley, page, meeting.near)
-    expect pole.x.abs() < 1e-6 and pole.y.is_near(4.0, 1e-6)
+    summit = highest_point(valley, page, meeting.near)
+    pole = strings[i][strings[i].size - 1] - summit
+    expect pole.x.abs() < 1e-6 and pole.y > 4.0 - 1e-6
+
+    // It's tied more than 4 mm up only to clear higher ground, and then no more than 4 mm over
+    // that.
+    crest = strokes_of(page, "melody-{meeting.near.ridge + 1}")[0]
+    passed = crest.filter(
+      point => strings[i].any(bend => bend.x > point.x - 3.0)
+        and strings[i].any(bend => bend.x < point.x + 3.0)
+    )
+    expect passed.any(point => summit.y + pole.y < point.y + 4.0 + 1e-6)
+
     expect pennants.any(stroke => is_on(strings[i], stroke[0]))
     expect poles.any(stroke => is_on(stroke, strings[i][strings[i].size - 1]))
   }

@@ -101,10 +101,11 @@ def check(arguments):
             if near < far and set(near_beats) & set(far_beats) and agree(near_pitch, far_pitch):
                 expected.append((top, foot))
 
-    def summit_near(knot):
-        return min((sound[3] for sound in sounds), key=lambda summit: math.dist(summit, knot))
+    def pole_foot(knot):
+        [foot] = [foot for foot, tip in layers["poles"] if foot[0] == knot[0] and tip < knot < foot]
+        return foot
 
-    tied = [(cord[0], summit_near((cord[-1][0], cord[-1][1] + 4))) for cord in layers["strings"]]
+    tied = [(cord[0], pole_foot(cord[-1])) for cord in layers["strings"]]
     assert sorted(tied) == sorted(expected)
 
     with wave.open("valley.wav") as sound:
@@ -115,6 +116,7 @@ for arguments in [
     "g4:2 c5:2 e5:4 d5:2 g4:3 e4:3 c5:6",
     "c4",
     "c6:48",
+    "g4:22 c3 d5 bb5 g3:17",
     "c4 " * 48,
     "c3 c6 " * 24,
     " ".join(list(HARMONICS) * 3) + " c3:3",
