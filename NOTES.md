@@ -8,6 +8,9 @@
   are "overlapping notes" that agree. Here it does, and unisons count as agreeing.
 - **May a string pass in front of a ridge that it skips?** One from the third ridge to the first
   crosses the second's skyline. Here it's taken to fly over that ridge, so it's drawn whole.
+- **Is the best valley one with pennants?** A clash costs more than any chord earns, so the best
+  delays can have no strings though others would have some, as with `c5 c5 d5 f5 --ridges 3`. And
+  only gaps of two fifths to two thirds of the tune are tried, though others may score more.
 - **How short is a short melody?** Here it is at most 48 beats, since on one sheet the notes of a
   longer one would be too narrow to read.
 
