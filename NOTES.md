@@ -12,7 +12,8 @@
   delays can have no strings though others would have some, as with `c5 c5 d5 f5 --ridges 3`. And
   only gaps of two fifths to two thirds of the tune are tried, though others may score more.
 - **How short is a short melody?** Here it is at most 48 beats, since on one sheet the notes of a
-  longer one would be too narrow to read.
+  longer one would be too narrow to read. Even 48 quick leaps, such as `c3 c6` 24 times, leave the
+  middle ridges hard to pick out from the strings. A limit on notes would refuse such tunes.
 
 ## Rules that must always hold
 1. I can read my tune from every ridge: one summit for each note, as high as its pitch and as wide
