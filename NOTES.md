@@ -1,19 +1,7 @@
 # Notes
 
 ## Open questions
-- **Where do pennants hang when an echo meets the horn itself?** The spec hangs them between two
-  ridges, so every voice needs one. Here the nearest ridge answers at once and stands for the horn,
-  and the two or three behind it are the late echoes.
-- **Does a long note that overlaps its own echo get pennants?** It isn't "a later note", but they
-  are "overlapping notes" that agree. Here it does, and unisons count as agreeing.
-- **May a string pass in front of a ridge that it skips?** One from the third ridge to the first
-  crosses the second's skyline. Here it's taken to fly over that ridge, so it's drawn whole.
-- **Is the best valley one with pennants?** A clash costs more than any chord earns, so the best
-  delays can have no strings though others would have some, as with `c5 c5 d5 f5 --ridges 3`. And
-  only gaps of two fifths to two thirds of the tune are tried, though others may score more.
-- **How short is a short melody?** Here it is at most 48 beats, since on one sheet the notes of a
-  longer one would be too narrow to read. Even 48 quick leaps, such as `c3 c6` 24 times, leave the
-  middle ridges hard to pick out from the strings. A limit on notes would refuse such tunes.
+None.
 
 ## Rules that must always hold
 1. I can read my tune from every ridge: one summit for each note, as high as its pitch and as wide
@@ -27,6 +15,13 @@
 7. The same tune always gives the same valley, and the same seed the same tune.
 
 ## Other rules
+- The nearest ridge stands for the horn. It answers at once, and the two or three behind it are the
+  late echoes.
+- A long note gets pennants with its own echo, and unisons count as agreeing.
+- A string flies over a ridge that it skips, and is drawn whole.
+- The score alone picks among the allowed delays, even if the winner has no pennants, as with
+  `c5 c5 d5 f5 --ridges 3`. The allowed gaps are two fifths to two thirds of the tune.
+- A tune has 48 beats at most, and there's no other limit on its notes.
 - Of delays that score the same, the earliest win: the first echo decides, then the second, and so on.
 - Every two ridges count alike in the score, however faint they sound.
 - Every string shows at least one whole pennant, even if that has to touch a farther ridge's skyline.
