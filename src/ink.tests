@@ -20,6 +20,17 @@ pub fn sample_tune() -> Tune {
   )
 }
 
+// The tunes whose strings once buried their middle ridges.
+pub fn crowded_tune() -> Tune {
+  tune.parse(
+    each(
+      "c4 e4 g4 c5 e5 g5 ".repeat(8),
+      "c3 c6 ".repeat(24),
+      "g4 c5 e5:2 d5 c5 g4:2 e4 g4 c5:2 d5 e5 d5:2 g4 c5 e5:2 g5 e5 c5:2 g4 e4 g4:2 c5:4",
+    )
+  )
+}
+
 pub fn strokes_of(page: Sheet, name: Str) -> List<Stroke> {
   page.layers.filter(layer => layer.name == name).flat_map(layer => layer.strokes)
 }
@@ -80,4 +91,38 @@ pub fn is_hidden(take page: Sheet, point: Point) -> Bool {
   page.begin_layer("probe")
   page.draw([point, point + vec2(0.3, 0.0)])
   strokes_of(page, "probe").is_empty()
+}
+
+// Strokes in short pieces, filed by the square millimeter in which each piece starts.
+pub type Tracing { squares: Map<(Int, Int), List<[Point; 2]>> }
+
+fn square_of(point: Point) -> (Int, Int) {
+  (point.x.to_int_clamped(0, 1000), point.y.to_int_clamped(0, 1000))
+}
+
+pub fn Tracing.new(strokes: [Stroke]) -> Tracing {
+  var squares = Map<(Int, Int), List<[Point; 2]>>()
+  for stroke in strokes {
+    points = dots([stroke])
+    for i in 1..points.size {
+      squares.get_or_insert(square_of(points[i - 1]), []).push([points[i - 1], points[i]])
+    }
+  }
+
+  Tracing { squares }
+}
+
+// Whether any of the strokes passes within `reach` of the point.
+pub fn Tracing.passes(self, point: Point, reach: F64) -> Bool {
+  (left, bottom) = square_of(point - vec2(1.0, 1.0) * (reach + 0.5))
+  (right, top) = square_of(point + vec2(1.0, 1.0) * (reach + 0.5))
+  for x in left..=right {
+    for y in bottom..=top {
+      if @squares.get((x, y)) is some(pieces) and pieces.any(piece => passes(piece, point, reach)) {
+        return true
+      }
+    }
+  }
+
+  false
 }

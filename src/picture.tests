@@ -1,6 +1,7 @@
+import vectors { vec2 }
 import ./compose
 import ./echoes { RidgeCount }
-import ./ink { dots, strokes_of }
+import ./ink { Tracing, dots, strokes_of }
 import ./sheet { Point }
 import ./tune
 import ./valley { Sound }
@@ -238,4 +239,18 @@ test "the brush swells on a long note" {
   })
 
   expect depths[1] > 1.8 * depths[0]
+}
+
+test "the second ridge's melody is heavier than the strings that crowd it" {
+  page = draw(Valley.best_for(ink.crowded_tune(), 4))
+  melody = strokes_of(page, "melody-2")
+  inked = Tracing(melody)
+  crest = melody[0]
+  for i in 1..crest.size {
+    along = (crest[i] - crest[i - 1]).normalize_or_zero()
+    for aside in [-0.3, -0.15, 0.15, 0.3] {
+      point = crest[i - 1].mix(crest[i], 0.5) + vec2(-along.y, along.x) * aside
+      expect inked.passes(point, sheet.pen_width / 2.0)
+    }
+  }
 }
