@@ -39,6 +39,23 @@ fn expect_readable(valley: Valley, page: Sheet, index: Size) {
   }
 }
 
+// A disk 0.6 mm wide can slide along the whole skyline, over every summit and through every col,
+// and stay on the melody's ink. None of that ink strays far enough to blur a note.
+fn expect_heavy(page: Sheet, index: Size) {
+  melody = strokes_of(page, "melody-{index + 1}")
+  inked = Tracing(melody)
+  rim = List.filled_by(10, i => vec2((0.63 * F64(i)).cos(), (0.63 * F64(i)).sin()) * 0.3)
+  for center in dots(melody[..1]) {
+    expect rim.all(
+      aside => inked.passes(center + aside, sheet.pen_width / 2.0)
+        and inked.passes(center + aside * 0.5, sheet.pen_width / 2.0)
+    )
+  }
+
+  crest = Tracing(melody[..1])
+  expect dots(melody).all(point => crest.passes(point, sheet.pen_width))
+}
+
 // Nothing of a ridge is above its own skyline, and nothing of a farther one or of the sky is below
 // it, flanks included.
 fn expect_hidden(valley: Valley, page: Sheet) {
@@ -156,7 +173,10 @@ fn expect_rules(melody: Tune, ridges: RidgeCount) {
   expect_plottable(page)
   expect dancers_in(page) == min((strokes_of(page, "strings").size + 1) / 2, 13)
   expect_hidden(valley, page)
-  for index in 0..ridges { expect_readable(valley, page, index) }
+  for index in 0..ridges {
+    expect_readable(valley, page, index)
+    expect_heavy(page, index)
+  }
 }
 
 test "any tune's picture keeps the rules" (melody: Tune, ridges: RidgeCount) {
