@@ -15,7 +15,7 @@ pub type Stroke = List<Point>
 pub data Layer { name: Text, strokes: List<Stroke> }
 
 pub data Bounds { low: Point, high: Point }
-data Edge { from: Point, to: Point }
+pub data Edge { from: Point, to: Point }
 data Cover { edges: List<Edge>, bounds: Bounds }
 
 pub type Sheet { pub readonly layers: List<Layer>, covers: List<Cover> }
@@ -120,7 +120,7 @@ pub fn bounds_of(points: [Point]) -> Bounds {
   Bounds { low, high }
 }
 
-fn Bounds.touch(self, other: Bounds) -> Bool {
+pub fn Bounds.touch(self, other: Bounds) -> Bool {
   @low.x <= other.high.x
     and other.low.x <= @high.x
     and @low.y <= other.high.y
@@ -138,7 +138,7 @@ fn is_inside(point: Point, edges: [Edge]) -> Bool {
 
 // How far along the segment the edge crosses it, between 0 and 1. A crossing at the edge's very end
 // must not be lost to rounding, and one too many does no harm.
-fn crossing(from: Point, to: Point, edge: Edge) -> F64? {
+pub fn crossing(from: Point, to: Point, edge: Edge) -> F64? {
   along = to - from
   across = edge.to - edge.from
   turn = along.cross(across)
@@ -150,13 +150,28 @@ fn crossing(from: Point, to: Point, edge: Edge) -> F64? {
 }
 
 fn parts_outside(line: [Point], edges: [Edge]) -> List<Stroke> {
+  parts_where(
+    line,
+    point => not is_inside(point, edges),
+    (from, to) => edges.filter_map(edge => crossing(from, to, edge)),
+  )
+}
+
+// The parts of a line whose points pass a test. `cuts_of` says how far along a segment the test's
+// answer may change.
+pub fn parts_where(
+  line: [Point],
+  keep: fn(Point) -> Bool,
+  cuts_of: fn(Point, Point) -> List<F64>,
+) -> List<Stroke> {
   var parts = List<Stroke>(), part = List<Point>()
   for i in 1..line.size {
     var from = line[i - 1]
-    cuts = edges.filter_map(edge => crossing(line[i - 1], line[i], edge)).sorted_by(cut => cut)
-    for to in cuts.map(cut => line[i - 1].mix(line[i], cut)) + [line[i]] {
-      if not is_inside(from.mix(to, 0.5), edges) {
-        if part.is_empty() { part.push(from) }
+    cuts = cuts_of(line[i - 1], line[i]).sorted_by(cut => cut)
+    for piece, to in cuts.map(cut => line[i - 1].mix(line[i], cut)) + [line[i]] {
+      if keep(from.mix(to, 0.5)) {
+        // A cut that changes nothing needs no corner.
+        if part.is_empty() { part.push(from) } else if piece > 0 { _ = part.pop() }
         part.push(to)
       } else if not part.is_empty() {
         parts.push(replace(edit part, []))

@@ -1,0 +1,126 @@
+// The paper that lies within some reach of a set of lines, measured from their centers.
+import vectors { vec2 }
+import ./sheet { Point, Stroke }
+
+// `line` is the position of the segment's line among those that were added.
+data Segment { from: Point, to: Point, line: Size }
+
+// A crowded valley has thousands of segments, so each square of a grid lists those that reach it.
+const square_size = 4.0
+const columns = 105
+const rows = 75
+
+pub type Zone { reach: F64, squares: List<List<Segment>>, lines: Size }
+
+pub fn Zone.around(lines: [Stroke], reach: F64) -> Zone {
+  var zone = Zone { reach, squares: List.filled(columns * rows, List<Segment>()), lines: 0 }
+  for line in lines { zone.add(line) }
+  zone
+}
+
+// The squares along the paper's edges also stand for what's beyond them.
+fn square_of(point: Point) -> (Int, Int) {
+  at = point / square_size
+  (at.x.to_int_clamped(0, columns - 1), at.y.to_int_clamped(0, rows - 1))
+}
+
+fn each_square(shape: [Point], reach: F64, visit: fn(Int)) {
+  box = sheet.bounds_of(shape)
+  (left, bottom) = square_of(box.low - vec2(reach, reach))
+  (right, top) = square_of(box.high + vec2(reach, reach))
+  for row in bottom..=top {
+    for column in left..=right { visit(row * columns + column) }
+  }
+}
+
+pub fn Zone.add(edit self, line: [Point]) {
+  for i in 1..line.size {
+    segment = Segment { from: line[i - 1], to: line[i], line: @lines }
+    each_square(line[i - 1..=i], @reach, square => @squares[square].push(segment))
+  }
+
+  @lines += 1
+}
+
+fn distance(point: Point, from: Point, to: Point) -> F64 {
+  along = to - from
+  foot = (point - from).dot(along)
+  if foot <= 0.0 { return (point - from).length() }
+  if foot >= along.length_squared() { return (point - to).length() }
+  along.cross(point - from).abs() / along.length()
+}
+
+fn Segment.gap_to(self, from: Point, to: Point) -> F64 {
+  if (@to - @from).cross(from - @from) * (@to - @from).cross(to - @from) < 0.0
+      and (to - from).cross(@from - from) * (to - from).cross(@to - from) < 0.0 {
+    return 0.0
+  }
+
+  min(
+    min(distance(from, @from, @to), distance(to, @from, @to)),
+    min(distance(@from, from, to), distance(@to, from, to)),
+  )
+}
+
+// How close a polygon's outline comes to the lines, or the reach if it stays out of the zone. The
+// line that was added in position `except` doesn't count.
+pub fn Zone.gap_to(self, polygon: [Point], except: Size? = none) -> F64 {
+  box = sheet.bounds_of(polygon)
+  near = sheet.Bounds { low: box.low - vec2(@reach, @reach), high: box.high + vec2(@reach, @reach) }
+  var gap = @reach
+  each_square(polygon, 0.0, square => {
+    for segment in @squares[square] {
+      if segment.line == except or not near.touch(sheet.bounds_of([segment.from, segment.to])) {
+        continue
+      }
+
+      for i, corner in polygon {
+        gap = min(gap, segment.gap_to(corner, polygon[(i + 1) % polygon.size]))
+      }
+    }
+  })
+
+  gap
+}
+
+pub fn Zone.has(self, point: Point) -> Bool {
+  (column, row) = square_of(point)
+  @squares[row * columns + column].any(
+    segment => distance(point, segment.from, segment.to) < @reach
+  )
+}
+
+// Adds each place where the way from one point to another may go in or out of the zone, as a
+// fraction of that way. Around a segment, the zone has two round ends and two straight sides.
+fn Zone.add_crossings(self, edit cuts: List<F64>, from: Point, to: Point) {
+  way = to - from
+  each_square([from, to], 0.0, square => {
+    for segment in @squares[square] {
+      for end in [segment.from, segment.to] {
+        nearest = (end - from).dot(way) / way.length_squared()
+        half_chord_squared = @reach * @reach - (from.mix(to, nearest) - end).length_squared()
+        if half_chord_squared > 0.0 {
+          half = (half_chord_squared / way.length_squared()).sqrt()
+          for cut in [nearest - half, nearest + half] {
+            if 0.0 < cut < 1.0 { cuts.push(cut) }
+          }
+        }
+      }
+
+      along = (segment.to - segment.from).normalize_or_zero()
+      for aside in [vec2(-along.y, along.x) * @reach, vec2(along.y, -along.x) * @reach] {
+        side = sheet.Edge { from: segment.from + aside, to: segment.to + aside }
+        if sheet.crossing(from, to, side) is some(cut) { cuts.push(cut) }
+      }
+    }
+  })
+}
+
+// The parts of a line whose points pass a test, which may only ask which of the zones have them.
+pub fn parts_where(line: [Point], zones: [Zone], keep: fn(Point) -> Bool) -> List<Stroke> {
+  sheet.parts_where(line, keep, (from, to) => {
+    var cuts = List<F64>()
+    for zone in zones { zone.add_crossings(edit cuts, from, to) }
+    cuts
+  })
+}

@@ -1,0 +1,45 @@
+import ./ink { passes }
+
+type Near = Int where 0 <= it <= 24
+
+// Points on a small patch that spans several squares, so that lines often cross, touch or coincide.
+fn points_of(corners: [(Near, Near)]) -> Stroke {
+  corners.map(((x, y)) => vec2(30.0 + 0.5 * F64(x), 30.0 + 0.5 * F64(y)))
+}
+
+fn samples(from: Point, to: Point) -> List<Point> {
+  List.filled_by(1000, i => from.mix(to, (F64(i) + 0.5) / 1000.0))
+}
+
+test "as much of a line is kept as lies outside the zone" (
+  bends: [(Near, Near); 3],
+  ends: [(Near, Near); 2],
+) {
+  other = points_of(bends)
+  line = points_of(ends)
+  zones = [Zone.around([other], 1.05)]
+  parts = parts_where(line, zones, point => not zones[0].has(point))
+  outside = samples(line[0], line[1]).count(point => not passes(other, point, 1.05))
+  kept = parts.sum(part => sheet.length_of(part))
+  expect kept.is_near(sheet.length_of(line) * F64(outside) / 1000.0, 0.06)
+  expect parts.all(part => part.size == 2)
+}
+
+test "the gap to a triangle is that of its nearest point, up to the reach" (
+  bends: [(Near, Near); 3],
+  corners: [(Near, Near); 3],
+) {
+  line = points_of(bends)
+  [a, b, c] = points_of(corners) else panic("three corners")
+  outline = samples(a, b) + samples(b, c) + samples(c, a)
+  gap = Zone.around([line], 2.0).gap_to([a, b, c])
+  expect 0.0 <= gap <= 2.0
+  expect not outline.any(point => passes(line, point, gap - 1e-9))
+  expect gap == 2.0 or outline.any(point => passes(line, point, gap + 0.01))
+}
+
+test "one line can be left out of the gap" {
+  zone = Zone.around([points_of([(0, 0), (0, 9)]), points_of([(3, 0), (3, 9)])], 2.0)
+  triangle = points_of([(0, 1), (1, 2), (0, 3)])
+  expect (zone.gap_to(triangle), zone.gap_to(triangle, except: 0)) == (0.0, 1.0)
+}
