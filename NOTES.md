@@ -5,7 +5,8 @@ None.
 
 ## Rules that must always hold
 1. I can read my tune from every ridge: one summit for each note, as high as its pitch and as wide
-   as its length, and no nearer slope covers it.
+   as its length, and no nearer slope covers it. However many strings there are, the melody is an
+   unbroken line of ink at least 0.6 mm wide.
 2. No other delays that the valley allows would sound better, and each ridge is shifted sideways by
    exactly its delay.
 3. A string of pennants hangs wherever two overlapping notes agree, and nowhere else.
@@ -35,3 +36,4 @@ None.
   and the command fails.
 - The SVG's groups are named (`melody-1`, `slope-1`, `strings`, `pennants`, `cow` and so on), so that a
   plotter can draw them one at a time.
+- A melody's width lies evenly on both sides of its skyline, which is the first stroke of its group.

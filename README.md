@@ -43,6 +43,7 @@ Proved, for every tune, of the runs that finish:
 The proofs stop there: none is about where ink lands on the paper. That's tested, on generated and
 extreme tunes:
 - The tune can be read back from every ridge, and each ridge is shifted by its delay.
+- Each melody is solid ink, at least 0.6 mm wide, from its first note to its last.
 - Each meeting has one string between its notes' summits. Each string shows a whole pennant, and no
   pennant is off a string.
 - Strings and their pennants stay above the ridge that has their pole, and above nearer ones.

@@ -1,6 +1,7 @@
 // Imitates an ink brush with a bundle of fine pen lines, one for each bristle.
 import math { pi, tau }
 import random
+import vectors { vec2 }
 import ./sheet { Point, Stroke }
 
 // Splits a line's segments so that none is longer than `step`.
@@ -71,4 +72,41 @@ pub fn sweep(edit rng: random.Rng, spine: [Point], spread: Point, dryness: F64) 
   }
 
   strokes
+}
+
+// A border is less than a pen's width from its line, so that no paper shows between the two.
+pub const border_offset = 0.8 * sheet.pen_width
+
+// Runs along the left of a line, and around its end.
+fn left_edge(line: [Point]) -> Stroke {
+  var edge = List<Point>()
+  for i in 1..line.size {
+    along = line[i] - line[i - 1]
+    turn = if line.get(i + 1) is some(next) {
+      along.cross(next - line[i]).atan2(along.dot(next - line[i]))
+    } else {
+      -pi
+    }
+
+    // The outside of a bend is rounded, so that a sharp summit gets no thinner and grows no spike.
+    steps = max((-turn / (pi / 6.0)).ceil().to_int() else panic("not an angle"), 1)
+    edge.push(line[i - 1] + to_left(along, 0.0))
+    for step in 0..steps {
+      edge.push(line[i] + to_left(along, turn * F64(step) / F64(steps)))
+    }
+  }
+
+  edge
+}
+
+fn to_left(along: Point, turn: F64) -> Point {
+  angle = along.y.atan2(along.x) + turn
+  vec2(-angle.sin(), angle.cos()) * border_offset
+}
+
+// A loop around a line, which thickens it to 0.65 mm of solid ink. It goes on both sides, since
+// there's no room for it inside the tip of a narrow peak.
+pub fn border(line: [Point]) -> Stroke {
+  around = left_edge(line) + left_edge(line.reversed())
+  around + [around[0]]
 }

@@ -43,6 +43,11 @@ pub fn strokes_among(page: Sheet, names: [Str]) -> List<Stroke> {
     .flat_map(layer => layer.strokes)
 }
 
+// Each melody's skyline, from the nearest. It's the first stroke, and the other only thickens it.
+pub fn crests_of(page: Sheet) -> List<Stroke> {
+  page.layers.filter(layer => layer.name.starts_with("melody")).map(layer => layer.strokes[0])
+}
+
 // Points all along the strokes, at most half a millimeter apart. A line can cross a shape and have
 // no corner in it.
 pub fn dots(strokes: [Stroke]) -> List<Point> {

@@ -1,7 +1,7 @@
 import random
 import ./compose
 import ./echoes { RidgeCount }
-import ./ink { dots, encloses, passes, strokes_among, strokes_of }
+import ./ink { crests_of, dots, encloses, passes, strokes_among, strokes_of }
 import ./picture
 import ./tune { Note, Pitch, Tune }
 
@@ -112,7 +112,7 @@ fn stretch_around(crest: [Point], x: F64) -> [Point] {
 // No ink of a pennant touches a melody, unless that's the only whole pennant that its string has.
 fn expect_off_skylines(page: Sheet) {
   strokes = strokes_of(page, "pennants")
-  crests = strokes_among(page, ["melody"])
+  crests = crests_of(page)
   var only_ones = List<Stroke>()
   for line in strokes_of(page, "strings") {
     whole = strokes.filter(stroke => is_whole_pennant(stroke, [line]))
@@ -135,7 +135,7 @@ fn expect_off_skylines(page: Sheet) {
 fn expect_above_nearer_ridges(valley: Valley, page: Sheet) {
   strings = strokes_of(page, "strings")
   strokes = strokes_of(page, "pennants")
-  crests = strokes_among(page, ["melody"])
+  crests = crests_of(page)
   for i, meeting in valley.meetings() {
     sewn = strokes.filter(stroke => passes(strings[i], stroke[0], 1e-6))
     points = dots(sewn + [strings[i]])
@@ -194,7 +194,7 @@ test "a string that runs close behind another still shows a whole pennant" {
 test "pennants keep off the skylines, so that the tune stays readable" {
   page = picture.draw(Valley.best_for(compose.from_seed(each(0..3)), 4))
   strings = strokes_of(page, "strings")
-  crests = strokes_among(page, ["melody"])
+  crests = crests_of(page)
   for outline in strokes_of(page, "pennants").filter(stroke => is_whole_pennant(stroke, strings)) {
     expect not crests.any(crest => passes(crest, outline[0], 1.0))
   }
@@ -202,7 +202,7 @@ test "pennants keep off the skylines, so that the tune stays readable" {
 
 test "no pennant lies across the steep side of a short, high note" {
   page = picture.draw(Valley.best_for(compose.from_seed(494), 3))
-  crests = strokes_among(page, ["melody"])
+  crests = crests_of(page)
   for point in dots(strokes_of(page, "pennants")) {
     expect not crests.any(crest => passes(crest, point, sheet.pen_width))
   }

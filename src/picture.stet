@@ -1,5 +1,6 @@
 // Puts the picture together, from the front of the valley to the back.
 import random
+import ./brush
 import ./figures
 import ./meadow
 import ./pennants
@@ -41,6 +42,7 @@ pub fn draw(valley: Valley) -> Sheet {
   for index, outline in skylines {
     page.begin_layer("melody-{index + 1}")
     page.draw(outline.crest())
+    page.draw(brush.border(outline.crest()))
   }
 
   pennants.draw(edit page, valley, skylines)

@@ -8,7 +8,8 @@ import ./valley { Sound }
 
 // Reads a crest as a person would, by its summits and the cols between them.
 fn expect_readable(valley: Valley, page: Sheet, index: Size) {
-  [crest] = strokes_of(page, "melody-{index + 1}") else panic("the melody isn't one unbroken line")
+  [crest, _border] =
+    strokes_of(page, "melody-{index + 1}") else panic("the melody isn't one unbroken line")
   var summits = List<Point>(), cols = [crest[0]] + List<Point>()
   for i in 1..crest.size - 1 {
     if crest[i - 1].y <= crest[i].y and crest[i].y >= crest[i + 1].y { summits.push(crest[i]) }
@@ -57,7 +58,7 @@ fn expect_heavy(page: Sheet, index: Size) {
 }
 
 // Nothing of a ridge is above its own skyline, and nothing of a farther one or of the sky is below
-// it, flanks included.
+// it, flanks included. The melody's width lies on both sides, and `expect_heavy` bounds that.
 fn expect_hidden(valley: Valley, page: Sheet) {
   var rng = random.new(seed_of(valley.melody))
   ridges = valley.delays.size
@@ -67,7 +68,7 @@ fn expect_hidden(valley: Valley, page: Sheet) {
       if index == ridges {
         strokes_of(page, "sky")
       } else {
-        strokes_of(page, "slope-{index + 1}") + strokes_of(page, "melody-{index + 1}")
+        strokes_of(page, "slope-{index + 1}") + strokes_of(page, "melody-{index + 1}")[..1]
       }
     )
     expect not points.is_empty()

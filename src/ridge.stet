@@ -4,6 +4,7 @@ import vectors { vec2 }
 import ./brush
 import ./sheet { Point, Sheet, Stroke }
 import ./skyline { Peak, Skyline }
+import ./zone { Zone }
 
 // The brush swells with a note's length.
 fn swell(peak: Peak) -> F64 { 0.62 * peak.width().pow(0.66) }
@@ -81,6 +82,12 @@ fn folds(edit rng: random.Rng, flank: [Point], dryness: F64) -> List<Stroke> {
   strokes
 }
 
+// The melody's own line is solid ink, where the brush would only wear the paper.
+fn clear_away(strokes: [Stroke], crest: Stroke) -> List<Stroke> {
+  zones = [Zone.around([crest], brush.border_offset)]
+  strokes.flat_map(stroke => zone.parts_where(stroke, zones, point => not zones[0].has(point)))
+}
+
 // Draws all but the line of the melody itself, and hides what lies behind the ridge. `dryness` is
 // 0 for the nearest ridge and 1 for the farthest.
 pub fn draw(edit rng: random.Rng, edit page: Sheet, outline: Skyline, dryness: F64) {
@@ -89,6 +96,7 @@ pub fn draw(edit rng: random.Rng, edit page: Sheet, outline: Skyline, dryness: F
   strokes.append(flank_ink(edit rng, outline.right_flank, dryness))
   strokes.append(folds(edit rng, outline.right_flank, dryness))
   for peak in outline.peaks { strokes.append(peak_ink(edit rng, peak, dryness)) }
+  strokes = clear_away(strokes, outline.crest())
 
   // No ink may stray above the skyline, where it would blur the tune. A flank's own line lies just
   // on it.

@@ -85,7 +85,7 @@ def check(arguments):
     # Each note that's heard, with the highest point of its ridge while it lasts.
     sounds = []
     for ridge, start in enumerate(delays):
-        [crest] = layers[f"melody-{ridge + 1}"]
+        [crest, _border] = layers[f"melody-{ridge + 1}"]
         for pitch, length in notes:
             middle = 42 + (start + length / 2) * 342 / beats
             summit = min(crest, key=lambda point: abs(point[0] - middle))
