@@ -215,3 +215,14 @@ test "a string to a low summit doesn't show through the high peak beside it" {
     expect point.x > crest[crest.size - 1].x or point.y > skyline.height_at(crest, point.x)
   }
 }
+
+test "in a crowded valley, pennants keep 2 mm from the melodies, and don't pile up" {
+  page = picture.draw(Valley.best_for(ink.crowded_tune(), 4))
+  strings = strokes_of(page, "strings")
+  crests = ink.Tracing(crests_of(page))
+  for line in strings {
+    sewn = strokes_of(page, "pennants").filter(stroke => is_whole_pennant(stroke, [line]))
+    expect sewn.size == 1 or not dots(sewn).any(point => crests.passes(point, 2.0))
+    expect 4.0 * F64(sewn.size - 1) <= sheet.length_of(line)
+  }
+}
