@@ -98,36 +98,53 @@ pub fn is_hidden(take page: Sheet, point: Point) -> Bool {
   strokes_of(page, "probe").is_empty()
 }
 
+data Piece { stroke: Size, ends: [Point; 2] }
+
 // Strokes in short pieces, filed by the square millimeter in which each piece starts.
-pub type Tracing { squares: Map<(Int, Int), List<[Point; 2]>> }
+pub type Tracing { squares: Map<(Int, Int), List<Piece>> }
 
 fn square_of(point: Point) -> (Int, Int) {
   (point.x.to_int_clamped(0, 1000), point.y.to_int_clamped(0, 1000))
 }
 
 pub fn Tracing.new(strokes: [Stroke]) -> Tracing {
-  var squares = Map<(Int, Int), List<[Point; 2]>>()
-  for stroke in strokes {
+  var squares = Map<(Int, Int), List<Piece>>()
+  for index, stroke in strokes {
     points = dots([stroke])
     for i in 1..points.size {
-      squares.get_or_insert(square_of(points[i - 1]), []).push([points[i - 1], points[i]])
+      piece = Piece { stroke: index, ends: [points[i - 1], points[i]] }
+      squares.get_or_insert(square_of(points[i - 1]), []).push(piece)
     }
   }
 
   Tracing { squares }
 }
 
-// Whether any of the strokes passes within `reach` of the point.
-pub fn Tracing.passes(self, point: Point, reach: F64) -> Bool {
-  (left, bottom) = square_of(point - vec2(1.0, 1.0) * (reach + 0.5))
-  (right, top) = square_of(point + vec2(1.0, 1.0) * (reach + 0.5))
+fn Tracing.any_near(self, low: Point, high: Point, reach: F64, fits: fn(Piece) -> Bool) -> Bool {
+  (left, bottom) = square_of(low - vec2(1.0, 1.0) * (reach + 0.5))
+  (right, top) = square_of(high + vec2(1.0, 1.0) * (reach + 0.5))
   for x in left..=right {
     for y in bottom..=top {
-      if @squares.get((x, y)) is some(pieces) and pieces.any(piece => passes(piece, point, reach)) {
-        return true
-      }
+      if @squares.get((x, y)) is some(pieces) and pieces.any(fits) { return true }
     }
   }
 
   false
+}
+
+// Whether any of the strokes passes within `reach` of the point.
+pub fn Tracing.passes(self, point: Point, reach: F64) -> Bool {
+  @any_near(point, point, reach, piece => passes(piece.ends, point, reach))
+}
+
+// Whether a stroke, other than number `except`, comes within `reach` of a triangle's outline.
+pub fn Tracing.nears(self, triangle: [Point], reach: F64, except: Size? = none) -> Bool {
+  require reach >= 0.25  // Then a piece that crosses the outline has an end within reach.
+
+  [a, b, c] = triangle else panic("not a triangle")
+  @any_near(a.min(b).min(c), a.max(b).max(c), reach, piece => {
+    piece.stroke != except
+      and (piece.ends.any(end => passes([a, b, c, a], end, reach))
+        or triangle.any(corner => passes(piece.ends, corner, reach)))
+  })
 }

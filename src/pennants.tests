@@ -1,7 +1,7 @@
 import random
 import ./compose
 import ./echoes { RidgeCount }
-import ./ink { crests_of, dots, encloses, passes, strokes_among, strokes_of }
+import ./ink { Tracing, crests_of, dots, encloses, passes, strokes_among, strokes_of }
 import ./picture
 import ./tune { Note, Pitch, Tune }
 
@@ -148,6 +148,75 @@ fn expect_above_nearer_ridges(valley: Valley, page: Sheet) {
   }
 }
 
+// How far along a line a point of it lies.
+fn distance_along(line: [Point], point: Point) -> F64 {
+  for i in 1..line.size {
+    if passes(line[i - 1..=i], point, 1e-6) { return sheet.length_of(line[..i] + [point]) }
+  }
+
+  panic("the point is off the line")
+}
+
+// What a pennant has to keep away from.
+data Neighbors { crests: Tracing, strings: Tracing, pennants: Tracing }
+
+// Whether a pennant on a string is 2 mm from every melody, and touches no other string and no
+// pennant but `itself`, all with some millimeters to `spare`.
+fn Neighbors.allow(self, outline: [Point], string: Size, itself: Size?, spare: F64) -> Bool {
+  not @crests.nears(outline, 2.0 + spare)
+    and not @strings.nears(outline, sheet.pen_width + spare, string)
+    and not @pennants.nears(outline, sheet.pen_width + spare, itself)
+}
+
+fn expect_spaced_out(page: Sheet) {
+  strings = strokes_of(page, "strings")
+  strokes = strokes_of(page, "pennants")
+  outlines = strokes.filter(stroke => is_whole_pennant(stroke, strings))
+  poles = Tracing(strokes_of(page, "poles"))
+  neighbors = Neighbors {
+    crests: Tracing(crests_of(page)),
+    strings: Tracing(strings),
+    pennants: Tracing(outlines.map(outline => outline + [outline[0]])),
+  }
+
+  // None is drawn in part: any other stroke fills a whole pennant, from its hem to its tip.
+  for stroke in strokes {
+    expect outlines.any(
+      outline => outline[1] == stroke[1]
+        and (outline == stroke or passes([outline[0], outline[2]], stroke[0], 1e-6))
+    )
+  }
+
+  // Not even an excused pennant is lost in another.
+  for index, outline in outlines {
+    expect not neighbors.pennants.nears(outline, sheet.pen_width, index)
+  }
+
+  for string, line in strings {
+    sewn = List.filled_by(outlines.size, i => i).filter(i => is_whole_pennant(outlines[i], [line]))
+    starts = sewn.map(i => distance_along(line, outlines[i][0])).sorted_by(at => at)
+    for i in 1..starts.size { expect starts[i] - starts[i - 1] >= 4.0 }
+
+    is_excused = sewn.any(i => not neighbors.allow(outlines[i], string, i, 0.0))
+    expect if is_excused { sewn.size == 1 } else { sewn.size >= 1 }
+
+    // No roomy place was passed over, either for the excused pennant or for one more.
+    first = outlines[sewn[0]]
+    size = distance_along(line, first[2]) - distance_along(line, first[0])
+    var at = 0.0
+    while at + size < sheet.length_of(line) - 0.3 {
+      other = pennant_at(line, at, size)
+      if is_excused {
+        expect not neighbors.allow(other, string, sewn[0], 0.4)
+      } else if starts.all(start => (start - at).abs() > 4.4) {
+        expect not neighbors.allow(other, string, none, 0.4) or poles.nears(other, 0.65)
+      }
+
+      at += 0.7
+    }
+  }
+}
+
 fn expect_rules(melody: Tune, ridges: RidgeCount) {
   valley = Valley.best_for(melody, ridges)
   page = picture.draw(valley)
@@ -156,6 +225,7 @@ fn expect_rules(melody: Tune, ridges: RidgeCount) {
   expect_none_bare(page)
   expect_opaque(page)
   expect_off_skylines(page)
+  expect_spaced_out(page)
 }
 
 test "pennants hang on every string and nowhere else, off the skylines, and hide what's behind them" (
@@ -166,6 +236,8 @@ test "pennants hang on every string and nowhere else, off the skylines, and hide
 }
 
 test "they do so for the sample tunes too" { expect_rules(ink.sample_tune(), each(3, 4)) }
+
+test "and for the crowded ones" { expect_rules(ink.crowded_tune(), each(3, 4)) }
 
 type LongNote = Int where 1 <= it <= 22
 
@@ -219,7 +291,7 @@ test "a string to a low summit doesn't show through the high peak beside it" {
 test "in a crowded valley, pennants keep 2 mm from the melodies, and don't pile up" {
   page = picture.draw(Valley.best_for(ink.crowded_tune(), 4))
   strings = strokes_of(page, "strings")
-  crests = ink.Tracing(crests_of(page))
+  crests = Tracing(crests_of(page))
   for line in strings {
     sewn = strokes_of(page, "pennants").filter(stroke => is_whole_pennant(stroke, [line]))
     expect sewn.size == 1 or not dots(sewn).any(point => crests.passes(point, 2.0))
