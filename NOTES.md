@@ -9,11 +9,13 @@ None.
    unbroken line of ink at least 0.6 mm wide.
 2. No other delays that the valley allows would sound better, and each ridge is shifted sideways by
    exactly its delay.
-3. A string of pennants hangs wherever two overlapping notes agree, and nowhere else.
+3. A string of pennants hangs wherever two overlapping notes agree, and nowhere else. Each has at
+   least one whole pennant.
 4. One black pen can draw it all: only strokes, all on the paper, which stays mostly white.
 5. No line shows through a nearer slope.
 6. There is one cow, and the last echo arrives above her.
 7. The same tune always gives the same valley, and the same seed the same tune.
+8. No pennant is lost in another pennant.
 
 ## Other rules
 - The nearest ridge stands for the horn. It answers at once, and the two or three behind it are the
@@ -25,9 +27,15 @@ None.
 - A tune has 48 beats at most, and there's no other limit on its notes.
 - Of delays that score the same, the earliest win: the first echo decides, then the second, and so on.
 - Every two ridges count alike in the score, however faint they sound.
-- Every string shows at least one whole pennant, even if that has to touch a farther ridge's skyline.
+- Apart from a melody's width, distances are between the centers of pen lines, and those from a
+  melody are from its skyline.
+- A string's pennants start at least 4 mm apart, measured along it. Each keeps 2 mm from every melody,
+  and touches no other pennant, no other string and no pole. They hang wherever there's such room,
+  and none is drawn in part. Which are black is counted over those that are drawn, from the top.
+- A string with no such place shows just one pennant, which is excused from those distances but stays
+  above the ridge that has its pole. It keeps off other pennants first, then melodies, then strings.
 - A string is tied 4 mm up its pole, or as much higher as lifts it clear of that ridge's other peaks.
-- A pennant hides the slopes and the pennants behind it, but never a melody or a string.
+- A pennant hides the slopes behind it, but never a melody or a string.
 - A seed only picks the notes, so it can't be given along with them. The brushwork comes from the tune.
 - Note names can be in either case. There are no rests.
 - There is one dancer for every two strings, rounded up, and at most 13.

@@ -47,13 +47,15 @@ extreme tunes:
 - Each meeting has one string between its notes' summits. Each string shows a whole pennant, and no
   pennant is off a string.
 - Strings and their pennants stay above the ridge that has their pole, and above nearer ones.
-- No pennant touches a melody, unless it's the only whole one on its string.
+- Pennants are whole, start 4 mm apart, keep 2 mm from every melody, touch no other string or
+  pennant, and fill the room that there is. A string with no room has just one, which may be closer
+  to a melody or a string. The right ones are black.
 - No slope and nothing in the sky shows through a nearer ridge, the meadow, the cow or a whole
   pennant.
 - The cow and the rings are under the last note, and there are as many dancers as the strings call for.
 - All ink is inside the margins, and nine tenths of the paper stay white.
 
-Tested on chosen tunes: which pennants are black, the brush swells and dries, the player is tiny and
+Tested on chosen tunes: the brush swells and dries, the player is tiny and
 the horn long, a tune always gives the same picture, and a seed the same tune. A script reads the
 saved files with none of the program's code. It finds only strokes for one black pen, the tune and
 the strings in the SVG, and each note at its time in the WAV. Another checks that the sound never

@@ -217,6 +217,23 @@ fn expect_spaced_out(page: Sheet) {
   }
 }
 
+// The black pennants are counted over those that are drawn, whatever was left out between them.
+fn expect_counted(valley: Valley, page: Sheet) {
+  strings = strokes_of(page, "strings")
+  strokes = strokes_of(page, "pennants")
+  for i, meeting in valley.meetings() {
+    sewn = strokes.filter(stroke => is_whole_pennant(stroke, strings[i..=i]))
+    for position, outline in sewn.sorted_by(outline => distance_along(strings[i], outline[0])) {
+      is_black = strokes.any(stroke => stroke.size == 2 and stroke[1] == outline[1])
+      expect is_black == match harmony.chord(meeting.near.pitch, meeting.far.pitch) {
+        :third_or_sixth => position % 2 == 0
+        :fourth_or_fifth => position % 4 == 0
+        :unison_or_octave | :clash => false
+      }
+    }
+  }
+}
+
 fn expect_rules(melody: Tune, ridges: RidgeCount) {
   valley = Valley.best_for(melody, ridges)
   page = picture.draw(valley)
@@ -226,6 +243,7 @@ fn expect_rules(melody: Tune, ridges: RidgeCount) {
   expect_opaque(page)
   expect_off_skylines(page)
   expect_spaced_out(page)
+  expect_counted(valley, page)
 }
 
 test "pennants hang on every string and nowhere else, off the skylines, and hide what's behind them" (

@@ -38,7 +38,7 @@ pub fn draw(valley: Valley) -> Sheet {
   cow_x = max(last_echo[last_echo.size - 1].summit.x, meadow.first_cow_x)
   meadow.draw(edit rng, edit page, cow_x, village.dancer_count(valley.meetings().size))
 
-  // The melodies come before the pennants, so that none of those breaks them.
+  // The melodies come before the pennants, so that an excused one doesn't break them.
   for index, outline in skylines {
     page.begin_layer("melody-{index + 1}")
     page.draw(outline.crest())

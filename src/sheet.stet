@@ -8,6 +8,9 @@ pub const paper_height = 297.0
 pub const margin = 12.0
 pub const pen_width = 0.25
 
+// What's added to a least distance, so that it still holds when the points are rounded and saved.
+pub const slack = 0.05
+
 pub type Point = Vec2<F64>
 
 // What the pen draws between touching the paper and leaving it.
@@ -57,11 +60,6 @@ pub fn Sheet.draw(edit self, line: [Point]) {
   // A shorter piece would only leave a blot.
   pieces.retain(piece => length_of(piece) >= pen_width / 2.0)
   @layers[@layers.size - 1].strokes.append(pieces)
-}
-
-// Whether a line would be drawn just as it is, with nothing hiding or cutting it.
-pub fn Sheet.shows_whole(self, line: [Point]) -> Bool {
-  @visible_parts(line) is [part] and part == line
 }
 
 fn Sheet.visible_parts(self, line: [Point]) -> List<Stroke> {

@@ -17,13 +17,6 @@ test "a cover hides what's drawn after it, and not before" {
   expect sheet.ends() == [(20.0, 90.0), (20.0, 40.0), (60.0, 90.0)]
 }
 
-test "a line shows whole only if no cover hides any of it" {
-  var sheet = blank()
-  sheet.cover(rectangle(40.0, 40.0, 60.0, 60.0))
-  expect sheet.shows_whole([vec2(30.0, 50.0), vec2(30.0, 70.0), vec2(50.0, 70.0)])
-  expect not sheet.shows_whole([vec2(each(30.0, 45.0), 50.0), vec2(each(55.0, 70.0), 50.0)])
-}
-
 test "a solid is outlined and hides what's drawn after it" {
   var sheet = blank()
   sheet.draw_solid(rectangle(40.0, 40.0, 60.0, 60.0))
