@@ -316,3 +316,12 @@ test "in a crowded valley, pennants keep 2 mm from the melodies, and don't pile 
     expect 4.0 * F64(sewn.size - 1) <= sheet.length_of(line)
   }
 }
+
+test "strings and pennants don't run through the hatching" {
+  page = picture.draw(Valley.best_for(tune.parse(each("g4 c5 e5", "c3 g3:8 e5 g3")), 4))
+  hung = Tracing(strokes_among(page, ["strings", "pennants"]))
+  crests = Tracing(crests_of(page))
+  for point in dots(strokes_among(page, ["slope"])) {
+    expect not hung.passes(point, 1.0) or crests.passes(point, 1.5)
+  }
+}
