@@ -234,6 +234,18 @@ fn expect_counted(valley: Valley, page: Sheet) {
   }
 }
 
+// The slopes' ink stops 1 mm short of every string, unless it's within 1.5 mm of a melody. It
+// stops short of a pennant even there, or an excused one could be lost in it.
+fn expect_clear_of_slopes(page: Sheet) {
+  strings = Tracing(strokes_of(page, "strings"))
+  pennants = Tracing(strokes_of(page, "pennants").map(stroke => stroke + [stroke[0]]))
+  crests = Tracing(crests_of(page))
+  for point in dots(strokes_among(page, ["slope"])) {
+    expect not pennants.passes(point, 1.0)
+    expect not strings.passes(point, 1.0) or crests.passes(point, 1.5)
+  }
+}
+
 fn expect_rules(melody: Tune, ridges: RidgeCount) {
   valley = Valley.best_for(melody, ridges)
   page = picture.draw(valley)
@@ -244,6 +256,7 @@ fn expect_rules(melody: Tune, ridges: RidgeCount) {
   expect_off_skylines(page)
   expect_spaced_out(page)
   expect_counted(valley, page)
+  expect_clear_of_slopes(page)
 }
 
 test "pennants hang on every string and nowhere else, off the skylines, and hide what's behind them" (
