@@ -15,7 +15,7 @@ None.
 5. No line shows through a nearer slope.
 6. There is one cow, and the last echo arrives above her.
 7. The same tune always gives the same valley, and the same seed the same tune.
-8. No pennant is lost in another pennant.
+8. No pennant is lost in another pennant or in a slope's ink.
 
 ## Other rules
 - The nearest ridge stands for the horn. It answers at once, and the two or three behind it are the
@@ -35,7 +35,8 @@ None.
 - A string with no such place shows just one pennant, which is excused from those distances but stays
   above the ridge that has its pole. It keeps off other pennants first, then melodies, then strings.
 - A string is tied 4 mm up its pole, or as much higher as lifts it clear of that ridge's other peaks.
-- A pennant hides the slopes behind it, but never a melody or a string.
+- The slopes' ink stops 1 mm short of every string and every pennant. Within 1.5 mm of its ridge's
+  melody it runs on across a string, but not across a pennant. Nothing hides a melody or a string.
 - A seed only picks the notes, so it can't be given along with them. The brushwork comes from the tune.
 - Note names can be in either case. There are no rests.
 - There is one dancer for every two strings, rounded up, and at most 13.

@@ -50,8 +50,9 @@ extreme tunes:
 - Pennants are whole, start 4 mm apart, keep 2 mm from every melody, touch no other string or
   pennant, and fill the room that there is. A string with no room has just one, which may be closer
   to a melody or a string. The right ones are black.
-- No slope and nothing in the sky shows through a nearer ridge, the meadow, the cow or a whole
-  pennant.
+- The slopes' ink stops 1 mm short of every pennant, and of every string but within 1.5 mm of a
+  melody.
+- No slope and nothing in the sky shows through a nearer ridge, the meadow, the cow or a pennant.
 - The cow and the rings are under the last note, and there are as many dancers as the strings call for.
 - All ink is inside the margins, and nine tenths of the paper stay white.
 

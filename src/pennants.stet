@@ -99,7 +99,10 @@ fn poles_for(valley: Valley, skylines: [Skyline], strings: [(Meeting, Stroke)]) 
   poles
 }
 
-pub fn draw(edit page: Sheet, valley: Valley, skylines: [Skyline]) {
+// What was hung, for the slopes to keep clear of. Each pennant is a closed outline.
+pub data Hung { strings: List<Stroke>, pennants: List<Stroke> }
+
+pub fn draw(edit page: Sheet, valley: Valley, skylines: [Skyline]) -> Hung {
   // Pennants are sewn to the cord of every meeting, and to nothing else.
   claim before dress(_, line, meeting, _, _) {
     valley.meetings().has(meeting) and identical(line, cord(skylines, meeting))
@@ -132,4 +135,8 @@ pub fn draw(edit page: Sheet, valley: Valley, skylines: [Skyline]) {
 
   // They hide what's behind them only now, so that none can cut another.
   for outline in outlines { page.cover(outline) }
+  Hung {
+    strings: strings.map(((_, line)) => line),
+    pennants: outlines.map(outline => outline + [outline[0]]),
+  }
 }

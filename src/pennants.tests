@@ -18,7 +18,7 @@ fn hang_alone(first: Pitch, second: Pitch, passes_ridge: Bool) -> Sheet {
   melody = Tune { notes: pitches.map(pitch => Note { pitch, beats: 1 }) }
   valley = Valley { melody, delays: if passes_ridge { [0, 1, 2] } else { [0, 1, 3] } }
   var rng = random.new(0), page = Sheet.new()
-  draw(edit page, valley, List.filled_by(3, ridge => Skyline.of(edit rng, valley, ridge)))
+  _ = draw(edit page, valley, List.filled_by(3, ridge => Skyline.of(edit rng, valley, ridge)))
   page
 }
 

@@ -45,10 +45,10 @@ pub fn draw(valley: Valley) -> Sheet {
     page.draw(brush.border(outline.crest()))
   }
 
-  pennants.draw(edit page, valley, skylines)
+  hung = pennants.draw(edit page, valley, skylines)
   for index, outline in skylines {
     page.begin_layer("slope-{index + 1}")
-    ridge.draw(edit rng, edit page, outline, F64(index) / F64(skylines.size - 1))
+    ridge.draw(edit rng, edit page, outline, F64(index) / F64(skylines.size - 1), hung)
   }
 
   page.begin_layer("sky")

@@ -2,7 +2,8 @@
 import random
 import vectors { vec2 }
 import ./brush
-import ./sheet { Point, Sheet, Stroke }
+import ./pennants { Hung }
+import ./sheet { Point, Sheet, Stroke, slack }
 import ./skyline { Peak, Skyline }
 import ./zone { Zone }
 
@@ -82,21 +83,33 @@ fn folds(edit rng: random.Rng, flank: [Point], dryness: F64) -> List<Stroke> {
   strokes
 }
 
-// The melody's own line is solid ink, where the brush would only wear the paper.
-fn clear_away(strokes: [Stroke], crest: Stroke) -> List<Stroke> {
-  zones = [Zone.around([crest], brush.border_offset)]
-  strokes.flat_map(stroke => zone.parts_where(stroke, zones, point => not zones[0].has(point)))
+// The brush stops 1 mm short of what's hung. For 1.5 mm below the melody it runs on across strings,
+// so that they don't cut the tune, but never across a pennant, which would be lost there. It also
+// skips the melody's own line, where it would only wear the paper.
+fn clear_away(strokes: [Stroke], crest: Stroke, hung: Hung) -> List<Stroke> {
+  zones = [
+    Zone.around([crest], brush.border_offset),
+    Zone.around([crest], 1.5 - slack),
+    Zone.around(hung.strings, 1.0 + slack),
+    Zone.around(hung.pennants, 1.0 + slack),
+  ]
+  [on_melody, by_melody, by_string, by_pennant] = zones
+  strokes.flat_map(stroke => zone.parts_where(stroke, zones, point => {
+    not on_melody.has(point)
+      and not by_pennant.has(point)
+      and (not by_string.has(point) or by_melody.has(point))
+  }))
 }
 
 // Draws all but the line of the melody itself, and hides what lies behind the ridge. `dryness` is
 // 0 for the nearest ridge and 1 for the farthest.
-pub fn draw(edit rng: random.Rng, edit page: Sheet, outline: Skyline, dryness: F64) {
+pub fn draw(edit rng: random.Rng, edit page: Sheet, outline: Skyline, dryness: F64, hung: Hung) {
   line = outline.line()
   var strokes = flank_ink(edit rng, outline.left_flank.reversed(), dryness)
   strokes.append(flank_ink(edit rng, outline.right_flank, dryness))
   strokes.append(folds(edit rng, outline.right_flank, dryness))
   for peak in outline.peaks { strokes.append(peak_ink(edit rng, peak, dryness)) }
-  strokes = clear_away(strokes, outline.crest())
+  strokes = clear_away(strokes, outline.crest(), hung)
 
   // No ink may stray above the skyline, where it would blur the tune. A flank's own line lies just
   // on it.

@@ -1,14 +1,36 @@
-import ./ink { is_hidden }
+import ./ink { Tracing, dots, is_hidden, strokes_of }
 import ./tune
 import ./valley { Valley }
+
+const nothing_hung = Hung { strings: [], pennants: [] }
 
 test "a ridge hides what's below its skyline and nothing above, however dry its brush" {
   var rng = random.new(0), page = Sheet.new()
   outline = Skyline.of(edit rng, Valley.best_for(tune.parse("g4:2 c5 e5:3"), 3), 1)
   page.begin_layer("slope")
-  draw(edit rng, edit page, outline, each(0.0, 1.0))
+  draw(edit rng, edit page, outline, each(0.0, 1.0), nothing_hung)
   for point in outline.crest() {
     expect is_hidden(page, point - vec2(0.0, 2.0)) and is_hidden(page, vec2(point.x, 20.0))
     expect not is_hidden(page, point + vec2(0.0, 2.0))
+  }
+}
+
+fn slope_ink(outline: Skyline, hung: Hung) -> List<Stroke> {
+  var rng = random.new(0), page = Sheet.new()
+  page.begin_layer("slope")
+  draw(edit rng, edit page, outline, 0.0, hung)
+  strokes_of(page, "slope")
+}
+
+test "a string takes only the ink beside it, and none that's close under the melody" {
+  var rng = random.new(0)
+  outline = Skyline.of(edit rng, Valley.best_for(tune.parse("g4:2 c5 e5:3"), 3), 1)
+  summit = outline.peaks[2].summit
+  string: Stroke = [summit + vec2(-8.0, 20.0), summit + vec2(12.0, -40.0)]
+  left = Tracing(slope_ink(outline, Hung { strings: [string], pennants: [] }))
+  taken = dots(slope_ink(outline, nothing_hung)).filter(point => not left.passes(point, 0.13))
+  expect not taken.is_empty()
+  for point in taken {
+    expect ink.passes(string, point, 1.1) and not ink.passes(outline.crest(), point, 1.3)
   }
 }
