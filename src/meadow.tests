@@ -33,3 +33,10 @@ test "the meadow and the cow hide what's behind them" (melody: Tune, ridges: Rid
 test "they do so for the sample tunes too" {
   expect_in_front(picture.draw(Valley.best_for(ink.sample_tune(), each(3, 4))))
 }
+
+test "no scrap of mountain floats to the right of the cow" {
+  page = picture.draw(Valley.best_for(tune.parse("g4 c5 e5"), 4))
+  for point in dots(strokes_among(page, ["slope"])) {
+    expect point.x < echo_x(page) or point.y > 110.0
+  }
+}
