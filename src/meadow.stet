@@ -55,16 +55,20 @@ fn draw_ground(edit rng: random.Rng, edit page: Sheet, line: Stroke) {
   }
 }
 
+fn pasture(cow_x: F64) -> Spot { Spot { at: vec2(cow_x, alp_y - 0.6), scale: 1.1 } }
+
+// Mist keeps the slopes behind the cow from tangling with her.
+pub fn mist(cow_x: F64) -> Stroke { pasture(cow_x).blob("-24,-14 24,-14 22,16 13,38 -13,38 -24,16") }
+
 pub fn draw(edit rng: random.Rng, edit page: Sheet, cow_x: F64, dancers: Size) {
   line = edge(cow_x)
   page.begin_layer("player")
   figures.player(edit page, Spot { at: vec2(38.0, 24.0), scale: 1.15 })
 
-  pasture = Spot { at: vec2(cow_x, alp_y - 0.6), scale: 1.1 }
   page.begin_layer("cow")
-  figures.cow(edit page, pasture)
+  figures.cow(edit page, pasture(cow_x))
   page.begin_layer("last-echo")
-  figures.arriving_echo(edit page, pasture)
+  figures.arriving_echo(edit page, pasture(cow_x))
 
   page.begin_layer("dancers")
   village.draw_dancers(edit rng, edit page, dancers)
@@ -74,7 +78,5 @@ pub fn draw(edit rng: random.Rng, edit page: Sheet, cow_x: F64, dancers: Size) {
   page.begin_layer("meadow")
   draw_ground(edit rng, edit page, line)
   page.cover(skyline.ground_below(line))
-
-  // Mist keeps the slopes behind the cow from tangling with her.
-  page.cover(pasture.blob("-24,-14 24,-14 22,16 13,38 -13,38 -24,16"))
+  page.cover(mist(cow_x))
 }

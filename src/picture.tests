@@ -147,6 +147,20 @@ fn expect_cow(valley: Valley, page: Sheet) {
   expect rings.all(point => top < point.y < summit.y and (point.x - middle).abs() < 10.0)
 }
 
+// Each flank is followed down from its melody. Once it's in the mist, its ridge has no more ink.
+fn expect_ends_in_mist(valley: Valley, page: Sheet) {
+  last = valley.sounds().max_by(sound => sound.end) else panic("the valley is silent")
+  mist = meadow.mist(max(highest_point(valley, page, last).x, 340.0))
+  var rng = random.new(seed_of(valley.melody))
+  for index in 0..valley.delays.size {
+    outline = Skyline.of(edit rng, valley, index)
+    expect not dots([outline.left_flank, outline.crest()]).any(point => ink.encloses(mist, point))
+    if dots([outline.right_flank]).first_where(point => ink.encloses(mist, point)) is some(lost) {
+      expect dots(strokes_of(page, "slope-{index + 1}")).all(point => point.x <= lost.x)
+    }
+  }
+}
+
 // A head is the only round stroke that a dancer has.
 fn dancers_in(page: Sheet) -> Int {
   strokes_of(page, "dancers").count(stroke => {
@@ -171,6 +185,7 @@ fn expect_rules(melody: Tune, ridges: RidgeCount) {
   page = draw(valley)
   expect_strings(valley, page)
   expect_cow(valley, page)
+  expect_ends_in_mist(valley, page)
   expect_plottable(page)
   expect dancers_in(page) == min((strokes_of(page, "strings").size + 1) / 2, 13)
   expect_hidden(valley, page)
