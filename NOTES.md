@@ -37,6 +37,7 @@ None.
 - A string is tied 4 mm up its pole, or as much higher as lifts it clear of that ridge's other peaks.
 - The slopes' ink stops 1 mm short of every string and every pennant. Within 1.5 mm of its ridge's
   melody it runs on across a string, but not across a pennant. Nothing hides a melody or a string.
+- A flank that goes into the mist around the cow doesn't come out again.
 - A seed only picks the notes, so it can't be given along with them. The brushwork comes from the tune.
 - Note names can be in either case. There are no rests.
 - There is one dancer for every two strings, rounded up, and at most 13.

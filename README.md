@@ -53,6 +53,7 @@ extreme tunes:
 - The slopes' ink stops 1 mm short of every pennant, and of every string but within 1.5 mm of a
   melody.
 - No slope and nothing in the sky shows through a nearer ridge, the meadow, the cow or a pennant.
+- A flank that goes into the mist around the cow doesn't come out again.
 - The cow and the rings are under the last note, and there are as many dancers as the strings call for.
 - All ink is inside the margins, and nine tenths of the paper stay white.
 

@@ -58,7 +58,9 @@ fn draw_ground(edit rng: random.Rng, edit page: Sheet, line: Stroke) {
 fn pasture(cow_x: F64) -> Spot { Spot { at: vec2(cow_x, alp_y - 0.6), scale: 1.1 } }
 
 // Mist keeps the slopes behind the cow from tangling with her.
-pub fn mist(cow_x: F64) -> Stroke { pasture(cow_x).blob("-24,-14 24,-14 22,16 13,38 -13,38 -24,16") }
+pub fn mist(cow_x: F64) -> Stroke {
+  pasture(cow_x).blob("-24,-14 24,-14 22,16 13,38 -13,38 -24,16")
+}
 
 pub fn draw(edit rng: random.Rng, edit page: Sheet, cow_x: F64, dancers: Size) {
   line = edge(cow_x)

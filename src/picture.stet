@@ -48,7 +48,14 @@ pub fn draw(valley: Valley) -> Sheet {
   hung = pennants.draw(edit page, valley, skylines)
   for index, outline in skylines {
     page.begin_layer("slope-{index + 1}")
-    ridge.draw(edit rng, edit page, outline, F64(index) / F64(skylines.size - 1), hung)
+    ridge.draw(
+      edit rng,
+      edit page,
+      outline,
+      F64(index) / F64(skylines.size - 1),
+      hung,
+      meadow.mist(cow_x),
+    )
   }
 
   page.begin_layer("sky")

@@ -83,6 +83,17 @@ fn folds(edit rng: random.Rng, flank: [Point], dryness: F64) -> List<Stroke> {
   strokes
 }
 
+// A ridge's ink ends where its right flank goes into the mist, and doesn't come out on the far
+// side. It ends at the bend before, or a gap in a dry flank could leave just a speck.
+fn until_mist(take strokes: List<Stroke>, flank: [Point], mist: [Point]) -> List<Stroke> {
+  seen = sheet.parts_outside(flank, sheet.edges_of(mist))[0]
+  if seen == flank { return strokes }
+
+  end = seen[seen.size - 2].x
+  beyond = sheet.edges_of(sheet.rectangle(end, 0.0, 2.0 * sheet.paper_width, sheet.paper_height))
+  strokes.flat_map(stroke => sheet.parts_outside(stroke, beyond))
+}
+
 // The brush stops 1 mm short of what's hung. For 1.5 mm below the melody it runs on across strings,
 // so that they don't cut the tune, but never across a pennant, which would be lost there. It also
 // skips the melody's own line, where it would only wear the paper.
@@ -103,13 +114,20 @@ fn clear_away(strokes: [Stroke], crest: Stroke, hung: Hung) -> List<Stroke> {
 
 // Draws all but the line of the melody itself, and hides what lies behind the ridge. `dryness` is
 // 0 for the nearest ridge and 1 for the farthest.
-pub fn draw(edit rng: random.Rng, edit page: Sheet, outline: Skyline, dryness: F64, hung: Hung) {
+pub fn draw(
+  edit rng: random.Rng,
+  edit page: Sheet,
+  outline: Skyline,
+  dryness: F64,
+  hung: Hung,
+  mist: [Point],
+) {
   line = outline.line()
   var strokes = flank_ink(edit rng, outline.left_flank.reversed(), dryness)
   strokes.append(flank_ink(edit rng, outline.right_flank, dryness))
   strokes.append(folds(edit rng, outline.right_flank, dryness))
   for peak in outline.peaks { strokes.append(peak_ink(edit rng, peak, dryness)) }
-  strokes = clear_away(strokes, outline.crest(), hung)
+  strokes = clear_away(until_mist(strokes, outline.right_flank, mist), outline.crest(), hung)
 
   // No ink may stray above the skyline, where it would blur the tune. A flank's own line lies just
   // on it.

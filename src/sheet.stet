@@ -88,12 +88,7 @@ pub fn Sheet.draw_outside(edit self, lines: [Stroke], polygon: [Point]) {
 
 // Hides whatever is drawn later inside this polygon.
 pub fn Sheet.cover(edit self, polygon: [Point]) {
-  edges = List.filled_by(polygon.size, i => Edge {
-    from: polygon[i],
-    to: polygon[(i + 1) % polygon.size],
-  })
-
-  @covers.push(Cover { edges, bounds: bounds_of(polygon) })
+  @covers.push(Cover { edges: edges_of(polygon), bounds: bounds_of(polygon) })
 }
 
 // Outlines a polygon, and hides what's behind it.
@@ -125,6 +120,10 @@ pub fn Bounds.touch(self, other: Bounds) -> Bool {
     and other.low.y <= @high.y
 }
 
+pub fn edges_of(polygon: [Point]) -> List<Edge> {
+  List.filled_by(polygon.size, i => Edge { from: polygon[i], to: polygon[(i + 1) % polygon.size] })
+}
+
 // A point is inside a polygon if an odd number of its edges pass above it.
 fn is_inside(point: Point, edges: [Edge]) -> Bool {
   above = edges.count(
@@ -147,7 +146,7 @@ pub fn crossing(from: Point, to: Point, edge: Edge) -> F64? {
   if 0.0 < on_segment < 1.0 and -1e-9 <= on_edge <= 1.0 + 1e-9 { on_segment } else { none }
 }
 
-fn parts_outside(line: [Point], edges: [Edge]) -> List<Stroke> {
+pub fn parts_outside(line: [Point], edges: [Edge]) -> List<Stroke> {
   parts_where(
     line,
     point => not is_inside(point, edges),
