@@ -74,3 +74,22 @@ test "the sound is saved beside the picture, and never over it" with scenarios {
     expect read_file("both") == read_file("valley.svg")
   })
 }
+
+test "crowded valleys are drawn, and only a tune of more than 48 beats is refused" with scenarios {
+  call = "g4 c5 e5:2 d5 c5 g4:2 e4 g4 c5:2 d5 e5 d5:2 g4 c5 e5:2 g5 e5 c5:2 g4 e4 g4:2 c5:4"
+  with_tool(() => {
+    for (arguments, exit_code, message) in [
+      ("c4 e4 g4 c5 e5 g5 ".repeat(8), 0, "pennants: 107 strings"),
+      ("c3 c6 ".repeat(24), 0, "pennants: 107 strings"),
+      (call, 0, "pennants: 52 strings"),
+      ("g4 c5 e5", 0, "pennants: 8 strings"),
+      ("c3 g3:8 e5 g3", 0, "pennants: 18 strings"),
+      ("c5 c5 d5 f5 --ridges 3", 0, "pennants: 0 strings"),
+      ("c4:2", 0, "pennants: 3 strings"),
+      ("c3 c6 ".repeat(24) + "c3", 2, "48"),
+    ] {
+      done = run_command("{arguments} -o valley.svg")
+      expect done.exit_code == exit_code and done.stdout == "" and done.stderr.contains(message)
+    }
+  })
+}

@@ -7,6 +7,7 @@ import struct
 import subprocess
 import wave
 import xml.etree.ElementTree as xml
+from collections import defaultdict
 from fractions import Fraction
 
 SVG = "{http://www.w3.org/2000/svg}"
@@ -43,6 +44,55 @@ def plot(text):
             strokes.append(points)
     assert ink < 0.1 * 420 * 297, "the paper should stay nine tenths white"
     return layers
+
+
+def dots(line, step):
+    """Points along a line, as complex numbers."""
+    for a, b in zip(line, line[1:]):
+        count = math.ceil(math.dist(a, b) / step) or 1
+        yield from (complex(*a) + (complex(*b) - complex(*a)) * i / count for i in range(count + 1))
+
+
+def gap(point, a, b):
+    along = ((point - a) / (b - a)).real if a != b else 0
+    return abs(point - a - (b - a) * min(max(along, 0), 1))
+
+
+def near(lines, reach):
+    """Returns a function that gives the numbers of the lines within reach of a point."""
+    squares = defaultdict(list)
+    for number, line in enumerate(lines):
+        for a, b in zip(line, line[1:]):
+            columns, rows = (range(int(min(ends) - reach), int(max(ends) + reach) + 1) for ends in zip(a, b))
+            for square in ((x, y) for x in columns for y in rows):
+                squares[square].append((number, complex(*a), complex(*b)))
+    return lambda p: {n for n, a, b in squares[int(p.real), int(p.imag)] if gap(p, a, b) < reach}
+
+
+def measure(layers):
+    """Checks that the widths and distances survive the rounding of the saved points."""
+    melodies = [strokes for name, strokes in layers.items() if name.startswith("melody")]
+    for melody in melodies:
+        inked = near(melody, 0.125)
+        for point in dots(melody[0], 5):
+            assert all(inked(point + cmath.rect(0.3, turn)) for turn in range(6))
+
+    crests = [melody[0] for melody in melodies]
+    pennants = [stroke + stroke[:1] for stroke in layers["pennants"] if len(stroke) == 3]
+    by_crest, on_string, on_pennant = near(crests, 2), near(layers["strings"], 0.25), near(pennants, 0.25)
+    for number, pennant in enumerate(pennants):
+        points = list(dots(pennant, 0.2))
+        assert all(on_pennant(point) == {number} for point in points)
+        if any(map(by_crest, points)) or len(set().union(*map(on_string, points))) > 1:
+            # It's excused, so on its string no other pennant has both ends of its hem.
+            sewn = near(layers["strings"], 0.015)
+            hems = [sewn(complex(*other[0])) & sewn(complex(*other[2])) for other in pennants]
+            assert any(hems.count({string}) <= 1 for string in hems[number])
+
+    by_crest, by_string, by_pennant = near(crests, 1.5), near(layers["strings"], 1), near(pennants, 1)
+    for stroke in (stroke for name in layers if name.startswith("slope") for stroke in layers[name]):
+        for point in dots(stroke, 1):
+            assert not by_pennant(point) and (not by_string(point) or by_crest(point))
 
 
 def agree(a, b):
@@ -125,6 +175,18 @@ for arguments in [
     for ridges in (3, 4):
         print(arguments, ridges)
         check(f"{arguments} --ridges {ridges}")
+
+for arguments in [
+    "c4 e4 g4 c5 e5 g5 " * 8,
+    "c3 c6 " * 24,
+    "g4 c5 e5:2 d5 c5 g4:2 e4 g4 c5:2 d5 e5 d5:2 g4 c5 e5:2 g5 e5 c5:2 g4 e4 g4:2 c5:4",
+    "g4 c5 e5",
+    "c3 g3:8 e5 g3",
+    "c5 c5 d5 f5 --ridges 3",
+    "c4:2",
+]:
+    print(arguments)
+    measure(plot(run(arguments)[0]))
 
 listen("g4:2 c5:2 e5:4 d5:2 g4:3 e4:3 c5:6")
 listen(" ".join(HARMONICS) + " --ridges 3")
