@@ -338,3 +338,15 @@ test "strings and pennants don't run through the hatching" {
     expect not hung.passes(point, 1.0) or crests.passes(point, 1.5)
   }
 }
+
+test "in a fan of strings with no room, each excused pennant finds a place of its own" {
+  (notes, ridges): (Str, RidgeCount) = each(
+    ("c3:14 c6 c3:27 c6 c3 c6 e5 c3 c6", 4),
+    ("c4 c3:30 g3 c6 c6 g5 c3:13", 4),
+    ("c6 c3 c3:27 c3 c3 c3 c6 c3:11", 4),
+    ("c3:21 c6:20 c6 c6 c6 c3 c6 c6 c6", 4),
+    ("c3:21 c3 c3 c3 c3 c6:5 c6 c3 c3:16", 3),
+    ("c6 c3:29 c3 c3 c3 c6 c3 c6 c3 c3 c3 c6 c6 c3 c3 c3 c6 c6 c6 c3", 4),
+  )
+  expect_rules(tune.parse(notes), ridges)
+}
