@@ -34,6 +34,8 @@ None.
   and none is drawn in part. Which are black is counted over those that are drawn, from the top.
 - A string with no such place shows just one pennant, which is excused from those distances but stays
   above the ridge that has its pole. It keeps off other pennants first, then melodies, then strings.
+- Where a few short strings from one summit can't each hold a pennant clear of the others, theirs are
+  made smaller until they can.
 - A string is tied 4 mm up its pole, or as much higher as lifts it clear of that ridge's other peaks.
 - The slopes' ink stops 1 mm short of every string and every pennant. Within 1.5 mm of its ridge's
   melody it runs on across a string, but not across a pennant. Nothing hides a melody or a string.

@@ -120,17 +120,17 @@ pub fn draw(edit page: Sheet, valley: Valley, skylines: [Skyline]) -> Hung {
   page.begin_layer("poles")
   for pole in poles { page.draw(pole) }
 
-  bunting = strings.map(((meeting, line)) => Bunting {
+  bare = strings.map(((meeting, line)) => Bunting {
     line,
     size: pennant_size(skylines, meeting),
     near_ridge: meeting.near.ridge,
   })
 
-  starts = spacing.arrange(bunting, poles, skylines.map(outline => outline.crest()))
+  bunting = spacing.arrange(bare, poles, skylines.map(outline => outline.crest()))
   page.begin_layer("pennants")
   var outlines = List<Stroke>()
   for i, (meeting, line) in strings {
-    outlines.append(dress(edit page, line, meeting, starts[i], bunting[i].size))
+    outlines.append(dress(edit page, line, meeting, bunting[i].starts, bunting[i].size))
   }
 
   // They hide what's behind them only now, so that none can cut another.

@@ -289,6 +289,16 @@ test "and for tunes with short notes between long ones" (
   expect_rules(Tune { notes }, ridges)
 }
 
+type Lead = Int where 25 <= it <= 33
+type HighPitch = Int where 12 <= it <= 16
+
+// A long, low note's summit is just above the nearer ridge's high ones, so its strings are short.
+test "and for a few high notes between long, low ones" (lead: Lead, high: [HighPitch; 5]) {
+  quick = high.map(pitch => Note { pitch, beats: 1 })
+  notes = [Note { pitch: 2, beats: lead }] + quick + [Note { pitch: 2, beats: 43 - lead }]
+  expect_rules(Tune { notes }, 4)
+}
+
 test "a string that runs close behind another still shows a whole pennant" {
   melody = tune.parse(each("c3 e5:2 c5:14 c6:14", "e5:6 g4 g5:6", "c6:9 g4 g3 c5:10 c5:2 c4:2"))
   expect_rules(melody, 4)
@@ -343,6 +353,8 @@ test "in a fan of strings with no room, each excused pennant finds a place of it
   (notes, ridges): (Str, RidgeCount) = each(
     ("c3:14 c6 c3:27 c6 c3 c6 e5 c3 c6", 4),
     ("c4 c3:30 g3 c6 c6 g5 c3:13", 4),
+    ("g3:28 g5 c6 c6 g5 b5 e4 g3:14", 4),
+    ("c3:32 c6 c6 c6 c6 c6 c3 c3:10", 4),
     ("c6 c3 c3:27 c3 c3 c3 c6 c3:11", 4),
     ("c3:21 c6:20 c6 c6 c6 c3 c6 c6 c6", 4),
     ("c3:21 c3 c3 c3 c3 c6:5 c6 c3 c3:16", 3),

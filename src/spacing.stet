@@ -11,8 +11,16 @@ const from_last_pennant = 4.0 + slack
 const from_melody = 2.0 + slack
 const apart = pen_width + slack
 
-// A string to be dressed, with the length of its pennants' hems and the ridge that has its pole.
-pub data Bunting { line: Stroke, size: F64, near_ridge: Size }
+// A pennant with a shorter hem would only be a blot.
+const smallest_size = 3.0 * pen_width
+
+// A string with its pennants.
+pub data Bunting {
+  line: Stroke,
+  near_ridge: Size,        // the ridge that has its pole
+  size: F64,               // the length of each pennant's hem
+  starts: List<F64> = [],  // how far along the string each one starts
+}
 
 // The point that lies `distance` along a line.
 fn point_along(line: [Point], distance: F64) -> Point {
@@ -80,8 +88,34 @@ fn Obstacles.least_crowded(self, bunting: Bunting, string: Size, near_crest: [Po
 
 fn Obstacles.add(edit self, pennant: Stroke) { @pennants.add(pennant + [pennant[0]]) }
 
-// How far along each string its pennants start, from its top.
-pub fn arrange(strings: [Bunting], poles: [Stroke], crests: [Stroke]) -> List<List<F64>> {
+fn Obstacles.open_places(self, bunting: Bunting, string: Size) -> List<F64> {
+  bunting.places().filter(at => @allow(bunting.pennant(at), string))
+}
+
+// Gives each string one pennant, in the given order. `open` has the places that only another
+// pennant could take. Returns the turn of a string that found no place clear of the others.
+fn Obstacles.hang_one_each(
+  edit self,
+  edit strings: [Bunting],
+  order: [Int],
+  open: [List<F64>],
+  crests: [Stroke],
+) -> Int? {
+  var squeezed: Int? = none
+  for turn, i in order {
+    edit bunting = strings[i]
+    first = open[i].first_where(at => @allow(bunting.pennant(at), i))
+      else @least_crowded(bunting, i, crests[bunting.near_ridge])
+    if @pennants.gap_to(bunting.pennant(first)) < apart { squeezed = turn }
+    bunting.starts = [first]
+    @add(bunting.pennant(first))
+  }
+
+  squeezed
+}
+
+// Says where each string's pennants start, from its top. In a tight spot, it makes them smaller.
+pub fn arrange(take strings: List<Bunting>, poles: [Stroke], crests: [Stroke]) -> List<Bunting> {
   var obstacles = Obstacles {
     melodies: Zone.around(crests, from_melody),
     strings: Zone.around(strings.map(bunting => bunting.line), apart),
@@ -90,30 +124,37 @@ pub fn arrange(strings: [Bunting], poles: [Stroke], crests: [Stroke]) -> List<Li
   }
 
   numbers = List.filled_by(strings.size, i => i)
-  open =
-    numbers.map(i => strings[i].places().filter(at => obstacles.allow(strings[i].pennant(at), i)))
+  shortest_first = numbers.sorted_by(i => sheet.length_of(strings[i].line))
+  var open = numbers.map(i => obstacles.open_places(strings[i], i))
 
-  // Each string gets one pennant before any gets two, and those with the fewest places choose
-  // first. Those with none go last, so that an excused pennant takes no other string's only place.
-  var starts = List.filled(strings.size, List<F64>())
-  for i in numbers.sorted_by(i => (open[i].is_empty(), open[i].size)) {
-    bunting = strings[i]
-    first = open[i].first_where(at => obstacles.allow(bunting.pennant(at), i))
-      else obstacles.least_crowded(bunting, i, crests[bunting.near_ridge])
-    starts[i].push(first)
-    obstacles.add(bunting.pennant(first))
+  // The strings with the fewest places choose first. Those with none go last, so that an excused
+  // pennant takes no other string's only place.
+  var order = shortest_first.sorted_by(i => (open[i].is_empty(), open[i].size))
+
+  // A few short strings from one summit may not hold a pennant each. Then one that was squeezed out
+  // goes first on the next try, with a smaller pennant.
+  while obstacles.hang_one_each(edit strings, order, open, crests) is some(turn)
+      and 0.9 * strings[order[turn]].size >= smallest_size {
+    i = order.remove(turn)
+    order.insert(0, i)
+    strings[i].size *= 0.9
+    obstacles.pennants = Zone.around([], apart)
+    open[i] = obstacles.open_places(strings[i], i)
   }
 
   // Short strings fill up first, since they have no pennants to spare.
-  for i in numbers.sorted_by(i => sheet.length_of(strings[i].line)) {
+  for i in shortest_first {
+    edit bunting = strings[i]
     for at in open[i] {
-      if starts[i].all(start => (start - at).abs() >= from_last_pennant)
-          and obstacles.allow(strings[i].pennant(at), i) {
-        starts[i].push(at)
-        obstacles.add(strings[i].pennant(at))
+      if bunting.starts.all(start => (start - at).abs() >= from_last_pennant)
+          and obstacles.allow(bunting.pennant(at), i) {
+        bunting.starts.push(at)
+        obstacles.add(bunting.pennant(at))
       }
     }
+
+    bunting.starts.sort_by(at => at)
   }
 
-  starts.map(places => places.sorted_by(at => at))
+  strings
 }
