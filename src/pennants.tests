@@ -63,15 +63,12 @@ test "every second pennant is black for a third or a sixth, and every fourth for
   }
 }
 
-// Each stroke starts on a string or comes out from behind an earlier pennant, and stays within a
-// pennant's length of a string. The ink that fills a pennant starts on its straight hem.
+// Each stroke stays within a pennant's length of a string. `expect_spaced_out` says where it
+// starts.
 fn expect_only_on_strings(page: Sheet) {
   strings = strokes_of(page, "strings")
-  strokes = strokes_of(page, "pennants")
-  for i, stroke in strokes {
+  for stroke in strokes_of(page, "pennants") {
     expect strings.any(line => stroke.all(point => passes(line, point, 4.5)))
-    expect strings.any(line => passes(line, stroke[0], sheet.pen_width))
-      or strokes[..i].any(earlier => passes(earlier, stroke[0], sheet.pen_width))
   }
 }
 
@@ -355,6 +352,7 @@ test "in a fan of strings with no room, each excused pennant finds a place of it
     ("c4 c3:30 g3 c6 c6 g5 c3:13", 4),
     ("g3:28 g5 c6 c6 g5 b5 e4 g3:14", 4),
     ("c3:32 c6 c6 c6 c6 c6 c3 c3:10", 4),
+    ("c3:30 g5 g5 g5 g5 g5 c3:13", 4),
     ("c6 c3 c3:27 c3 c3 c3 c6 c3:11", 4),
     ("c3:21 c6:20 c6 c6 c6 c3 c6 c6 c6", 4),
     ("c3:21 c3 c3 c3 c3 c6:5 c6 c3 c3:16", 3),

@@ -63,7 +63,9 @@ def near(lines, reach):
     squares = defaultdict(list)
     for number, line in enumerate(lines):
         for a, b in zip(line, line[1:]):
-            columns, rows = (range(int(min(ends) - reach), int(max(ends) + reach) + 1) for ends in zip(a, b))
+            columns, rows = (
+                range(int(min(ends) - reach), int(max(ends) + reach) + 1) for ends in zip(a, b)
+            )
             for square in ((x, y) for x in columns for y in rows):
                 squares[square].append((number, complex(*a), complex(*b)))
     return lambda p: {n for n, a, b in squares[int(p.real), int(p.imag)] if gap(p, a, b) < reach}
@@ -79,17 +81,18 @@ def measure(layers):
 
     crests = [melody[0] for melody in melodies]
     pennants = [stroke + stroke[:1] for stroke in layers["pennants"] if len(stroke) == 3]
-    by_crest, on_string, on_pennant = near(crests, 2), near(layers["strings"], 0.25), near(pennants, 0.25)
+    strings = layers["strings"]
+    by_crest, on_string, on_pennant = near(crests, 2), near(strings, 0.25), near(pennants, 0.25)
     for number, pennant in enumerate(pennants):
         points = list(dots(pennant, 0.2))
         assert all(on_pennant(point) == {number} for point in points)
         if any(map(by_crest, points)) or len(set().union(*map(on_string, points))) > 1:
             # It's excused, so on its string no other pennant has both ends of its hem.
-            sewn = near(layers["strings"], 0.015)
+            sewn = near(strings, 0.015)
             hems = [sewn(complex(*other[0])) & sewn(complex(*other[2])) for other in pennants]
             assert any(hems.count({string}) <= 1 for string in hems[number])
 
-    by_crest, by_string, by_pennant = near(crests, 1.5), near(layers["strings"], 1), near(pennants, 1)
+    by_crest, by_string, by_pennant = near(crests, 1.5), near(strings, 1), near(pennants, 1)
     for stroke in (stroke for name in layers if name.startswith("slope") for stroke in layers[name]):
         for point in dots(stroke, 1):
             assert not by_pennant(point) and (not by_string(point) or by_crest(point))
