@@ -1,7 +1,9 @@
 # Notes
 
 ## Open questions
-None.
+- **May strings be moved apart?** Those that fan out from a long note to several short ones can lie
+  side by side and look as heavy as a melody, as with `g3:20 c6 g3 c3 g3 c3 g5 g3 c6:20`. Here they
+  keep their paths, so most of them have just one pennant.
 
 ## Rules that must always hold
 1. I can read my tune from every ridge: one summit for each note, as high as its pitch and as wide

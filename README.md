@@ -15,10 +15,13 @@ It exits with 2 for a wrong note or option, and with 1 if it can't save.
 The SVG is an A3 sheet of polylines for one black 0.25 mm pen. `--wav` lets you hear the valley.
 
 ## Reading the picture
-- **Each summit is a note,** as high as its pitch and as wide as its length. Time runs to the right.
+- **Each summit is a note,** as high as its pitch and as wide as its length. Time runs to the right,
+  along the heavy line.
 - **Each ridge is an echo.** The nearest answers at once, and the others are shifted by their delays.
 - **A string of pennants joins two notes that overlap and agree.** Every second pennant is black for
   a third or a sixth, every fourth for a fourth or a fifth, and none for a unison or an octave.
+  Pennants are left out where they'd crowd a melody, another string or each other, but every string
+  shows at least one.
 - **The more strings, the more dancers.** The cow hears the last note of the last echo.
 
 Each echo follows the one before by two fifths to two thirds of the tune, rounded down to whole
@@ -60,7 +63,8 @@ extreme tunes:
 Tested on chosen tunes: the brush swells and dries, the player is tiny and
 the horn long, a tune always gives the same picture, and a seed the same tune. A script reads the
 saved files with none of the program's code. It finds only strokes for one black pen, the tune and
-the strings in the SVG, and each note at its time in the WAV. Another checks that the sound never
-replaces or joins the picture, through names, links, redirections and pipes.
+the strings in the SVG, and each note at its time in the WAV. In some crowded valleys it also measures
+the melodies' width and the clear paper around strings and pennants. Another checks that the sound
+never replaces or joins the picture, through names, links, redirections and pipes.
 
 Checked at run time: a tune has 1 to 48 beats, and the sound never clips.
