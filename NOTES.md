@@ -1,16 +1,14 @@
 # Notes
 
 ## Open questions
-- **May strings be moved apart?** Those that fan out from a long note to several short ones can lie
-  side by side and look as heavy as a melody, as with `g3:20 c6 g3 c3 g3 c3 g5 g3 c6:20`. Here they
-  keep their paths, so most of them have just one pennant.
+None.
 
 ## Rules that must always hold
 1. I can read my tune from every ridge: one summit for each note, as high as its pitch and as wide
-   as its length, and no nearer slope covers it. However many strings there are, the melody is an
-   unbroken line of ink at least 0.6 mm wide.
-2. No other delays that the valley allows would sound better, and each ridge is shifted sideways by
-   exactly its delay.
+   as its length, half beats included, and a level pass as wide as each rest. No nearer slope covers
+   them. However many strings there are, the melody is an unbroken line of ink at least 0.6 mm wide.
+2. No other delays that the valley allows would sound better, at any tempo, and each ridge is shifted
+   sideways by exactly its delay.
 3. A string of pennants hangs wherever two overlapping notes agree, and nowhere else. Each has at
    least one whole pennant.
 4. One black pen can draw it all: only strokes, all on the paper, which stays mostly white.
@@ -18,6 +16,7 @@
 6. There is one cow, and the last echo arrives above her.
 7. The same tune always gives the same valley, and the same seed the same tune.
 8. No pennant is lost in another pennant or in a slope's ink.
+9. A rest is silence on every ridge: it has no summit, no string, no score and no sound.
 
 ## Other rules
 - The nearest ridge stands for the horn. It answers at once, and the two or three behind it are the
@@ -26,7 +25,15 @@
 - A string flies over a ridge that it skips, and is drawn whole.
 - The score alone picks among the allowed delays, even if the winner has no pennants, as with
   `c5 c5 d5 f5 --ridges 3`. The allowed gaps are two fifths to two thirds of the tune.
-- A tune has 48 beats at most, and there's no other limit on its notes.
+- A length is 0.5 to 48, as digits with or without `.5`. Any other is refused, even on a rest that
+  would be dropped.
+- Neighboring rests are joined, and those at either end are dropped. Every other rule goes by the tune
+  that's left, so `c4 r:0.5 r:0.5 e4` has only whole lengths. Rests alone are refused.
+- A tune has at most 48 beats, or 32 if it has a half length, and at most 48 notes and rests. One
+  that passes both limits is refused for its beats.
+- Delays are whole if every length is, and otherwise go by half beats.
+- A ridge's passes are all at one height, at least 2 mm below its lowest summit, and none of that
+  ridge's brushwork is under them.
 - Of delays that score the same, the earliest win: the first echo decides, then the second, and so on.
 - Every two ridges count alike in the score, however faint they sound.
 - Apart from a melody's width, distances are between the centers of pen lines, and those from a
@@ -39,13 +46,23 @@
 - Where a few short strings from one summit can't each hold a pennant clear of the others, theirs are
   made smaller until they can.
 - A string is tied 4 mm up its pole, or as much higher as lifts it clear of that ridge's other peaks.
+- Strings are moved apart where they can be, and keep their summits. For seeds 1 to 20 and README.md's
+  slow call, no two run within 0.5 mm of each other for more than 15 mm.
 - The slopes' ink stops 1 mm short of every string and every pennant. Within 1.5 mm of its ridge's
   melody it runs on across a string, but not across a pennant. Nothing hides a melody or a string.
 - A flank that goes into the mist around the cow doesn't come out again.
 - A seed only picks the notes, so it can't be given along with them. The brushwork comes from the tune.
-- Note names can be in either case. There are no rests.
+- Note names, and the `r` of a rest, can be in either case.
 - There is one dancer for every two strings, rounded up, and at most 13.
-- The horn is in F, and a beat lasts 0.3 seconds.
+- The tune picks the number of chalets, and where they and the church stand, clear of the player, the
+  dancers and the cow.
+- The horn is in F. The tempo is 40 to 240 beats a minute, or 200 if none is given, and changes no
+  pitch, no delay and nothing in the picture.
+- Each note starts within a millisecond of its time, and dies away within 0.06 seconds of its end,
+  even into a rest. Otherwise the sound is wholly silent, and it never clips.
+- Only with `--tempo`, even `--tempo 200`, the summary gives each cliff's distance: its delay times
+  10,200, divided by the tempo, to the nearest meter, with halves rounded up.
+- Every refusal exits with 2 and saves nothing.
 - If `--wav` names the file or stream that the picture is saved or printed to, the picture is kept
   and the command fails.
 - The SVG's groups are named (`melody-1`, `slope-1`, `strings`, `pennants`, `cow` and so on), so that a
