@@ -5,6 +5,9 @@ import ./valley { Sound, Valley }
 const samples_per_second = 22_050
 const samples_per_beat = 6_615
 
+// Each time is rounded by itself, so that the errors don't add up.
+fn sample_at(half: Int) -> Int { (half * samples_per_beat + 1) / 2 }
+
 // The horn is in F, so a written c sounds as an f.
 const fundamental_hertz = 43.654
 
@@ -28,7 +31,8 @@ fn wave(phase: F64, brightness: F64) -> F64 {
 }
 
 fn add_sound(edit mix: [F64], sound: Sound) {
-  length = sound.beats() * samples_per_beat
+  start = sample_at(sound.start)
+  length = sample_at(sound.end) - start
   cycles_per_sample = fundamental_hertz * F64(sound.pitch) / F64(samples_per_second)
   brightness = 0.55 - 0.11 * F64(sound.ridge)
   gain = loudness(sound.ridge)
@@ -37,12 +41,12 @@ fn add_sound(edit mix: [F64], sound: Sound) {
     fall = F64(length + release_samples / 2 - i) / F64(release_samples)
     envelope = min(1.0, min(rise, fall))
     phase = tau * (F64(i) * cycles_per_sample).floor_mod(1.0)
-    mix[sound.start * samples_per_beat + i] += gain * envelope * wave(phase, brightness * envelope)
+    mix[start + i] += gain * envelope * wave(phase, brightness * envelope)
   }
 }
 
 fn samples(valley: Valley) -> List<F64> {
-  var mix = List.filled((valley.beats() + 1) * samples_per_beat, 0.0)
+  var mix = List.filled(sample_at(valley.halves() + 2), 0.0)
   for sound in valley.sounds() { add_sound(edit mix, sound) }
   mix
 }

@@ -13,7 +13,7 @@ fn strength(mix: [F64], beat: Int, hertz: F64) -> F64 {
 }
 
 test "each note is heard at its pitch after each delay, fainter every time" {
-  mix = samples(Valley { melody: tune.parse("c5 g5"), delays: [0, 3, 6] })
+  mix = samples(Valley { melody: tune.parse("c5 g5"), delays: [0, 6, 12] })
   for (beat, hertz) in [(0, 349.2), (1, 523.8)] {
     heard = List.filled_by(3, ridge => strength(mix, beat + 3 * ridge, hertz))
     expect heard[0] > heard[1] > heard[2] > 0.05
@@ -23,12 +23,12 @@ test "each note is heard at its pitch after each delay, fainter every time" {
 }
 
 test "four ridges in unison don't clip" {
-  mix = samples(Valley { melody: tune.parse("c3:4 c3 c3"), delays: [0, 1, 2, 3] })
+  mix = samples(Valley { melody: tune.parse("c3:4 c3 c3"), delays: [0, 2, 4, 6] })
   expect mix.all(sample => sample.abs() < 1.0)
 }
 
 test "the header gives the sizes" {
-  file = wav(Valley { melody: tune.parse("c5"), delays: [0, 1, 2] })
+  file = wav(Valley { melody: tune.parse("c5"), delays: [0, 2, 4] })
   expect file.size == 44 + 2 * 4 * 6615
   expect file.le32(4) == u32(file.size - 8) and file.le32(40) == u32(file.size - 44)
 }

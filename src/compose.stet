@@ -1,6 +1,6 @@
 // Lets a seed pick a tune, in the manner of an alphorn call.
 import random
-import ./tune { Beats, Note, Pitch, Tune }
+import ./tune { Note, Pitch, Tune }
 
 // The notes that most calls use, from g3 to g5, and how often each is wanted.
 const favorites: List<(Pitch, F64)> = [
@@ -17,7 +17,7 @@ const favorites: List<(Pitch, F64)> = [
 ]
 
 // Each is one bar of eight beats.
-const rhythms: List<List<Beats>> = [
+const rhythms: List<List<Int>> = [
   [2, 2, 4],
   [4, 2, 2],
   [2, 4, 2],
@@ -48,10 +48,10 @@ pub fn from_seed(seed: Int) -> Tune {
   for _ in 0..2 {
     for beats in rhythms[rng.below(rhythms.size)] {
       pitch = next_pitch(edit rng, pitch)
-      notes.push(Note { pitch, beats })
+      notes.push(Note { pitch, halves: 2 * beats })
     }
   }
 
-  notes.push(Note { pitch: if pitch <= 5 { 4 } else { 8 }, beats: 6 })
+  notes.push(Note { pitch: if pitch <= 5 { 4 } else { 8 }, halves: 12 })
   Tune { notes }
 }

@@ -1,8 +1,8 @@
 test "any seed gives two bars and a long c" (seed: Int) {
   melody = from_seed(seed)
-  expect melody.beats() == 22
+  expect melody.halves() == 2 * 22
   expect melody.notes.all(note => 3 <= note.pitch <= 12)
-  expect melody.notes.last() is some(Note { pitch: 4 | 8, beats: 6 })
+  expect melody.notes.last() is some(Note { pitch: 4 | 8, halves: 12 })
 }
 
 test "different seeds give different tunes" {

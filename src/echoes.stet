@@ -2,15 +2,24 @@
 part proofs/echoes
 
 import ./harmony
-import ./tune { Beats, Pitch, Tune, pitch_on }
+import ./tune { Pitch, Tune, pitch_on }
 
 pub type RidgeCount = Int where 3 <= it <= 4
 
-// The rules for delays, as README.md gives them. They share nothing with the search below.
+// The rules for delays, as README.md gives them, in half beats. They share nothing with the search
+// below.
 
 spec fn is_allowed_gap(melody: Tune, gap: Int) -> Bool {
-  beats = melody.notes.sum(note => note.beats)
-  max(2 * beats / 5, 1) <= gap <= max(2 * beats / 3, 1)
+  halves = melody.notes.sum(note => note.halves)
+  if every note in melody.notes { note.halves % 2 == 0 } {
+    gap % 2 == 0 and is_late_and_in_time(halves / 2, gap / 2)
+  } else {
+    is_late_and_in_time(halves, gap)
+  }
+}
+
+spec fn is_late_and_in_time(length: Int, gap: Int) -> Bool {
+  max(2 * length / 5, 1) <= gap <= max(2 * length / 3, 1)
 }
 
 spec fn are_allowed(melody: Tune, ridges: Int, delays: [Size]) -> Bool {
@@ -19,17 +28,17 @@ spec fn are_allowed(melody: Tune, ridges: Int, delays: [Size]) -> Bool {
     and every ridge in 1..ridges { is_allowed_gap(melody, delays[ridge] - delays[ridge - 1]) }
 }
 
-// What two ridges with these delays score on one beat.
-spec fn points_on(melody: Tune, near: Int, far: Int, beat: Int) -> Int {
-  a = pitch_on(melody.notes, beat - near) else return 0
-  b = pitch_on(melody.notes, beat - far) else return 0
+// What two ridges with these delays score on one half beat.
+spec fn points_on(melody: Tune, near: Int, far: Int, half: Int) -> Int {
+  a = pitch_on(melody.notes, half - near) else return 0
+  b = pitch_on(melody.notes, half - far) else return 0
   harmony.points(a, b)
 }
 
-// What they score on all the beats until the later echo ends.
+// What they score on all the half beats until the later echo ends.
 spec fn duet_points(melody: Tune, near: Int, far: Int) -> Int {
-  range_list(0, far + melody.notes.sum(note => note.beats))
-    .sum(beat => points_on(melody, near, far, beat))
+  range_list(0, far + melody.notes.sum(note => note.halves))
+    .sum(half => points_on(melody, near, far, half))
 }
 
 // What every two ridges score together.
@@ -58,31 +67,43 @@ pub spec fn are_best(melody: Tune, ridges: Int, delays: [Size]) -> Bool {
   }
 }
 
-// The beats by which each echo follows the one before it.
-type Gap = Int where 1 <= it <= 32
+// The half beats by which each echo follows the one before it.
+type Gap = Int where 1 <= it <= 64
 data Gaps { first: Gap, second: Gap, third: Gap }
+
+// The gaps that a tune allows: the multiples of `step` from the shortest to the longest.
+data GapRange { shortest: Gap, longest: Gap, step: Step }
+type Step = Int where 1 <= it <= 2
+
+fn GapRange.has(self, gap: Int) -> Bool { @shortest <= gap <= @longest and gap % @step == 0 }
 
 // An echo is late: it waits for two fifths of the tune, or the strings between the ridges would
 // bury them. But it comes while a third is still to play, or the safest valley would be one in
 // which no notes ever met.
-fn shortest_gap(beats: Beats) -> Gap { max(2 * beats / 5, 1) }
-fn longest_gap(beats: Beats) -> Gap { max(2 * beats / 3, 1) }
+fn GapRange.of(melody: Tune) -> GapRange {
+  claim every gap: Int { result.has(gap) == is_allowed_gap(melody, gap) }
+  claim result.has(result.shortest)
 
-// The pitch that sounds on each beat.
-fn pitches_by_beat(melody: Tune) -> List<Pitch> {
-  claim spells(result, melody.notes)
-
-  proof beats_spell(melody.notes)
-  melody.notes.flat_map(note => List.filled(note.beats, note.pitch))
+  step: Step = if melody.is_whole() { 2 } else { 1 }
+  steps = melody.halves() / step
+  GapRange { shortest: step * max(2 * steps / 5, 1), longest: step * max(2 * steps / 3, 1), step }
 }
 
-// How sweet the tune sounds against one copy of itself that's `lag` beats behind.
+// The pitch that sounds on each half beat.
+fn pitches_by_half(melody: Tune) -> List<Pitch> {
+  claim spells(result, melody.notes)
+
+  proof halves_spell(melody.notes)
+  melody.notes.flat_map(note => List.filled(note.halves, note.pitch))
+}
+
+// How sweet the tune sounds against one copy of itself that's `lag` half beats behind.
 fn duet_score(pitches: [Pitch], lag: Size) -> Int {
   claim result == lag_points(pitches, lag, pitches.size)
 
   var total = 0
-  for beat in lag..pitches.size {
-    total += harmony.chord(pitches[beat], pitches[beat - lag]).sweetness
+  for half in lag..pitches.size {
+    total += harmony.chord(pitches[half], pitches[half - lag]).sweetness
   }
 
   total
@@ -103,20 +124,21 @@ fn score(pitches: [Pitch], ridges: RidgeCount, gaps: Gaps) -> Int {
     + duet_score(pitches, first + second + third)
 }
 
-fn all_gaps(shortest: Gap, longest: Gap) -> List<Gaps> {
-  claim every gaps: Gaps { result.has(gaps) == gaps.are_within(shortest, longest) }
+fn all_gaps(range: GapRange) -> List<Gaps> {
+  claim every gaps: Gaps { result.has(gaps) == gaps.are_within(range) }
   claim are_in_order(result)
 
   var all = List<Gaps>()
-  for first in shortest..longest + 1 {
-    for second in shortest..longest + 1 {
-      for third in shortest..longest + 1 {
+  for first in range.shortest..range.longest + 1 {
+    for second in range.shortest..range.longest + 1 {
+      for third in range.shortest..range.longest + 1 {
         invariant every gaps: Gaps {
-          all.has(gaps)
-            == (gaps.are_within(shortest, longest) and gaps.precede(first, second, third))
+          all.has(gaps) == (gaps.are_within(range) and gaps.precede(first, second, third))
         }
 
-        all.push(Gaps { first, second, third })
+        if range.has(first) and range.has(second) and range.has(third) {
+          all.push(Gaps { first, second, third })
+        }
       }
     }
   }
@@ -124,8 +146,8 @@ fn all_gaps(shortest: Gap, longest: Gap) -> List<Gaps> {
   all
 }
 
-spec fn Gaps.are_within(self, shortest: Gap, longest: Gap) -> Bool {
-  shortest <= @first <= longest and shortest <= @second <= longest and shortest <= @third <= longest
+spec fn Gaps.are_within(self, range: GapRange) -> Bool {
+  range.has(@first) and range.has(@second) and range.has(@third)
 }
 
 spec fn Gaps.precede(self, first: Int, second: Int, third: Int) -> Bool {
@@ -140,35 +162,34 @@ spec fn are_in_order(all: [Gaps]) -> Bool {
 }
 
 // Of gaps that tie, this takes the shortest, from the first on.
-fn best_gaps(pitches: [Pitch], ridges: RidgeCount, shortest: Gap, longest: Gap) -> Gaps {
-  require shortest <= longest
-  claim result.are_within(shortest, longest)
+fn best_gaps(pitches: [Pitch], ridges: RidgeCount, range: GapRange) -> Gaps {
+  require range.has(range.shortest)
+  claim result.are_within(range)
   claim every other: Gaps {
-    if other.are_within(shortest, longest) {
+    if other.are_within(range) {
       score(pitches, ridges, other) <= score(pitches, ridges, result)
     }
   }
 
   claim every other: Gaps {
-    if other.are_within(shortest, longest)
-        and other.precede(result.first, result.second, result.third) {
+    if other.are_within(range) and other.precede(result.first, result.second, result.third) {
       score(pitches, ridges, other) < score(pitches, ridges, result)
     }
   }
 
-  all_gaps(shortest, longest).max_by(gaps => score(pitches, ridges, gaps))
+  all_gaps(range).max_by(gaps => score(pitches, ridges, gaps))
     else panic("the range of gaps isn't empty")
 }
 
-// Returns each ridge's delay in beats, from the nearest, which answers the horn at once.
+// Returns each ridge's delay in half beats, from the nearest, which answers the horn at once.
 pub fn best_delays(melody: Tune, ridges: RidgeCount) -> List<Size> {
   claim are_best(melody, ridges, result)
   claim result.size == ridges and result[0] == 0
   claim every ridge in 1..ridges { result[ridge - 1] < result[ridge] }
 
-  beats = melody.beats()
-  pitches = pitches_by_beat(melody)
-  gaps = best_gaps(pitches, ridges, shortest_gap(beats), longest_gap(beats))
+  range = GapRange.of(melody)
+  pitches = pitches_by_half(melody)
+  gaps = best_gaps(pitches, ridges, range)
   var delays: List<Size> = [0, gaps.first, gaps.first + gaps.second]
   if ridges == 4 { delays.push(gaps.first + gaps.second + gaps.third) }
 
@@ -177,7 +198,7 @@ pub fn best_delays(melody: Tune, ridges: RidgeCount) -> List<Size> {
     if are_allowed(melody, ridges, other) { win_over(melody, delays, other) }
   } by {
     spec other_gaps = gaps_of(other)
-    prove other_gaps.are_within(shortest_gap(beats), longest_gap(beats))
+    prove other_gaps.are_within(range)
     score_is_heard(melody, pitches, ridges, other_gaps, other)
   }
 

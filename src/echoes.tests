@@ -1,12 +1,12 @@
 import ./compose
 import ./tune
 
-// The pitch that's heard from a ridge on a beat, if any.
-fn heard(melody: Tune, delay: Int, beat: Int) -> Pitch? {
+// The pitch that's heard from a ridge on a half beat, if any.
+fn heard(melody: Tune, delay: Int, half: Int) -> Pitch? {
   var start = delay
   for note in melody.notes {
-    if start <= beat < start + note.beats { return note.pitch }
-    start += note.beats
+    if start <= half < start + note.halves { return note.pitch }
+    start += note.halves
   }
 
   none
@@ -33,11 +33,11 @@ test "a beat of any two notes scores what README.md says" {
   }
 }
 
-// A plain model of the score, which listens to the whole valley one beat at a time.
+// A plain model of the score, which listens to the whole valley one half beat at a time.
 fn listen(melody: Tune, delays: [Int]) -> Int {
   var total = 0
-  for beat in 0..3 * melody.beats() + 3 {
-    sounding = delays.filter_map(delay => heard(melody, delay, beat))
+  for half in 0..3 * melody.halves() + 6 {
+    sounding = delays.filter_map(delay => heard(melody, delay, half))
     for index, pitch in sounding {
       total += sounding[..index].sum(other => points(pitch, other))
     }
@@ -47,10 +47,12 @@ fn listen(melody: Tune, delays: [Int]) -> Int {
 }
 
 fn expect_best(melody: Tune, ridges: RidgeCount) {
-  beats = melody.beats()
+  step = if melody.text().contains(".5") { 1 } else { 2 }
+  steps = melody.halves() / step
   allowed = List
-    .filled_by(beats, gap => gap + 1)
-    .filter(gap => 5 * (gap + 1) > 2 * beats and (3 * gap <= 2 * beats or gap == 1))
+    .filled_by(steps, gap => gap + 1)
+    .filter(gap => 5 * (gap + 1) > 2 * steps and (3 * gap <= 2 * steps or gap == 1))
+    .map(gap => gap * step)
   found: List<Int> = best_delays(melody, ridges).map(delay => Int(delay))
   for ridge in 1..ridges { expect allowed.has(found[ridge] - found[ridge - 1]) }
 
@@ -70,19 +72,35 @@ type FewNotes = List<(Pitch, FewBeats)> where 1 <= it.size <= 5
 type FewBeats = Int where 1 <= it <= 3
 
 test "no allowed delays sound better, or as good and sooner" (notes: FewNotes, ridges: RidgeCount) {
-  expect_best(Tune { notes: notes.map(((pitch, beats)) => tune.Note { pitch, beats }) }, ridges)
+  expect_best(
+    Tune { notes: notes.map(((pitch, beats)) => tune.Note { pitch, halves: 2 * beats }) },
+    ridges,
+  )
+}
+
+type ShortNotes = List<(Pitch, FewHalves)> where 1 <= it.size <= 6
+type FewHalves = Int where 1 <= it <= 4
+
+test "nor do any for a tune with half beats" (notes: ShortNotes, ridges: RidgeCount) {
+  expect_best(Tune { notes: notes.map(((pitch, halves)) => tune.Note { pitch, halves }) }, ridges)
+}
+
+test "delays are whole if every length is, and otherwise go by half beats" {
+  expect best_delays(tune.parse("c4:4"), 3) == [0, 2, 4]
+  expect best_delays(tune.parse("c4:3.5 c4:0.5"), 3) == [0, 3, 6]
+  expect best_delays(tune.parse("c4:0.5"), 4) == [0, 1, 2, 3]
 }
 
 test "nor do any for a seed's tune" { expect_best(compose.from_seed(each(1, 2)), each(3, 4)) }
 
 test "a tune that rocks between two clashing notes is echoed in step" {
-  expect best_delays(tune.parse("c5 d5 c5 d5 c5 d5 c5 d5 c5 d5 c5 d5"), 4) == [0, 4, 8, 12]
+  expect best_delays(tune.parse("c5 d5 c5 d5 c5 d5 c5 d5 c5 d5 c5 d5"), 4) == [0, 8, 16, 24]
 }
 
-test "even a single beat has echoes" { expect best_delays(tune.parse("c4"), 3) == [0, 1, 2] }
+test "even a single beat has echoes" { expect best_delays(tune.parse("c4"), 3) == [0, 2, 4] }
 
 test "of delays that tie, the earliest win" {
   melody = tune.parse("c5 d5 e5 f5 g5 a5")
-  expect listen(melody, [0, 2, 6, 8]) == listen(melody, [0, 4, 8, 12])
-  expect best_delays(melody, 4) == [0, 2, 6, 8]
+  expect listen(melody, [0, 4, 12, 16]) == listen(melody, [0, 8, 16, 24])
+  expect best_delays(melody, 4) == [0, 4, 12, 16]
 }

@@ -2,7 +2,7 @@
 import vectors { vec2 }
 import ./compose
 import ./sheet { Point, Sheet, Stroke }
-import ./tune { Tune }
+import ./tune { Note, Pitch, Tune }
 
 // Some seeds' tunes, and the shortest, longest, flattest, steepest and one very festive.
 pub fn sample_tune() -> Tune {
@@ -18,6 +18,27 @@ pub fn sample_tune() -> Tune {
       "c4 e4 g4 ".repeat(16),
     )
   )
+}
+
+// Tunes with half beats: the shortest, and those with the narrowest notes or the most strings.
+pub fn lively_tune() -> Tune {
+  tune.parse(
+    each(
+      "c4:0.5",
+      "c3:31.5 c6:0.5",
+      "c3:0.5 c6:0.5 ".repeat(24),
+      "c4:0.5 e4:0.5 g4 ".repeat(16),
+      "c4:0.5 ".repeat(47) + "c4:8.5",
+    )
+  )
+}
+
+// A generated Tune nearly always has a half length, so whole ones are generated from these.
+pub type WholeNotes = List<(Pitch, Beats)> where 1 <= it.sum(((_, beats)) => beats) <= 48
+pub type Beats = Int where 1 <= it <= 48
+
+pub fn whole_tune(notes: [(Pitch, Beats)]) -> Tune {
+  Tune { notes: notes.map(((pitch, beats)) => Note { pitch, halves: 2 * beats }) }
 }
 
 // The tunes whose strings once buried their middle ridges.

@@ -12,7 +12,8 @@ import ./valley { Valley }
 
 // Draws the valley whose echoes would harmonize best with an alphorn tune.
 data Options {
-  notes: List<Text>,  // the tune, as in: g4 c5 e5:2 d5 c5:4
+  // the tune, as in: g4:1.5 c5:0.5 e5:2 d5 c5:4. A note lasts one beat, or 0.5 to 48 in half beats
+  notes: List<Text>,
   seed: Int?,  // let this number pick the tune. With no notes and no seed, any tune is picked
   ridges: echoes.RidgeCount = 4,  // how many ridges to draw
   out: cli.File?,  // save the SVG here, instead of printing it
@@ -65,7 +66,9 @@ fn save(found: Valley, picture_path: Path?, sound_path: Path?) {
 
 fn print_summary(found: Valley) {
   io.print_error("tune: {found.melody.text()}")
-  io.print_error("echoes: {found.delays[1..].map(delay => "{delay}").join(", ")} beats late")
+  io.print_error(
+    "echoes: {found.delays[1..].map(delay => tune.in_beats(delay)).join(", ")} beats late"
+  )
   io.print_error("pennants: {found.meetings().size.with_noun("string", "strings")}")
 }
 

@@ -24,9 +24,11 @@ test "a wrong length, or a tune that's empty or too long, is refused with the re
     with scenarios {
   with_tool(() => {
     for (notes, reason) in [
-      ("c4:0", "the length in \"c4:0\" should be 1 to 48 whole beats"),
+      ("c4:0", "the length in \"c4:0\" should be 0.5 to 48 beats, as in 2 or 1.5"),
       ("' '", "the tune has no notes"),
       ("c4:48 e4", "a tune of more than 48 beats couldn't be read from the ridges"),
+      ("c4:32.5", "with half beats, a tune of more than 32 beats couldn't be read from the ridges"),
+      ("c4:0.5 ".repeat(49), "a tune of more than 48 notes couldn't be read from the ridges"),
     ] {
       expect run_command(notes) == CommandResult { exit_code: 2, stderr: "valley: {reason}\n" }
     }
@@ -37,6 +39,13 @@ test "the summary gives the tune, its delays and its strings" with scenarios {
   with_tool(() => {
     expect run_command("--seed 1").stderr
       == "tune: g4:2 c5:3 bb4:3 e4:2 g3:3 e4:3 c4:6\nechoes: 8, 17, 25 beats late\npennants: 20 strings\n"
+  })
+}
+
+test "it writes half beats as .5, and whole ones plainly" with scenarios {
+  with_tool(() => {
+    expect run_command("g4:1.5 c5:0.5 e5:2").stderr
+      == "tune: g4:1.5 c5:0.5 e5:2\nechoes: 1.5, 3, 4.5 beats late\npennants: 14 strings\n"
   })
 }
 
@@ -75,7 +84,7 @@ test "the sound is saved beside the picture, and never over it" with scenarios {
   })
 }
 
-test "crowded valleys are drawn, and only a tune of more than 48 beats is refused" with scenarios {
+test "crowded valleys are drawn, and a tune of more than 48 beats is refused" with scenarios {
   call = "g4 c5 e5:2 d5 c5 g4:2 e4 g4 c5:2 d5 e5 d5:2 g4 c5 e5:2 g5 e5 c5:2 g4 e4 g4:2 c5:4"
   with_tool(() => {
     for (arguments, exit_code, message) in [

@@ -30,6 +30,10 @@ test "the meadow and the cow hide what's behind them" (melody: Tune, ridges: Rid
   expect_in_front(picture.draw(Valley.best_for(melody, ridges)))
 }
 
+test "they do so for any whole tune" (notes: ink.WholeNotes, ridges: RidgeCount) {
+  expect_in_front(picture.draw(Valley.best_for(ink.whole_tune(notes), ridges)))
+}
+
 test "they do so for the sample tunes too" {
   expect_in_front(picture.draw(Valley.best_for(ink.sample_tune(), each(3, 4))))
 }

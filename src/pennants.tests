@@ -15,8 +15,8 @@ fn is_whole_pennant(stroke: Stroke, strings: [Stroke]) -> Bool {
 // neither, it passes a ridge.
 fn hang_alone(first: Pitch, second: Pitch, passes_ridge: Bool) -> Sheet {
   pitches: List<Pitch> = if passes_ridge { [first, 11, second] } else { [first, second] }
-  melody = Tune { notes: pitches.map(pitch => Note { pitch, beats: 1 }) }
-  valley = Valley { melody, delays: if passes_ridge { [0, 1, 2] } else { [0, 1, 3] } }
+  melody = Tune { notes: pitches.map(pitch => Note { pitch, halves: 2 }) }
+  valley = Valley { melody, delays: if passes_ridge { [0, 2, 4] } else { [0, 2, 6] } }
   var rng = random.new(0), page = Sheet.new()
   _ = draw(edit page, valley, List.filled_by(3, ridge => Skyline.of(edit rng, valley, ridge)))
   page
@@ -263,6 +263,12 @@ test "pennants hang on every string and nowhere else, off the skylines, and hide
   expect_rules(melody, ridges)
 }
 
+test "they do so for any whole tune" (notes: ink.WholeNotes, ridges: RidgeCount) {
+  expect_rules(ink.whole_tune(notes), ridges)
+}
+
+test "and for the liveliest" { expect_rules(ink.lively_tune(), each(3, 4)) }
+
 test "they do so for the sample tunes too" { expect_rules(ink.sample_tune(), each(3, 4)) }
 
 test "and for the crowded ones" { expect_rules(ink.crowded_tune(), each(3, 4)) }
@@ -277,11 +283,11 @@ test "and for tunes with short notes between long ones" (
   ridges: RidgeCount,
 ) {
   notes: List<Note> = [
-    Note { pitch: pitches.0, beats: lengths.0 },
-    Note { pitch: pitches.1, beats: 1 },
-    Note { pitch: pitches.2, beats: 1 },
-    Note { pitch: pitches.3, beats: 1 },
-    Note { pitch: pitches.4, beats: lengths.1 },
+    Note { pitch: pitches.0, halves: 2 * lengths.0 },
+    Note { pitch: pitches.1, halves: 2 },
+    Note { pitch: pitches.2, halves: 2 },
+    Note { pitch: pitches.3, halves: 2 },
+    Note { pitch: pitches.4, halves: 2 * lengths.1 },
   ]
   expect_rules(Tune { notes }, ridges)
 }
@@ -291,8 +297,9 @@ type HighPitch = Int where 12 <= it <= 16
 
 // A long, low note's summit is just above the nearer ridge's high ones, so its strings are short.
 test "and for a few high notes between long, low ones" (lead: Lead, high: [HighPitch; 5]) {
-  quick = high.map(pitch => Note { pitch, beats: 1 })
-  notes = [Note { pitch: 2, beats: lead }] + quick + [Note { pitch: 2, beats: 43 - lead }]
+  quick = high.map(pitch => Note { pitch, halves: 2 })
+  notes =
+    [Note { pitch: 2, halves: 2 * lead }] + quick + [Note { pitch: 2, halves: 2 * (43 - lead) }]
   expect_rules(Tune { notes }, 4)
 }
 

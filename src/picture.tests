@@ -20,10 +20,10 @@ fn expect_readable(valley: Valley, page: Sheet, index: Size) {
 
   notes = valley.melody.notes
   expect summits.size == notes.size and cols.size == notes.size + 1
-  beat = 342.0 / F64(valley.beats())
-  expect cols[0].x.is_near(42.0 + beat * F64(valley.delays[index]), 1e-6)
+  half = 342.0 / F64(valley.halves())
+  expect cols[0].x.is_near(42.0 + half * F64(valley.delays[index]), 1e-6)
   for i, note in notes {
-    expect (cols[i + 1].x - cols[i].x).is_near(beat * F64(note.beats), 1e-6)
+    expect (cols[i + 1].x - cols[i].x).is_near(half * F64(note.halves), 1e-6)
     expect summits[i].y - max(cols[i].y, cols[i + 1].y) > 1.5
     for j, other in notes {
       if note.pitch == other.pitch { expect summits[i].y == summits[j].y }
@@ -84,9 +84,9 @@ fn expect_hidden(valley: Valley, page: Sheet) {
 
 // The highest point of a ridge's melody while a sound lasts.
 fn highest_point(valley: Valley, page: Sheet, sound: Sound) -> Point {
-  beat = 342.0 / F64(valley.beats())
+  half = 342.0 / F64(valley.halves())
   strokes_of(page, "melody-{sound.ridge + 1}")[0]
-      .filter(point => F64(sound.start) < (point.x - 42.0) / beat < F64(sound.end))
+      .filter(point => F64(sound.start) < (point.x - 42.0) / half < F64(sound.end))
       .max_by(point => point.y)
     else panic("the note has no skyline")
 }
@@ -139,7 +139,7 @@ fn expect_cow(valley: Valley, page: Sheet) {
   middle = max(summit.x, 340.0)
   expect cow.all(point => point.y < summit.y and (point.x - middle).abs() < 16.0)
   expect cow.any(point => point.x < middle) and cow.any(point => point.x > middle)
-  expect F64(last.start) < (middle - 42.0) / 342.0 * F64(valley.beats()) < F64(last.end)
+  expect F64(last.start) < (middle - 42.0) / 342.0 * F64(valley.halves()) < F64(last.end)
 
   rings = dots(strokes_of(page, "last-echo"))
   top = cow.map(point => point.y).max_by(y => y) else panic("there's no cow")
@@ -199,6 +199,12 @@ test "any tune's picture keeps the rules" (melody: Tune, ridges: RidgeCount) {
   expect_rules(melody, ridges)
 }
 
+test "so does any whole tune's" (notes: ink.WholeNotes, ridges: RidgeCount) {
+  expect_rules(ink.whole_tune(notes), ridges)
+}
+
+test "so do the liveliest tunes'" { expect_rules(ink.lively_tune(), each(3, 4)) }
+
 test "so does a seed's" { expect_rules(compose.from_seed(each(0..3)), each(3, 4)) }
 
 test "so do the shortest, longest, flattest and steepest tunes'" {
@@ -240,7 +246,7 @@ test "the brush runs dry with distance" {
 
 test "a string between a low note and a high one just below it still has a pennant" {
   melody = tune.parse("g4:3 c5 bb4:2 e4:3 g3 e4:2 g4 d5 g5:4 c5:6")
-  valley = Valley { melody, delays: [0, 6, 12, 20] }
+  valley = Valley { melody, delays: [0, 12, 24, 40] }
   expect_strings(valley, draw(valley))
 }
 
@@ -263,7 +269,7 @@ test "the cow stays clear of the nearest ridge when one note spans most of the p
 }
 
 test "the brush swells on a long note" {
-  page = draw(Valley { melody: tune.parse("c5:2 c5:8"), delays: [0, 6, 12] })
+  page = draw(Valley { melody: tune.parse("c5:2 c5:8"), delays: [0, 12, 24] })
   crest = strokes_of(page, "melody-1")[0]
   ink = strokes_of(page, "slope-1").flat_map(stroke => copy stroke)
 

@@ -47,7 +47,7 @@ fn peak_ink(edit rng: random.Rng, peak: Peak, dryness: F64) -> List<Stroke> {
   strokes.append(brush.sweep(edit rng, edge, vec2(0.3 + 0.14 * width, 0.0), dryness))
   strokes.append(shadow(edit rng, edge, 1.0 + 2.4 * width, dryness))
 
-  if peak.beats > 1 {
+  if peak.halves > 2 {
     col = peak.outline[peak.outline.size - 1]
     spur = skyline.slope(edit rng, col, col + vec2(0.55, -0.6) * drop, 1.3)
     strokes.append(brush.sweep(edit rng, spur, vec2(-0.2, -0.3) * width, 0.3 + 0.7 * dryness))

@@ -17,14 +17,14 @@ const floor_y = 40.0
 
 // The mountain that stands for one note. Its outline rises from the col where the note starts to
 // one summit, and falls to the col where it ends.
-pub data Peak { outline: Stroke, summit: Point, beats: Int }
+pub data Peak { outline: Stroke, summit: Point, halves: Int }
 
 pub fn Peak.width(self) -> F64 { @outline[@outline.size - 1].x - @outline[0].x }
 
 pub data Skyline { left_flank: Stroke, peaks: List<Peak>, right_flank: Stroke }
 
-pub fn beat_width(valley: Valley) -> F64 { (last_beat_x - first_beat_x) / F64(valley.beats()) }
-pub fn x_of(valley: Valley, beat: Int) -> F64 { first_beat_x + F64(beat) * beat_width(valley) }
+fn half_width(valley: Valley) -> F64 { (last_beat_x - first_beat_x) / F64(valley.halves()) }
+fn x_of(valley: Valley, half: Int) -> F64 { first_beat_x + F64(half) * half_width(valley) }
 
 // The heights of the melody on one ridge.
 data Band { lowest_pitch: Pitch, lowest_summit_y: F64, step: F64, deepest_col: F64 }
@@ -36,7 +36,7 @@ fn Band.of(valley: Valley, ridge: Size) -> Band {
   height = spacing - gap_between_bands
 
   // Narrow beats get small steps, or the peaks would be needles.
-  step = min(0.76 * height / max(steps, 1.0), min(1.2 + 0.5 * beat_width(valley), 9.0))
+  step = min(0.76 * height / max(steps, 1.0), min(1.2 + half_width(valley), 9.0))
   deepest_col = min(height - step * steps, 0.6 * height)
   lowest_summit_y =
     lowest_band_y + spacing * F64(ridge) + (height - step * steps + deepest_col) / 2.0
@@ -48,15 +48,20 @@ fn Band.summit_y(self, sound: Sound) -> F64 {
 }
 
 // A col lies below both of its neighbors, so that even a repeated note has a summit of its own.
-fn Band.col_y(self, before: Sound, after: Sound, beat_width: F64) -> F64 {
+fn Band.col_y(self, before: Sound, after: Sound, half_width: F64) -> F64 {
   lower = if before.pitch < after.pitch
-      or (before.pitch == after.pitch and before.beats() < after.beats()) {
+      or (before.pitch == after.pitch and before.halves() < after.halves()) {
     before
   } else {
     after
   }
 
-  @summit_y(lower) - min(0.8 + 0.36 * beat_width * F64(lower.beats()), @deepest_col)
+  @summit_y(lower) - @col_depth(half_width * F64(lower.halves()))
+}
+
+// Even the narrowest note's summit stands out from the heavy line.
+fn Band.col_depth(self, note_width: F64) -> F64 {
+  (0.8 + 0.36 * note_width).clamp(1.6, @deepest_col)
 }
 
 // A rough slope with ledges and cliffs. It never turns back up, which would add a false note.
@@ -81,8 +86,8 @@ pub fn Skyline.of(edit rng: random.Rng, valley: Valley, ridge: Size) -> Skyline 
   for i in 0..=sounds.size {
     before = sounds[max(i - 1, 0)]
     after = sounds[min(i, sounds.size - 1)]
-    beat = if i == 0 { after.start } else { before.end }
-    cols.push(vec2(x_of(valley, beat), band.col_y(before, after, beat_width(valley))))
+    half = if i == 0 { after.start } else { before.end }
+    cols.push(vec2(x_of(valley, half), band.col_y(before, after, half_width(valley))))
   }
 
   var peaks = List<Peak>()
@@ -90,7 +95,7 @@ pub fn Skyline.of(edit rng: random.Rng, valley: Valley, ridge: Size) -> Skyline 
     summit = vec2(cols[i].mix(cols[i + 1], 0.5).x, band.summit_y(sound))
     rise = slope(edit rng, summit, cols[i], 1.15).reversed()
     fall = slope(edit rng, summit, cols[i + 1], 1.15)
-    peaks.push(Peak { outline: rise + fall[1..], summit, beats: sound.beats() })
+    peaks.push(Peak { outline: rise + fall[1..], summit, halves: sound.halves() })
   }
 
   first = cols[0]

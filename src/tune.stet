@@ -12,30 +12,61 @@ const pitch_names: List<Text> = [
 
 // With its echoes, a longer tune would have notes too narrow to read on one sheet.
 pub const max_beats = 48
+const max_beats_with_halves = 32
+const max_notes = 48
 
-pub type Beats = Int where 1 <= it <= max_beats
-pub data Note { pitch: Pitch, beats: Beats }
-pub data Tune { notes: List<Note> } where 1 <= notes.sum(note => note.beats) <= max_beats
+// Lengths, delays and times are all counted in half beats.
+pub type Halves = Int where 1 <= it <= 2 * max_beats
+pub data Note { pitch: Pitch, halves: Halves }
 
-pub type Problem = unknown_pitch(Text) | bad_length(Text) | empty | too_long
+pub data Tune { notes: List<Note> }
+  where 1 <= notes.sum(note => note.halves) <= 2 * beat_limit(notes), notes.size <= max_notes
+
+fn are_whole(notes: [Note]) -> Bool { notes.all(note => note.halves % 2 == 0) }
+
+fn beat_limit(notes: [Note]) -> Int {
+  if are_whole(notes) { max_beats } else { max_beats_with_halves }
+}
+
+pub type Problem =
+  | unknown_pitch(Text)
+  | bad_length(Text)
+  | empty
+  | too_long
+  | too_long_with_halves
+  | too_many_notes
 
 pub fn Problem.message(self) -> Text {
   match self {
     :unknown_pitch(word) => "\"{word}\" isn't an alphorn note. It can play {pitch_names.join(" ")}"
-    :bad_length(word) => "the length in \"{word}\" should be 1 to {max_beats} whole beats"
+    :bad_length(word) =>
+      "the length in \"{word}\" should be 0.5 to {max_beats} beats, as in 2 or 1.5"
     :empty => "the tune has no notes"
     :too_long => "a tune of more than {max_beats} beats couldn't be read from the ridges"
+    :too_long_with_halves => "with half beats, a tune of more than {max_beats_with_halves} beats "
+      + "couldn't be read from the ridges"
+    :too_many_notes => "a tune of more than {max_notes} notes couldn't be read from the ridges"
   }
+}
+
+// Reads a number of beats, such as "3" or "1.5".
+fn parse_length(text: Str) -> Halves? {
+  beats = try text.trim_suffix(".5").parse_digits(10)
+  if beats > max_beats { return none }
+  Halves.of(2 * beats + Int(text.ends_with(".5")))
+}
+
+// Writes half beats as a number of beats, such as "17" or "8.5".
+pub fn in_beats(halves: Size) -> Text {
+  if halves % 2 == 0 { "{halves / 2}" } else { "{halves / 2}.5" }
 }
 
 // Reads a note such as "e5", which lasts one beat, or "e5:3".
 fn parse_note(word: Str) -> Note {
   (name, length) = word.cut(':')
   index = pitch_names.find(name.lower_ascii()) else fail Problem.unknown_pitch(word)
-  digits = length else "1"
-  number = digits.parse_digits(10) else fail Problem.bad_length(word)
-  beats = Beats.of(number) else fail Problem.bad_length(word)
-  Note { pitch: index + 2, beats }
+  halves = parse_length(length else "1") else fail Problem.bad_length(word)
+  Note { pitch: index + 2, halves }
 }
 
 pub fn parse(text: Str) -> Tune {
@@ -43,32 +74,37 @@ pub fn parse(text: Str) -> Tune {
   for word in text.words() { notes.push(parse_note(word)) }
 
   if notes.is_empty() { fail Problem.empty }
-  if notes.sum(note => note.beats) > max_beats { fail Problem.too_long }
+  if notes.sum(note => note.halves) > 2 * beat_limit(notes) {
+    fail if are_whole(notes) { Problem.too_long } else { Problem.too_long_with_halves }
+  }
+
+  if notes.size > max_notes { fail Problem.too_many_notes }
   Tune { notes }
 }
 
 fn Note.text(self) -> Text {
   name = pitch_names[@pitch - 2]
-  if @beats == 1 { name } else { "{name}:{@beats}" }
+  if @halves == 2 { name } else { "{name}:{in_beats(@halves)}" }
 }
 
 // Writes the tune as `parse` reads it.
 pub fn Tune.text(self) -> Text { @notes.map(note => note.text()).join(" ") }
 
-pub fn Tune.beats(self) -> Beats { @notes.sum(note => note.beats) }
+pub fn Tune.halves(self) -> Halves { @notes.sum(note => note.halves) }
+pub fn Tune.is_whole(self) -> Bool { are_whole(@notes) }
 
-// The pitch that the horn plays on a beat, if it has started and hasn't finished.
-pub spec fn pitch_on(notes: [Note], beat: Int) -> Pitch? {
+// The pitch that the horn plays on a half beat, if it has started and hasn't finished.
+pub spec fn pitch_on(notes: [Note], half: Int) -> Pitch? {
   last = notes.last() else return none
   before = notes[..notes.size - 1]
-  start = before.sum(note => note.beats)
-  if start <= beat < start + last.beats { last.pitch } else { pitch_on(before, beat) }
+  start = before.sum(note => note.halves)
+  if start <= half < start + last.halves { last.pitch } else { pitch_on(before, half) }
 }
 
-pub proof fn note_is_played(notes: [Note], index: Int, beat: Int) {
+pub proof fn note_is_played(notes: [Note], index: Int, half: Int) {
   require 0 <= index < notes.size
-  require 0 <= beat - notes[..index].sum(note => note.beats) < notes[index].beats
-  claim pitch_on(notes, beat) == notes[index].pitch
+  require 0 <= half - notes[..index].sum(note => note.halves) < notes[index].halves
+  claim pitch_on(notes, half) == notes[index].pitch
 
-  if index < notes.size - 1 { note_is_played(notes[..notes.size - 1], index, beat) }
+  if index < notes.size - 1 { note_is_played(notes[..notes.size - 1], index, half) }
 }

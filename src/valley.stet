@@ -4,10 +4,10 @@ import ./harmony
 import ./tune { Pitch, Tune }
 
 // A note as it's heard from one ridge. Ridge 0 is the nearest, note 0 is the tune's first, and
-// times are in beats.
+// times are in half beats.
 pub data Sound { ridge: Size, note: Size, pitch: Pitch, start: Int, end: Int }
 
-pub fn Sound.beats(self) -> Int { @end - @start }
+pub fn Sound.halves(self) -> Int { @end - @start }
 
 // Two sounds that overlap and agree. Each meeting gets one string of pennants.
 pub data Meeting { near: Sound, far: Sound }
@@ -23,8 +23,8 @@ pub fn Valley.best_for(melody: Tune, ridges: echoes.RidgeCount) -> Valley {
   Valley { melody, delays: echoes.best_delays(melody, ridges) }
 }
 
-// The beat on which the last echo ends.
-pub fn Valley.beats(self) -> Int { @delays[@delays.size - 1] + @melody.beats() }
+// The half beat on which the last echo ends.
+pub fn Valley.halves(self) -> Int { @delays[@delays.size - 1] + @melody.halves() }
 
 // The sound is one of the tune's notes, which a ridge gives back after its delay and all the notes
 // before it.
@@ -33,8 +33,8 @@ pub spec fn Valley.has_sound(self, sound: Sound) -> Bool {
     and @melody.notes.get(sound.note) is some(note)
     and sound.pitch == note.pitch
     and sound.start
-      == @delays[sound.ridge] + @melody.notes[..sound.note].sum(before => before.beats)
-    and sound.end == sound.start + note.beats
+      == @delays[sound.ridge] + @melody.notes[..sound.note].sum(before => before.halves)
+    and sound.end == sound.start + note.halves
 }
 
 pub fn Valley.sounds_from(self, ridge: Size) -> List<Sound> {
@@ -49,14 +49,14 @@ pub fn Valley.sounds_from(self, ridge: Size) -> List<Sound> {
 
   var sounds = List<Sound>(), start: Int = @delays[ridge]
   for index, note in @melody.notes {
-    invariant start == @delays[ridge] + @melody.notes[..index].sum(before => before.beats)
+    invariant start == @delays[ridge] + @melody.notes[..index].sum(before => before.halves)
     invariant every sound: Sound {
       sounds.count_of(sound)
         == Int(sound.ridge == ridge and sound.note < index and @has_sound(sound))
     }
 
-    sounds.push(Sound { ridge, note: index, pitch: note.pitch, start, end: start + note.beats })
-    start += note.beats
+    sounds.push(Sound { ridge, note: index, pitch: note.pitch, start, end: start + note.halves })
+    start += note.halves
   }
 
   sounds
@@ -89,19 +89,19 @@ pub fn Valley.meetings(self) -> List<Meeting> {
   meetings_among(@sounds())
 }
 
-spec fn Sound.is_heard_on(self, beat: Int) -> Bool { @start <= beat < @end }
+spec fn Sound.is_heard_on(self, half: Int) -> Bool { @start <= half < @end }
 
 // The pennants go by the same timing as the search for delays: while a sound lasts, its pitch is
 // the one that the search scores.
-pub proof fn sounds_are_scored(valley: Valley, sound: Sound, beat: Int) {
-  require valley.has_sound(sound), sound.is_heard_on(beat)
-  claim tune.pitch_on(valley.melody.notes, beat - valley.delays[sound.ridge]) == sound.pitch
+pub proof fn sounds_are_scored(valley: Valley, sound: Sound, half: Int) {
+  require valley.has_sound(sound), sound.is_heard_on(half)
+  claim tune.pitch_on(valley.melody.notes, half - valley.delays[sound.ridge]) == sound.pitch
 
-  tune.note_is_played(valley.melody.notes, sound.note, beat - valley.delays[sound.ridge])
+  tune.note_is_played(valley.melody.notes, sound.note, half - valley.delays[sound.ridge])
 }
 
 fn overlap(a: Sound, b: Sound) -> Bool {
-  claim result == any beat: Int { a.is_heard_on(beat) and b.is_heard_on(beat) }
+  claim result == any half: Int { a.is_heard_on(half) and b.is_heard_on(half) }
 
   later_start = max(a.start, b.start)
   prove if later_start < min(a.end, b.end) {

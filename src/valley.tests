@@ -7,30 +7,33 @@ fn spans(notes: Str, delays: List<Size>) -> List<(Int, Int, Int, Int)> {
 }
 
 // The g meets the c's echo. The d clashes with that, but agrees with the g's echo.
-expect spans("c5:3 g4 d5:2", [0, 2]) == [(0, 1, 2, 3), (0, 1, 3, 4), (0, 1, 5, 6)]
+expect spans("c5:3 g4 d5:2", [0, 4]) == [(0, 1, 4, 6), (0, 1, 6, 8), (0, 1, 10, 12)]
 
 // Notes that only touch don't meet, and ridges needn't be neighbors to meet.
-expect spans("c4:2", [0, 2]) == []
-expect spans("c4 d5 e4", [0, 1, 2]) == [(0, 2, 2, 3)]
+expect spans("c4:2", [0, 4]) == []
+expect spans("c4 d5 e4", [0, 2, 4]) == [(0, 2, 4, 6)]
 
-test "on every beat, two ridges have one meeting if they agree and else none" (
+// Half a beat is long enough to meet.
+expect spans("c4:1.5 d5:0.5", [0, 2]) == [(0, 1, 2, 3)]
+
+test "on every half beat, two ridges have one meeting if they agree and else none" (
   melody: Tune,
   ridges: echoes.RidgeCount,
 ) {
   valley = Valley.best_for(melody, ridges)
   meetings = valley.meetings()
-  pitches = melody.notes.flat_map(note => List.filled(note.beats, note.pitch))
-  for beat in 0..=valley.beats() {
+  pitches = melody.notes.flat_map(note => List.filled(note.halves, note.pitch))
+  for half in 0..=valley.halves() {
     for near in 0..ridges {
       for far in 0..ridges {
         agrees = near < far
-          and pitches.get(beat - valley.delays[near]) is some(a)
-          and pitches.get(beat - valley.delays[far]) is some(b)
+          and pitches.get(half - valley.delays[near]) is some(a)
+          and pitches.get(half - valley.delays[far]) is some(b)
           and harmony.agree(a, b)
         found = meetings.count(
           meeting => meeting.near.ridge == near
             and meeting.far.ridge == far
-            and meeting.start() <= beat < meeting.end()
+            and meeting.start() <= half < meeting.end()
         )
         expect found == if agrees { 1 } else { 0 }
       }

@@ -1,26 +1,26 @@
 // Why the search's shortcuts give the score that a listener would count.
 part of echoes
 
-// The pitches are those of the notes, one for each beat.
+// The pitches are those of the notes, one for each half beat.
 spec fn spells(pitches: [Pitch], notes: [tune.Note]) -> Bool {
-  pitches.size == notes.sum(note => note.beats)
-    and every beat, pitch in pitches { pitch_on(notes, beat) == pitch }
+  pitches.size == notes.sum(note => note.halves)
+    and every half, pitch in pitches { pitch_on(notes, half) == pitch }
 }
 
-proof fn beats_spell(notes: [tune.Note]) {
-  claim spells(notes.flat_map(note => List.filled(note.beats, note.pitch)), notes)
+proof fn halves_spell(notes: [tune.Note]) {
+  claim spells(notes.flat_map(note => List.filled(note.halves, note.pitch)), notes)
 
-  if notes.size > 0 { beats_spell(notes[..notes.size - 1]) }
+  if notes.size > 0 { halves_spell(notes[..notes.size - 1]) }
 }
 
-proof fn is_silent_outside(notes: [tune.Note], beat: Int) {
-  require beat < 0 or beat >= notes.sum(note => note.beats)
-  claim pitch_on(notes, beat) is none
+proof fn is_silent_outside(notes: [tune.Note], half: Int) {
+  require half < 0 or half >= notes.sum(note => note.halves)
+  claim pitch_on(notes, half) is none
 
-  if notes.size > 0 { is_silent_outside(notes[..notes.size - 1], beat) }
+  if notes.size > 0 { is_silent_outside(notes[..notes.size - 1], half) }
 }
 
-// What the beats before `end` score against those `lag` earlier.
+// What the half beats before `end` score against those `lag` earlier.
 spec fn lag_points(pitches: [Pitch], lag: Int, end: Int) -> Int {
   decreases end
 
@@ -32,7 +32,7 @@ spec fn lag_points(pitches: [Pitch], lag: Int, end: Int) -> Int {
 proof fn duet_until(melody: Tune, pitches: [Pitch], near: Int, far: Int, end: Int) {
   require spells(pitches, melody.notes), 0 <= near <= far, end >= 0
   decreases end
-  claim range_list(0, end).sum(beat => points_on(melody, near, far, beat))
+  claim range_list(0, end).sum(half => points_on(melody, near, far, half))
     == lag_points(pitches, far - near, min(end - near, pitches.size))
 
   if end > 0 {
@@ -50,7 +50,7 @@ proof fn duet_is_heard(melody: Tune, pitches: [Pitch], near: Int, far: Int) {
 
 // With three ridges, the third gap doesn't count, so any that's allowed will do.
 spec fn gaps_of(delays: [Size]) -> Gaps {
-  require 3 <= delays.size <= 4, every i in 1..delays.size { 1 <= delays[i] - delays[i - 1] <= 32 }
+  require 3 <= delays.size <= 4, every i in 1..delays.size { 1 <= delays[i] - delays[i - 1] <= 64 }
 
   Gaps {
     first: delays[1] - delays[0],
@@ -67,7 +67,7 @@ proof fn score_is_heard(
   gaps: Gaps,
   delays: [Size],
 ) {
-  require spells(pitches, melody.notes), pitches.size <= tune.max_beats
+  require spells(pitches, melody.notes), pitches.size <= 2 * tune.max_beats
   require delays.size == ridges, delays[0] == 0, delays[1] == gaps.first
   require delays[2] == delays[1] + gaps.second, ridges == 3 or delays[3] == delays[2] + gaps.third
   claim score(pitches, ridges, gaps) == valley_points(melody, delays)
