@@ -22,6 +22,12 @@ test "each note is heard at its pitch after each delay, fainter every time" {
   }
 }
 
+test "a rest is silent, once the note before it has died away" {
+  mix = samples(Valley { melody: tune.parse("c5 r:4 g5"), delays: [0, 2, 4] })
+  expect mix[3 * 6615 + 1323..5 * 6615].all(sample => sample == 0.0)
+  expect strength(mix, 5, 523.8) > 0.05
+}
+
 test "four ridges in unison don't clip" {
   mix = samples(Valley { melody: tune.parse("c3:4 c3 c3"), delays: [0, 2, 4, 6] })
   expect mix.all(sample => sample.abs() < 1.0)

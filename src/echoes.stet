@@ -28,7 +28,7 @@ spec fn are_allowed(melody: Tune, ridges: Int, delays: [Size]) -> Bool {
     and every ridge in 1..ridges { is_allowed_gap(melody, delays[ridge] - delays[ridge - 1]) }
 }
 
-// What two ridges with these delays score on one half beat.
+// What two ridges with these delays score on one half beat. A rest scores nothing.
 spec fn points_on(melody: Tune, near: Int, far: Int, half: Int) -> Int {
   a = pitch_on(melody.notes, half - near) else return 0
   b = pitch_on(melody.notes, half - far) else return 0
@@ -89,8 +89,8 @@ fn GapRange.of(melody: Tune) -> GapRange {
   GapRange { shortest: step * max(2 * steps / 5, 1), longest: step * max(2 * steps / 3, 1), step }
 }
 
-// The pitch that sounds on each half beat.
-fn pitches_by_half(melody: Tune) -> List<Pitch> {
+// The pitch that sounds on each half beat, or none in a rest.
+fn pitches_by_half(melody: Tune) -> List<Pitch?> {
   claim spells(result, melody.notes)
 
   proof halves_spell(melody.notes)
@@ -98,19 +98,21 @@ fn pitches_by_half(melody: Tune) -> List<Pitch> {
 }
 
 // How sweet the tune sounds against one copy of itself that's `lag` half beats behind.
-fn duet_score(pitches: [Pitch], lag: Size) -> Int {
+fn duet_score(pitches: [Pitch?], lag: Size) -> Int {
   claim result == lag_points(pitches, lag, pitches.size)
 
   var total = 0
   for half in lag..pitches.size {
-    total += harmony.chord(pitches[half], pitches[half - lag]).sweetness
+    if pitches[half] is some(a) and pitches[half - lag] is some(b) {
+      total += harmony.chord(a, b).sweetness
+    }
   }
 
   total
 }
 
 // Adds up the duets of every two ridges. With three ridges, the third gap doesn't count.
-fn score(pitches: [Pitch], ridges: RidgeCount, gaps: Gaps) -> Int {
+fn score(pitches: [Pitch?], ridges: RidgeCount, gaps: Gaps) -> Int {
   claim never panics
 
   Gaps { first, second, third } = gaps
@@ -162,7 +164,7 @@ spec fn are_in_order(all: [Gaps]) -> Bool {
 }
 
 // Of gaps that tie, this takes the shortest, from the first on.
-fn best_gaps(pitches: [Pitch], ridges: RidgeCount, range: GapRange) -> Gaps {
+fn best_gaps(pitches: [Pitch?], ridges: RidgeCount, range: GapRange) -> Gaps {
   require range.has(range.shortest)
   claim result.are_within(range)
   claim every other: Gaps {

@@ -85,6 +85,23 @@ test "nor do any for a tune with half beats" (notes: ShortNotes, ridges: RidgeCo
   expect_best(Tune { notes: notes.map(((pitch, halves)) => tune.Note { pitch, halves }) }, ridges)
 }
 
+type Phrases = List<(Pitch, FewHalves, FewHalves)> where 1 <= it.size <= 3
+
+test "nor for one with rests" (phrases: Phrases, last: Pitch, is_whole: Bool, ridges: RidgeCount) {
+  scale = if is_whole { 2 } else { 1 }
+  var notes = List<tune.Note>()
+  for (pitch, sung, rest) in phrases {
+    notes.push(tune.Note { pitch, halves: scale * sung })
+    notes.push(tune.Note { pitch: none, halves: scale * rest })
+  }
+
+  expect_best(Tune { notes: notes + [tune.Note { pitch: last, halves: scale }] }, ridges)
+}
+
+test "a rest scores nothing, against a note or a rest" {
+  expect duet_score([4, none, none, 9], each(1, 2)) == 0
+}
+
 test "delays are whole if every length is, and otherwise go by half beats" {
   expect best_delays(tune.parse("c4:4"), 3) == [0, 2, 4]
   expect best_delays(tune.parse("c4:3.5 c4:0.5"), 3) == [0, 3, 6]

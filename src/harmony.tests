@@ -1,8 +1,8 @@
 import ./tune
 
 fn chord_of(names: Str) -> Chord {
-  notes = tune.parse(names).notes
-  chord(notes[0].pitch, notes[1].pitch)
+  pitches = tune.parse(names).notes.filter_map(note => note.pitch)
+  chord(pitches[0], pitches[1])
 }
 
 expect chord_of(each("c4 c4", "c3 c6", "bb5 bb4")) == :unison_or_octave

@@ -20,7 +20,11 @@ pub fn sample_tune() -> Tune {
   )
 }
 
-// Tunes with half beats: the shortest, and those with the narrowest notes or the most strings.
+pub const real_call =
+  "g4:1.5 c5:0.5 e5:3 r d5:0.5 c5:0.5 d5:1.5 g4:0.5 g4:2 r e4:1.5 g4:0.5 c5 e5 d5:1.5 g4:0.5 c5:4"
+
+// Tunes with half beats or rests: the shortest, and those with the narrowest notes, the most
+// strings, and the narrowest, widest or most passes.
 pub fn lively_tune() -> Tune {
   tune.parse(
     each(
@@ -29,16 +33,29 @@ pub fn lively_tune() -> Tune {
       "c3:0.5 c6:0.5 ".repeat(24),
       "c4:0.5 e4:0.5 g4 ".repeat(16),
       "c4:0.5 ".repeat(47) + "c4:8.5",
+      "g4 r:6 c5 e5:2",
+      "c6 r:46 c3",
+      "c3:15.5 r:0.5 c3:16",
+      "c6:0.5 r:0.5 ".repeat(23) + "c3:9",
+      "c4:0.5 e4:0.5 g4 c5:0.5 g5:0.5 r ".repeat(7) + "c4:0.5 e4:0.5 g4 c5:0.5 g5:0.5 c5",
+      real_call,
     )
   )
 }
 
-// A generated Tune nearly always has a half length, so whole ones are generated from these.
-pub type WholeNotes = List<(Pitch, Beats)> where 1 <= it.sum(((_, beats)) => beats) <= 48
+// A generated Tune nearly always has a half length, so whole ones are generated from these. A note
+// that's marked is a rest instead, if it's between two others.
+pub type WholeNotes = List<(Pitch, Beats, Bool)> where 1 <= it.sum(((_, beats, _)) => beats) <= 48
 pub type Beats = Int where 1 <= it <= 48
 
-pub fn whole_tune(notes: [(Pitch, Beats)]) -> Tune {
-  Tune { notes: notes.map(((pitch, beats)) => Note { pitch, halves: 2 * beats }) }
+pub fn whole_tune(drafts: [(Pitch, Beats, Bool)]) -> Tune {
+  var notes = List<Note>()
+  for i, (pitch, beats, is_marked) in drafts {
+    is_rest = is_marked and 0 < i < drafts.size - 1 and not notes[i - 1].is_rest()
+    notes.push(Note { pitch: if is_rest { none } else { pitch }, halves: 2 * beats })
+  }
+
+  Tune { notes }
 }
 
 // The tunes whose strings once buried their middle ridges.

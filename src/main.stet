@@ -12,7 +12,8 @@ import ./valley { Valley }
 
 // Draws the valley whose echoes would harmonize best with an alphorn tune.
 data Options {
-  // the tune, as in: g4:1.5 c5:0.5 e5:2 d5 c5:4. A note lasts one beat, or 0.5 to 48 in half beats
+  // the tune, as in: g4:1.5 c5:0.5 e5:2 d5 c5:4. A note lasts one beat, or 0.5 to 48 in half beats.
+  // r is a rest, as in r:2
   notes: List<Text>,
   seed: Int?,  // let this number pick the tune. With no notes and no seed, any tune is picked
   ridges: echoes.RidgeCount = 4,  // how many ridges to draw

@@ -26,9 +26,13 @@ test "a wrong length, or a tune that's empty or too long, is refused with the re
     for (notes, reason) in [
       ("c4:0", "the length in \"c4:0\" should be 0.5 to 48 beats, as in 2 or 1.5"),
       ("' '", "the tune has no notes"),
+      ("r r:2", "the tune has no notes"),
       ("c4:48 e4", "a tune of more than 48 beats couldn't be read from the ridges"),
       ("c4:32.5", "with half beats, a tune of more than 32 beats couldn't be read from the ridges"),
-      ("c4:0.5 ".repeat(49), "a tune of more than 48 notes couldn't be read from the ridges"),
+      (
+        "c4:0.5 ".repeat(49),
+        "a tune of more than 48 notes and rests couldn't be read from the ridges",
+      ),
     ] {
       expect run_command(notes) == CommandResult { exit_code: 2, stderr: "valley: {reason}\n" }
     }
@@ -46,6 +50,17 @@ test "it writes half beats as .5, and whole ones plainly" with scenarios {
   with_tool(() => {
     expect run_command("g4:1.5 c5:0.5 e5:2").stderr
       == "tune: g4:1.5 c5:0.5 e5:2\nechoes: 1.5, 3, 4.5 beats late\npennants: 14 strings\n"
+  })
+}
+
+test "it gives the tune that's left when the rests are tidied, and they have no strings"
+    with scenarios {
+  with_tool(() => {
+    expect run_command("r:2.5 G4 R:0.5 r:0.5 c5:2 r").stderr
+      == "tune: g4 r c5:2\nechoes: 1, 2, 3 beats late\npennants: 6 strings\n"
+    expect run_command("r:2.5 G4 R:0.5 r:0.5 c5:2 r") == run_command("g4 r c5:2")
+    expect run_command("g4 r:6 c5 e5:2 --ridges 3").stderr
+      == "tune: g4 r:6 c5 e5:2\nechoes: 4, 8 beats late\npennants: 1 string\n"
   })
 }
 

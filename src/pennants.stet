@@ -13,7 +13,9 @@ const shortest_pole = 4.0
 const headroom = 2.0
 
 fn summit_of(skylines: [Skyline], sound: Sound) -> Point {
-  skylines[sound.ridge].peaks[sound.note].summit
+  peak = skylines[sound.ridge].peaks.first_where(peak => peak.sound == sound)
+    else panic("every sound has a peak")
+  peak.summit
 }
 
 fn passes_a_ridge(meeting: Meeting) -> Bool { meeting.far.ridge > meeting.near.ridge + 1 }

@@ -6,7 +6,7 @@ import ./sheet { Point }
 import ./tune
 import ./valley { Sound }
 
-// Reads a crest as a person would, by its summits and the cols between them.
+// Reads a crest as a person would, by its summits, the cols between them and its level passes.
 fn expect_readable(valley: Valley, page: Sheet, index: Size) {
   [crest, _border] =
     strokes_of(page, "melody-{index + 1}") else panic("the melody isn't one unbroken line")
@@ -19,23 +19,40 @@ fn expect_readable(valley: Valley, page: Sheet, index: Size) {
   cols.push(crest[crest.size - 1])
 
   notes = valley.melody.notes
-  expect summits.size == notes.size and cols.size == notes.size + 1
+  pitches = notes.filter_map(note => note.pitch)
+  expect summits.size == pitches.size and cols.size == notes.size + 1
   half = 342.0 / F64(valley.halves())
   expect cols[0].x.is_near(42.0 + half * F64(valley.delays[index]), 1e-6)
+
+  var pass_heights = List<F64>()
   for i, note in notes {
     expect (cols[i + 1].x - cols[i].x).is_near(half * F64(note.halves), 1e-6)
-    expect summits[i].y - max(cols[i].y, cols[i + 1].y) > 1.5
-    for j, other in notes {
-      if note.pitch == other.pitch { expect summits[i].y == summits[j].y }
-      if note.pitch > other.pitch { expect summits[i].y > summits[j].y + 2.0 }
+    above = summits.filter(summit => cols[i].x <= summit.x <= cols[i + 1].x)
+    if note.is_rest() {
+      expect above.is_empty() and summits.all(summit => summit.y >= cols[i].y + 2.0)
+      pass_heights.append(
+        crest.filter(point => cols[i].x <= point.x <= cols[i + 1].x).map(point => point.y)
+      )
+      expect dots(strokes_of(page, "slope-{index + 1}"))
+        .all(point => not (cols[i].x + 1e-6 < point.x < cols[i + 1].x - 1e-6))
+    } else {
+      expect above.size == 1 and above[0].y - max(cols[i].y, cols[i + 1].y) > 1.5
+    }
+  }
+
+  expect pass_heights.all(y => y == pass_heights[0])
+  for i, pitch in pitches {
+    for j, other in pitches {
+      if pitch == other { expect summits[i].y == summits[j].y }
+      if pitch > other { expect summits[i].y > summits[j].y + 2.0 }
     }
   }
 
   // Each harmonic is the same step higher than the last, so that a leap can be told from a step.
-  if notes.find_where(note => note.pitch != notes[0].pitch) is some(j) {
-    step = (summits[j].y - summits[0].y) / F64(notes[j].pitch - notes[0].pitch)
-    for i, note in notes {
-      expect (summits[i].y - summits[0].y).is_near(step * F64(note.pitch - notes[0].pitch), 1e-6)
+  if pitches.find_where(pitch => pitch != pitches[0]) is some(j) {
+    step = (summits[j].y - summits[0].y) / F64(pitches[j] - pitches[0])
+    for i, pitch in pitches {
+      expect (summits[i].y - summits[0].y).is_near(step * F64(pitch - pitches[0]), 1e-6)
     }
   }
 }

@@ -3,7 +3,7 @@ import random
 import vectors { vec2 }
 import ./brush
 import ./pennants { Hung }
-import ./sheet { Point, Sheet, Stroke, slack }
+import ./sheet { Edge, Point, Sheet, Stroke, slack }
 import ./skyline { Peak, Skyline }
 import ./zone { Zone }
 
@@ -47,8 +47,8 @@ fn peak_ink(edit rng: random.Rng, peak: Peak, dryness: F64) -> List<Stroke> {
   strokes.append(brush.sweep(edit rng, edge, vec2(0.3 + 0.14 * width, 0.0), dryness))
   strokes.append(shadow(edit rng, edge, 1.0 + 2.4 * width, dryness))
 
-  if peak.halves > 2 {
-    col = peak.outline[peak.outline.size - 1]
+  if peak.sound.halves() > 2 {
+    col = peak.end()
     spur = skyline.slope(edit rng, col, col + vec2(0.55, -0.6) * drop, 1.3)
     strokes.append(brush.sweep(edit rng, spur, vec2(-0.2, -0.3) * width, 0.3 + 0.7 * dryness))
   }
@@ -83,15 +83,33 @@ fn folds(edit rng: random.Rng, flank: [Point], dryness: F64) -> List<Stroke> {
   strokes
 }
 
+// Leaves out the ink in an upright strip of the paper.
+fn without_strip(strokes: [Stroke], left: F64, right: F64) -> List<Stroke> {
+  strip = sheet.edges_of(sheet.rectangle(left, 0.0, right, sheet.paper_height))
+  strokes.flat_map(stroke => sheet.parts_outside(stroke, strip))
+}
+
 // A ridge's ink ends where its right flank goes into the mist, and doesn't come out on the far
 // side. It ends at the bend before, or a gap in a dry flank could leave just a speck.
 fn until_mist(take strokes: List<Stroke>, flank: [Point], mist: [Point]) -> List<Stroke> {
   seen = sheet.parts_outside(flank, sheet.edges_of(mist))[0]
   if seen == flank { return strokes }
 
-  end = seen[seen.size - 2].x
-  beyond = sheet.edges_of(sheet.rectangle(end, 0.0, 2.0 * sheet.paper_width, sheet.paper_height))
-  strokes.flat_map(stroke => sheet.parts_outside(stroke, beyond))
+  without_strip(strokes, seen[seen.size - 2].x, 2.0 * sheet.paper_width)
+}
+
+// A rest is silent, so the paper under its pass stays white. Ink that comes from `x` ends at the
+// nearest pass on each side, and leaves no scraps beyond it.
+fn until_passes(take strokes: List<Stroke>, x: F64, passes: [Edge]) -> List<Stroke> {
+  if passes.last_where(pass => pass.to.x < x) is some(pass) {
+    strokes = without_strip(strokes, -sheet.paper_width, pass.to.x + slack)
+  }
+
+  if passes.first_where(pass => pass.from.x > x) is some(pass) {
+    strokes = without_strip(strokes, pass.from.x - slack, 2.0 * sheet.paper_width)
+  }
+
+  strokes
 }
 
 // The brush stops 1 mm short of what's hung. For 1.5 mm below the melody it runs on across strings,
@@ -125,8 +143,14 @@ pub fn draw(
   line = outline.line()
   var strokes = flank_ink(edit rng, outline.left_flank.reversed(), dryness)
   strokes.append(flank_ink(edit rng, outline.right_flank, dryness))
-  strokes.append(folds(edit rng, outline.right_flank, dryness))
-  for peak in outline.peaks { strokes.append(peak_ink(edit rng, peak, dryness)) }
+  passes = outline.passes()
+  strokes.append(
+    until_passes(folds(edit rng, outline.right_flank, dryness), outline.right_flank[0].x, passes)
+  )
+  for peak in outline.peaks {
+    strokes.append(until_passes(peak_ink(edit rng, peak, dryness), peak.summit.x, passes))
+  }
+
   strokes = clear_away(until_mist(strokes, outline.right_flank, mist), outline.crest(), hung)
 
   // No ink may stray above the skyline, where it would blur the tune. A flank's own line lies just

@@ -35,3 +35,13 @@ test "a string takes only the ink beside it, and none that's close under the mel
     expect ink.passes(string, point, 1.1) and not ink.passes(outline.crest(), point, 1.3)
   }
 }
+
+test "a note's brushwork ends at a pass, and leaves no scrap beyond it" {
+  var rng = random.new(0)
+  outline = Skyline.of(edit rng, Valley.best_for(tune.parse("g4:8 r:0.5 c5:2"), 3), 0)
+  passes = outline.passes()
+  strokes = peak_ink(edit rng, outline.peaks[0], 0.0)
+  expect dots(strokes).any(point => point.x > passes[0].to.x)
+  kept = dots(until_passes(strokes, outline.peaks[0].summit.x, passes))
+  expect not kept.is_empty() and kept.all(point => point.x < passes[0].from.x)
+}

@@ -2,7 +2,7 @@
 // and each ridge's melody has a band of the paper to itself, so that no other can cover it.
 import random
 import vectors { vec2 }
-import ./sheet { Point, Stroke }
+import ./sheet { Edge, Point, Stroke }
 import ./tune { Pitch }
 import ./valley { Sound, Valley }
 
@@ -12,15 +12,21 @@ const lowest_band_y = 88.0
 const highest_band_y = 274.0
 const gap_between_bands = 5.0
 
+// The least depth of a pass below the lowest summit. It leaves 2 mm between their heavy lines.
+const shallowest_pass = 3.0
+
 // The height at which the slopes meet the valley's floor.
 const floor_y = 40.0
 
 // The mountain that stands for one note. Its outline rises from the col where the note starts to
 // one summit, and falls to the col where it ends.
-pub data Peak { outline: Stroke, summit: Point, halves: Int }
+pub data Peak { outline: Stroke, summit: Point, sound: Sound }
 
-pub fn Peak.width(self) -> F64 { @outline[@outline.size - 1].x - @outline[0].x }
+pub fn Peak.start(self) -> Point { @outline[0] }
+pub fn Peak.end(self) -> Point { @outline[@outline.size - 1] }
+pub fn Peak.width(self) -> F64 { @end().x - @start().x }
 
+// A rest has no peak. It's the level pass from the end of one peak to the start of the next.
 pub data Skyline { left_flank: Stroke, peaks: List<Peak>, right_flank: Stroke }
 
 fn half_width(valley: Valley) -> F64 { (last_beat_x - first_beat_x) / F64(valley.halves()) }
@@ -30,7 +36,7 @@ fn x_of(valley: Valley, half: Int) -> F64 { first_beat_x + F64(half) * half_widt
 data Band { lowest_pitch: Pitch, lowest_summit_y: F64, step: F64, deepest_col: F64 }
 
 fn Band.of(valley: Valley, ridge: Size) -> Band {
-  pitches = valley.melody.notes.map(note => note.pitch).sorted()
+  pitches = valley.melody.notes.filter_map(note => note.pitch).sorted()
   steps = F64(pitches[pitches.size - 1] - pitches[0])
   spacing = (highest_band_y + gap_between_bands - lowest_band_y) / F64(valley.delays.size)
   height = spacing - gap_between_bands
@@ -79,27 +85,43 @@ pub fn slope(edit rng: random.Rng, top: Point, foot: Point, sag: F64) -> Stroke 
   sums[..count].map(sum => top + (foot - top) * (sum / sums[count])) + [foot]
 }
 
+// Every pass is as deep as a col could be, so that it can't be taken for the top of a low note.
+fn Band.pass_y(self, sounds: [Sound], half_width: F64) -> F64 {
+  longest = sounds.map(sound => sound.halves()).max() else panic("a tune has a note")
+  @lowest_summit_y - max(@col_depth(half_width * F64(longest)), shallowest_pass)
+}
+
 pub fn Skyline.of(edit rng: random.Rng, valley: Valley, ridge: Size) -> Skyline {
   band = Band.of(valley, ridge)
   sounds = valley.sounds_from(ridge)
-  var cols = List<Point>()
-  for i in 0..=sounds.size {
-    before = sounds[max(i - 1, 0)]
-    after = sounds[min(i, sounds.size - 1)]
-    half = if i == 0 { after.start } else { before.end }
-    cols.push(vec2(x_of(valley, half), band.col_y(before, after, half_width(valley))))
-  }
-
+  pass_y = band.pass_y(sounds, half_width(valley))
   var peaks = List<Peak>()
   for i, sound in sounds {
-    summit = vec2(cols[i].mix(cols[i + 1], 0.5).x, band.summit_y(sound))
-    rise = slope(edit rng, summit, cols[i], 1.15).reversed()
-    fall = slope(edit rng, summit, cols[i + 1], 1.15)
-    peaks.push(Peak { outline: rise + fall[1..], summit, halves: sound.halves() })
+    // At an end of the tune, a note is its own neighbor.
+    before = sounds[max(i - 1, 0)]
+    after = sounds[min(i + 1, sounds.size - 1)]
+    start_y = if before.end < sound.start {
+      pass_y
+    } else {
+      band.col_y(before, sound, half_width(valley))
+    }
+
+    end_y = if sound.end < after.start {
+      pass_y
+    } else {
+      band.col_y(sound, after, half_width(valley))
+    }
+
+    start = vec2(x_of(valley, sound.start), start_y)
+    end = vec2(x_of(valley, sound.end), end_y)
+    summit = vec2(start.mix(end, 0.5).x, band.summit_y(sound))
+    rise = slope(edit rng, summit, start, 1.15).reversed()
+    fall = slope(edit rng, summit, end, 1.15)
+    peaks.push(Peak { outline: rise + fall[1..], summit, sound })
   }
 
-  first = cols[0]
-  last = cols[sounds.size]
+  first = peaks[0].start()
+  last = peaks[peaks.size - 1].end()
   left_foot = vec2(first.x - 25.0 - 0.55 * (first.y - floor_y), floor_y)
   right_foot = vec2(last.x + 30.0 + 1.2 * (last.y - floor_y), floor_y)
   Skyline {
@@ -113,7 +135,15 @@ pub fn Skyline.mean_peak_width(self) -> F64 { @peaks.sum(peak => peak.width()) /
 
 // The part of the skyline that is the melody.
 pub fn Skyline.crest(self) -> Stroke {
-  [@peaks[0].outline[0]] + @peaks.flat_map(peak => copy peak.outline[1..])
+  var crest = @peaks.flat_map(peak => copy peak.outline)
+  crest.dedup()
+  crest
+}
+
+pub fn Skyline.passes(self) -> List<Edge> {
+  List
+    .filled_by(@peaks.size - 1, i => Edge { from: @peaks[i].end(), to: @peaks[i + 1].start() })
+    .filter(pass => pass.from != pass.to)
 }
 
 pub fn Skyline.line(self) -> Stroke {

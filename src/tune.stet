@@ -17,10 +17,22 @@ const max_notes = 48
 
 // Lengths, delays and times are all counted in half beats.
 pub type Halves = Int where 1 <= it <= 2 * max_beats
-pub data Note { pitch: Pitch, halves: Halves }
+
+// A note with no pitch is a rest.
+pub data Note { pitch: Pitch?, halves: Halves }
+
+pub fn Note.is_rest(self) -> Bool { @pitch is none }
 
 pub data Tune { notes: List<Note> }
-  where 1 <= notes.sum(note => note.halves) <= 2 * beat_limit(notes), notes.size <= max_notes
+  where 1 <= notes.sum(note => note.halves) <= 2 * beat_limit(notes),
+    notes.size <= max_notes,
+    are_rests_between_notes(notes)
+
+fn are_rests_between_notes(notes: [Note]) -> Bool {
+  every i, note in notes {
+    not note.is_rest() or (0 < i < notes.size - 1 and not notes[i - 1].is_rest())
+  }
+}
 
 fn are_whole(notes: [Note]) -> Bool { notes.all(note => note.halves % 2 == 0) }
 
@@ -45,7 +57,8 @@ pub fn Problem.message(self) -> Text {
     :too_long => "a tune of more than {max_beats} beats couldn't be read from the ridges"
     :too_long_with_halves => "with half beats, a tune of more than {max_beats_with_halves} beats "
       + "couldn't be read from the ridges"
-    :too_many_notes => "a tune of more than {max_notes} notes couldn't be read from the ridges"
+    :too_many_notes =>
+      "a tune of more than {max_notes} notes and rests couldn't be read from the ridges"
   }
 }
 
@@ -61,29 +74,56 @@ pub fn in_beats(halves: Size) -> Text {
   if halves % 2 == 0 { "{halves / 2}" } else { "{halves / 2}.5" }
 }
 
-// Reads a note such as "e5", which lasts one beat, or "e5:3".
+// Reads a note such as "e5", which lasts one beat, or "e5:3", or a rest such as "r:2".
 fn parse_note(word: Str) -> Note {
   (name, length) = word.cut(':')
-  index = pitch_names.find(name.lower_ascii()) else fail Problem.unknown_pitch(word)
+  pitch: Pitch? = if name.lower_ascii() == "r" {
+    none
+  } else {
+    2 + (pitch_names.find(name.lower_ascii()) else fail Problem.unknown_pitch(word))
+  }
+
   halves = parse_length(length else "1") else fail Problem.bad_length(word)
-  Note { pitch: index + 2, halves }
+  Note { pitch, halves }
+}
+
+// Joins neighboring rests, and drops those before the first note or after the last. Joined, a rest
+// may be too long for a Note.
+fn tidy(typed: [Note]) -> List<(Pitch?, Int)> {
+  var left = List<(Pitch?, Int)>(), silence = 0
+  for note in typed {
+    if note.is_rest() {
+      silence += note.halves
+      continue
+    }
+
+    if silence > 0 and not left.is_empty() { left.push((none, silence)) }
+    left.push((note.pitch, note.halves))
+    silence = 0
+  }
+
+  left
 }
 
 pub fn parse(text: Str) -> Tune {
-  var notes = List<Note>()
-  for word in text.words() { notes.push(parse_note(word)) }
+  var typed = List<Note>()
+  for word in text.words() { typed.push(parse_note(word)) }
 
-  if notes.is_empty() { fail Problem.empty }
-  if notes.sum(note => note.halves) > 2 * beat_limit(notes) {
-    fail if are_whole(notes) { Problem.too_long } else { Problem.too_long_with_halves }
+  left = tidy(typed)
+  if left.is_empty() { fail Problem.empty }
+
+  total = left.sum(((_, halves)) => halves)
+  if total > 2 * max_beats_with_halves and left.any(((_, halves)) => halves % 2 == 1) {
+    fail Problem.too_long_with_halves
   }
 
-  if notes.size > max_notes { fail Problem.too_many_notes }
-  Tune { notes }
+  if total > 2 * max_beats { fail Problem.too_long }
+  if left.size > max_notes { fail Problem.too_many_notes }
+  Tune { notes: left.map(((pitch, halves)) => Note { pitch, halves }) }
 }
 
 fn Note.text(self) -> Text {
-  name = pitch_names[@pitch - 2]
+  name = if @pitch is some(pitch) { pitch_names[pitch - 2][..] } else { "r" }
   if @halves == 2 { name } else { "{name}:{in_beats(@halves)}" }
 }
 
@@ -93,7 +133,8 @@ pub fn Tune.text(self) -> Text { @notes.map(note => note.text()).join(" ") }
 pub fn Tune.halves(self) -> Halves { @notes.sum(note => note.halves) }
 pub fn Tune.is_whole(self) -> Bool { are_whole(@notes) }
 
-// The pitch that the horn plays on a half beat, if it has started and hasn't finished.
+// The pitch that the horn plays on a half beat, if it has started, hasn't finished and isn't
+// resting.
 pub spec fn pitch_on(notes: [Note], half: Int) -> Pitch? {
   last = notes.last() else return none
   before = notes[..notes.size - 1]

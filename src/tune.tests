@@ -57,4 +57,19 @@ test "a tune has 48 notes at most" {
 
 expect [0, 1, 17, 34].map(halves => in_beats(halves)) == ["0", "0.5", "8.5", "17"]
 
+test "neighboring rests are joined, and those at either end are dropped" {
+  expect parse("c4 r:2 e4").notes[1] == Note { pitch: none, halves: 4 }
+  expect parse("r:48 r:48 c4 R r:1.5 e4 r g4 r:48 r").text() == "c4 r:2.5 e4 r g4"
+  expect parse(each("r", "r:48 r:48")) fails Problem.empty
+  expect parse(each("r:0 c4", "c4 r:1.25", "c4 r:49 e4")) fails Problem.bad_length(_)
+}
+
+test "the limits count rests, in the tune that's left" {
+  expect parse("r:0.5 c4:23 r:0.5 r:0.5 e4:24 r:0.5").halves() == 96
+  expect parse(each("c4 r:47 e4", "c4 r:48 r:48 e4")) fails Problem.too_long
+  expect parse("c4:16 r:0.5 g4:16") fails Problem.too_long_with_halves
+  expect parse("c4:0.5 r:0.5 r:0.5 c4:0.5 ".repeat(16) + "r").notes.size == 48
+  expect parse("c4:0.5 r:0.5 ".repeat(24) + "c4") fails Problem.too_many_notes
+}
+
 test "a tune reads back as it was written" (tune: Tune) { expect parse(tune.text()) == tune }

@@ -3,8 +3,8 @@ import ./echoes
 import ./harmony
 import ./tune { Pitch, Tune }
 
-// A note as it's heard from one ridge. Ridge 0 is the nearest, note 0 is the tune's first, and
-// times are in half beats.
+// A note as it's heard from one ridge. Ridge 0 is the nearest, `note` counts the notes and rests
+// before it, and times are in half beats. A rest is never a Sound.
 pub data Sound { ridge: Size, note: Size, pitch: Pitch, start: Int, end: Int }
 
 pub fn Sound.halves(self) -> Int { @end - @start }
@@ -27,22 +27,20 @@ pub fn Valley.best_for(melody: Tune, ridges: echoes.RidgeCount) -> Valley {
 pub fn Valley.halves(self) -> Int { @delays[@delays.size - 1] + @melody.halves() }
 
 // The sound is one of the tune's notes, which a ridge gives back after its delay and all the notes
-// before it.
+// and rests before it.
 pub spec fn Valley.has_sound(self, sound: Sound) -> Bool {
   sound.ridge < @delays.size
     and @melody.notes.get(sound.note) is some(note)
-    and sound.pitch == note.pitch
+    and note.pitch == sound.pitch
     and sound.start
       == @delays[sound.ridge] + @melody.notes[..sound.note].sum(before => before.halves)
     and sound.end == sound.start + note.halves
 }
 
 pub fn Valley.sounds_from(self, ridge: Size) -> List<Sound> {
-  claim result.size == @melody.notes.size
-  claim every index, sound in result {
-    sound.ridge == ridge and sound.note == index and @has_sound(sound)
-  }
-
+  claim result.size == @melody.notes.count(note => not note.is_rest())
+  claim every sound in result { sound.ridge == ridge and @has_sound(sound) }
+  claim every index in 1..result.size { result[index - 1].note < result[index].note }
   claim every sound: Sound {
     result.count_of(sound) == Int(sound.ridge == ridge and @has_sound(sound))
   }
@@ -55,7 +53,10 @@ pub fn Valley.sounds_from(self, ridge: Size) -> List<Sound> {
         == Int(sound.ridge == ridge and sound.note < index and @has_sound(sound))
     }
 
-    sounds.push(Sound { ridge, note: index, pitch: note.pitch, start, end: start + note.halves })
+    if note.pitch is some(pitch) {
+      sounds.push(Sound { ridge, note: index, pitch, start, end: start + note.halves })
+    }
+
     start += note.halves
   }
 

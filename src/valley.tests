@@ -16,6 +16,10 @@ expect spans("c4 d5 e4", [0, 2, 4]) == [(0, 2, 4, 6)]
 // Half a beat is long enough to meet.
 expect spans("c4:1.5 d5:0.5", [0, 2]) == [(0, 1, 2, 3)]
 
+// A rest meets nothing, but delays the notes after it.
+expect spans("c4 r:2 e4", [0, 2]) == []
+expect spans("c4 r:2 e4", [0, 6]) == [(0, 1, 6, 8)]
+
 test "on every half beat, two ridges have one meeting if they agree and else none" (
   melody: Tune,
   ridges: echoes.RidgeCount,
@@ -27,8 +31,8 @@ test "on every half beat, two ridges have one meeting if they agree and else non
     for near in 0..ridges {
       for far in 0..ridges {
         agrees = near < far
-          and pitches.get(half - valley.delays[near]) is some(a)
-          and pitches.get(half - valley.delays[far]) is some(b)
+          and pitches.get(half - valley.delays[near]) is some(some(a))
+          and pitches.get(half - valley.delays[far]) is some(some(b))
           and harmony.agree(a, b)
         found = meetings.count(
           meeting => meeting.near.ridge == near

@@ -2,7 +2,7 @@
 part of echoes
 
 // The pitches are those of the notes, one for each half beat.
-spec fn spells(pitches: [Pitch], notes: [tune.Note]) -> Bool {
+spec fn spells(pitches: [Pitch?], notes: [tune.Note]) -> Bool {
   pitches.size == notes.sum(note => note.halves)
     and every half, pitch in pitches { pitch_on(notes, half) == pitch }
 }
@@ -21,15 +21,18 @@ proof fn is_silent_outside(notes: [tune.Note], half: Int) {
 }
 
 // What the half beats before `end` score against those `lag` earlier.
-spec fn lag_points(pitches: [Pitch], lag: Int, end: Int) -> Int {
+spec fn lag_points(pitches: [Pitch?], lag: Int, end: Int) -> Int {
   decreases end
 
   if not (0 <= lag < end <= pitches.size) { return 0 }
-  lag_points(pitches, lag, end - 1) + harmony.points(pitches[end - 1], pitches[end - 1 - lag])
+  before = lag_points(pitches, lag, end - 1)
+  a = pitches[end - 1] else return before
+  b = pitches[end - 1 - lag] else return before
+  before + harmony.points(a, b)
 }
 
 // A duet's score depends only on how far one ridge lags behind the other.
-proof fn duet_until(melody: Tune, pitches: [Pitch], near: Int, far: Int, end: Int) {
+proof fn duet_until(melody: Tune, pitches: [Pitch?], near: Int, far: Int, end: Int) {
   require spells(pitches, melody.notes), 0 <= near <= far, end >= 0
   decreases end
   claim range_list(0, end).sum(half => points_on(melody, near, far, half))
@@ -41,7 +44,7 @@ proof fn duet_until(melody: Tune, pitches: [Pitch], near: Int, far: Int, end: In
   }
 }
 
-proof fn duet_is_heard(melody: Tune, pitches: [Pitch], near: Int, far: Int) {
+proof fn duet_is_heard(melody: Tune, pitches: [Pitch?], near: Int, far: Int) {
   require spells(pitches, melody.notes), 0 <= near <= far
   claim duet_points(melody, near, far) == lag_points(pitches, far - near, pitches.size)
 
@@ -62,7 +65,7 @@ spec fn gaps_of(delays: [Size]) -> Gaps {
 // The search's score for some gaps is what a listener counts for their delays.
 proof fn score_is_heard(
   melody: Tune,
-  pitches: [Pitch],
+  pitches: [Pitch?],
   ridges: RidgeCount,
   gaps: Gaps,
   delays: [Size],
