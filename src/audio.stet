@@ -1,17 +1,22 @@
 // Plays a valley: the horn and its echoes, each fainter and duller than the one before.
 import math { tau }
+import ./tempo { Tempo }
 import ./valley { Sound, Valley }
 
 const samples_per_second = 22_050
-const samples_per_beat = 6_615
 
-// Each time is rounded by itself, so that the errors don't add up.
-fn sample_at(half: Int) -> Int { (half * samples_per_beat + 1) / 2 }
+// The sample on which a half beat starts. Each is rounded by itself, so that errors don't add up.
+fn sample_at(half: Int, tempo: Tempo) -> Int {
+  // A half beat lasts 30 seconds over the tempo, and this is within half a sample of that.
+  claim if half >= 0 { 2 * (result * tempo - half * 30 * 22_050).abs() <= tempo }
+
+  (half * 60 * samples_per_second + tempo) / (2 * tempo)
+}
 
 // The horn is in F, so a written c sounds as an f.
 const fundamental_hertz = 43.654
 
-// A note dies away under the start of the next.
+// A note dies away under the start of the next, and is gone 0.059 seconds after its end.
 const attack_samples = 1_300
 const release_samples = 2_600
 
@@ -30,9 +35,9 @@ fn wave(phase: F64, brightness: F64) -> F64 {
   sum
 }
 
-fn add_sound(edit mix: [F64], sound: Sound) {
-  start = sample_at(sound.start)
-  length = sample_at(sound.end) - start
+fn add_sound(edit mix: [F64], sound: Sound, tempo: Tempo) {
+  start = sample_at(sound.start, tempo)
+  length = sample_at(sound.end, tempo) - start
   cycles_per_sample = fundamental_hertz * F64(sound.pitch) / F64(samples_per_second)
   brightness = 0.55 - 0.11 * F64(sound.ridge)
   gain = loudness(sound.ridge)
@@ -45,15 +50,15 @@ fn add_sound(edit mix: [F64], sound: Sound) {
   }
 }
 
-fn samples(valley: Valley) -> List<F64> {
-  var mix = List.filled(sample_at(valley.halves() + 2), 0.0)
-  for sound in valley.sounds() { add_sound(edit mix, sound) }
+fn samples(valley: Valley, tempo: Tempo) -> List<F64> {
+  var mix = List.filled(sample_at(valley.halves() + 2, tempo), 0.0)
+  for sound in valley.sounds() { add_sound(edit mix, sound, tempo) }
   mix
 }
 
 // One channel of 16-bit PCM.
-pub fn wav(valley: Valley) -> List<u8> {
-  mix = samples(valley)
+pub fn wav(valley: Valley, tempo: Tempo) -> List<u8> {
+  mix = samples(valley, tempo)
   var file = copy "RIFF".bytes
   file.put_le32(u32(36 + 2 * mix.size))
   file.extend("WAVEfmt ")

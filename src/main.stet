@@ -7,16 +7,19 @@ import ./compose
 import ./echoes
 import ./picture
 import ./svg
+import ./tempo { Tempo, cliff_meters, usual_tempo }
 import ./tune { Tune }
 import ./valley { Valley }
 
 // Draws the valley whose echoes would harmonize best with an alphorn tune.
 data Options {
-  // the tune, as in: g4:1.5 c5:0.5 e5:2 d5 c5:4. A note lasts one beat, or 0.5 to 48 in half beats.
-  // r is a rest, as in r:2
+  // the tune, as in: g4:1.5 c5:0.5 e5:2 r d5 c5:4
+  // A note lasts one beat, or 0.5 to 48 in half beats. r is a rest, as in r:2.
+  // A tune has up to 48 notes and rests, and 48 beats, or 32 with any half length
   notes: List<Text>,
   seed: Int?,  // let this number pick the tune. With no notes and no seed, any tune is picked
   ridges: echoes.RidgeCount = 4,  // how many ridges to draw
+  tempo: Tempo?,  // beats a minute, instead of 200. The summary then places the cliffs
   out: cli.File?,  // save the SVG here, instead of printing it
   wav: cli.File?,  // also save the sound of the horn and its echoes
 } where notes.is_empty() or seed is none, "give notes or --seed, but not both"
@@ -25,8 +28,17 @@ Options is cli.Cli { notes as "NOTE", out as "-o --out FILE", wav as "--wav FILE
 
 // Whatever is drawn, played or reported is the best valley for the tune and the ridges asked for.
 claim before picture.draw(found) { is_as_asked(found) }
-claim before audio.wav(found) { is_as_asked(found) }
-claim before print_summary(found) { is_as_asked(found) }
+claim before audio.wav(found, _) { is_as_asked(found) }
+claim before print_summary(found, _) { is_as_asked(found) }
+
+// The sound and the summary get the tempo that was asked for.
+claim before audio.wav(_, played) {
+  any cli.read<Options>(_, _, _, _, _) returned options { played == (options.tempo else 200) }
+}
+
+claim before print_summary(_, given) {
+  any cli.read<Options>(_, _, _, _, _) returned options { given == options.tempo }
+}
 
 spec fn is_as_asked(found: Valley) -> Bool {
   any cli.read<Options>(_, _, _, _, _) returned options {
@@ -55,22 +67,26 @@ fn is_one_file(picture_path: Path?, sound_path: Path?) -> Bool {
   sound_path is some(path) and io.is_same_file(picture_path else "/dev/stdout", path)
 }
 
-fn save(found: Valley, picture_path: Path?, sound_path: Path?) {
+fn save(found: Valley, tempo: Tempo, picture_path: Path?, sound_path: Path?) {
   // Saving replaces an old file and makes a new one, so two names can match just before or just
   // after.
   was_one_file = is_one_file(picture_path, sound_path)
   io.save_or_print(picture_path, add => add(svg.encode(picture.draw(found))))
   if was_one_file or is_one_file(picture_path, sound_path) { fail SameFile {} }
 
-  if sound_path is some(path) { io.save_or_print(path, add => add(audio.wav(found))) }
+  if sound_path is some(path) { io.save_or_print(path, add => add(audio.wav(found, tempo))) }
 }
 
-fn print_summary(found: Valley) {
+fn print_summary(found: Valley, given_tempo: Tempo?) {
   io.print_error("tune: {found.melody.text()}")
   io.print_error(
     "echoes: {found.delays[1..].map(delay => tune.in_beats(delay)).join(", ")} beats late"
   )
   io.print_error("pennants: {found.meetings().size.with_noun("string", "strings")}")
+  if given_tempo is some(tempo) {
+    cliffs = found.delays[1..].map(delay => "{cliff_meters(delay, tempo)}")
+    io.print_error("cliffs: {cliffs.join(", ")} m away")
+  }
 }
 
 fn report_error(exit_code: u8, message: Str) -> u8 {
@@ -82,8 +98,10 @@ fn main() -> u8 {
   melody = choose_tune(options) catch e { return report_error(2, e.message()) }
 
   found = Valley.best_for(melody, options.ridges)
-  save(found, options.out?.path(), options.wav?.path()) catch e { return report_error(1, "{e}") }
+  save(found, options.tempo else usual_tempo, options.out?.path(), options.wav?.path()) catch e {
+    return report_error(1, "{e}")
+  }
 
-  print_summary(found)
+  print_summary(found, options.tempo)
   0
 }

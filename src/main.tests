@@ -64,6 +64,49 @@ test "it gives the tune that's left when the rests are tidied, and they have no 
   })
 }
 
+test "with a tempo, and only then, it says how far away the cliffs are" with scenarios {
+  with_tool(() => {
+    expect run_command("--seed 1 --tempo 64").stderr
+      == run_command("--seed 1").stderr + "cliffs: 1275, 2709, 3984 m away\n"
+    expect run_command("c4 --ridges 3 --tempo 200").stderr.ends_with("\ncliffs: 51, 102 m away\n")
+  })
+}
+
+test "the tempo is 200 unless it's given, and changes the sound but not the picture"
+    with scenarios {
+  with_tool(() => {
+    usual = run_command("c4:1.5 r e4 --wav usual.wav")
+    for tempo in [40, 200, 240] {
+      expect run_command("c4:1.5 r e4 --tempo {tempo} --wav given.wav").stdout == usual.stdout
+      expect (read_file_bytes("given.wav") == read_file_bytes("usual.wav")) == (tempo == 200)
+    }
+  })
+}
+
+test "a refusal exits with 2 and saves nothing" with scenarios {
+  with_tool(() => {
+    for (arguments, message) in [
+      ("c4 --tempo 39", "40 to 240"),
+      ("c4 --tempo 241", "40 to 240"),
+      ("c4 --tempo 72.5", "--tempo"),
+      ("c4:16 r:0.5 g4:16", "32"),
+      ("g4 c5:1.25 e5", "c5:1.25"),
+      ("r:2", "no notes"),
+    ] {
+      done = run_command("{arguments} -o valley.svg --wav valley.wav")
+      expect done.exit_code == 2 and done.stdout == "" and done.stderr.contains(message)
+      expect read_file_bytes("valley.svg") is none and read_file_bytes("valley.wav") is none
+    }
+  })
+}
+
+test "the help explains rests, half beats and the tempo" with scenarios {
+  with_tool(() => {
+    help = run_command("--help").stdout
+    expect ["r is a rest", "half beats", "--tempo N", "cliffs"].all(words => help.contains(words))
+  })
+}
+
 test "a seed stands for the notes that it picks" with scenarios {
   with_tool(() => {
     expect run_command("--seed 7") == run_command(compose.from_seed(7).text())
