@@ -5,6 +5,7 @@ import ./sheet { Point, Sheet, Stroke }
 import ./skyline { Skyline }
 import ./spacing { Bunting, pennant_at }
 import ./valley { Meeting, Sound, Valley }
+import ./zone { Zone }
 
 // The near end is tied to a pole, to keep the strings off the skyline.
 const shortest_pole = 4.0
@@ -22,14 +23,16 @@ fn passes_a_ridge(meeting: Meeting) -> Bool { meeting.far.ridge > meeting.near.r
 
 // A string sags under its weight, and the wind bellies out one that would hang straight down. A
 // long string swings the other way, so that it doesn't lie on a short one from the same summit.
-fn hang(skylines: [Skyline], meeting: Meeting, pole_height: F64) -> Stroke {
+// `sway` pulls it that many millimeters further to one side, but never past the height of an end.
+fn hang(skylines: [Skyline], meeting: Meeting, sway: F64, pole_height: F64) -> Stroke {
   top = summit_of(skylines, meeting.far)
   foot = summit_of(skylines, meeting.near) + vec2(0.0, pole_height)
   span = foot - top
   room = 0.4 * skylines[0].mean_peak_width() * F64(meeting.far.ridge - meeting.near.ridge)
   belly = max(min(0.4 * -span.y, room) - 0.45 * span.x.abs(), 0.0)
   wind = vec2(if passes_a_ridge(meeting) { belly } else { -belly }, 0.0)
-  sheet.curve(top, top + span * vec2(0.3, 0.82) + wind, foot)
+  pull = top + span * vec2(0.3, 0.82) + wind + vec2(-span.y, span.x).normalize_or_zero() * sway
+  sheet.curve(top, vec2(pull.x, pull.y.clamp(foot.y, top.y)), foot)
 }
 
 fn clears(line: [Point], crest: [Point]) -> Bool {
@@ -44,11 +47,49 @@ fn clears(line: [Point], crest: [Point]) -> Bool {
 
 // A string comes from behind the near ridge, so it's tied high enough to clear that ridge's peaks.
 // It never sags below its knot, so a pole a little higher than all of them will do.
-fn cord(skylines: [Skyline], meeting: Meeting) -> Stroke {
+fn cord(skylines: [Skyline], meeting: Meeting, sway: F64) -> Stroke {
   crest = skylines[meeting.near.ridge].crest()
   var pole_height = shortest_pole
-  while not clears(hang(skylines, meeting, pole_height), crest) { pole_height += 1.0 }
-  hang(skylines, meeting, pole_height)
+  while not clears(hang(skylines, meeting, sway, pole_height), crest) { pole_height += 1.0 }
+  hang(skylines, meeting, sway, pole_height)
+}
+
+// Two strings can't be told apart within this distance. They have to come that close where they
+// cross or share a summit, but should soon part.
+const too_close = 0.5 + sheet.slack
+const soon = 8.0
+
+// The sways, in the order that they're tried. The first ones leave room for a pennant between two
+// strings.
+const sways: List<F64> = [0.0, 6.0, -6.0, 10.0, -10.0, 3.0, -3.0, 14.0, -14.0, 19.0, -19.0]
+
+// The first sway that soon parts a string from those that are hung, or else the one that does best.
+fn best_sway(skylines: [Skyline], meeting: Meeting, hung: Zone) -> F64 {
+  var best = 0.0, shortest = F64.infinity()
+  for sway in sways {
+    beside = hung.longest_beside(cord(skylines, meeting, sway))
+    if beside <= soon { return sway }
+    if beside < shortest {
+      best = sway
+      shortest = beside
+    }
+  }
+
+  best
+}
+
+// Each meeting's sway. Short strings are hung first, since long ones have more room to give way.
+fn part_strings(skylines: [Skyline], meetings: [Meeting]) -> List<F64> {
+  var chosen = List.filled(meetings.size, 0.0), hung = Zone.around([], too_close)
+  spans = meetings.map(
+    meeting => (summit_of(skylines, meeting.far) - summit_of(skylines, meeting.near)).length()
+  )
+  for i in List.filled_by(meetings.size, i => i).sorted_by(i => spans[i]) {
+    chosen[i] = best_sway(skylines, meetings[i], hung)
+    hung.add(cord(skylines, meetings[i], chosen[i]))
+  }
+
+  chosen
 }
 
 fn draw_pennant(edit page: Sheet, outline: [Point], is_inked: Bool) {
@@ -107,14 +148,18 @@ pub data Hung { strings: List<Stroke>, pennants: List<Stroke> }
 pub fn draw(edit page: Sheet, valley: Valley, skylines: [Skyline]) -> Hung {
   // Pennants are sewn to the cord of every meeting, and to nothing else.
   claim before dress(_, line, meeting, _, _) {
-    valley.meetings().has(meeting) and identical(line, cord(skylines, meeting))
+    valley.meetings().has(meeting)
+      and any sway: F64 { identical(line, cord(skylines, meeting, sway)) }
   }
 
   claim every met in valley.meetings() { dress(meeting: met) called }
   claim dress.calls.size == valley.meetings().size
   claim never uses draw_pennant except [dress]
 
-  strings = valley.meetings().map(meeting => (meeting, cord(skylines, meeting)))
+  meetings = valley.meetings()
+  chosen = part_strings(skylines, meetings)
+  strings =
+    List.filled_by(meetings.size, i => (meetings[i], cord(skylines, meetings[i], chosen[i])))
   page.begin_layer("strings")
   for (_, line) in strings { page.draw(line) }
 

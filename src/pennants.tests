@@ -303,6 +303,16 @@ test "and for a few high notes between long, low ones" (lead: Lead, high: [HighP
   expect_rules(Tune { notes }, 4)
 }
 
+type HalfLead = Int where 20 <= it <= 44
+type Flourish = List<HighPitch> where 1 <= it.size <= 12
+
+// Half beats are the narrowest notes, so their strings are the closest together.
+test "and for a flourish of half beats between long, low notes" (lead: HalfLead, high: Flourish) {
+  quick = high.map(pitch => Note { pitch, halves: 1 })
+  last = Note { pitch: 2, halves: 64 - lead - high.size }
+  expect_rules(Tune { notes: [Note { pitch: 2, halves: lead }] + quick + [last] }, 4)
+}
+
 test "a string that runs close behind another still shows a whole pennant" {
   melody = tune.parse(each("c3 e5:2 c5:14 c6:14", "e5:6 g4 g5:6", "c6:9 g4 g3 c5:10 c5:2 c4:2"))
   expect_rules(melody, 4)
@@ -367,3 +377,30 @@ test "in a fan of strings with no room, each excused pennant finds a place of it
   )
   expect_rules(tune.parse(notes), ridges)
 }
+
+// No string is within 0.5 mm of another for more than 15 mm, even in several stretches.
+fn expect_parted(melody: Tune, ridges: RidgeCount) {
+  strings = strokes_of(picture.draw(Valley.best_for(melody, ridges)), "strings")
+  traced = strings.map(line => Tracing([line]))
+  for i, line in strings {
+    points = dots([line])
+    for j, other in traced {
+      var beside = 0.0
+      for k in 1..points.size {
+        if other.passes(points[k], 0.5) { beside += (points[k] - points[k - 1]).length() }
+      }
+
+      expect i == j or beside <= 15.0
+    }
+  }
+}
+
+test "no two strings of the first 20 seeds run together" {
+  expect_parted(compose.from_seed(each(1..=20)), each(3, 4))
+}
+
+test "nor do those of a real call, or of a fan from a long note" {
+  expect_parted(tune.parse(each(ink.real_call, "g3:20 c6 g3 c3 g3 c3 g5 g3 c6:20")), each(3, 4))
+}
+
+test "nor those of the crowded tunes" { expect_parted(ink.crowded_tune(), 4) }

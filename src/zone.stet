@@ -1,5 +1,6 @@
 // The paper that lies within some reach of a set of lines, measured from their centers.
 import vectors { vec2 }
+import ./brush
 import ./sheet { Point, Stroke }
 
 // `line` is the position of the segment's line among those that were added.
@@ -88,6 +89,25 @@ pub fn Zone.has(self, point: Point) -> Bool {
   @squares[row * columns + column].any(
     segment => distance(point, segment.from, segment.to) < @reach
   )
+}
+
+// The greatest length of a line that's within reach of any one of the zone's lines.
+pub fn Zone.longest_beside(self, line: [Point]) -> F64 {
+  var beside = List.filled(@lines, 0.0), counted_at = List.filled(@lines, 0), longest = 0.0
+  points = brush.subdivide(line, @reach)
+  for i in 1..points.size {
+    middle = points[i - 1].mix(points[i], 0.5)
+    (column, row) = square_of(middle)
+    for segment in @squares[row * columns + column] {
+      if counted_at[segment.line] < i and distance(middle, segment.from, segment.to) < @reach {
+        counted_at[segment.line] = i
+        beside[segment.line] += (points[i] - points[i - 1]).length()
+        longest = max(longest, beside[segment.line])
+      }
+    }
+  }
+
+  longest
 }
 
 // Adds each place where the way from one point to another may go in or out of the zone, as a

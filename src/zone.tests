@@ -43,3 +43,13 @@ test "one line can be left out of the gap" {
   triangle = points_of([(0, 1), (1, 2), (0, 3)])
   expect (zone.gap_to(triangle), zone.gap_to(triangle, except: 0)) == (0.0, 1.0)
 }
+
+test "a line's length beside each of the others is added up separately" {
+  // The first comes close twice, for 4 mm each time, and the second once, for 6 mm.
+  twice = points_of([(0, 1), (8, 1), (8, 9), (16, 9), (16, 1), (24, 1)])
+  once = points_of([(6, 1), (18, 1)])
+  line = points_of([(0, 0), (24, 0)])
+  expect Zone.around([twice, once], 0.55).longest_beside(line).is_near(8.5, 0.6)
+  expect Zone.around([once], 0.55).longest_beside(line).is_near(6.5, 0.6)
+  expect Zone.around([twice, once], 0.45).longest_beside(line) == 0.0
+}
