@@ -54,7 +54,7 @@ None.
 - A seed only picks the notes, so it can't be given along with them. The brushwork comes from the tune.
 - Note names, and the `r` of a rest, can be in either case.
 - There is one dancer for every two strings, rounded up, and at most 13.
-- The tune picks the number of chalets, and where they and the church stand, clear of the player, the
+- The tune picks the number of chalets, two to seven, and where they and the church stand, clear of the player, the
   dancers and the cow.
 - The horn is in F. The tempo is 40 to 240 beats a minute, or 200 if none is given, and changes no
   pitch, no delay and nothing in the picture.

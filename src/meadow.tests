@@ -1,5 +1,6 @@
+import ./compose
 import ./echoes { RidgeCount }
-import ./ink { dots, passes, strokes_among, strokes_of }
+import ./ink { Tracing, dots, passes, strokes_among, strokes_of }
 import ./picture
 import ./tune { Tune }
 import ./valley { Valley }
@@ -14,8 +15,12 @@ fn echo_x(page: Sheet) -> F64 {
 fn expect_in_front(page: Sheet) {
   line = edge(max(echo_x(page), first_cow_x))
   drawn = strokes_of(page, "meadow")
-  for x in [60.0, 100.0, 300.0, 405.0] {
-    expect drawn.any(stroke => passes(stroke, vec2(x, skyline.height_at(line, x)), 1e-6))
+  houses = Tracing(strokes_of(page, "village"))
+  for x in [13.0, 60.0, 100.0, 300.0, 405.0] {
+    // The village may stand in front of the edge, at the two places that are within its reach.
+    point = vec2(x, skyline.height_at(line, x))
+    expect drawn.any(stroke => passes(stroke, point, 1e-6))
+      or (60.0 <= x <= 100.0 and houses.passes(point, 3.0))
   }
 
   for point in dots(strokes_among(page, [
@@ -49,4 +54,38 @@ test "one flank runs up to the mist, and the next passes over it to the margin" 
   page = picture.draw(Valley.best_for(tune.parse("g4 c5 e5"), 4))
   expect dots(strokes_of(page, "slope-2")).any(point => point.x > echo_x(page) - 15.0)
   expect dots(strokes_of(page, "slope-3")).any(point => point.x > 405.0)
+}
+
+type CowX = Int where 340 <= it <= 384
+
+test "the village stays 2 mm clear of the player, the dancers and the cow" (
+  seed: Int,
+  cow_x: CowX,
+) {
+  var rng = random.new(seed), page = Sheet.new()
+  draw(edit rng, edit page, F64(cow_x), 13)
+  others = Tracing(strokes_among(page, ["player", "dancers", "cow", "last-echo"]))
+  expect not dots(strokes_of(page, "village")).any(point => others.passes(point, 2.0))
+}
+
+test "the tune picks the number of chalets, and where they and the church stand" {
+  var counts = Set<Int>(), first_chalets = Set<Int>(), churches = Set<Int>()
+  for seed in 1..=20 {
+    strokes = strokes_of(picture.draw(Valley.best_for(compose.from_seed(seed), 4)), "village")
+
+    // Only a chalet has a door of three sides, and only the church has a round stroke, its clock.
+    doors = strokes.filter(
+      stroke => stroke.size == 4
+        and stroke[0].x == stroke[1].x
+        and stroke[2].x == stroke[3].x
+        and stroke[0].y == stroke[3].y < stroke[1].y
+    )
+    [clock] = strokes.filter(stroke => stroke.size > 10) else panic("there isn't one church")
+    counts.add(doors.size)
+    first_chalets.add((doors[0][0].x / 10.0).to_int_clamped(0, 42))
+    churches.add((clock[0].x / 10.0).to_int_clamped(0, 42))
+  }
+
+  expect counts.keys().sorted() == [2, 3, 4, 5, 6, 7]
+  expect first_chalets.size >= 8 and churches.size >= 8
 }

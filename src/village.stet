@@ -91,23 +91,59 @@ fn on_ground(ground: Stroke, x: F64, below: F64, scale: F64) -> Spot {
   Spot { at: vec2(x, skyline.height_at(ground, x) - below), scale }
 }
 
+// The village keeps to the level part of the meadow's edge, behind the player and the dancers and
+// well short of the cow's alp.
+const first_plot_x = 72.0
+const last_plot_x = 262.0
+
+// Where a building stands: between `left` and `right`, and `below` the meadow's edge.
+data Plot { is_chapel: Bool, left: F64, right: F64, below: F64, scale: F64 }
+
+// A row of two to seven chalets, with the chapel somewhere among them.
+fn plots(edit rng: random.Rng) -> List<Plot> {
+  buildings = 1 + rng.between(2, 7)
+  chapel_at = rng.below(buildings)
+  var row = List<Plot>(), left = 0.0
+  for i in 0..buildings {
+    is_chapel = i == chapel_at
+
+    // The nearer a chalet is, the bigger. No building is over 14 units wide.
+    nearness = if is_chapel { 0.0 } else { rng.float() }
+    scale = if is_chapel { 1.05 } else { 0.75 + 0.4 * nearness }
+    row.push(Plot {
+      is_chapel,
+      left,
+      right: left + 14.0 * scale,
+      below: 1.5 + 3.0 * nearness,
+      scale,
+    })
+
+    left = row[i].right + 1.0 + 7.0 * rng.float()
+  }
+
+  shift = first_plot_x + (last_plot_x - first_plot_x - row[buildings - 1].right) * rng.float()
+  row.map(plot => Plot { ..plot, left: plot.left + shift, right: plot.right + shift })
+}
+
 // Houses and woods stand along the meadow's far edge, and a few big firs below the cow's alp.
 pub fn draw(edit rng: random.Rng, edit page: Sheet, ground: Stroke) {
   for (x, y, scale) in [(396.0, 16.0, 3.6), (383.0, 20.0, 2.6), (369.0, 17.0, 1.7)] {
     fir(edit rng, edit page, Spot { at: vec2(x + 2.0 * rng.float(), y), scale })
   }
 
-  for (x, below, scale) in [
-    (150.0, 4.5, 1.15),
-    (208.0, 3.0, 1.0),
-    (166.0, 1.5, 0.85),
-    (224.0, 1.5, 0.75),
-  ] {
-    chalet(edit page, on_ground(ground, x + 2.0 * rng.float(), below, scale))
+  row = plots(edit rng)
+  for plot in row {
+    // A chalet is drawn around its middle, and the chapel around its tower.
+    if plot.is_chapel {
+      chapel(edit page, on_ground(ground, plot.left + 3.0 * plot.scale, plot.below, plot.scale))
+    } else {
+      chalet(edit page, on_ground(ground, plot.left + 7.0 * plot.scale, plot.below, plot.scale))
+    }
   }
 
-  chapel(edit page, on_ground(ground, 184.0, 1.5, 1.05))
-  for (from, to) in [(17.0, 46.0), (68.0, 80.0), (118.0, 142.0), (238.0, 276.0)] {
+  left = row[0].left
+  right = row[row.size - 1].right
+  for (from, to) in [(17.0, 46.0), (left - 24.0, left - 5.0), (right + 5.0, right + 32.0)] {
     var x = from
     while x < to {
       fir(edit rng, edit page, on_ground(ground, x, 0.5, 0.6 + 0.75 * rng.float()))

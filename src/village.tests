@@ -15,3 +15,11 @@ test "a fir, a chalet and the chapel hide what's behind them" {
     expect is_hidden(page, vec2(x, 55.0)) and not is_hidden(page, vec2(x - 10.0, 55.0))
   }
 }
+
+test "there's one chapel and two to seven chalets, each on its own plot" (seed: Int) {
+  var rng = random.new(seed)
+  row = plots(edit rng)
+  expect row.count(plot => plot.is_chapel) == 1 and 2 <= row.size - 1 <= 7
+  expect row[0].left >= 72.0 and row[row.size - 1].right <= 262.0
+  for i in 1..row.size { expect row[i].left >= row[i - 1].right + 0.99 }
+}
