@@ -51,6 +51,9 @@ fn add_sound(edit mix: [F64], sound: Sound, tempo: Tempo) {
 }
 
 fn samples(valley: Valley, tempo: Tempo) -> List<F64> {
+  // Only the valley's sounds are mixed in, and they leave its rests empty.
+  claim before add_sound(_, sound, played) { valley.has_sound(sound) and played == tempo }
+
   var mix = List.filled(sample_at(valley.halves() + 2, tempo), 0.0)
   for sound in valley.sounds() { add_sound(edit mix, sound, tempo) }
   mix

@@ -35,6 +35,13 @@ spec fn points_on(melody: Tune, near: Int, far: Int, half: Int) -> Int {
   harmony.points(a, b)
 }
 
+proof fn rests_score_nothing(melody: Tune, rest: Size, delay: Int, other: Int, half: Int) {
+  require tune.is_in_rest(melody.notes, rest, half - delay)
+  claim points_on(melody, delay, other, half) == 0 and points_on(melody, other, delay, half) == 0
+
+  tune.note_is_played(melody.notes, rest, half - delay)
+}
+
 // What they score on all the half beats until the later echo ends.
 spec fn duet_points(melody: Tune, near: Int, far: Int) -> Int {
   range_list(0, far + melody.notes.sum(note => note.halves))

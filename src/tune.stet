@@ -149,3 +149,10 @@ pub proof fn note_is_played(notes: [Note], index: Int, half: Int) {
 
   if index < notes.size - 1 { note_is_played(notes[..notes.size - 1], index, half) }
 }
+
+// The half beat falls within the rest that has this index.
+pub spec fn is_in_rest(notes: [Note], index: Size, half: Int) -> Bool {
+  notes.get(index) is some(rest)
+    and rest.pitch is none
+    and 0 <= half - notes[..index].sum(note => note.halves) < rest.halves
+}

@@ -101,6 +101,16 @@ pub proof fn sounds_are_scored(valley: Valley, sound: Sound, half: Int) {
   tune.note_is_played(valley.melody.notes, sound.note, half - valley.delays[sound.ridge])
 }
 
+// While a ridge gives back a rest, none of its sounds is heard. So none is played or meets another.
+pub proof fn rests_are_silent(valley: Valley, sound: Sound, rest: Size, half: Int) {
+  require valley.has_sound(sound)
+  require tune.is_in_rest(valley.melody.notes, rest, half - valley.delays[sound.ridge])
+  claim not sound.is_heard_on(half)
+
+  tune.note_is_played(valley.melody.notes, rest, half - valley.delays[sound.ridge])
+  if sound.is_heard_on(half) { sounds_are_scored(valley, sound, half) }
+}
+
 fn overlap(a: Sound, b: Sound) -> Bool {
   claim result == any half: Int { a.is_heard_on(half) and b.is_heard_on(half) }
 
