@@ -35,7 +35,7 @@ spec fn points_on(melody: Tune, near: Int, far: Int, half: Int) -> Int {
   harmony.points(a, b)
 }
 
-proof fn rests_score_nothing(melody: Tune, rest: Size, delay: Int, other: Int, half: Int) {
+pub proof fn rests_score_nothing(melody: Tune, rest: Size, delay: Int, other: Int, half: Int) {
   require tune.is_in_rest(melody.notes, rest, half - delay)
   claim points_on(melody, delay, other, half) == 0 and points_on(melody, other, delay, half) == 0
 
