@@ -1,5 +1,6 @@
 // These tests run the real main on a simulated machine.
 import server/scenarios { CommandResult, read_file, read_file_bytes, run_command }
+import ./ink
 
 fn with_tool(scene: fn()) { scenarios.run(main, autostart: false, scene) }
 
@@ -157,6 +158,24 @@ test "crowded valleys are drawn, and a tune of more than 48 beats is refused" wi
     ] {
       done = run_command("{arguments} -o valley.svg")
       expect done.exit_code == exit_code and done.stdout == "" and done.stderr.contains(message)
+    }
+  })
+}
+
+test "a slow call and a quick one get their delays, strings and cliffs" with scenarios {
+  quick = "c4:0.5 e4:0.5 g4 c5:0.5 g5:0.5 r ".repeat(7) + "c4:0.5 e4:0.5 g4 c5:0.5 g5:0.5 c5"
+  with_tool(() => {
+    expect run_command("{ink.real_call} --tempo 72 -o valley.svg --wav valley.wav")
+      == CommandResult {
+        exit_code: 0,
+        stderr: "tune: {ink.real_call}\nechoes: 8.5, 17, 25.5 beats late\npennants: 43 strings\n"
+          + "cliffs: 1204, 2408, 3613 m away\n",
+      }
+
+    expect run_command("{quick} --tempo 240 -o valley.svg --wav valley.wav") == CommandResult {
+      exit_code: 0,
+      stderr: "tune: {quick}\nechoes: 12.5, 25, 37.5 beats late\npennants: 98 strings\n"
+        + "cliffs: 531, 1063, 1594 m away\n",
     }
   })
 }

@@ -7,21 +7,26 @@ import struct
 import subprocess
 import wave
 import xml.etree.ElementTree as xml
-from collections import defaultdict
+from collections import Counter, defaultdict
 from fractions import Fraction
 
 SVG = "{http://www.w3.org/2000/svg}"
 HARMONICS = dict(zip("c3 g3 c4 e4 g4 bb4 c5 d5 e5 f5 g5 a5 bb5 b5 c6".split(), range(2, 17)))
+REAL_CALL = (
+    "g4:1.5 c5:0.5 e5:3 r d5:0.5 c5:0.5 d5:1.5 g4:0.5 g4:2 r e4:1.5 g4:0.5 c5 e5 d5:1.5 g4:0.5 c5:4"
+)
+QUICK_CALL = "c4:0.5 e4:0.5 g4 c5:0.5 g5:0.5 r " * 7 + "c4:0.5 e4:0.5 g4 c5:0.5 g5:0.5 c5"
 CONSONANCES = {Fraction(ratio) for ratio in "1 6/5 5/4 4/3 3/2 8/5 5/3".split()}
 
 
 def run(arguments):
+    """Returns the picture, the notes and the delays, in beats. A rest has no pitch."""
     command = [os.environ["PROGRAM"], *arguments.split(), "--wav", "valley.wav"]
     done = subprocess.run(command, capture_output=True, text=True, check=True)
     summary = dict(line.split(": ") for line in done.stderr.splitlines())
     words = [word.partition(":") for word in summary["tune"].split()]
-    notes = [(HARMONICS[name], int(beats or 1)) for name, _, beats in words]
-    delays = [0] + [int(word.strip(",")) for word in summary["echoes"].split()[:-2]]
+    notes = [(None if name == "r" else HARMONICS[name], float(beats or 1)) for name, _, beats in words]
+    delays = [0] + [float(word.strip(",")) for word in summary["echoes"].split()[:-2]]
     return done.stdout, notes, delays
 
 
@@ -98,6 +103,16 @@ def measure(layers):
             assert not by_pennant(point) and (not by_string(point) or by_crest(point))
 
 
+def expect_parted(strings):
+    """Checks that no string is within 0.5 mm of another for more than 15 mm in all."""
+    by_string = near(strings, 0.5)
+    for number, string in enumerate(strings):
+        beside, points = Counter(), list(dots(string, 0.25))
+        for a, b in zip(points, points[1:]):
+            beside.update(dict.fromkeys(by_string(a) - {number}, abs(b - a)))
+        assert max(beside.values(), default=0) <= 15
+
+
 def agree(a, b):
     ratio = Fraction(max(a, b), min(a, b))
     while ratio >= 2:
@@ -110,17 +125,46 @@ def strength(samples, hertz):
     return abs(sum(level * cmath.exp(turn * i) for i, level in enumerate(samples))) / len(samples)
 
 
-def listen(arguments):
-    """Hears each note of each ridge in the saved sound, on a horn in F, at 0.3 seconds a beat."""
-    _, notes, delays = run(arguments)
-    pitches = [pitch for pitch, length in notes for _ in range(length)]
+def beat_seconds(arguments):
+    return 60 / int((arguments.partition("--tempo")[2].split() or [200])[0])
+
+
+def read_sound():
     with wave.open("valley.wav") as sound:
         assert (sound.getnchannels(), sound.getsampwidth(), sound.getframerate()) == (1, 2, 22050)
-        samples = struct.unpack(f"<{sound.getnframes()}h", sound.readframes(sound.getnframes()))
+        return struct.unpack(f"<{sound.getnframes()}h", sound.readframes(sound.getnframes()))
 
-    for beat in range(delays[-1] + len(pitches) + 1):
-        playing = {pitches[beat - delay] for delay in delays if 0 <= beat - delay < len(pitches)}
-        middle = samples[beat * 6615 + 1500 : beat * 6615 + 5300]
+
+def timed(notes, start):
+    """Each note or rest of one ridge, with the beats on which it starts and ends."""
+    for pitch, length in notes:
+        yield pitch, start, start + length
+        start += length
+
+
+def keep_time(arguments):
+    """Checks that the saved sound starts with each note, and is otherwise wholly silent."""
+    _, notes, delays = run(arguments)
+    samples, beat = read_sound(), 22050 * beat_seconds(arguments)
+    assert max(map(abs, samples)) < 32000
+    left = list(samples)
+    for pitch, start, end in (note for delay in delays for note in timed(notes, delay)):
+        if pitch:
+            first, gone = int(start * beat), int(end * beat + 0.06 * 22050)
+            assert any(samples[first : first + 22])
+            left[first:gone] = [0] * (gone - first)
+    assert not any(left)
+
+
+def listen(arguments, step=1):
+    """Hears each note of each ridge in the saved sound, on a horn in F, every `step` beats."""
+    _, notes, delays = run(arguments)
+    heard_notes = [note for delay in delays for note in timed(notes, delay) if note[0]]
+    samples = read_sound()
+    for beat in (i * step for i in range(int(heard_notes[-1][2] / step) + 1)):
+        playing = {pitch for pitch, start, end in heard_notes if start <= beat < end}
+        first = int(beat * 22050 * beat_seconds(arguments))
+        middle = samples[first + 1500 : first + 5300]
         for pitch in HARMONICS.values():
             heard = strength(middle, 43.654 * pitch)
             if pitch in playing:
@@ -137,21 +181,30 @@ def check(arguments):
 
     # Each note that's heard, with the highest point of its ridge while it lasts.
     sounds = []
-    for ridge, start in enumerate(delays):
+    for ridge, delay in enumerate(delays):
         [crest, _border] = layers[f"melody-{ridge + 1}"]
-        for pitch, length in notes:
-            middle = 42 + (start + length / 2) * 342 / beats
-            summit = min(crest, key=lambda point: abs(point[0] - middle))
-            assert summit[1] == min(y for x, y in crest if abs(x - middle) < length * 171 / beats)
-            sounds.append((ridge, pitch, range(start, start + length), summit))
-            start += length
+        slope = [point for stroke in layers[f"slope-{ridge + 1}"] for point in dots(stroke, 1)]
+        passes = set()
+        for pitch, start, end in timed(notes, delay):
+            left, right = (42 + beat * 342 / beats for beat in (start, end))
+            if pitch:
+                summit = min(crest, key=lambda point: abs(point[0] - (left + right) / 2))
+                assert summit[1] == min(y for x, y in crest if left < x < right)
+                sounds.append((ridge, pitch, range(int(2 * start), int(2 * end)), summit))
+            else:
+                [a, b] = [(x, y) for x, y in crest if left - 0.0051 < x < right + 0.0051]
+                assert abs(a[0] - left) < 0.0051 and abs(b[0] - right) < 0.0051
+                assert not any(a[0] <= point.real <= b[0] for point in slope)
+                passes |= {a[1], b[1]}
+        lowest = max(summit[1] for on, _, _, summit in sounds if on == ridge)
+        assert len(passes) <= 1 and all(y >= lowest + 2 for y in passes)
 
     expected = []
-    for near, near_pitch, near_beats, foot in sounds:
-        for far, far_pitch, far_beats, top in sounds:
+    for near, near_pitch, near_halves, foot in sounds:
+        for far, far_pitch, far_halves, top in sounds:
             if near == far:
                 assert (near_pitch > far_pitch) == (foot[1] < top[1])
-            if near < far and set(near_beats) & set(far_beats) and agree(near_pitch, far_pitch):
+            if near < far and set(near_halves) & set(far_halves) and agree(near_pitch, far_pitch):
                 expected.append((top, foot))
 
     def pole_foot(knot):
@@ -161,8 +214,7 @@ def check(arguments):
     tied = [(cord[0], pole_foot(cord[-1])) for cord in layers["strings"]]
     assert sorted(tied) == sorted(expected)
 
-    with wave.open("valley.wav") as sound:
-        assert sound.getnframes() == (beats + 1) * sound.getframerate() * 3 // 10
+    assert abs(len(read_sound()) - (beats + 1) * 22050 * beat_seconds(arguments)) < 0.501
 
 
 for arguments in [
@@ -173,6 +225,13 @@ for arguments in [
     "c4 " * 48,
     "c3 c6 " * 24,
     " ".join(list(HARMONICS) * 3) + " c3:3",
+    "c4:0.5",
+    "g4 r:6 c5 e5:2",
+    "r:2.5 G4 R:0.5 r:0.5 c5:2 r",
+    "g4:1.5 c5:0.5 e5:2",
+    f"{REAL_CALL} --tempo 72",
+    f"{QUICK_CALL} --tempo 240",
+    "c4:0.5 " * 47 + "c4:8.5",
     *(f"--seed {seed}" for seed in range(6)),
 ]:
     for ridges in (3, 4):
@@ -187,9 +246,29 @@ for arguments in [
     "c3 g3:8 e5 g3",
     "c5 c5 d5 f5 --ridges 3",
     "c4:2",
+    REAL_CALL,
+    QUICK_CALL,
+    "g4 r:6 c5 e5:2 --ridges 3",
+    "g4 r c5:2",
+    "g4:1.5 c5:0.5 e5:2",
+    "--seed 1",
 ]:
     print(arguments)
     measure(plot(run(arguments)[0]))
 
+for arguments in [REAL_CALL, *(f"--seed {seed}" for seed in range(1, 21))]:
+    print(arguments)
+    expect_parted(plot(run(arguments)[0])["strings"])
+
+for arguments in [
+    f"{REAL_CALL} --tempo 72",
+    f"{QUICK_CALL} --tempo 240",
+    "g4 r:6 c5 e5:2 --ridges 3",
+    "c6 r:45 c3 c3 --tempo 40",
+]:
+    print(arguments)
+    keep_time(arguments)
+
+listen("g4:1.5 c5:0.5 r e5:2 d5:0.5 --tempo 72", step=0.5)
 listen("g4:2 c5:2 e5:4 d5:2 g4:3 e4:3 c5:6")
 listen(" ".join(HARMONICS) + " --ridges 3")
