@@ -106,9 +106,6 @@ pub proof fn rests_are_silent(valley: Valley, sound: Sound, rest: Size, half: In
   require valley.has_sound(sound)
   require tune.is_in_rest(valley.melody.notes, rest, half - valley.delays[sound.ridge])
   claim not sound.is_heard_on(half)
-
-  tune.note_is_played(valley.melody.notes, rest, half - valley.delays[sound.ridge])
-  if sound.is_heard_on(half) { sounds_are_scored(valley, sound, half) }
 }
 
 fn overlap(a: Sound, b: Sound) -> Bool {
