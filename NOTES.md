@@ -1,7 +1,9 @@
 # Notes
 
 ## Open questions
-None.
+- A long title can reach the farthest ridge, as 40 characters do over README.md's slow call, and the
+  ticket only says to move the sun. Cutting either would break rule 1 or 10, so all the ridges move down
+  together instead, by 14 mm at most. Is that what you want?
 
 ## Rules that must always hold
 1. I can read my tune from every ridge: one summit for each note, as high as its pitch and as wide
@@ -17,6 +19,8 @@ None.
 7. The same tune always gives the same valley, and the same seed the same tune.
 8. No pennant is lost in another pennant or in a slope's ink.
 9. A rest is silence on every ridge: it has no summit, no string, no score and no sound.
+10. I can read my whole title on the sheet, and no two characters look the same, not even O and 0.
+11. A title never changes the echoes or the sound.
 
 ## Other rules
 - The nearest ridge stands for the horn. It answers at once, and the two or three behind it are the
@@ -36,8 +40,8 @@ None.
   ridge's brushwork is under them.
 - Of delays that score the same, the earliest win: the first echo decides, then the second, and so on.
 - Every two ridges count alike in the score, however faint they sound.
-- Apart from a melody's width, distances are between the centers of pen lines, and those from a
-  melody are from its skyline.
+- Apart from a melody's width and the clear paper around a title, distances are between the centers
+  of pen lines, and those from a melody are from its skyline.
 - A string's pennants start at least 4 mm apart, measured along it. Each keeps 2 mm from every melody,
   and touches no other pennant, no other string and no pole. They hang wherever there's such room,
   and none is drawn in part. Which are black is counted over those that are drawn, from the top.
@@ -50,6 +54,7 @@ None.
   slow call, no two run within 0.5 mm of each other for more than 15 mm.
 - The slopes' ink stops 1 mm short of every string and every pennant. Within 1.5 mm of its ridge's
   melody it runs on across a string, but not across a pennant. Nothing hides a melody or a string.
+- The slopes' ink stops 1 mm short of the firs and buildings. The meadow's edge still runs up to them.
 - A flank that goes into the mist around the cow doesn't come out again.
 - A seed only picks the notes, so it can't be given along with them. The brushwork comes from the tune.
 - Note names, and the `r` of a rest, can be in either case.
@@ -62,6 +67,13 @@ None.
   even into a rest. Otherwise the sound is wholly silent, and it never clips.
 - Only with `--tempo`, even `--tempo 200`, the summary gives each cliff's distance: its delay times
   10,200, divided by the tempo, to the nearest meter, with halves rounded up.
+- Only plain spaces are dropped from a title's ends, so a tab is refused. An umlaut may be typed as a
+  vowel and a combining diaeresis, and is still one character.
+- The argument after `--title` is the title, even if it starts with a dash.
+- A zero has a slash, and only a comma goes below the baseline.
+- The 3 mm of clear paper go around the whole line of lettering, so nothing pokes up between its words.
+- The sun with its clouds, and the ridges with their strings and pennants, move straight down, only as
+  far as that clear paper needs, and keep their shapes. A title moves nothing else.
 - Every refusal exits with 2 and saves nothing.
 - If `--wav` names the file or stream that the picture is saved or printed to, the picture is kept
   and the command fails.
