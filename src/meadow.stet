@@ -62,7 +62,8 @@ pub fn mist(cow_x: F64) -> Stroke {
   pasture(cow_x).blob("-24,-14 24,-14 22,16 13,38 -13,38 -24,16")
 }
 
-pub fn draw(edit rng: random.Rng, edit page: Sheet, cow_x: F64, dancers: Size) {
+// Returns the ink of the firs and buildings, for the slopes to keep clear of.
+pub fn draw(edit rng: random.Rng, edit page: Sheet, cow_x: F64, dancers: Size) -> List<Stroke> {
   line = edge(cow_x)
   page.begin_layer("player")
   figures.player(edit page, Spot { at: vec2(38.0, 24.0), scale: 1.15 })
@@ -76,9 +77,11 @@ pub fn draw(edit rng: random.Rng, edit page: Sheet, cow_x: F64, dancers: Size) {
   village.draw_dancers(edit rng, edit page, dancers)
   page.begin_layer("village")
   village.draw(edit rng, edit page, line)
+  village_ink = page.layers[page.layers.size - 1].strokes
 
   page.begin_layer("meadow")
   draw_ground(edit rng, edit page, line)
   page.cover(skyline.ground_below(line))
   page.cover(mist(cow_x))
+  village_ink
 }

@@ -11,7 +11,8 @@ fn echo_x(page: Sheet) -> F64 {
   (ring[0].x + ring[ring.size - 1].x) / 2.0
 }
 
-// Nothing of the mountains or the sky shows through the meadow, or tangles with the cow.
+// Nothing of the mountains or the sky shows through the meadow, or tangles with the cow. The slopes
+// stop 1 mm short of the firs and buildings.
 fn expect_in_front(page: Sheet) {
   line = edge(max(echo_x(page), first_cow_x))
   drawn = strokes_of(page, "meadow")
@@ -28,6 +29,7 @@ fn expect_in_front(page: Sheet) {
   ])) {
     expect point.y > skyline.height_at(line, point.x) - 1e-6
     expect (point.x - echo_x(page)).abs() > 16.0 or point.y > 94.0
+    expect not houses.passes(point, 1.0)
   }
 }
 
@@ -63,7 +65,7 @@ test "the village stays 2 mm clear of the player, the dancers and the cow" (
   cow_x: CowX,
 ) {
   var rng = random.new(seed), page = Sheet.new()
-  draw(edit rng, edit page, F64(cow_x), 13)
+  _ = draw(edit rng, edit page, F64(cow_x), 13)
   others = Tracing(strokes_among(page, ["player", "dancers", "cow", "last-echo"]))
   expect not dots(strokes_of(page, "village")).any(point => others.passes(point, 2.0))
 }
@@ -88,4 +90,12 @@ test "the tune picks the number of chalets, and where they and the church stand"
 
   expect counts.keys().sorted() == [2, 3, 4, 5, 6, 7]
   expect first_chalets.size >= 8 and churches.size >= 8
+}
+
+test "the slow call's last fir isn't lost in the hatching, which still comes close to it" {
+  page = picture.draw(Valley.best_for(tune.parse(ink.real_call), 4))
+  fir = dots(strokes_of(page, "village")).filter(point => 263.0 < point.x < 270.0)
+  hatching = Tracing(strokes_of(page, "slope-1"))
+  expect not fir.any(point => hatching.passes(point, 1.0))
+  expect fir.any(point => hatching.passes(point, 1.1))
 }

@@ -36,7 +36,8 @@ pub fn draw(valley: Valley) -> Sheet {
   // Under a very wide last note, the cow moves over toward its end, away from the nearest ridge.
   last_echo = skylines[skylines.size - 1].peaks
   cow_x = max(last_echo[last_echo.size - 1].summit.x, meadow.first_cow_x)
-  meadow.draw(edit rng, edit page, cow_x, village.dancer_count(valley.meetings().size))
+  village_ink =
+    meadow.draw(edit rng, edit page, cow_x, village.dancer_count(valley.meetings().size))
 
   // The melodies come before the pennants, so that an excused one doesn't break them.
   for index, outline in skylines {
@@ -54,6 +55,7 @@ pub fn draw(valley: Valley) -> Sheet {
       outline,
       F64(index) / F64(skylines.size - 1),
       hung,
+      village_ink,
       meadow.mist(cow_x),
     )
   }

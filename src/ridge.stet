@@ -112,20 +112,20 @@ fn until_passes(take strokes: List<Stroke>, x: F64, passes: [Edge]) -> List<Stro
   strokes
 }
 
-// The brush stops 1 mm short of what's hung. For 1.5 mm below the melody it runs on across strings,
-// so that they don't cut the tune, but never across a pennant, which would be lost there. It also
-// skips the melody's own line, where it would only wear the paper.
-fn clear_away(strokes: [Stroke], crest: Stroke, hung: Hung) -> List<Stroke> {
+// The brush stops 1 mm short of what's hung, and of the village. For 1.5 mm below the melody it
+// runs on across strings, so that they don't cut the tune, but never across a pennant, which would
+// be lost there. It also skips the melody's own line, where it would only wear the paper.
+fn clear_away(strokes: [Stroke], crest: Stroke, hung: Hung, village: [Stroke]) -> List<Stroke> {
   zones = [
     Zone.around([crest], brush.border_offset),
     Zone.around([crest], 1.5 - slack),
     Zone.around(hung.strings, 1.0 + slack),
-    Zone.around(hung.pennants, 1.0 + slack),
+    Zone.around(hung.pennants + village, 1.0 + slack),
   ]
-  [on_melody, by_melody, by_string, by_pennant] = zones
+  [on_melody, by_melody, by_string, by_pennant_or_village] = zones
   strokes.flat_map(stroke => zone.parts_where(stroke, zones, point => {
     not on_melody.has(point)
-      and not by_pennant.has(point)
+      and not by_pennant_or_village.has(point)
       and (not by_string.has(point) or by_melody.has(point))
   }))
 }
@@ -138,6 +138,7 @@ pub fn draw(
   outline: Skyline,
   dryness: F64,
   hung: Hung,
+  village: [Stroke],
   mist: [Point],
 ) {
   line = outline.line()
@@ -151,7 +152,8 @@ pub fn draw(
     strokes.append(until_passes(peak_ink(edit rng, peak, dryness), peak.summit.x, passes))
   }
 
-  strokes = clear_away(until_mist(strokes, outline.right_flank, mist), outline.crest(), hung)
+  strokes =
+    clear_away(until_mist(strokes, outline.right_flank, mist), outline.crest(), hung, village)
 
   // No ink may stray above the skyline, where it would blur the tune. A flank's own line lies just
   // on it.

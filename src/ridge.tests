@@ -9,7 +9,7 @@ test "a ridge hides what's below its skyline and nothing above, however dry its 
   var rng = random.new(0), page = Sheet.new()
   outline = Skyline.of(edit rng, Valley.best_for(tune.parse("g4:2 c5 e5:3"), 3), 1)
   page.begin_layer("slope")
-  draw(edit rng, edit page, outline, each(0.0, 1.0), nothing_hung, meadow.mist(380.0))
+  draw(edit rng, edit page, outline, each(0.0, 1.0), nothing_hung, [], meadow.mist(380.0))
   for point in outline.crest() {
     expect is_hidden(page, point - vec2(0.0, 2.0)) and is_hidden(page, vec2(point.x, 20.0))
     expect not is_hidden(page, point + vec2(0.0, 2.0))
@@ -19,7 +19,7 @@ test "a ridge hides what's below its skyline and nothing above, however dry its 
 fn slope_ink(outline: Skyline, hung: Hung) -> List<Stroke> {
   var rng = random.new(0), page = Sheet.new()
   page.begin_layer("slope")
-  draw(edit rng, edit page, outline, 0.0, hung, meadow.mist(380.0))
+  draw(edit rng, edit page, outline, 0.0, hung, [], meadow.mist(380.0))
   strokes_of(page, "slope")
 }
 
