@@ -69,6 +69,9 @@ pub fn crowded_tune() -> Tune {
   )
 }
 
+// All that a title can show.
+pub const every_character = "ABCDEFGHIJKLMNOPQRSTUVWXYZÄÖÜ 0123456789.,'-"
+
 pub fn strokes_of(page: Sheet, name: Str) -> List<Stroke> {
   page.layers.filter(layer => layer.name == name).flat_map(layer => layer.strokes)
 }
