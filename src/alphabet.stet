@@ -2,8 +2,10 @@
 import ./sheet { Stroke }
 import ./sketch { Spot }
 
-// Each character is at most 5 units wide, and a letter or a digit is 8 tall. Semicolons part its
-// strokes. A stroke curves toward a point that's marked ~, and a point by itself is a dot.
+pub const width = 5.0
+
+// Each character is at most `width` units wide, and a letter or a digit is 8 tall. Semicolons part
+// its strokes. A stroke curves toward a point that's marked ~, and a point by itself is a dot.
 table outline(character: Char) -> Str? {
   'A' or 'Ä' => "0,0 2.5,8 5,0; 0.75,2.4 4.25,2.4"
   'B'        => "0,4.3 2.7,4.3 ~5,4.3 5,2.15 ~5,0 2.7,0 0,0 0,8 2.5,8 ~4.5,8 4.5,6.15 ~4.5,4.3 2.5,4.3"

@@ -27,7 +27,7 @@ data Options {
 Options is cli.Cli { notes as "NOTE", out as "-o --out FILE", wav as "--wav FILE" }
 
 // Whatever is drawn, played or reported is the best valley for the tune and the ridges asked for.
-claim before picture.draw(found) { is_as_asked(found) }
+claim before picture.draw(found, _) { is_as_asked(found) }
 claim before audio.wav(found, _) { is_as_asked(found) }
 claim before print_summary(found, _) { is_as_asked(found) }
 

@@ -2,12 +2,14 @@
 import random
 import ./brush
 import ./figures
+import ./lettering { Lettering }
 import ./meadow
 import ./pennants
 import ./ridge
 import ./sheet { Sheet }
 import ./sky
 import ./skyline { Skyline }
+import ./title { Title }
 import ./tune { Tune }
 import ./valley { Valley }
 import ./village
@@ -19,7 +21,7 @@ fn seed_of(melody: Tune) -> u64 {
   seed
 }
 
-pub fn draw(valley: Valley) -> Sheet {
+pub fn draw(valley: Valley, name: Title? = none) -> Sheet {
   // The pennants are hung once, for this valley's meetings.
   claim pennants.draw.calls.size == 1
   claim before pennants.draw(_, dressed, _) { dressed == valley }
@@ -31,6 +33,12 @@ pub fn draw(valley: Valley) -> Sheet {
   }
 
   var rng = random.new(seed_of(valley.melody)), page = Sheet.new()
+  letters = name.map(given => Lettering.of(given)) else Lettering {}
+  if name is not none {
+    page.begin_layer("title")
+    for stroke in letters.strokes { page.draw(stroke) }
+  }
+
   skylines = List.filled_by(valley.delays.size, index => Skyline.of(edit rng, valley, index))
 
   // Under a very wide last note, the cow moves over toward its end, away from the nearest ridge.
@@ -61,6 +69,6 @@ pub fn draw(valley: Valley) -> Sheet {
   }
 
   page.begin_layer("sky")
-  sky.draw(edit rng, edit page)
+  sky.draw(edit rng, edit page, letters)
   page
 }

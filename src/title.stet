@@ -1,4 +1,4 @@
-// The tune's name, as it's typed and as it's lettered on the sheet.
+// The tune's name, and the way that it's typed.
 import unicode
 import ./alphabet
 

@@ -1,0 +1,69 @@
+import ./compose
+import ./ink { dots, strokes_of }
+import ./picture
+import ./sheet { Point }
+import ./valley { Valley }
+
+// Whether these are the same strokes, moved as a whole.
+fn are_moved(moved: [Stroke], strokes: [Stroke], shift: Point) -> Bool {
+  moved.size == strokes.size and every i, stroke in strokes {
+    moved[i].size == stroke.size
+      and every j, point in stroke { (moved[i][j] - point - shift).length() < 1e-6 }
+  }
+}
+
+// Reads the 40 cells as a person would, by the shape of the ink in each.
+fn read_back(strokes: [Stroke]) -> Text {
+  var text = "", seen = 0
+  for cell in 0..40 {
+    left = 20.0 + 7.0 * F64(cell)
+    inside = strokes.filter(stroke => stroke.all(point => left + 0.5 < point.x < left + 6.5))
+    [character] = ink.every_character.char_list().filter(character => {
+      shape = alphabet.strokes(character, Spot { at: vec2(0.0, 0.0), scale: 1.0 })
+      are_moved(inside, shape, vec2(left + 1.0, 297.0 - 32.0))
+    }) else panic("a cell doesn't show one character")
+
+    text.push_char(character)
+    seen += inside.size
+  }
+
+  expect seen == strokes.size
+  text.trim_end()
+}
+
+test "each character is whole, and alone in its cell" {
+  text = each("ABCDEFGHIJKLMNOPQRSTUVWXYZ0123456789.,'-", "ÜBER D'HÖCHI,  SPÄT", "W")
+  page = picture.draw(Valley.best_for(compose.from_seed(1), 4), title.parse(text))
+  expect read_back(strokes_of(page, "title")) == text
+}
+
+test "only the part of a line that's under the lettering has to clear it" {
+  letters = Lettering.of(title.parse("HH"))
+  expect letters.drop_for([[vec2(20.0, 261.0), vec2(90.0, 261.0)]]) == 0.0
+  expect letters.drop_for([[vec2(37.0, 270.0), vec2(90.0, 270.0)]]) == 0.0
+  expect letters.drop_for([[vec2(26.3, 256.7), vec2(46.3, 276.7)]]).is_near(5.0, 1e-9)
+}
+
+test "the sun and its clouds move down whole, and only where they're in the way" {
+  var moved_suns = 0
+  for seed in 1..=12 {
+    valley = Valley.best_for(compose.from_seed(seed), 4)
+    plain = strokes_of(picture.draw(valley), "sky")
+    expect strokes_of(picture.draw(valley, title.parse("Alp")), "sky") == plain
+
+    // The last 12 strokes are the birds.
+    sky = strokes_of(picture.draw(valley, title.parse("Ranz des vaches")), "sky")
+    top = dots(plain).max_by(point => point.y) else panic("there's no sun")
+    drop = max(top.y - (265.0 - 3.3), 0.0)
+    expect are_moved(sky[..sky.size - 12], plain[..plain.size - 12], vec2(0.0, -drop))
+    expect sky.last_items(12) == plain.last_items(12)
+    moved_suns += Int(drop > 0.0)
+  }
+
+  expect 0 < moved_suns < 12
+}
+
+test "a sheet with no title has no group for one" {
+  page = picture.draw(Valley.best_for(compose.from_seed(1), 4))
+  expect not page.layers.any(layer => layer.name == "title")
+}
