@@ -2,6 +2,7 @@
 import vectors { vec2 }
 import ./compose
 import ./sheet { Point, Sheet, Stroke }
+import ./title { Title }
 import ./tune { Note, Pitch, Tune }
 
 // Some seeds' tunes, and the shortest, longest, flattest, steepest and one very festive.
@@ -71,6 +72,14 @@ pub fn crowded_tune() -> Tune {
 
 // All that a title can show.
 pub const every_character = "ABCDEFGHIJKLMNOPQRSTUVWXYZÄÖÜ 0123456789.,'-"
+
+// No title reaches further to the right or lower, so this one moves the ridges most.
+pub fn widest_title() -> Title { title.parse("," + "W".repeat(39)) }
+
+// Tunes whose farthest ridge rises into a long title.
+pub fn lofty_tune() -> Tune {
+  tune.parse(each(real_call, "c6 c3:3", "c3 c6 ".repeat(24), "c6:0.5 r:0.5 ".repeat(23) + "c3:9"))
+}
 
 pub fn strokes_of(page: Sheet, name: Str) -> List<Stroke> {
   page.layers.filter(layer => layer.name == name).flat_map(layer => layer.strokes)

@@ -1,7 +1,9 @@
 import ./compose
-import ./ink { dots, strokes_of }
+import ./echoes { RidgeCount }
+import ./ink { Tracing, dots, strokes_of }
 import ./picture
 import ./sheet { Point }
+import ./tune { Tune }
 import ./valley { Valley }
 
 // Whether these are the same strokes, moved as a whole.
@@ -66,4 +68,63 @@ test "the sun and its clouds move down whole, and only where they're in the way"
 test "a sheet with no title has no group for one" {
   page = picture.draw(Valley.best_for(compose.from_seed(1), 4))
   expect not page.layers.any(layer => layer.name == "title")
+}
+
+// The title is whole and has its clear paper, and the valley is the same but for the height of its
+// ridges and its sun. Returns how far the ridges have moved down.
+fn expect_titled(valley: Valley, text: Str) -> F64 {
+  plain = picture.draw(valley)
+  page = picture.draw(valley, title.parse(text))
+  expect read_back(strokes_of(page, "title")) == text
+  expect page.layers.size == plain.layers.size + 1
+
+  lettered = Tracing(strokes_of(page, "title"))
+  drop = ink.crests_of(plain)[0][0].y - ink.crests_of(page)[0][0].y
+  expect 0.0 <= drop <= 14.0
+  for layer in plain.layers {
+    strokes = strokes_of(page, layer.name)
+    expect not dots(strokes).any(point => point.y > 255.0 and lettered.passes(point, 3.25))
+    if layer.name.starts_with("melody") or layer.name is "strings" | "poles" | "pennants" {
+      expect are_moved(strokes, layer.strokes, vec2(0.0, -drop))
+    } else if layer.name.starts_with("slope") {
+      expect drop > 0.0 or strokes == layer.strokes
+    } else if layer.name == "sky" {
+      // The last 12 strokes are the birds.
+      sun = layer.strokes.size - 12
+      shift = vec2(0.0, -(strokes[0][0] - layer.strokes[0][0]).length())
+      expect are_moved(strokes[..sun], layer.strokes[..sun], shift)
+      expect strokes[sun..] == layer.strokes[sun..]
+    } else {
+      expect strokes == layer.strokes
+    }
+  }
+
+  drop
+}
+
+type Character = Int where 0 <= it < 44
+type Length = Int where 1 <= it <= 40
+
+test "any title can be read over any valley, and leaves its echoes as they were" (
+  melody: Tune,
+  ridges: RidgeCount,
+  characters: [Character; 40],
+  length: Length,
+) {
+  text = characters[..length].map(i => "{ink.every_character.char_list()[i]}").join("")
+  if not text.is_blank() {
+    _ = expect_titled(Valley.best_for(melody, ridges), text.trim())
+  }
+}
+
+test "the ridges make way for a title that reaches them, and not for a shorter one" {
+  valley = Valley.best_for(ink.lofty_tune(), each(3, 4))
+  expect expect_titled(valley, "RANZ DES VACHES, AS PLAYED IN THE VALAIS") > 10.0
+  expect expect_titled(valley, "RANZ DES VACHES") == 0.0
+}
+
+test "they make way as a title's end comes up to a flank, a string or a summit" {
+  valley = Valley.best_for(tune.parse(each("c6:0.5 c3:8", "c6 c5:9 c3")), 3)
+  drops = List.filled_by(10, i => expect_titled(valley, "H".repeat(19 + 2 * i)))
+  expect drops[0] == 0.0 and drops.is_sorted() and drops[9] > 10.0
 }

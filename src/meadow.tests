@@ -45,6 +45,10 @@ test "they do so for the sample tunes too" {
   expect_in_front(picture.draw(Valley.best_for(ink.sample_tune(), each(3, 4))))
 }
 
+test "they do so when a title has moved the ridges down" {
+  expect_in_front(picture.draw(Valley.best_for(ink.lofty_tune(), each(3, 4)), ink.widest_title()))
+}
+
 test "no scrap of mountain floats to the right of the cow" {
   page = picture.draw(Valley.best_for(tune.parse("g4 c5 e5"), 4))
   for point in dots(strokes_among(page, ["slope"])) {

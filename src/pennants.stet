@@ -145,6 +145,13 @@ fn poles_for(valley: Valley, skylines: [Skyline], strings: [(Meeting, Stroke)]) 
 // What was hung, for the slopes to keep clear of. Each pennant is a closed outline.
 pub data Hung { strings: List<Stroke>, pennants: List<Stroke> }
 
+pub fn Hung.lowered(self, drop: F64) -> Hung {
+  Hung {
+    strings: @strings.map(line => sheet.lowered(line, drop)),
+    pennants: @pennants.map(outline => sheet.lowered(outline, drop)),
+  }
+}
+
 pub fn draw(edit page: Sheet, valley: Valley, skylines: [Skyline]) -> Hung {
   // Pennants are sewn to the cord of every meeting, and to nothing else.
   claim before dress(_, line, meeting, _, _) {

@@ -3,6 +3,7 @@ import ./compose
 import ./echoes { RidgeCount }
 import ./ink { Tracing, crests_of, dots, encloses, passes, strokes_among, strokes_of }
 import ./picture
+import ./title { Title }
 import ./tune { Note, Pitch, Tune }
 
 // A pennant that nothing hides is one stroke, from its string out to a tip and back.
@@ -243,9 +244,9 @@ fn expect_clear_of_slopes(page: Sheet) {
   }
 }
 
-fn expect_rules(melody: Tune, ridges: RidgeCount) {
+fn expect_rules(melody: Tune, ridges: RidgeCount, name: Title? = none) {
   valley = Valley.best_for(melody, ridges)
-  page = picture.draw(valley)
+  page = picture.draw(valley, name)
   expect_above_nearer_ridges(valley, page)
   expect_only_on_strings(page)
   expect_none_bare(page)
@@ -272,6 +273,10 @@ test "and for the liveliest" { expect_rules(ink.lively_tune(), each(3, 4)) }
 test "they do so for the sample tunes too" { expect_rules(ink.sample_tune(), each(3, 4)) }
 
 test "and for the crowded ones" { expect_rules(ink.crowded_tune(), each(3, 4)) }
+
+test "and on ridges that a title has moved down" {
+  expect_rules(ink.lofty_tune(), each(3, 4), ink.widest_title())
+}
 
 type LongNote = Int where 1 <= it <= 22
 

@@ -48,21 +48,29 @@ pub fn draw(valley: Valley, name: Title? = none) -> Sheet {
     meadow.draw(edit rng, edit page, cow_x, village.dancer_count(valley.meetings().size))
 
   // The melodies come before the pennants, so that an excused one doesn't break them.
+  var heights = Sheet.new()
   for index, outline in skylines {
-    page.begin_layer("melody-{index + 1}")
-    page.draw(outline.crest())
-    page.draw(brush.border(outline.crest()))
+    heights.begin_layer("melody-{index + 1}")
+    heights.draw(outline.crest())
+    heights.draw(brush.border(outline.crest()))
   }
 
-  hung = pennants.draw(edit page, valley, skylines)
+  hung = pennants.draw(edit heights, valley, skylines)
+
+  // A long title can reach the farthest ridge. The ridges then move down together, already dressed,
+  // so that no melody, string or pennant changes.
+  drop = letters.drop_for(
+    heights.layers.flat_map(layer => layer.strokes) + skylines.map(outline => outline.line())
+  )
+  page.add_lowered(heights, drop)
   for index, outline in skylines {
     page.begin_layer("slope-{index + 1}")
     ridge.draw(
       edit rng,
       edit page,
-      outline,
+      outline.lowered(drop),
       F64(index) / F64(skylines.size - 1),
-      hung,
+      hung.lowered(drop),
       village_ink,
       meadow.mist(cow_x),
     )

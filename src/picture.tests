@@ -74,12 +74,19 @@ fn expect_heavy(page: Sheet, index: Size) {
   expect dots(melody).all(point => crest.passes(point, sheet.pen_width))
 }
 
+// The ridges' whole skylines, at the height where the nearest one's melody was drawn.
+fn skylines_on(valley: Valley, page: Sheet) -> List<Skyline> {
+  var rng = random.new(seed_of(valley.melody))
+  usual = List.filled_by(valley.delays.size, index => Skyline.of(edit rng, valley, index))
+  drop = usual[0].crest()[0].y - strokes_of(page, "melody-1")[0][0].y
+  usual.map(outline => outline.lowered(drop))
+}
+
 // Nothing of a ridge is above its own skyline, and nothing of a farther one or of the sky is below
 // it, flanks included. The melody's width lies on both sides, and `expect_heavy` bounds that.
 fn expect_hidden(valley: Valley, page: Sheet) {
-  var rng = random.new(seed_of(valley.melody))
   ridges = valley.delays.size
-  lines = List.filled_by(ridges, index => Skyline.of(edit rng, valley, index).line())
+  lines = skylines_on(valley, page).map(outline => outline.line())
   for index in 0..=ridges {
     points = dots(
       if index == ridges {
@@ -168,9 +175,7 @@ fn expect_cow(valley: Valley, page: Sheet) {
 fn expect_ends_in_mist(valley: Valley, page: Sheet) {
   last = valley.sounds().max_by(sound => sound.end) else panic("the valley is silent")
   mist = meadow.mist(max(highest_point(valley, page, last).x, 340.0))
-  var rng = random.new(seed_of(valley.melody))
-  for index in 0..valley.delays.size {
-    outline = Skyline.of(edit rng, valley, index)
+  for index, outline in skylines_on(valley, page) {
     expect not dots([outline.left_flank, outline.crest()]).any(point => ink.encloses(mist, point))
     if dots([outline.right_flank]).first_where(point => ink.encloses(mist, point)) is some(lost) {
       expect dots(strokes_of(page, "slope-{index + 1}")).all(point => point.x <= lost.x)
@@ -197,9 +202,9 @@ fn expect_plottable(page: Sheet) {
   expect strokes.sum(stroke => sheet.length_of(stroke)) * 0.25 < 0.1 * 420.0 * 297.0
 }
 
-fn expect_rules(melody: Tune, ridges: RidgeCount) {
+fn expect_rules(melody: Tune, ridges: RidgeCount, name: Title? = none) {
   valley = Valley.best_for(melody, ridges)
-  page = draw(valley)
+  page = draw(valley, name)
   expect_strings(valley, page)
   expect_cow(valley, page)
   expect_ends_in_mist(valley, page)
@@ -218,6 +223,14 @@ test "any tune's picture keeps the rules" (melody: Tune, ridges: RidgeCount) {
 
 test "so does any whole tune's" (notes: ink.WholeNotes, ridges: RidgeCount) {
   expect_rules(ink.whole_tune(notes), ridges)
+}
+
+test "so does any tune's under a long title" (melody: Tune, ridges: RidgeCount) {
+  expect_rules(melody, ridges, ink.widest_title())
+}
+
+test "so do those whose ridges a title moves furthest" {
+  expect_rules(ink.lofty_tune(), each(3, 4), ink.widest_title())
 }
 
 test "so do the liveliest tunes'" { expect_rules(ink.lively_tune(), each(3, 4)) }

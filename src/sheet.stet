@@ -97,6 +97,24 @@ pub fn Sheet.draw_solid(edit self, polygon: [Point]) {
   @cover(polygon)
 }
 
+// Adds another sheet's layers, and what they hide, `drop` further down. Nothing here hides them, so
+// they have to stay inside the margins.
+pub fn Sheet.add_lowered(edit self, other: Sheet, drop: F64) {
+  for layer in other.layers {
+    @layers.push(Layer {
+      name: layer.name,
+      strokes: layer.strokes.map(line => lowered(line, drop)),
+    })
+  }
+
+  // The other sheet's margins don't move with it.
+  for cover in other.covers[Sheet.new().covers.size..] {
+    @cover(lowered(cover.edges.map(edge => edge.from), drop))
+  }
+}
+
+pub fn lowered(line: [Point], drop: F64) -> Stroke { line.map(point => point - vec2(0.0, drop)) }
+
 pub fn length_of(line: [Point]) -> F64 {
   var length = 0.0
   for i in 1..line.size { length += (line[i] - line[i - 1]).length() }

@@ -61,3 +61,16 @@ test "as much of a line is drawn as lies outside a diamond" (a: (Near, Near), b:
   drawn = sheet.layers[0].strokes.sum(stroke => length_of(stroke))
   expect drawn.is_near(length_of(line) * F64(outside) / 1000.0, 0.06)
 }
+
+test "another sheet is added lower down, with what it hides but without its margins" {
+  var sheet = Sheet.new(), other = Sheet.new()
+  other.begin_layer("box")
+  other.draw_solid(rectangle(40.0, 40.0, 60.0, 60.0))
+  sheet.add_lowered(other, 10.0)
+  sheet.begin_layer("behind")
+  sheet.draw([vec2(50.0, 20.0), vec2(50.0, 280.0)])
+  expect sheet.layers[0]
+    == Layer { name: "box", strokes: [rectangle(40.0, 30.0, 60.0, 50.0) + [vec2(40.0, 30.0)]] }
+  expect sheet.layers[1].strokes.flat_map(line => line.map(point => point.y.round()))
+    == [20.0, 30.0, 50.0, 280.0]
+}
