@@ -8,6 +8,7 @@ import ./echoes
 import ./picture
 import ./svg
 import ./tempo { Tempo, cliff_meters, usual_tempo }
+import ./title { Title }
 import ./tune { Tune }
 import ./valley { Valley }
 
@@ -20,6 +21,9 @@ data Options {
   seed: Int?,  // let this number pick the tune. With no notes and no seed, any tune is picked
   ridges: echoes.RidgeCount = 4,  // how many ridges to draw
   tempo: Tempo?,  // beats a minute, instead of 200. The summary then places the cliffs
+  // letter this name in capitals at the top left. It has 1 to 40 characters:
+  // A to Z, Ä, Ö and Ü in either case, digits, spaces and the marks . , ' -
+  title: cli.AnyText?,
   out: cli.File?,  // save the SVG here, instead of printing it
   wav: cli.File?,  // also save the sound of the horn and its echoes
 } where notes.is_empty() or seed is none, "give notes or --seed, but not both"
@@ -56,6 +60,8 @@ fn choose_tune(options: Options) -> Tune {
   compose.from_seed(options.seed else Random.below(1 << 32))
 }
 
+fn read_title(typed: cli.AnyText?) -> Title? { title.parse((try typed).text()) }
+
 type SameFile {}
 
 SameFile is Shown {
@@ -67,11 +73,11 @@ fn is_one_file(picture_path: Path?, sound_path: Path?) -> Bool {
   sound_path is some(path) and io.is_same_file(picture_path else "/dev/stdout", path)
 }
 
-fn save(found: Valley, tempo: Tempo, picture_path: Path?, sound_path: Path?) {
+fn save(found: Valley, name: Title?, tempo: Tempo, picture_path: Path?, sound_path: Path?) {
   // Saving replaces an old file and makes a new one, so two names can match just before or just
   // after.
   was_one_file = is_one_file(picture_path, sound_path)
-  io.save_or_print(picture_path, add => add(svg.encode(picture.draw(found))))
+  io.save_or_print(picture_path, add => add(svg.encode(picture.draw(found, name))))
   if was_one_file or is_one_file(picture_path, sound_path) { fail SameFile {} }
 
   if sound_path is some(path) { io.save_or_print(path, add => add(audio.wav(found, tempo))) }
@@ -96,9 +102,16 @@ fn report_error(exit_code: u8, message: Str) -> u8 {
 fn main() -> u8 {
   options = cli.read<Options>("valley") catch e { return cli.report(e) }
   melody = choose_tune(options) catch e { return report_error(2, e.message()) }
+  name = read_title(options.title) catch e { return report_error(2, e.message()) }
 
   found = Valley.best_for(melody, options.ridges)
-  save(found, options.tempo else usual_tempo, options.out?.path(), options.wav?.path()) catch e {
+  save(
+    found,
+    name,
+    options.tempo else usual_tempo,
+    options.out?.path(),
+    options.wav?.path(),
+  ) catch e {
     return report_error(1, "{e}")
   }
 

@@ -93,6 +93,10 @@ test "a refusal exits with 2 and saves nothing" with scenarios {
       ("c4:16 r:0.5 g4:16", "32"),
       ("g4 c5:1.25 e5", "c5:1.25"),
       ("r:2", "no notes"),
+      (`g4 c5 e5 --title "ABCDEFGHIJKLMNOPQRSTUVWXYZ0123456789.,'-A"`, "40"),
+      ("g4 c5 e5 --title '   '", "40"),
+      ("g4 c5 e5 --title ''", "40"),
+      ("g4 c5 e5 --title 'Berg & Tal!'", `"&"`),
     ] {
       done = run_command("{arguments} -o valley.svg --wav valley.wav")
       expect done.exit_code == 2 and done.stdout == "" and done.stderr.contains(message)
@@ -105,6 +109,30 @@ test "the help explains rests, half beats and the tempo" with scenarios {
   with_tool(() => {
     help = run_command("--help").stdout
     expect ["r is a rest", "half beats", "--tempo N", "cliffs"].all(words => help.contains(words))
+  })
+}
+
+test "the help explains titles" with scenarios {
+  with_tool(() => {
+    help = run_command("--help").stdout
+    expect ["--title", "1 to 40", "Ä, Ö and Ü", ". , ' -"].all(words => help.contains(words))
+  })
+}
+
+test "a title is lettered, and changes neither the summary nor the sound" with scenarios {
+  (arguments, typed) = each(
+    ("{ink.real_call} --tempo 72", "Ranz des vaches"),
+    ("--seed 1", "Über d'Höchi, spät"),
+    ("g4 r:6 c5 e5:2 --ridges 3", "  ABCDEFGHIJKLMNOPQRSTUVWXYZ0123456789.,'- "),
+    ("g4 r:6 c5 e5:2 --ridges 3", "äöüÄÖÜäöüÄÖÜäöüÄÖÜäöüÄÖÜ"),
+    ("c4", "-Alp-"),
+  )
+  with_tool(() => {
+    plain = run_command("{arguments} -o plain.svg --wav plain.wav")
+    titled = run_command("{arguments} --title \"{typed}\" -o valley.svg --wav valley.wav")
+    expect titled.exit_code == 0 and titled == plain
+    expect read_file_bytes("valley.wav") == read_file_bytes("plain.wav")
+    expect read_file("valley.svg") is some(saved) and saved.contains("<g id=\"title\">\n<polyline")
   })
 }
 
