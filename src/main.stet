@@ -44,20 +44,30 @@ claim before print_summary(_, given) {
   any cli.read<Options>(_, _, _, _, _) returned options { given == options.tempo }
 }
 
+// The picture gets the title that was typed, and nothing is saved unless that was accepted.
+claim before picture.draw(_, name) {
+  any cli.read<Options>(_, _, _, _, _) returned options {
+    any read_title(typed) returned accepted { typed == options.title and accepted == name }
+  }
+}
+
+claim before io.save_or_print(_, _) { read_title returned _ }
+
 spec fn is_as_asked(found: Valley) -> Bool {
   any cli.read<Options>(_, _, _, _, _) returned options {
-    any choose_tune(given) returned melody {
-      given.notes == options.notes
-        and given.seed == options.seed
+    any choose_tune(notes, seed) returned melody {
+      notes == options.notes
+        and seed == options.seed
         and found.melody == melody
         and echoes.are_best(melody, options.ridges, found.delays)
     }
   }
 }
 
-fn choose_tune(options: Options) -> Tune {
-  if not options.notes.is_empty() { return tune.parse(options.notes.join(" ")) }
-  compose.from_seed(options.seed else Random.below(1 << 32))
+// It's given no other option, so that a title can't change the echoes or the sound.
+fn choose_tune(notes: [Text], seed: Int?) -> Tune {
+  if not notes.is_empty() { return tune.parse(notes.join(" ")) }
+  compose.from_seed(seed else Random.below(1 << 32))
 }
 
 fn read_title(typed: cli.AnyText?) -> Title? { title.parse((try typed).text()) }
@@ -101,7 +111,7 @@ fn report_error(exit_code: u8, message: Str) -> u8 {
 
 fn main() -> u8 {
   options = cli.read<Options>("valley") catch e { return cli.report(e) }
-  melody = choose_tune(options) catch e { return report_error(2, e.message()) }
+  melody = choose_tune(options.notes, options.seed) catch e { return report_error(2, e.message()) }
   name = read_title(options.title) catch e { return report_error(2, e.message()) }
 
   found = Valley.best_for(melody, options.ridges)
