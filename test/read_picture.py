@@ -6,15 +6,12 @@ import os
 import struct
 import subprocess
 import wave
-import xml.etree.ElementTree as xml
-from collections import Counter, defaultdict
+from collections import Counter
 from fractions import Fraction
 
-SVG = "{http://www.w3.org/2000/svg}"
+from plotter import REAL_CALL, dots, near, plot
+
 HARMONICS = dict(zip("c3 g3 c4 e4 g4 bb4 c5 d5 e5 f5 g5 a5 bb5 b5 c6".split(), range(2, 17)))
-REAL_CALL = (
-    "g4:1.5 c5:0.5 e5:3 r d5:0.5 c5:0.5 d5:1.5 g4:0.5 g4:2 r e4:1.5 g4:0.5 c5 e5 d5:1.5 g4:0.5 c5:4"
-)
 QUICK_CALL = "c4:0.5 e4:0.5 g4 c5:0.5 g5:0.5 r " * 7 + "c4:0.5 e4:0.5 g4 c5:0.5 g5:0.5 c5"
 CONSONANCES = {Fraction(ratio) for ratio in "1 6/5 5/4 4/3 3/2 8/5 5/3".split()}
 
@@ -28,52 +25,6 @@ def run(arguments):
     notes = [(None if name == "r" else HARMONICS[name], float(beats or 1)) for name, _, beats in words]
     delays = [0] + [float(word.strip(",")) for word in summary["echoes"].split()[:-2]]
     return done.stdout, notes, delays
-
-
-def plot(text):
-    """Returns each layer's strokes, having checked that one black pen can draw them."""
-    root = xml.fromstring(text)
-    assert (root.get("fill"), root.get("stroke")) == ("none", "black")
-    assert (root.get("width"), root.get("height")) == ("420mm", "297mm")
-    assert (root.get("viewBox"), root.get("stroke-width")) == ("0 0 420 297", "0.25")
-    layers, ink = {}, 0
-    for group in root:
-        assert group.tag == SVG + "g" and group.keys() == ["id"]
-        assert group.get("id") not in layers
-        strokes = layers[group.get("id")] = []
-        for line in group:
-            assert line.tag == SVG + "polyline" and line.keys() == ["points"]
-            points = [tuple(map(float, pair.split(","))) for pair in line.get("points").split()]
-            assert len(points) >= 2 and all(12 <= x <= 408 and 12 <= y <= 285 for x, y in points)
-            ink += sum(map(math.dist, points, points[1:])) * float(root.get("stroke-width"))
-            strokes.append(points)
-    assert ink < 0.1 * 420 * 297, "the paper should stay nine tenths white"
-    return layers
-
-
-def dots(line, step):
-    """Points along a line, as complex numbers."""
-    for a, b in zip(line, line[1:]):
-        count = math.ceil(math.dist(a, b) / step) or 1
-        yield from (complex(*a) + (complex(*b) - complex(*a)) * i / count for i in range(count + 1))
-
-
-def gap(point, a, b):
-    along = ((point - a) / (b - a)).real if a != b else 0
-    return abs(point - a - (b - a) * min(max(along, 0), 1))
-
-
-def near(lines, reach):
-    """Returns a function that gives the numbers of the lines within reach of a point."""
-    squares = defaultdict(list)
-    for number, line in enumerate(lines):
-        for a, b in zip(line, line[1:]):
-            columns, rows = (
-                range(int(min(ends) - reach), int(max(ends) + reach) + 1) for ends in zip(a, b)
-            )
-            for square in ((x, y) for x in columns for y in rows):
-                squares[square].append((number, complex(*a), complex(*b)))
-    return lambda p: {n for n, a, b in squares[int(p.real), int(p.imag)] if gap(p, a, b) < reach}
 
 
 def measure(layers):
