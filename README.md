@@ -7,12 +7,12 @@ harmonize with it best.
     tmp/valley g4:2 c5:2 e5:4 d5:2 g4:3 e4:3 c5:6 -o tmp/mine.svg
     tmp/valley --seed 1 --ridges 3 --wav tmp/seed.wav > tmp/seed.svg
     tmp/valley g4:1.5 c5:0.5 e5:3 r d5:0.5 c5:0.5 d5:1.5 g4:0.5 g4:2 r e4:1.5 g4:0.5 c5 e5 d5:1.5 \
-      g4:0.5 c5:4 --tempo 72 -o tmp/slow.svg --wav tmp/slow.wav
+      g4:0.5 c5:4 --tempo 72 --title "Ranz des vaches" -o tmp/slow.svg --wav tmp/slow.wav
 
 The notes are the horn's harmonics: `c3 g3 c4 e4 g4 bb4 c5 d5 e5 f5 g5 a5 bb5 b5 c6`. Each lasts one
 beat, or as many as follow a colon. With no notes, `--seed` picks them, and with
 neither you get a surprise. The tune, its delays and the number of strings go to standard error.
-It exits with 2 for a wrong note or option, and with 1 if it can't save.
+It exits with 2 for a wrong note, title or option, and with 1 if it can't save.
 
 The SVG is an A3 sheet of polylines for one black 0.25 mm pen. `--wav` lets you hear the valley.
 
@@ -24,6 +24,11 @@ The SVG is an A3 sheet of polylines for one black 0.25 mm pen. `--wav` lets you 
 - **Tempo.** `--tempo N` plays 40 to 240 beats a minute instead of 200, and changes no pitch, no delay
   and nothing in the picture. It adds a line to the summary, such as `cliffs: 1204, 2408, 3613 m away`,
   which says how far off real cliffs would have to be: each delay times 10,200, divided by the tempo.
+- **Title.** `--title TEXT` letters a name at the top left, in capitals 8 mm tall, in the SVG's group
+  `title`. Spaces at its ends are dropped. What's left must be 1 to 40 characters: A to Z, Ä, Ö and Ü in
+  either case, digits, spaces and the marks `.` `,` `'` `-`. It goes with notes or a seed, and changes
+  neither the summary nor the sound. To leave 3 mm of clear paper around it, the sun and its clouds move
+  down if they're in the way. So do all the ridges together, if a long title reaches the farthest.
 
 ## Reading the picture
 - **Each summit is a note,** as high as its pitch and as wide as its length. Time runs to the right,
@@ -55,6 +60,9 @@ Proved, for every tune, of the runs that finish:
 - **The command** hands just that valley, with the ridges that were asked for, to the drawing, the
   sound and the summary, and the tempo that was asked for to the last two. Reading the notes, tidying
   their rests, picking them from a seed and writing out the results are only tested.
+- **Titles.** A title has no part in choosing the tune or its delays, and isn't handed to the sound or
+  the summary. Nothing is saved until it has been accepted, and the drawing gets it as it was accepted.
+  Which titles are accepted, and how they're lettered, is only tested.
 - **Meetings.** Each ridge gives back each note once, after its delay and all that's before it.
   Two notes have one meeting if they're from different ridges, overlap and agree, and otherwise none.
 - **Rests.** A rest scores nothing, and its ridge gives back no note while it lasts. Only the notes that
@@ -76,12 +84,16 @@ extreme tunes:
 - Pennants are whole, start 4 mm apart, keep 2 mm from every melody, touch no other string or
   pennant, and fill the room that there is. A string with no room has just one, which may be closer
   to a melody or a string. The right ones are black.
-- The slopes' ink stops 1 mm short of every pennant, and of every string but within 1.5 mm of a
-  melody.
+- The slopes' ink stops 1 mm short of every pennant, fir and building, and of every string but within
+  1.5 mm of a melody.
 - No slope and nothing in the sky shows through a nearer ridge, the meadow, the cow or a pennant.
 - A flank that goes into the mist around the cow doesn't come out again.
 - The cow and the rings are under the last note, and there are as many dancers as the strings call for.
 - The village stays 2 mm clear of the player, the dancers and the cow.
+- A title can be read back whole, with each character in its own 7 mm cell and 3 mm of clear paper
+  around it. Any two characters differ somewhere by more than 1 mm.
+- Under a title, the melodies, strings, pennants, sun and clouds keep their shapes, and the meadow and
+  all that stands on it are the same.
 - At any tempo, each note is heard within a millisecond of its time, and the sound is wholly silent
   from 0.06 seconds after a note until the next.
 - All ink is inside the margins, and nine tenths of the paper stay white.
@@ -94,8 +106,9 @@ other for more than 15 mm.
 A script reads the saved files with none of the program's code. It finds only strokes for one black
 pen, the tune and the strings in the SVG, and each note at its time in the WAV. In some crowded
 valleys it also measures the melodies' width and the clear paper around strings and pennants.
-Another checks that the sound never replaces or joins the picture, through names, links,
+A second measures titles, and the clear paper around them and the village.
+A third checks that the sound never replaces or joins the picture, through names, links,
 redirections and pipes.
 
-Checked at run time: a tune keeps to its limits, with each rest between two notes, and the sound
-never clips.
+Checked at run time: a tune keeps to its limits, with each rest between two notes, a title has 1 to 40
+characters that the pen can letter, and the sound never clips.
