@@ -52,34 +52,35 @@ such delays are tried. On each half beat, each two ridges score 3 for a third or
 fourth or a fifth, 1 for a unison or an octave, 0 if either rests, and -4 for any other two notes.
 
 ## What's proved, and what's tested
-Proved, for every tune, of the runs that finish:
+Proved for every tune, provided that the run finishes:
 - **Harmony.** Two notes agree exactly when their interval is a consonance of just intonation, give
-  or take octaves, and each interval scores as above.
-- **Delays.** The delays are allowed, and no others that are allowed score more, counted half beat
-  by half beat from the tune's notes. Of those that tie, the earliest win. The tempo has no part in it.
-- **The command** hands just that valley, with the ridges that were asked for, to the drawing, the
-  sound and the summary, and the tempo that was asked for to the last two. Reading the notes, tidying
-  their rests, picking them from a seed and writing out the results are only tested.
-- **Titles.** A title has no part in choosing the tune or its delays, and isn't handed to the sound or
-  the summary. Nothing is saved until it has been accepted, and the drawing gets it as it was accepted.
-  Which titles are accepted, and how they're lettered, is only tested.
-- **Meetings.** Each ridge gives back each note once, after its delay and all that's before it.
-  Two notes have one meeting if they're from different ridges, overlap and agree, and otherwise none.
-- **Rests.** A rest scores nothing, and its ridge gives back no note while it lasts. Only the notes that
-  are given back have meetings, or are handed to the code that makes the sound.
-- **Tempo.** The formula for a cliff gives the nearest meter, with halves rounded up, and the one for
-  a time in the sound gives the nearest sample. Their use is only tested.
-- **Pennants.** The code that sews pennants is run once for each meeting, on that meeting's cord,
-  however it's swayed, and on no other.
-- **The cow** is drawn once, and the last echo's rings once, at the same spot.
+  or take octaves. Each interval scores as above.
+- **Delays.** They keep to the limits above, and no others within those limits score more. Of those
+  that tie, the earliest win. Neither the tempo nor the title has a part in choosing them.
+- **One valley.** The picture, the sound and the summary all start from those delays, with as many
+  ridges as you asked for. The sound and the summary get the tempo that you asked for.
+- **Echoes.** Each ridge repeats every note once, late by exactly its delay.
+- **Rests.** A rest scores nothing, and no note of its ridge sounds or agrees with another during it.
+- **Strings.** The list of strings to hang has one for each two notes that are on different ridges,
+  overlap and agree, and no others. The step that draws pennants runs once for each string on that
+  list. That it leaves any on the paper is only tested.
+- **The cow.** The steps that draw her and the last echo's rings each run once, for the same spot.
+  That the spot is under the last note is only tested.
+- **Titles.** Nothing is saved if the title is refused. An accepted title is handed to the drawing, and
+  not to the sound or the summary.
+- **Rounding.** The formula for a cliff's distance gives the nearest meter, with halves rounded up.
+  The one for a time in the sound gives the nearest sample.
 
-The proofs stop there: none is about where ink lands on the paper. That's tested, on generated and
-extreme tunes:
+The proofs don't cover what goes in or what comes out. Reading your notes, tidying their rests, picking
+a tune from a seed and deciding which titles to accept are only tested. So is all that ends up in the
+SVG, the WAV and the summary, even that every string is drawn and every note is played.
+
+Tested on generated and extreme tunes:
 - The tune can be read back from every ridge, and each ridge is shifted by its delay.
 - A ridge's passes are level, at one height 2 mm or more below its summits, and free of its brushwork.
 - Each melody is solid ink, at least 0.6 mm wide, from its first note to its last.
-- Each meeting has one string between its notes' summits. Each string shows a whole pennant, and no
-  pennant is off a string.
+- Each string on the list is drawn once, between its notes' summits. Each shows a whole pennant, and
+  no pennant is off a string.
 - Strings and their pennants stay above the ridge that has their pole, and above nearer ones.
 - Pennants are whole, start 4 mm apart, keep 2 mm from every melody, touch no other string or
   pennant, and fill the room that there is. A string with no room has just one, which may be closer
