@@ -38,3 +38,41 @@ of some string is lost like this.
   `c6:6 c3:4 r:12 c6:7 r:2 c6:8`, two do, at (197, 106) and (313, 63).
 - **A long title moves the ridges down,** which is NOTES.md's open question. The most that I saw was
   13.9 mm, and no melody or string then came near the village or the cow.
+
+## 2027-01-07, at b25a80b
+The code is the same as above, so that bug is still open. I looked where that review didn't.
+
+### What I tried
+- About 12,000 tunes and seeds against a model written from README.md: the delays, each string's two
+  ends, the summits' heights and the cow's place. I also measured what else a string or a pole touches,
+  and looked at a dozen pictures, among them the narrowest notes in front of the heaviest brushwork.
+- The pitches in 216 sounds, and whether echoes in unison cancel. They can weaken, but none went silent.
+- Options that are repeated, joined, empty or left without a value, 50,000 rests, and a surprise tune
+  typed back in from its summary, which gave the same picture and sound.
+- A save that's cut short by a size limit or a signal, which left the old file whole, and closed streams.
+
+Nothing panicked, and none of the 12,000 pictures took over 0.2 seconds. There's one new bug, a minor one.
+
+### Bug: a string can seem tied to a note that clashes
+**Input:** `e5 c4 bb4:2 bb5:2 b5 --ridges 3`. Places are in millimeters from the sheet's top left.
+
+**Right answer:** a string that plainly joins the farthest ridge's `e5` at (213, 43.3) to the pole on the
+nearest ridge's `b5` at (213, 146.3). The middle ridge's `bb5:2` sounds with both and clashes with both, so
+it should show no string. SPEC.md says that pennants appear exactly where overlapping notes agree, and
+rule 3 "nowhere else". NOTES.md lets a string fly over a ridge that it skips, but not seem tied to it.
+
+**What it did:** the stroke's ends are right, but it runs through the ink of the `bb5`'s very summit, at
+(226.2, 90.7). From there down it looks just like any string that's tied to a summit, and has 13 of the
+15 pennants. So a sheet with only two strings says that `bb5` and `b5` make a fourth or a fifth.
+
+With `--seed 1972`, the second ridge's `f5` at (194.4, 118.5) seems tied to the nearest ridge's last `c5`
+in the same way. In 8 of seeds 1 to 2,000, a string touches the summit of a note that clashes with the
+one under its pole. It can also be a neighbor on the string's own ridge: see the `bb4` at (111, 139.4) in
+`b5:0.5 bb4:0.5 c5:0.5 c6:0.5 g5:0.5 g3:0.5 c6:0.5 g5:10 g4:0.5 c3:0.5`.
+
+### For the owner to decide
+- **A pole can touch the next ridge's melody.** With `g5 r:3 c6`, the pole at (181.9, 161.5) runs into
+  the second ridge's pass, and its string crosses the pass just beside it. At a glance, the string ends
+  on a rest. No rule gives a pole any clear paper.
+- **If the sound can't be saved, there's no summary,** though the picture has been saved. So a surprise
+  tune with `--wav` in a missing folder leaves a picture whose notes were never printed.
