@@ -171,6 +171,33 @@ test "the sound is saved beside the picture, and never over it" with scenarios {
   })
 }
 
+test "when the sound can't be saved, the whole summary comes before the error" with scenarios {
+  with_tool(() => {
+    expect run_command("--seed 1 --tempo 64 -o valley.svg --wav missing/valley.wav")
+      == CommandResult {
+        exit_code: 1,
+        stderr: "tune: g4:2 c5:3 bb4:3 e4:2 g3:3 e4:3 c4:6\nechoes: 8, 17, 25 beats late\n"
+          + "pennants: 20 strings\ncliffs: 1275, 2709, 3984 m away\n"
+          + "valley: \"missing/valley.wav\": no such file or folder\n",
+      }
+
+    expect run_command("g4 c5 e5 -o valley.svg --wav valley.svg") == CommandResult {
+      exit_code: 1,
+      stderr: "tune: g4 c5 e5\nechoes: 1, 2, 3 beats late\npennants: 8 strings\n"
+        + "valley: --wav names the picture's file, so the sound wasn't saved\n",
+    }
+  })
+}
+
+test "there's no summary when the picture can't be saved" with scenarios {
+  with_tool(() => {
+    expect run_command("c4 -o missing/valley.svg --wav valley.wav") == CommandResult {
+      exit_code: 1,
+      stderr: "valley: \"missing/valley.svg\": no such file or folder\n",
+    }
+  })
+}
+
 test "crowded valleys are drawn, and a tune of more than 48 beats is refused" with scenarios {
   call = "g4 c5 e5:2 d5 c5 g4:2 e4 g4 c5:2 d5 e5 d5:2 g4 c5 e5:2 g5 e5 c5:2 g4 e4 g4:2 c5:4"
   with_tool(() => {
