@@ -110,6 +110,9 @@ fn report_error(exit_code: u8, message: Str) -> u8 {
 }
 
 fn main() -> u8 {
+  // Whoever gets a picture is told its tune, once, and no one else is. The picture is saved first.
+  claim print_summary.calls.size == Int(io.save_or_print returned _)
+
   options = cli.read<Options>("valley") catch e { return cli.report(e) }
   melody = choose_tune(options.notes, options.seed) catch e { return report_error(2, e.message()) }
   name = read_title(options.title) catch e { return report_error(2, e.message()) }
