@@ -1,9 +1,7 @@
 # Notes
 
 ## Open questions
-- A long title can reach the farthest ridge, as 40 characters do over README.md's slow call, and the
-  ticket only says to move the sun. Cutting either would break rule 1 or 10, so all the ridges move down
-  together instead, by 14 mm at most. Is that what you want?
+None.
 
 ## Rules that must always hold
 1. I can read my tune from every ridge: one summit for each note, as high as its pitch and as wide
@@ -21,6 +19,7 @@
 9. A rest is silence on every ridge: it has no summit, no string, no score and no sound.
 10. I can read my whole title on the sheet, and no two characters look the same, not even O and 0.
 11. A title never changes the echoes or the sound.
+12. Whenever I get a picture, I'm told its tune.
 
 ## Other rules
 - The nearest ridge stands for the horn. It answers at once, and the two or three behind it are the

@@ -12,7 +12,8 @@ harmonize with it best.
 The notes are the horn's harmonics: `c3 g3 c4 e4 g4 bb4 c5 d5 e5 f5 g5 a5 bb5 b5 c6`. Each lasts one
 beat, or as many as follow a colon. With no notes, `--seed` picks them, and with
 neither you get a surprise. The tune, its delays and the number of strings go to standard error.
-It exits with 2 for a wrong note, title or option, and with 1 if it can't save.
+It exits with 2 for a wrong note, title or option, and with 1 if it can't save. That summary comes
+whenever the picture has been saved or printed, before any error about the sound.
 
 The SVG is an A3 sheet of polylines for one black 0.25 mm pen. `--wav` lets you hear the valley.
 
@@ -68,6 +69,8 @@ Proved for every tune, provided that the run finishes:
   That the spot is under the last note is only tested.
 - **Titles.** Nothing is saved if the title is refused. An accepted title is handed to the drawing, and
   not to the sound or the summary.
+- **The summary.** The step that prints it runs once if anything was saved or printed, even if a later
+  save fails, and otherwise not at all.
 - **Rounding.** The formula for a cliff's distance gives the nearest meter, with halves rounded up.
   The one for a time in the sound gives the nearest sample.
 
@@ -109,7 +112,7 @@ pen, the tune and the strings in the SVG, and each note at its time in the WAV. 
 valleys it also measures the melodies' width and the clear paper around strings and pennants.
 A second measures titles, and the clear paper around them and the village.
 A third checks that the sound never replaces or joins the picture, through names, links,
-redirections and pipes.
+redirections and pipes, and that the whole summary comes before any error.
 
 Checked at run time: a tune keeps to its limits, with each rest between two notes, a title has 1 to 40
 characters that the pen can letter, and the sound never clips.

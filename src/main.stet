@@ -83,16 +83,6 @@ fn is_one_file(picture_path: Path?, sound_path: Path?) -> Bool {
   sound_path is some(path) and io.is_same_file(picture_path else "/dev/stdout", path)
 }
 
-fn save(found: Valley, name: Title?, tempo: Tempo, picture_path: Path?, sound_path: Path?) {
-  // Saving replaces an old file and makes a new one, so two names can match just before or just
-  // after.
-  was_one_file = is_one_file(picture_path, sound_path)
-  io.save_or_print(picture_path, add => add(svg.encode(picture.draw(found, name))))
-  if was_one_file or is_one_file(picture_path, sound_path) { fail SameFile {} }
-
-  if sound_path is some(path) { io.save_or_print(path, add => add(audio.wav(found, tempo))) }
-}
-
 fn print_summary(found: Valley, given_tempo: Tempo?) {
   io.print_error("tune: {found.melody.text()}")
   io.print_error(
@@ -105,12 +95,26 @@ fn print_summary(found: Valley, given_tempo: Tempo?) {
   }
 }
 
+// The summary follows the picture at once, so that nothing about the sound can lose it.
+fn deliver(found: Valley, name: Title?, tempo: Tempo?, picture_path: Path?, sound_path: Path?) {
+  // Saving replaces an old file and makes a new one, so two names can match just before or just
+  // after.
+  was_one_file = is_one_file(picture_path, sound_path)
+  io.save_or_print(picture_path, add => add(svg.encode(picture.draw(found, name))))
+  print_summary(found, tempo)
+  if was_one_file or is_one_file(picture_path, sound_path) { fail SameFile {} }
+
+  if sound_path is some(path) {
+    io.save_or_print(path, add => add(audio.wav(found, tempo else usual_tempo)))
+  }
+}
+
 fn report_error(exit_code: u8, message: Str) -> u8 {
   io.report(exit_code, "valley: {system.unquoted_line(message)}")
 }
 
 fn main() -> u8 {
-  // Whoever gets a picture is told its tune, once, and no one else is. The picture is saved first.
+  // Whoever gets a picture is told its tune, once, and no one else is.
   claim print_summary.calls.size == Int(io.save_or_print returned _)
 
   options = cli.read<Options>("valley") catch e { return cli.report(e) }
@@ -118,16 +122,9 @@ fn main() -> u8 {
   name = read_title(options.title) catch e { return report_error(2, e.message()) }
 
   found = Valley.best_for(melody, options.ridges)
-  save(
-    found,
-    name,
-    options.tempo else usual_tempo,
-    options.out?.path(),
-    options.wav?.path(),
-  ) catch e {
+  deliver(found, name, options.tempo, options.out?.path(), options.wav?.path()) catch e {
     return report_error(1, "{e}")
   }
 
-  print_summary(found, options.tempo)
   0
 }
