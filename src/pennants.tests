@@ -409,3 +409,10 @@ test "nor do those of a real call, or of a fan from a long note" {
 }
 
 test "nor those of the crowded tunes" { expect_parted(ink.crowded_tune(), 4) }
+
+test "an excused pennant keeps 0.75 mm from the melodies, in a valley with few strings" {
+  melody = tune.parse(each("c6:6 c3:4 r:12 c6:7 r:2 c6:8", compose.from_seed(236).text()))
+  page = picture.draw(Valley.best_for(melody, 4))
+  crests = Tracing(crests_of(page))
+  expect dots(strokes_of(page, "pennants")).first_where(point => crests.passes(point, 0.75)) is none
+}
