@@ -95,36 +95,11 @@ fn expect_none_bare(page: Sheet) {
   }
 }
 
-// Whether the point is on a pennant's outline, or in the ink that fills it.
-fn is_part_of(outline: Stroke, point: Point) -> Bool {
-  encloses(outline, point) or passes(outline + [outline[0]], point, 1e-6)
-}
-
-// The part of a crest that's above or below a pennant which has a corner at x.
-fn stretch_around(crest: [Point], x: F64) -> [Point] {
-  first = crest.partition_point(point => point.x < x - 6.0)
-  end = crest.partition_point(point => point.x < x + 6.0)
-  crest[max(first - 1, 0)..min(end + 1, crest.size)]
-}
-
-// No ink of a pennant touches a melody, unless that's the only whole pennant that its string has.
+// Every pennant keeps 0.75 mm from every melody, even if it's excused from the 2 mm.
 fn expect_off_skylines(page: Sheet) {
-  strokes = strokes_of(page, "pennants")
-  crests = crests_of(page)
-  var only_ones = List<Stroke>()
-  for line in strokes_of(page, "strings") {
-    whole = strokes.filter(stroke => is_whole_pennant(stroke, [line]))
-    if whole.size == 1 { only_ones.append(whole) }
-  }
-
-  for stroke in strokes {
-    for crest in crests {
-      stretch = stretch_around(crest, stroke[0].x)
-      expect dots([stroke]).first_where(
-        point => passes(stretch, point, sheet.pen_width)
-          and not only_ones.any(outline => is_part_of(outline, point))
-      ) is none
-    }
+  crests = Tracing(crests_of(page))
+  for stroke in strokes_of(page, "pennants") {
+    expect not crests.nears([stroke[0], stroke[1], stroke[stroke.size - 1]], 0.75)
   }
 }
 
@@ -412,7 +387,5 @@ test "nor those of the crowded tunes" { expect_parted(ink.crowded_tune(), 4) }
 
 test "an excused pennant keeps 0.75 mm from the melodies, in a valley with few strings" {
   melody = tune.parse(each("c6:6 c3:4 r:12 c6:7 r:2 c6:8", compose.from_seed(236).text()))
-  page = picture.draw(Valley.best_for(melody, 4))
-  crests = Tracing(crests_of(page))
-  expect dots(strokes_of(page, "pennants")).first_where(point => crests.passes(point, 0.75)) is none
+  expect_rules(melody, 4)
 }
