@@ -45,9 +45,10 @@ None.
   and touches no other pennant, no other string and no pole. They hang wherever there's such room,
   and none is drawn in part. Which are black is counted over those that are drawn, from the top.
 - A string with no such place shows just one pennant, which is excused from those distances but stays
-  above the ridge that has its pole. It keeps off other pennants first, then melodies, then strings.
-- Where a few short strings from one summit can't each hold a pennant clear of the others, theirs are
-  made smaller until they can.
+  above the ridge that has its pole. It keeps off other pennants first, then 0.75 mm from every melody,
+  then off strings.
+- A pennant that would touch another, or come within 0.75 mm of a melody, is made smaller until it
+  doesn't, but its hem is never under 0.75 mm.
 - A string is tied 4 mm up its pole, or as much higher as lifts it clear of that ridge's other peaks.
 - Strings are moved apart where they can be, and keep their summits. For seeds 1 to 20 and README.md's
   slow call, no two run within 0.5 mm of each other for more than 15 mm.

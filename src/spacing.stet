@@ -1,6 +1,5 @@
 // Finds the places on the strings where there's room for a pennant.
 import vectors { vec2 }
-import ./brush
 import ./sheet { Point, Stroke, pen_width, slack }
 import ./skyline
 import ./zone { Zone }
@@ -11,8 +10,12 @@ const from_last_pennant = 4.0 + slack
 const from_melody = 2.0 + slack
 const apart = pen_width + slack
 
+// Even a pennant that's excused from those keeps this far from a melody.
+const excused_from_melody = 0.75 + slack
+
 // A pennant with a shorter hem would only be a blot.
 const smallest_size = 3.0 * pen_width
+const shrink = 0.9
 
 // A string with its pennants.
 pub data Bunting {
@@ -78,7 +81,7 @@ fn Obstacles.least_crowded(self, bunting: Bunting, string: Size, near_crest: [Po
     to_melody = @melodies.gap_to(pennant)
     (
       @pennants.gap_to(pennant),
-      min(to_melody, brush.border_offset + apart),
+      min(to_melody, excused_from_melody),
       @strings.gap_to(pennant, except: string),
       to_melody,
       @poles.gap_to(pennant),
@@ -92,8 +95,13 @@ fn Obstacles.open_places(self, bunting: Bunting, string: Size) -> List<F64> {
   bunting.places().filter(at => @allow(bunting.pennant(at), string))
 }
 
+// Whether a pennant is closer to another, or to a melody, than even an excused one may be.
+fn Obstacles.squeeze(self, pennant: [Point]) -> Bool {
+  @pennants.gap_to(pennant) < apart or @melodies.gap_to(pennant) < excused_from_melody
+}
+
 // Gives each string one pennant, in the given order. `open` has the places that only another
-// pennant could take. Returns the turn of a string that found no place clear of the others.
+// pennant could take. Returns the turn of a string whose pennant is squeezed, and could be smaller.
 fn Obstacles.hang_one_each(
   edit self,
   edit strings: [Bunting],
@@ -106,7 +114,10 @@ fn Obstacles.hang_one_each(
     edit bunting = strings[i]
     first = open[i].first_where(at => @allow(bunting.pennant(at), i))
       else @least_crowded(bunting, i, crests[bunting.near_ridge])
-    if @pennants.gap_to(bunting.pennant(first)) < apart { squeezed = turn }
+    if @squeeze(bunting.pennant(first)) and shrink * bunting.size >= smallest_size {
+      squeezed = turn
+    }
+
     bunting.starts = [first]
     @add(bunting.pennant(first))
   }
@@ -131,13 +142,12 @@ pub fn arrange(take strings: List<Bunting>, poles: [Stroke], crests: [Stroke]) -
   // pennant takes no other string's only place.
   var order = shortest_first.sorted_by(i => (open[i].is_empty(), open[i].size))
 
-  // A few short strings from one summit may not hold a pennant each. Then one that was squeezed out
-  // goes first on the next try, with a smaller pennant.
-  while obstacles.hang_one_each(edit strings, order, open, crests) is some(turn)
-      and 0.9 * strings[order[turn]].size >= smallest_size {
+  // A few short strings from one summit may not hold a pennant each, and one between two melodies
+  // may hold none. Then one that was squeezed goes first on the next try, with a smaller pennant.
+  while obstacles.hang_one_each(edit strings, order, open, crests) is some(turn) {
     i = order.remove(turn)
     order.insert(0, i)
-    strings[i].size *= 0.9
+    strings[i].size *= shrink
     obstacles.pennants = Zone.around([], apart)
     open[i] = obstacles.open_places(strings[i], i)
   }
