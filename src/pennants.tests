@@ -389,3 +389,10 @@ test "an excused pennant keeps 0.75 mm from the melodies, in a valley with few s
   melody = tune.parse(each("c6:6 c3:4 r:12 c6:7 r:2 c6:8", compose.from_seed(236).text()))
   expect_rules(melody, 4)
 }
+
+test "a pole stops short of the pass above it" {
+  page = picture.draw(Valley.best_for(tune.parse("g5 r:3 c6"), 4))
+  for pole in strokes_of(page, "poles") {
+    expect not crests_of(page).any(crest => passes(crest, pole[1], 1.5))
+  }
+}
