@@ -219,6 +219,17 @@ fn expect_clear_of_slopes(page: Sheet) {
   }
 }
 
+// A pole's tip and its knots keep 1.5 mm from every melody but the one that it stands on.
+fn expect_poles_clear(page: Sheet) {
+  knots = strokes_of(page, "strings").map(line => line[line.size - 1])
+  for pole in strokes_of(page, "poles") {
+    others = crests_of(page).filter(crest => not crest.has(pole[0]))
+    for point in knots.filter(knot => passes(pole, knot, 1e-6)) + [pole[1]] {
+      expect not others.any(crest => passes(crest, point, 1.5))
+    }
+  }
+}
+
 fn expect_rules(melody: Tune, ridges: RidgeCount, name: Title? = none) {
   valley = Valley.best_for(melody, ridges)
   page = picture.draw(valley, name)
@@ -230,6 +241,7 @@ fn expect_rules(melody: Tune, ridges: RidgeCount, name: Title? = none) {
   expect_spaced_out(page)
   expect_counted(valley, page)
   expect_clear_of_slopes(page)
+  expect_poles_clear(page)
 }
 
 test "pennants hang on every string and nowhere else, off the skylines, and hide what's behind them" (
@@ -291,6 +303,26 @@ test "and for a flourish of half beats between long, low notes" (lead: HalfLead,
   quick = high.map(pitch => Note { pitch, halves: 1 })
   last = Note { pitch: 2, halves: 64 - lead - high.size }
   expect_rules(Tune { notes: [Note { pitch: 2, halves: lead }] + quick + [last] }, 4)
+}
+
+type Rest = Int where 1 <= it <= 16
+type Few = Int where 1 <= it <= 8
+
+// With so wide a range, one ridge's passes are only just above the summits of the ridge before it.
+test "and for tunes whose highest note lies under an echo's rest" (
+  lengths: (Few, Few, Few, Few),
+  rest: Rest,
+  middle: Pitch,
+  ridges: RidgeCount,
+) {
+  notes: List<Note> = [
+    Note { pitch: 16, halves: 2 * lengths.0 },
+    Note { pitch: none, halves: 2 * rest },
+    Note { pitch: 2, halves: 2 * lengths.1 },
+    Note { pitch: middle, halves: 2 * lengths.2 },
+    Note { pitch: 16, halves: 2 * lengths.3 },
+  ]
+  expect_rules(Tune { notes }, ridges)
 }
 
 test "a string that runs close behind another still shows a whole pennant" {
