@@ -50,6 +50,8 @@ None.
 - A pennant that would touch another, or come within 0.75 mm of a melody, is made smaller until it
   doesn't, but its hem is never under 0.75 mm.
 - A string is tied 4 mm up its pole, or as much higher as lifts it clear of that ridge's other peaks.
+  It's tied lower, but at least 2 mm up, where that keeps the pole's tip and its knots 1.5 mm from every
+  other ridge's melody.
 - Strings are moved apart where they can be, and keep their summits. For seeds 1 to 20 and README.md's
   slow call, no two run within 0.5 mm of each other for more than 15 mm.
 - The slopes' ink stops 1 mm short of every string and every pennant. Within 1.5 mm of its ridge's

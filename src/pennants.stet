@@ -8,7 +8,11 @@ import ./valley { Meeting, Sound, Valley }
 import ./zone { Zone }
 
 // The near end is tied to a pole, to keep the strings off the skyline.
-const shortest_pole = 4.0
+const usual_knot = 4.0
+const tip_past_knot = 0.8
+
+// A pole that ended closer to another ridge's melody would seem to be part of it.
+const tip_from_melody = 1.5 + sheet.slack
 
 // A string that passed closer over a peak would look tied to it.
 const headroom = 2.0
@@ -49,8 +53,16 @@ fn clears(line: [Point], crest: [Point]) -> Bool {
 // It never sags below its knot, so a pole a little higher than all of them will do.
 fn cord(skylines: [Skyline], meeting: Meeting, sway: F64) -> Stroke {
   crest = skylines[meeting.near.ridge].crest()
-  var pole_height = shortest_pole
+  var pole_height = usual_knot
   while not clears(hang(skylines, meeting, sway, pole_height), crest) { pole_height += 1.0 }
+
+  // The next melody is at least 5 mm above all those peaks, so this leaves the string its headroom.
+  above = skylines[meeting.near.ridge + 1].crest()
+  summit = summit_of(skylines, meeting.near)
+  while zone.gap_between(above, summit + vec2(0.0, pole_height + tip_past_knot)) < tip_from_melody {
+    pole_height -= 0.1
+  }
+
   hang(skylines, meeting, sway, pole_height)
 }
 
@@ -135,7 +147,7 @@ fn poles_for(valley: Valley, skylines: [Skyline], strings: [(Meeting, Stroke)]) 
     tied = strings.filter(((meeting, _)) => meeting.near == sound)
     knots = tied.map(((_, line)) => line[line.size - 1])
     if knots.max_by(knot => knot.y) is some(highest) {
-      poles.push([summit_of(skylines, sound), highest + vec2(0.0, 0.8)])
+      poles.push([summit_of(skylines, sound), highest + vec2(0.0, tip_past_knot)])
     }
   }
 

@@ -136,7 +136,11 @@ fn expect_strings(valley: Valley, page: Sheet) {
     expect strings[i][0] == highest_point(valley, page, meeting.far)
     summit = highest_point(valley, page, meeting.near)
     pole = strings[i][strings[i].size - 1] - summit
-    expect pole.x.abs() < 1e-6 and pole.y > 4.0 - 1e-6
+    expect pole.x.abs() < 1e-6 and pole.y >= 2.0
+
+    // It's tied less than 4 mm up only where the usual pole would come too near the next melody.
+    above = strokes_of(page, "melody-{meeting.near.ridge + 2}")[0]
+    expect pole.y > 4.0 - 1e-6 or ink.passes(above, summit + vec2(0.0, 4.8), 1.6)
 
     // It's tied more than 4 mm up only to clear higher ground, and then no more than 4 mm over
     // that.

@@ -51,6 +51,13 @@ fn distance(point: Point, from: Point, to: Point) -> F64 {
   along.cross(point - from).abs() / along.length()
 }
 
+// How close a line comes to a point.
+pub fn gap_between(line: [Point], point: Point) -> F64 {
+  var gap = F64.infinity()
+  for i in 1..line.size { gap = min(gap, distance(point, line[i - 1], line[i])) }
+  gap
+}
+
 fn Segment.gap_to(self, from: Point, to: Point) -> F64 {
   if (@to - @from).cross(from - @from) * (@to - @from).cross(to - @from) < 0.0
       and (to - from).cross(@from - from) * (to - from).cross(@to - from) < 0.0 {
