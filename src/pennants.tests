@@ -1,4 +1,5 @@
 import random
+import vectors { vec2 }
 import ./compose
 import ./echoes { RidgeCount }
 import ./ink { Tracing, crests_of, dots, encloses, passes, strokes_among, strokes_of }
@@ -426,5 +427,17 @@ test "a pole stops short of the pass above it" {
   page = picture.draw(Valley.best_for(tune.parse("g5 r:3 c6"), 4))
   for pole in strokes_of(page, "poles") {
     expect not crests_of(page).any(crest => passes(crest, pole[1], 1.5))
+  }
+}
+
+test "a string doesn't run through the summit of a note that clashes" {
+  (notes, ridges, x, y): (Text, RidgeCount, F64, F64) = each(
+    ("e5 c4 bb4:2 bb5:2 b5", 3, 226.2, 90.7),
+    (compose.from_seed(1972).text(), 4, 194.4, 118.5),
+  )
+  page = picture.draw(Valley.best_for(tune.parse(notes), ridges))
+  summit = vec2(x, sheet.paper_height - y)
+  for line in strokes_of(page, "strings") {
+    expect (line[0] - summit).length() < 0.1 or not passes(line, summit, 1.4)
   }
 }
