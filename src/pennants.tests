@@ -231,6 +231,34 @@ fn expect_poles_clear(page: Sheet) {
   }
 }
 
+fn summits_of(crest: [Point]) -> List<Point> {
+  List
+    .filled_by(crest.size - 2, i => i + 1)
+    .filter(i => crest[i].y > max(crest[i - 1].y, crest[i + 1].y))
+    .map(i => crest[i])
+}
+
+// The least distance from one note's summit to the next.
+fn narrowest_gap(page: Sheet) -> F64 {
+  summits = summits_of(crests_of(page)[0])
+  var gap = F64.infinity()
+  for i in 1..summits.size { gap = min(gap, (summits[i] - summits[i - 1]).length()) }
+  gap
+}
+
+// A string keeps `reach` from every summit but the one where it starts and the one under its pole.
+fn expect_off_summits(page: Sheet, reach: F64) {
+  summits = crests_of(page).flat_map(crest => summits_of(crest))
+  poles = strokes_of(page, "poles")
+  for line in strokes_of(page, "strings") {
+    [pole] =
+      poles.filter(pole => passes(pole, line[line.size - 1], 1e-6)) else panic("not one pole")
+    expect summits.first_where(
+      summit => summit != line[0] and summit != pole[0] and passes(line, summit, reach)
+    ) is none
+  }
+}
+
 fn expect_rules(melody: Tune, ridges: RidgeCount, name: Title? = none) {
   valley = Valley.best_for(melody, ridges)
   page = picture.draw(valley, name)
@@ -243,6 +271,10 @@ fn expect_rules(melody: Tune, ridges: RidgeCount, name: Title? = none) {
   expect_counted(valley, page)
   expect_clear_of_slopes(page)
   expect_poles_clear(page)
+
+  // Where summits leave no room for a string between them, it still passes near the middle.
+  gap = narrowest_gap(page)
+  expect_off_summits(page, if gap >= 3.2 { 1.5 } else { 0.4 * gap })
 }
 
 test "pennants hang on every string and nowhere else, off the skylines, and hide what's behind them" (
@@ -440,4 +472,30 @@ test "a string doesn't run through the summit of a note that clashes" {
   for line in strokes_of(page, "strings") {
     expect (line[0] - summit).length() < 0.1 or not passes(line, summit, 1.4)
   }
+}
+
+// All the distances are kept in full, however narrow the notes are.
+fn expect_distances(melody: Tune, ridges: RidgeCount) {
+  page = picture.draw(Valley.best_for(melody, ridges))
+  expect_off_summits(page, 1.5)
+  expect_poles_clear(page)
+  expect_off_skylines(page)
+}
+
+test "strings, poles and pennants keep their distances for the first 200 seeds" {
+  set_time_limit(240s)
+  expect_distances(compose.from_seed(each(1..=200)), each(3, 4))
+}
+
+test "and for any other seed" (seed: Int, ridges: RidgeCount) {
+  expect_distances(compose.from_seed(seed), ridges)
+}
+
+test "and for a slow call, a quick one, and a string beside its own ridge's summits" {
+  notes = each(
+    ink.real_call,
+    "c4:0.5 e4:0.5 g4 c5:0.5 g5:0.5 r ".repeat(7) + "c4:0.5 e4:0.5 g4 c5:0.5 g5:0.5 c5",
+    "b5:0.5 bb4:0.5 c5:0.5 c6:0.5 g5:0.5 g3:0.5 c6:0.5 g5:10 g4:0.5 c3:0.5",
+  )
+  expect_distances(tune.parse(notes), each(3, 4))
 }
