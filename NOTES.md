@@ -52,6 +52,8 @@ None.
 - A string is tied 4 mm up its pole, or as much higher as lifts it clear of that ridge's other peaks.
   It's tied lower, but at least 2 mm up, where that keeps the pole's tip and its knots 1.5 mm from every
   other ridge's melody.
+- A string keeps 1.5 mm from the summit of every note but the two that it joins, on any ridge. It may
+  take a detour of up to about 24 mm for that, and never rises above its summit or sags below its knot.
 - Strings are moved apart where they can be, and keep their summits. For seeds 1 to 20 and README.md's
   slow call, no two run within 0.5 mm of each other for more than 15 mm.
 - The slopes' ink stops 1 mm short of every string and every pennant. Within 1.5 mm of its ridge's

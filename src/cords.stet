@@ -1,7 +1,8 @@
 // Finds the way of each string, from its far summit to a pole on its near one.
+import random
 import vectors { vec2 }
 import ./sheet { Point, Stroke }
-import ./skyline { Skyline }
+import ./skyline { Peak, Skyline }
 import ./valley { Meeting, Sound, Valley }
 import ./zone { Zone }
 
@@ -23,18 +24,33 @@ fn summit_of(skylines: [Skyline], sound: Sound) -> Point {
 
 fn passes_a_ridge(meeting: Meeting) -> Bool { meeting.far.ridge > meeting.near.ridge + 1 }
 
+// How a string departs from the way that it would hang by itself. `sway` pulls all of it that many
+// millimeters to one side. `upper` and `lower` each pull one half, by -1 to 1 on each axis, where 1
+// is `widest_pull` across and the string's whole fall upward.
+pub data Route { sway: F64 = 0.0, upper: Point = vec2(0.0, 0.0), lower: Point = vec2(0.0, 0.0) }
+
+// This moves a string by 24 mm at most. Further afield it would be hard to follow, and could leave
+// the paper.
+const widest_pull = 48.0
+
 // A string sags under its weight, and the wind bellies out one that would hang straight down. A
 // long string swings the other way, so that it doesn't lie on a short one from the same summit.
-// `sway` pulls it that many millimeters further to one side, but never past the height of an end.
-fn hang(skylines: [Skyline], meeting: Meeting, sway: F64, pole_height: F64) -> Stroke {
+// No route pulls it past the height of an end.
+fn hang(skylines: [Skyline], meeting: Meeting, route: Route, pole_height: F64) -> Stroke {
   top = summit_of(skylines, meeting.far)
   foot = summit_of(skylines, meeting.near) + vec2(0.0, pole_height)
   span = foot - top
   room = 0.4 * skylines[0].mean_peak_width() * F64(meeting.far.ridge - meeting.near.ridge)
   belly = max(min(0.4 * -span.y, room) - 0.45 * span.x.abs(), 0.0)
   wind = vec2(if passes_a_ridge(meeting) { belly } else { -belly }, 0.0)
-  pull = top + span * vec2(0.3, 0.82) + wind + vec2(-span.y, span.x).normalize_or_zero() * sway
-  sheet.curve(top, vec2(pull.x, pull.y.clamp(foot.y, top.y)), foot)
+  pull =
+    top + span * vec2(0.3, 0.82) + wind + vec2(-span.y, span.x).normalize_or_zero() * route.sway
+  pulls = [route.upper, route.lower].map(shift => {
+    shifted = pull + shift * vec2(widest_pull, -span.y)
+    vec2(shifted.x, shifted.y.clamp(foot.y, top.y))
+  })
+
+  sheet.winding_curve(top, pulls[0], pulls[1], foot)
 }
 
 fn clears(line: [Point], crest: [Point]) -> Bool {
@@ -49,10 +65,10 @@ fn clears(line: [Point], crest: [Point]) -> Bool {
 
 // A string comes from behind the near ridge, so it's tied high enough to clear that ridge's peaks.
 // It never sags below its knot, so a pole a little higher than all of them will do.
-pub fn cord(skylines: [Skyline], meeting: Meeting, sway: F64) -> Stroke {
+pub fn cord(skylines: [Skyline], meeting: Meeting, route: Route) -> Stroke {
   crest = skylines[meeting.near.ridge].crest()
   var pole_height = usual_knot
-  while not clears(hang(skylines, meeting, sway, pole_height), crest) { pole_height += 1.0 }
+  while not clears(hang(skylines, meeting, route, pole_height), crest) { pole_height += 1.0 }
 
   // The next melody is at least 5 mm above all those peaks, so this leaves the string its headroom.
   above = skylines[meeting.near.ridge + 1].crest()
@@ -61,42 +77,115 @@ pub fn cord(skylines: [Skyline], meeting: Meeting, sway: F64) -> Stroke {
     pole_height -= 0.1
   }
 
-  hang(skylines, meeting, sway, pole_height)
+  hang(skylines, meeting, route, pole_height)
 }
 
+// A string that passed closer to another note's summit would seem tied to it.
+const from_summit = 1.5 + sheet.slack
+
 // Two strings can't be told apart within this distance. They have to come that close where they
-// cross or share a summit, but should soon part.
+// cross or share a summit, but should soon part, and are hard to follow if it takes `too_long`.
 const too_close = 0.5 + sheet.slack
 const soon = 8.0
+const too_long = 14.0
+
+// How a string could mislead the eye.
+data Faults {
+  near_summit: F64 = 0.0,  // how far it comes within `from_summit`
+  beside: F64 = 0.0,       // how long it lies beside another string
+}
+
+// The lower the better. Where one rule can't be kept, that's no reason to break the others.
+fn Faults.rank(self) -> (Bool, Bool, F64, F64) {
+  (@near_summit > 0.0, @beside > too_long, @near_summit, @beside)
+}
+
+fn Faults.are_slight(self, longest_beside: F64) -> Bool {
+  @near_summit == 0.0 and @beside <= longest_beside
+}
+
+// `hung` has the strings whose routes are settled.
+data Obstacles { peaks: List<Peak>, hung: Zone }
+
+// A string's faults, if they're less than `to_beat`. The measures that take longest come last.
+fn Obstacles.lesser_faults(self, line: [Point], meeting: Meeting, to_beat: Faults) -> Faults? {
+  var faults = Faults {}
+  box = sheet.bounds_of(line)
+  for peak in @peaks {
+    is_close = (peak.summit.max(box.low).min(box.high) - peak.summit).length() < from_summit
+    if is_close and peak.sound != meeting.near and peak.sound != meeting.far {
+      faults.near_summit =
+        max(faults.near_summit, from_summit - zone.gap_between(line, peak.summit))
+    }
+  }
+
+  if faults.rank() >= to_beat.rank() { return none }
+
+  faults.beside = @hung.longest_beside(line)
+  if faults.rank() < to_beat.rank() { faults } else { none }
+}
 
 // The sways, in the order that they're tried. The first ones leave room for a pennant between two
 // strings.
 const sways: List<F64> = [0.0, 6.0, -6.0, 10.0, -10.0, 3.0, -3.0, 14.0, -14.0, 19.0, -19.0]
 
-// The first sway that soon parts a string from those that are hung, or else the one that does best.
-fn best_sway(skylines: [Skyline], meeting: Meeting, hung: Zone) -> F64 {
-  var best = 0.0, shortest = F64.infinity()
-  for sway in sways {
-    beside = hung.longest_beside(cord(skylines, meeting, sway))
-    if beside <= soon { return sway }
-    if beside < shortest {
-      best = sway
-      shortest = beside
+// In the most crowded valleys, dozens of strings try them all, so these set the longest run.
+const detours = 400
+const touch_ups = 200
+
+fn Route.nudged(self, edit rng: random.Rng, reach: F64) -> Route {
+  shifts = [@upper, @lower].map(shift => {
+    step = vec2(2.0 * rng.float() - 1.0, 2.0 * rng.float() - 1.0) * reach
+    (shift + step).map(part => part.clamp(-1.0, 1.0))
+  })
+
+  Route { sway: @sway, upper: shifts[0], lower: shifts[1] }
+}
+
+// First come the sways, then ever wider detours, and last ever finer touches to the best so far.
+fn route_to_try(edit rng: random.Rng, turn: Size, best: Route) -> Route {
+  if turn < sways.size { return Route { sway: sways[turn] } }
+
+  detour = turn - sways.size
+  if detour < detours {
+    return Route {}.nudged(edit rng, 0.1 + 0.9 * F64(detour) / F64(detours))
+  }
+
+  best.nudged(edit rng, 0.2 * (1.0 - F64(detour - detours) / F64(touch_ups)))
+}
+
+// The first route that misleads no one, or else the one that does best. A sway hangs more naturally
+// than a detour, so no detour is taken just to part two strings a little sooner.
+fn best_route(skylines: [Skyline], meeting: Meeting, obstacles: Obstacles) -> Route {
+  var rng = random.new(0), best = Route {}
+  var least = Faults { near_summit: F64.infinity(), beside: F64.infinity() }
+  for turn in 0..sways.size + detours + touch_ups {
+    if least.are_slight(if turn < sways.size { soon } else { too_long }) { break }
+
+    route = route_to_try(edit rng, turn, best)
+    if obstacles.lesser_faults(cord(skylines, meeting, route), meeting, least) is some(faults) {
+      best = route
+      least = faults
     }
   }
 
   best
 }
 
-// Each meeting's sway. Short strings are hung first, since long ones have more room to give way.
-pub fn part_strings(skylines: [Skyline], meetings: [Meeting]) -> List<F64> {
-  var chosen = List.filled(meetings.size, 0.0), hung = Zone.around([], too_close)
+// Each meeting's route. Short strings are hung first, since long ones have more room to give way.
+pub fn routes_for(skylines: [Skyline], meetings: [Meeting]) -> List<Route> {
+  var chosen = List.filled(meetings.size, Route {})
+  var obstacles = Obstacles {
+    peaks: skylines.flat_map(outline => outline.peaks),
+    hung: Zone.around([], too_close),
+  }
+
   spans = meetings.map(
     meeting => (summit_of(skylines, meeting.far) - summit_of(skylines, meeting.near)).length()
   )
   for i in List.filled_by(meetings.size, i => i).sorted_by(i => spans[i]) {
-    chosen[i] = best_sway(skylines, meetings[i], hung)
-    hung.add(cord(skylines, meetings[i], chosen[i]))
+    chosen[i] = best_route(skylines, meetings[i], obstacles)
+    obstacles.hung.add(cord(skylines, meetings[i], chosen[i]))
   }
 
   chosen

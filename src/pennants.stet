@@ -1,10 +1,10 @@
 // Hangs a string of pennants for each meeting, between the summits of its two notes.
+import ./cords
 import ./harmony
 import ./sheet { Point, Sheet, Stroke }
 import ./skyline { Skyline }
 import ./spacing { Bunting, pennant_at }
 import ./valley { Meeting, Sound, Valley }
-import ./cords
 
 fn draw_pennant(edit page: Sheet, outline: [Point], is_inked: Bool) {
   [from, tip, to] = outline else panic("a pennant has three corners")
@@ -56,7 +56,7 @@ pub fn draw(edit page: Sheet, valley: Valley, skylines: [Skyline]) -> Hung {
   // Pennants are sewn to the cord of every meeting, and to nothing else.
   claim before dress(_, line, meeting, _, _) {
     valley.meetings().has(meeting)
-      and any sway: F64 { identical(line, cords.cord(skylines, meeting, sway)) }
+      and any route: cords.Route { identical(line, cords.cord(skylines, meeting, route)) }
   }
 
   claim every met in valley.meetings() { dress(meeting: met) called }
@@ -64,7 +64,7 @@ pub fn draw(edit page: Sheet, valley: Valley, skylines: [Skyline]) -> Hung {
   claim never uses draw_pennant except [dress]
 
   meetings = valley.meetings()
-  chosen = cords.part_strings(skylines, meetings)
+  chosen = cords.routes_for(skylines, meetings)
   strings =
     List.filled_by(meetings.size, i => (meetings[i], cords.cord(skylines, meetings[i], chosen[i])))
   page.begin_layer("strings")

@@ -39,9 +39,13 @@ pub fn rectangle(left: F64, bottom: F64, right: F64, top: F64) -> Stroke {
 }
 
 // A smooth line from one point to another, which is pulled toward a third.
-pub fn curve(from: Point, pull: Point, to: Point) -> Stroke {
+pub fn curve(from: Point, pull: Point, to: Point) -> Stroke { winding_curve(from, pull, pull, to) }
+
+// The same, but the point that pulls it moves on the way.
+pub fn winding_curve(from: Point, first_pull: Point, last_pull: Point, to: Point) -> Stroke {
   List.filled_by(25, i => {
     along = F64(i) / 24.0
+    pull = first_pull.mix(last_pull, along)
     from.mix(pull, along).mix(pull.mix(to, along), along)
   })
 }
