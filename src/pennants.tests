@@ -499,3 +499,17 @@ test "and for a slow call, a quick one, and a string beside its own ridge's summ
   )
   expect_distances(tune.parse(notes), each(3, 4))
 }
+
+test "a string isn't lost in the line of a melody" {
+  notes = each(
+    "c4:2 c4 r:8 c4:4 c6:6",
+    "c6:8 r c4 c4:4 c6:4",
+    compose.from_seed(each(108, 324, 951)).text(),
+  )
+  page = picture.draw(Valley.best_for(tune.parse(notes), 4))
+  crests = Tracing(crests_of(page))
+  for line in strokes_of(page, "strings") {
+    points = dots([line])
+    expect 2 * points.count(point => crests.passes(point, 1.0)) <= points.size
+  }
+}
