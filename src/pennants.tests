@@ -259,6 +259,23 @@ fn expect_off_summits(page: Sheet, reach: F64) {
   }
 }
 
+// At least half of each string is 1 mm or more from every melody. It's measured in pieces of 0.1 mm
+// or less.
+fn expect_seen(page: Sheet) {
+  crests = Tracing(crests_of(page))
+  for line in strokes_of(page, "strings") {
+    points = dots([line])
+    var seen = 0.0
+    for i in 1..points.size {
+      middles = [0.1, 0.3, 0.5, 0.7, 0.9].map(along => points[i - 1].mix(points[i], along))
+      clear = middles.count(middle => not crests.passes(middle, 1.0))
+      seen += (points[i] - points[i - 1]).length() * F64(clear) / 5.0
+    }
+
+    expect seen >= 0.5 * sheet.length_of(line)
+  }
+}
+
 fn expect_rules(melody: Tune, ridges: RidgeCount, name: Title? = none) {
   valley = Valley.best_for(melody, ridges)
   page = picture.draw(valley, name)
@@ -271,6 +288,7 @@ fn expect_rules(melody: Tune, ridges: RidgeCount, name: Title? = none) {
   expect_counted(valley, page)
   expect_clear_of_slopes(page)
   expect_poles_clear(page)
+  expect_seen(page)
 
   // Where summits leave no room for a string between them, it still passes near the middle.
   gap = narrowest_gap(page)
@@ -479,6 +497,7 @@ fn expect_distances(melody: Tune, ridges: RidgeCount) {
   page = picture.draw(Valley.best_for(melody, ridges))
   expect_off_summits(page, 1.5)
   expect_poles_clear(page)
+  expect_seen(page)
   expect_off_skylines(page)
 }
 
@@ -506,10 +525,5 @@ test "a string isn't lost in the line of a melody" {
     "c6:8 r c4 c4:4 c6:4",
     compose.from_seed(each(108, 324, 951)).text(),
   )
-  page = picture.draw(Valley.best_for(tune.parse(notes), 4))
-  crests = Tracing(crests_of(page))
-  for line in strokes_of(page, "strings") {
-    points = dots([line])
-    expect 2 * points.count(point => crests.passes(point, 1.0)) <= points.size
-  }
+  expect_distances(tune.parse(notes), 4)
 }
