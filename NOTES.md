@@ -20,6 +20,7 @@ None.
 10. I can read my whole title on the sheet, and no two characters look the same, not even O and 0.
 11. A title never changes the echoes or the sound.
 12. Whenever I get a picture, I'm told its tune.
+13. I can see each string on the paper, and tell which two notes it joins.
 
 ## Other rules
 - The nearest ridge stands for the horn. It answers at once, and the two or three behind it are the
@@ -52,8 +53,11 @@ None.
 - A string is tied 4 mm up its pole, or as much higher as lifts it clear of that ridge's other peaks.
   It's tied lower, but at least 2 mm up, where that keeps the pole's tip and its knots 1.5 mm from every
   other ridge's melody.
-- A string keeps 1.5 mm from the summit of every note but the two that it joins, on any ridge. It may
-  take a detour of up to about 24 mm for that, and never rises above its summit or sags below its knot.
+- A string keeps 1.5 mm from the summit of every note but the two that it joins, on any ridge, and at
+  least half of its length is 1 mm or more from every melody. It may take a detour of up to 24 mm for
+  that, and never rises above its summit or sags below its knot.
+- Where no path keeps every rule, a string keeps off summits first, then melodies, then other strings.
+  If it can't keep one distance, it still keeps the others, and comes as near to that one as it can.
 - Strings are moved apart where they can be, and keep their summits. For seeds 1 to 20 and README.md's
   slow call, no two run within 0.5 mm of each other for more than 15 mm.
 - The slopes' ink stops 1 mm short of every string and every pennant. Within 1.5 mm of its ridge's

@@ -53,8 +53,9 @@ fn hang(skylines: [Skyline], meeting: Meeting, route: Route, pole_height: F64) -
   sheet.winding_curve(top, pulls[0], pulls[1], foot)
 }
 
+// It starts from the knot, where a pole that's too short is soonest found out.
 fn clears(line: [Point], crest: [Point]) -> Bool {
-  for i in 1..line.size {
+  for i in reverse 1..line.size {
     if skyline.comes_near(crest, [line[i - 1], line[i], line[i] - vec2(0.0, headroom)]) {
       return false
     }
@@ -83,6 +84,9 @@ pub fn cord(skylines: [Skyline], meeting: Meeting, route: Route) -> Stroke {
 // A string that passed closer to another note's summit would seem tied to it.
 const from_summit = 1.5 + sheet.slack
 
+// Closer than this, a string is lost in a melody's heavy line. No more than half of it may be.
+const from_melody = 1.0 + sheet.slack
+
 // Two strings can't be told apart within this distance. They have to come that close where they
 // cross or share a summit, but should soon part, and are hard to follow if it takes `too_long`.
 const too_close = 0.5 + sheet.slack
@@ -92,20 +96,21 @@ const too_long = 14.0
 // How a string could mislead the eye.
 data Faults {
   near_summit: F64 = 0.0,  // how far it comes within `from_summit`
+  lost: F64 = 0.0,         // the share of it, beyond half, that's within `from_melody`
   beside: F64 = 0.0,       // how long it lies beside another string
 }
 
 // The lower the better. Where one rule can't be kept, that's no reason to break the others.
-fn Faults.rank(self) -> (Bool, Bool, F64, F64) {
-  (@near_summit > 0.0, @beside > too_long, @near_summit, @beside)
+fn Faults.rank(self) -> (Bool, Bool, Bool, F64, F64) {
+  (@near_summit > 0.0, @lost > 0.0, @beside > too_long, @near_summit + @lost, @beside)
 }
 
 fn Faults.are_slight(self, longest_beside: F64) -> Bool {
-  @near_summit == 0.0 and @beside <= longest_beside
+  @near_summit == 0.0 and @lost == 0.0 and @beside <= longest_beside
 }
 
 // `hung` has the strings whose routes are settled.
-data Obstacles { peaks: List<Peak>, hung: Zone }
+data Obstacles { peaks: List<Peak>, melodies: Zone, hung: Zone }
 
 // A string's faults, if they're less than `to_beat`. The measures that take longest come last.
 fn Obstacles.lesser_faults(self, line: [Point], meeting: Meeting, to_beat: Faults) -> Faults? {
@@ -119,6 +124,9 @@ fn Obstacles.lesser_faults(self, line: [Point], meeting: Meeting, to_beat: Fault
     }
   }
 
+  if faults.rank() >= to_beat.rank() { return none }
+
+  faults.lost = max(0.5 - @melodies.length_outside(line) / sheet.length_of(line), 0.0)
   if faults.rank() >= to_beat.rank() { return none }
 
   faults.beside = @hung.longest_beside(line)
@@ -158,7 +166,7 @@ fn route_to_try(edit rng: random.Rng, turn: Size, best: Route) -> Route {
 // than a detour, so no detour is taken just to part two strings a little sooner.
 fn best_route(skylines: [Skyline], meeting: Meeting, obstacles: Obstacles) -> Route {
   var rng = random.new(0), best = Route {}
-  var least = Faults { near_summit: F64.infinity(), beside: F64.infinity() }
+  var least = Faults { near_summit: F64.infinity(), lost: 0.5, beside: F64.infinity() }
   for turn in 0..sways.size + detours + touch_ups {
     if least.are_slight(if turn < sways.size { soon } else { too_long }) { break }
 
@@ -177,6 +185,7 @@ pub fn routes_for(skylines: [Skyline], meetings: [Meeting]) -> List<Route> {
   var chosen = List.filled(meetings.size, Route {})
   var obstacles = Obstacles {
     peaks: skylines.flat_map(outline => outline.peaks),
+    melodies: Zone.around(skylines.map(outline => outline.crest()), from_melody),
     hung: Zone.around([], too_close),
   }
 

@@ -143,6 +143,21 @@ fn Zone.add_crossings(self, edit cuts: List<F64>, from: Point, to: Point) {
   })
 }
 
+// How much of a line's length is out of the zone.
+pub fn Zone.length_outside(self, line: [Point]) -> F64 {
+  parts = sheet.parts_where(
+    line,
+    point => not @has(point),
+    (from, to) => {
+      var cuts = List<F64>()
+      @add_crossings(edit cuts, from, to)
+      cuts
+    },
+  )
+
+  parts.sum(part => sheet.length_of(part))
+}
+
 // The parts of a line whose points pass a test, which may only ask which of the zones have them.
 pub fn parts_where(line: [Point], zones: [Zone], keep: fn(Point) -> Bool) -> List<Stroke> {
   sheet.parts_where(line, keep, (from, to) => {

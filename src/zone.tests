@@ -23,6 +23,7 @@ test "as much of a line is kept as lies outside the zone" (
   kept = parts.sum(part => sheet.length_of(part))
   expect kept.is_near(sheet.length_of(line) * F64(outside) / 1000.0, 0.06)
   expect parts.all(part => part.size == 2)
+  expect zones[0].length_outside(line) == kept
 }
 
 test "the gap to a triangle is that of its nearest point, up to the reach" (
