@@ -217,6 +217,24 @@ test "crowded valleys are drawn, and a tune of more than 48 beats is refused" wi
   })
 }
 
+test "valleys whose strings have to make way keep their delays and their strings" with scenarios {
+  with_tool(() => {
+    for (arguments, notes, delays, strings) in [
+      ("e5 c4 bb4:2 bb5:2 b5 --ridges 3", "e5 c4 bb4:2 bb5:2 b5", "2, 6", 2),
+      ("--seed 1972", "e4:3 g4:3 c4:2 c5:2 e5:2 f5 c5:3 c5:6", "8, 16, 24", 28),
+      ("c4:2 c4 r:8 c4:4 c6:6", "c4:2 c4 r:8 c4:4 c6:6", "8, 16, 24", 7),
+      ("c6:8 r c4 c4:4 c6:4", "c6:8 r c4 c4:4 c6:4", "7, 14, 21", 20),
+      ("g5 r:3 c6", "g5 r:3 c6", "2, 4, 6", 2),
+      ("c6:6 c3:4 r:12 c6:7 r:2 c6:8", "c6:6 c3:4 r:12 c6:7 r:2 c6:8", "15, 30, 45", 10),
+    ] {
+      expect run_command("{arguments} -o valley.svg") == CommandResult {
+        exit_code: 0,
+        stderr: "tune: {notes}\nechoes: {delays} beats late\npennants: {strings} strings\n",
+      }
+    }
+  })
+}
+
 test "a slow call and a quick one get their delays, strings and cliffs" with scenarios {
   quick = "c4:0.5 e4:0.5 g4 c5:0.5 g5:0.5 r ".repeat(7) + "c4:0.5 e4:0.5 g4 c5:0.5 g5:0.5 c5"
   with_tool(() => {

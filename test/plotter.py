@@ -7,6 +7,7 @@ SVG = "{http://www.w3.org/2000/svg}"
 REAL_CALL = (
     "g4:1.5 c5:0.5 e5:3 r d5:0.5 c5:0.5 d5:1.5 g4:0.5 g4:2 r e4:1.5 g4:0.5 c5 e5 d5:1.5 g4:0.5 c5:4"
 )
+QUICK_CALL = "c4:0.5 e4:0.5 g4 c5:0.5 g5:0.5 r " * 7 + "c4:0.5 e4:0.5 g4 c5:0.5 g5:0.5 c5"
 
 
 def plot(text):

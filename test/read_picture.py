@@ -9,10 +9,9 @@ import wave
 from collections import Counter
 from fractions import Fraction
 
-from plotter import REAL_CALL, dots, near, plot
+from plotter import QUICK_CALL, REAL_CALL, dots, near, plot
 
 HARMONICS = dict(zip("c3 g3 c4 e4 g4 bb4 c5 d5 e5 f5 g5 a5 bb5 b5 c6".split(), range(2, 17)))
-QUICK_CALL = "c4:0.5 e4:0.5 g4 c5:0.5 g5:0.5 r " * 7 + "c4:0.5 e4:0.5 g4 c5:0.5 g5:0.5 c5"
 CONSONANCES = {Fraction(ratio) for ratio in "1 6/5 5/4 4/3 3/2 8/5 5/3".split()}
 
 
