@@ -1,7 +1,9 @@
 # Notes
 
 ## Open questions
-None.
+- Where a fan of strings crosses a row of half beats on one pitch, keeping 1.5 mm from the summits can
+  send two through the same gap. With `c4:7`, 47 of `c4:0.5` and `--ridges 3`, they lie together for
+  100 mm. I put the summits first, since fans may lie together. Would you rather have them parted?
 
 ## Rules that must always hold
 1. I can read my tune from every ridge: one summit for each note, as high as its pitch and as wide
@@ -20,7 +22,8 @@ None.
 10. I can read my whole title on the sheet, and no two characters look the same, not even O and 0.
 11. A title never changes the echoes or the sound.
 12. Whenever I get a picture, I'm told its tune.
-13. I can see each string on the paper, and tell which two notes it joins.
+13. I can see each string on the paper, and tell which two notes it joins. README.md says which
+    valleys are too crowded for that.
 
 ## Other rules
 - The nearest ridge stands for the horn. It answers at once, and the two or three behind it are the
@@ -53,9 +56,8 @@ None.
 - A string is tied 4 mm up its pole, or as much higher as lifts it clear of that ridge's other peaks.
   It's tied lower, but at least 2 mm up, where that keeps the pole's tip and its knots 1.5 mm from every
   other ridge's melody.
-- A string keeps 1.5 mm from the summit of every note but the two that it joins, on any ridge, and at
-  least half of its length is 1 mm or more from every melody. It may take a detour of up to 24 mm for
-  that, and never rises above its summit or sags below its knot.
+- A string takes a detour only to keep README.md's distances or to part from another string. It never
+  rises above its summit or sags below its knot.
 - Where no path keeps every rule, a string keeps off summits first, then melodies, then other strings.
   If it can't keep one distance, it still keeps the others, and comes as near to that one as it can.
 - Strings are moved apart where they can be, and keep their summits. For seeds 1 to 20 and README.md's
@@ -81,7 +83,8 @@ None.
 - A zero has a slash, and only a comma goes below the baseline.
 - The 3 mm of clear paper go around the whole line of lettering, so nothing pokes up between its words.
 - The sun with its clouds, and the ridges with their strings and pennants, move straight down, only as
-  far as that clear paper needs, and keep their shapes. A title moves nothing else.
+  far as that clear paper needs, and keep their shapes. The ridges move by 14 mm at most. A title
+  moves nothing else.
 - Every refusal exits with 2 and saves nothing.
 - If `--wav` names the file or stream that the picture is saved or printed to, the picture is kept
   and the command fails.

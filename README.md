@@ -11,9 +11,9 @@ harmonize with it best.
 
 The notes are the horn's harmonics: `c3 g3 c4 e4 g4 bb4 c5 d5 e5 f5 g5 a5 bb5 b5 c6`. Each lasts one
 beat, or as many as follow a colon. With no notes, `--seed` picks them, and with
-neither you get a surprise. The tune, its delays and the number of strings go to standard error.
-It exits with 2 for a wrong note, title or option, and with 1 if it can't save. That summary comes
-whenever the picture has been saved or printed, before any error about the sound.
+neither you get a surprise. The tune, its delays and the number of strings go to standard error,
+whenever the picture has been saved or printed, and before any error about the sound.
+It exits with 2 for a wrong note, title or option, and with 1 if it can't save.
 
 The SVG is an A3 sheet of polylines for one black 0.25 mm pen. `--wav` lets you hear the valley.
 
@@ -40,10 +40,21 @@ The SVG is an A3 sheet of polylines for one black 0.25 mm pen. `--wav` lets you 
   a third or a sixth, every fourth for a fourth or a fifth, and none for a unison or an octave.
   Pennants are left out where they'd crowd a melody, another string or each other, but every string
   shows at least one.
+- **Strings keep their distance,** so that you can see each one and tell which two notes it joins.
+  Distances are between the centers of pen lines, and those from a melody are from its skyline.
+  - A string keeps 1.5 mm from the summit of every other note.
+  - At least half of its length is 1 mm or more from every melody.
+  - Its knot and its pole's tip keep 1.5 mm from every other ridge's melody.
+  - Every pennant keeps 0.75 mm from every melody, and is made smaller if it has to be.
+- **Dozens of half beats can be too crowded for the first two.** In a long row on one pitch, the summits
+  are under 3 mm apart, and a string that crosses it goes only some 24 mm out of its way. With 47 of
+  `c4:0.5` and then `c4:8.5`, some pass within 1.2 mm of a summit. Rarely, tall half beats between short
+  rows like that hide a little over half of a string. Every string is still drawn, with a pennant, on
+  the clearest of some 600 paths.
 - **Strings sway apart** so that you can follow them. They still meet where they cross, or share a
   summit or a pole. They may lie together, within 0.5 mm for more than 15 mm, in a crowded valley: where
-  many fan out from one long note, as with `c4:24` and then 24 of `c4`, or where dozens of half beats
-  all agree.
+  many fan out from one long note, as with `c4:12` and then 36 of `c4`, or where dozens of half beats
+  all agree. Keeping off the summits comes first, so two may share a gap between them.
 - **The more strings, the more dancers.** The cow hears the last note of the last echo. The tune
   also lays out the village.
 
@@ -87,7 +98,9 @@ Tested on generated and extreme tunes:
 - Strings and their pennants stay above the ridge that has their pole, and above nearer ones.
 - Pennants are whole, start 4 mm apart, keep 2 mm from every melody, touch no other string or
   pennant, and fill the room that there is. A string with no room has just one, which may be closer
-  to a melody or a string. The right ones are black.
+  to a string, and as close as 0.75 mm to a melody. The right ones are black.
+- Strings, knots and poles keep the distances above. Where two summits are under 3.2 mm apart, strings
+  are only tested to keep two fifths of that gap from them.
 - The slopes' ink stops 1 mm short of every pennant, fir and building, and of every string but within
   1.5 mm of a melody.
 - No slope and nothing in the sky shows through a nearer ridge, the meadow, the cow or a pennant.
@@ -105,7 +118,7 @@ Tested on generated and extreme tunes:
 Tested on chosen tunes: the brush swells and dries, the player is tiny and the horn long, the
 village varies, a tune always gives the same picture at any tempo, and a seed the same tune. For
 seeds 1 to 20, the slow call above and some crowded tunes, no two strings run within 0.5 mm of each
-other for more than 15 mm.
+other for more than 15 mm. All four distances hold in full for seeds 1 to 200 and the slow call.
 
 A script reads the saved files with none of the program's code. It finds only strokes for one black
 pen, the tune and the strings in the SVG, and each note at its time in the WAV. In some crowded
@@ -113,6 +126,7 @@ valleys it also measures the melodies' width and the clear paper around strings 
 A second measures titles, and the clear paper around them and the village.
 A third checks that the sound never replaces or joins the picture, through names, links,
 redirections and pipes, and that the whole summary comes before any error.
+A fourth measures the four distances, and the time that the most crowded valleys take.
 
 Checked at run time: a tune keeps to its limits, with each rest between two notes, a title has 1 to 40
 characters that the pen can letter, and the sound never clips.
