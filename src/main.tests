@@ -84,7 +84,7 @@ test "the tempo is 200 unless it's given, and changes the sound but not the pict
   })
 }
 
-test "a refusal exits with 2 and saves nothing" with scenarios {
+test "a refusal exits with 2, saves nothing and prints no summary" with scenarios {
   with_tool(() => {
     for (arguments, message) in [
       ("c4 --tempo 39", "40 to 240"),
@@ -93,6 +93,9 @@ test "a refusal exits with 2 and saves nothing" with scenarios {
       ("c4:16 r:0.5 g4:16", "32"),
       ("g4 c5:1.25 e5", "c5:1.25"),
       ("r:2", "no notes"),
+      ("c4 d4", `"d4" isn't an alphorn note`),
+      ("c4 --seed 7", "not both"),
+      ("c4:0.5 ".repeat(49), "48 notes and rests"),
       (`g4 c5 e5 --title "ABCDEFGHIJKLMNOPQRSTUVWXYZ0123456789.,'-A"`, "40"),
       ("g4 c5 e5 --title '   '", "40"),
       ("g4 c5 e5 --title ''", "40"),
@@ -101,6 +104,7 @@ test "a refusal exits with 2 and saves nothing" with scenarios {
       done = run_command("{arguments} -o valley.svg --wav valley.wav")
       expect done.exit_code == 2 and done.stdout == "" and done.stderr.contains(message)
       expect read_file_bytes("valley.svg") is none and read_file_bytes("valley.wav") is none
+      expect not done.stderr.contains("echoes:")
     }
   })
 }
@@ -189,12 +193,15 @@ test "when the sound can't be saved, the whole summary comes before the error" w
   })
 }
 
-test "there's no summary when the picture can't be saved" with scenarios {
+test "there's no summary and no sound when the picture can't be saved" with scenarios {
+  notes = each("c4", "g4 c5 e5")
   with_tool(() => {
-    expect run_command("c4 -o missing/valley.svg --wav valley.wav") == CommandResult {
+    expect run_command("{notes} -o missing/valley.svg --wav valley.wav") == CommandResult {
       exit_code: 1,
       stderr: "valley: \"missing/valley.svg\": no such file or folder\n",
     }
+
+    expect read_file_bytes("valley.wav") is none
   })
 }
 
@@ -249,6 +256,34 @@ test "a slow call and a quick one get their delays, strings and cliffs" with sce
       exit_code: 0,
       stderr: "tune: {quick}\nechoes: 12.5, 25, 37.5 beats late\npennants: 98 strings\n"
         + "cliffs: 531, 1063, 1594 m away\n",
+    }
+  })
+}
+
+test "the shortest tune, the longest rest, a tie and odd typing each get their summary"
+    with scenarios {
+  with_tool(() => {
+    for (arguments, summary) in [
+      (
+        "c4:0.5 --ridges 3 --tempo 240",
+        "tune: c4:0.5\nechoes: 0.5, 1 beats late\npennants: 0 strings\ncliffs: 21, 43 m away\n",
+      ),
+      (
+        "c6 r:46 c3 --tempo 40 --wav valley.wav",
+        "tune: c6 r:46 c3\nechoes: 19, 47, 66 beats late\npennants: 2 strings\n"
+          + "cliffs: 4845, 11985, 16830 m away\n",
+      ),
+      (
+        "c5 d5 e5 f5 g5 a5",
+        "tune: c5 d5 e5 f5 g5 a5\nechoes: 2, 6, 8 beats late\npennants: 5 strings\n",
+      ),
+      (
+        "G4 BB4:02 C5:10.5 --title -Ho\u{308}chi-",
+        "tune: g4 bb4:2 c5:10.5\nechoes: 5, 12.5, 17.5 beats late\npennants: 8 strings\n",
+      ),
+    ] {
+      expect run_command("{arguments} -o valley.svg")
+        == CommandResult { exit_code: 0, stderr: summary }
     }
   })
 }
