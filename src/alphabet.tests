@@ -1,5 +1,6 @@
 import vectors { vec2 }
-import ./ink { Tracing, dots, every_character }
+import ./ink { Tracing, dots }
+import ./tunes { every_character }
 
 fn at_origin(character: Char) -> List<Stroke> {
   strokes(character, Spot { at: vec2(0.0, 0.0), scale: 1.0 })

@@ -1,85 +1,6 @@
 // Ways for tests to read a sheet from its ink alone. They share no geometry with the drawing.
 import vectors { vec2 }
-import ./compose
 import ./sheet { Point, Sheet, Stroke }
-import ./title { Title }
-import ./tune { Note, Pitch, Tune }
-
-// Some seeds' tunes, and the shortest, longest, flattest, steepest and one very festive.
-pub fn sample_tune() -> Tune {
-  tune.parse(
-    each(
-      compose.from_seed(0).text(),
-      compose.from_seed(1).text(),
-      "c4",
-      "c6:48",
-      "c4 ".repeat(48),
-      "c3 c6 ".repeat(24),
-      "c3 c6:46 g3",
-      "c4 e4 g4 ".repeat(16),
-    )
-  )
-}
-
-pub const real_call =
-  "g4:1.5 c5:0.5 e5:3 r d5:0.5 c5:0.5 d5:1.5 g4:0.5 g4:2 r e4:1.5 g4:0.5 c5 e5 d5:1.5 g4:0.5 c5:4"
-
-// Tunes with half beats or rests: the shortest, and those with the narrowest notes, the most
-// strings, and the narrowest, widest or most passes.
-pub fn lively_tune() -> Tune {
-  tune.parse(
-    each(
-      "c4:0.5",
-      "c3:31.5 c6:0.5",
-      "c3:0.5 c6:0.5 ".repeat(24),
-      "c4:0.5 e4:0.5 g4 ".repeat(16),
-      "c4:0.5 ".repeat(47) + "c4:8.5",
-      "g4 r:6 c5 e5:2",
-      "c6 r:46 c3",
-      "c3:15.5 r:0.5 c3:16",
-      "c6:0.5 r:0.5 ".repeat(23) + "c3:9",
-      "c4:0.5 e4:0.5 g4 c5:0.5 g5:0.5 r ".repeat(7) + "c4:0.5 e4:0.5 g4 c5:0.5 g5:0.5 c5",
-      real_call,
-    )
-  )
-}
-
-// A generated Tune nearly always has a half length, so whole ones are generated from these. A note
-// that's marked is a rest instead, if it's between two others.
-pub type WholeNotes = List<(Pitch, Beats, Bool)> where 1 <= it.sum(((_, beats, _)) => beats) <= 48
-pub type Beats = Int where 1 <= it <= 48
-
-pub fn whole_tune(drafts: [(Pitch, Beats, Bool)]) -> Tune {
-  var notes = List<Note>()
-  for i, (pitch, beats, is_marked) in drafts {
-    is_rest = is_marked and 0 < i < drafts.size - 1 and not notes[i - 1].is_rest()
-    notes.push(Note { pitch: if is_rest { none } else { pitch }, halves: 2 * beats })
-  }
-
-  Tune { notes }
-}
-
-// The tunes whose strings once buried their middle ridges.
-pub fn crowded_tune() -> Tune {
-  tune.parse(
-    each(
-      "c4 e4 g4 c5 e5 g5 ".repeat(8),
-      "c3 c6 ".repeat(24),
-      "g4 c5 e5:2 d5 c5 g4:2 e4 g4 c5:2 d5 e5 d5:2 g4 c5 e5:2 g5 e5 c5:2 g4 e4 g4:2 c5:4",
-    )
-  )
-}
-
-// All that a title can show.
-pub const every_character = "ABCDEFGHIJKLMNOPQRSTUVWXYZÄÖÜ 0123456789.,'-"
-
-// No title reaches further to the right or lower, so this one moves the ridges most.
-pub fn widest_title() -> Title { title.parse("," + "W".repeat(39)) }
-
-// Tunes whose farthest ridge rises into a long title.
-pub fn lofty_tune() -> Tune {
-  tune.parse(each(real_call, "c6 c3:3", "c3 c6 ".repeat(24), "c6:0.5 r:0.5 ".repeat(23) + "c3:9"))
-}
 
 pub fn strokes_of(page: Sheet, name: Str) -> List<Stroke> {
   page.layers.filter(layer => layer.name == name).flat_map(layer => layer.strokes)

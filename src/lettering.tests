@@ -4,6 +4,7 @@ import ./ink { Tracing, dots, strokes_of }
 import ./picture
 import ./sheet { Point }
 import ./tune { Tune }
+import ./tunes
 import ./valley { Valley }
 
 // Whether these are the same strokes, moved as a whole.
@@ -20,7 +21,7 @@ fn read_back(strokes: [Stroke]) -> Text {
   for cell in 0..40 {
     left = 20.0 + 7.0 * F64(cell)
     inside = strokes.filter(stroke => stroke.all(point => left + 0.5 < point.x < left + 6.5))
-    [character] = ink.every_character.char_list().filter(character => {
+    [character] = tunes.every_character.char_list().filter(character => {
       shape = alphabet.strokes(character, Spot { at: vec2(0.0, 0.0), scale: 1.0 })
       are_moved(inside, shape, vec2(left + 1.0, 297.0 - 32.0))
     }) else panic("a cell doesn't show one character")
@@ -111,14 +112,14 @@ test "any title can be read over any valley, and leaves its echoes as they were"
   characters: [Character; 40],
   length: Length,
 ) {
-  text = characters[..length].map(i => "{ink.every_character.char_list()[i]}").join("")
+  text = characters[..length].map(i => "{tunes.every_character.char_list()[i]}").join("")
   if not text.is_blank() {
     _ = expect_titled(Valley.best_for(melody, ridges), text.trim())
   }
 }
 
 test "the ridges make way for a title that reaches them, and not for a shorter one" {
-  valley = Valley.best_for(ink.lofty_tune(), each(3, 4))
+  valley = Valley.best_for(tunes.reaching_a_long_title(), each(3, 4))
   expect expect_titled(valley, "RANZ DES VACHES, AS PLAYED IN THE VALAIS") > 10.0
   expect expect_titled(valley, "RANZ DES VACHES") == 0.0
 }

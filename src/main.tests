@@ -1,6 +1,6 @@
 // These tests run the real main on a simulated machine.
 import server/scenarios { CommandResult, read_file, read_file_bytes, run_command }
-import ./ink
+import ./tunes
 
 fn with_tool(scene: fn()) { scenarios.run(main, autostart: false, scene) }
 
@@ -125,7 +125,7 @@ test "the help explains titles" with scenarios {
 
 test "a title is lettered, and changes neither the summary nor the sound" with scenarios {
   (arguments, typed) = each(
-    ("{ink.real_call} --tempo 72", "Ranz des vaches"),
+    ("{tunes.slow_call} --tempo 72", "Ranz des vaches"),
     ("--seed 1", "Über d'Höchi, spät"),
     ("g4 r:6 c5 e5:2 --ridges 3", "  ABCDEFGHIJKLMNOPQRSTUVWXYZ0123456789.,'- "),
     ("g4 r:6 c5 e5:2 --ridges 3", "äöüÄÖÜäöüÄÖÜäöüÄÖÜäöüÄÖÜ"),
@@ -206,17 +206,16 @@ test "there's no summary and no sound when the picture can't be saved" with scen
 }
 
 test "crowded valleys are drawn, and a tune of more than 48 beats is refused" with scenarios {
-  call = "g4 c5 e5:2 d5 c5 g4:2 e4 g4 c5:2 d5 e5 d5:2 g4 c5 e5:2 g5 e5 c5:2 g4 e4 g4:2 c5:4"
   with_tool(() => {
     for (arguments, exit_code, message) in [
-      ("c4 e4 g4 c5 e5 g5 ".repeat(8), 0, "pennants: 107 strings"),
-      ("c3 c6 ".repeat(24), 0, "pennants: 107 strings"),
-      (call, 0, "pennants: 52 strings"),
+      (tunes.arpeggios, 0, "pennants: 107 strings"),
+      (tunes.widest_leaps, 0, "pennants: 107 strings"),
+      (tunes.long_call, 0, "pennants: 52 strings"),
       ("g4 c5 e5", 0, "pennants: 8 strings"),
       ("c3 g3:8 e5 g3", 0, "pennants: 18 strings"),
       ("c5 c5 d5 f5 --ridges 3", 0, "pennants: 0 strings"),
       ("c4:2", 0, "pennants: 3 strings"),
-      ("c3 c6 ".repeat(24) + "c3", 2, "48"),
+      (tunes.widest_leaps + "c3", 2, "48"),
     ] {
       done = run_command("{arguments} -o valley.svg")
       expect done.exit_code == exit_code and done.stdout == "" and done.stderr.contains(message)
@@ -243,20 +242,20 @@ test "valleys whose strings have to make way keep their delays and their strings
 }
 
 test "a slow call and a quick one get their delays, strings and cliffs" with scenarios {
-  quick = "c4:0.5 e4:0.5 g4 c5:0.5 g5:0.5 r ".repeat(7) + "c4:0.5 e4:0.5 g4 c5:0.5 g5:0.5 c5"
   with_tool(() => {
-    expect run_command("{ink.real_call} --tempo 72 -o valley.svg --wav valley.wav")
+    expect run_command("{tunes.slow_call} --tempo 72 -o valley.svg --wav valley.wav")
       == CommandResult {
         exit_code: 0,
-        stderr: "tune: {ink.real_call}\nechoes: 8.5, 17, 25.5 beats late\npennants: 43 strings\n"
+        stderr: "tune: {tunes.slow_call}\nechoes: 8.5, 17, 25.5 beats late\npennants: 43 strings\n"
           + "cliffs: 1204, 2408, 3613 m away\n",
       }
 
-    expect run_command("{quick} --tempo 240 -o valley.svg --wav valley.wav") == CommandResult {
-      exit_code: 0,
-      stderr: "tune: {quick}\nechoes: 12.5, 25, 37.5 beats late\npennants: 98 strings\n"
-        + "cliffs: 531, 1063, 1594 m away\n",
-    }
+    expect run_command("{tunes.quick_call} --tempo 240 -o valley.svg --wav valley.wav")
+      == CommandResult {
+        exit_code: 0,
+        stderr: "tune: {tunes.quick_call}\nechoes: 12.5, 25, 37.5 beats late\npennants: 98 strings\n"
+          + "cliffs: 531, 1063, 1594 m away\n",
+      }
   })
 }
 

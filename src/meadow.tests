@@ -3,6 +3,7 @@ import ./echoes { RidgeCount }
 import ./ink { Tracing, dots, passes, strokes_among, strokes_of }
 import ./picture
 import ./tune { Tune }
+import ./tunes
 import ./valley { Valley }
 
 // The rings of the last echo are centered on the cow's place.
@@ -37,16 +38,20 @@ test "the meadow and the cow hide what's behind them" (melody: Tune, ridges: Rid
   expect_in_front(picture.draw(Valley.best_for(melody, ridges)))
 }
 
-test "they do so for any whole tune" (notes: ink.WholeNotes, ridges: RidgeCount) {
-  expect_in_front(picture.draw(Valley.best_for(ink.whole_tune(notes), ridges)))
+test "they do so for any whole tune" (notes: tunes.WholeNotes, ridges: RidgeCount) {
+  expect_in_front(picture.draw(Valley.best_for(tunes.in_whole_beats(notes), ridges)))
 }
 
-test "they do so for the sample tunes too" {
-  expect_in_front(picture.draw(Valley.best_for(ink.sample_tune(), each(3, 4))))
+test "the meadow and the cow hide what's behind them for seeds, extreme tunes and crowded ones" {
+  melody =
+    each(tunes.from_first_seeds(), tunes.extreme_in_whole_beats(), tunes.crowded_with_strings())
+  expect_in_front(picture.draw(Valley.best_for(melody, each(3, 4))))
 }
 
 test "they do so when a title has moved the ridges down" {
-  expect_in_front(picture.draw(Valley.best_for(ink.lofty_tune(), each(3, 4)), ink.widest_title()))
+  expect_in_front(
+    picture.draw(Valley.best_for(tunes.reaching_a_long_title(), each(3, 4)), tunes.widest_title())
+  )
 }
 
 test "no scrap of mountain floats to the right of the cow" {
@@ -97,7 +102,7 @@ test "the tune picks the number of chalets, and where they and the church stand"
 }
 
 test "the slow call's last fir isn't lost in the hatching, which still comes close to it" {
-  page = picture.draw(Valley.best_for(tune.parse(ink.real_call), 4))
+  page = picture.draw(Valley.best_for(tune.parse(tunes.slow_call), 4))
   fir = dots(strokes_of(page, "village")).filter(point => 263.0 < point.x < 270.0)
   hatching = Tracing(strokes_of(page, "slope-1"))
   expect not fir.any(point => hatching.passes(point, 1.0))

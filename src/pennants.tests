@@ -6,6 +6,7 @@ import ./ink { Tracing, crests_of, dots, encloses, passes, strokes_among, stroke
 import ./picture
 import ./title { Title }
 import ./tune { Note, Pitch, Tune }
+import ./tunes
 
 // A pennant that nothing hides is one stroke, from its string out to a tip and back.
 fn is_whole_pennant(stroke: Stroke, strings: [Stroke]) -> Bool {
@@ -302,18 +303,36 @@ test "pennants hang on every string and nowhere else, off the skylines, and hide
   expect_rules(melody, ridges)
 }
 
-test "they do so for any whole tune" (notes: ink.WholeNotes, ridges: RidgeCount) {
-  expect_rules(ink.whole_tune(notes), ridges)
+test "they do so for any whole tune" (notes: tunes.WholeNotes, ridges: RidgeCount) {
+  expect_rules(tunes.in_whole_beats(notes), ridges)
 }
 
-test "and for the liveliest" { expect_rules(ink.lively_tune(), each(3, 4)) }
+test "strings and pennants keep their rules for the first seeds" {
+  expect_rules(tunes.from_first_seeds(), each(3, 4))
+}
 
-test "they do so for the sample tunes too" { expect_rules(ink.sample_tune(), each(3, 4)) }
+test "strings and pennants keep their rules for a slow call and a quick one" {
+  expect_rules(tunes.slow_or_quick_call(), each(3, 4))
+}
 
-test "and for the crowded ones" { expect_rules(ink.crowded_tune(), each(3, 4)) }
+test "strings and pennants keep their rules for tunes that are crowded with strings" {
+  expect_rules(tunes.crowded_with_strings(), each(3, 4))
+}
+
+test "strings and pennants keep their rules for extreme tunes in whole beats" {
+  expect_rules(tunes.extreme_in_whole_beats(), each(3, 4))
+}
+
+test "strings and pennants keep their rules for extreme tunes in half beats" {
+  expect_rules(tunes.extreme_in_half_beats(), each(3, 4))
+}
+
+test "strings and pennants keep their rules for tunes with rests" {
+  expect_rules(tunes.with_rests(), each(3, 4))
+}
 
 test "and on ridges that a title has moved down" {
-  expect_rules(ink.lofty_tune(), each(3, 4), ink.widest_title())
+  expect_rules(tunes.reaching_a_long_title(), each(3, 4), tunes.widest_title())
 }
 
 type LongNote = Int where 1 <= it <= 22
@@ -382,7 +401,7 @@ test "a string that runs close behind another still shows a whole pennant" {
 }
 
 test "pennants keep off the skylines, so that the tune stays readable" {
-  page = picture.draw(Valley.best_for(compose.from_seed(each(0..3)), 4))
+  page = picture.draw(Valley.best_for(tunes.from_first_seeds(), 4))
   strings = strokes_of(page, "strings")
   crests = crests_of(page)
   for outline in strokes_of(page, "pennants").filter(stroke => is_whole_pennant(stroke, strings)) {
@@ -407,7 +426,7 @@ test "a string to a low summit doesn't show through the high peak beside it" {
 }
 
 test "in a crowded valley, pennants keep 2 mm from the melodies, and don't pile up" {
-  page = picture.draw(Valley.best_for(ink.crowded_tune(), 4))
+  page = picture.draw(Valley.best_for(tunes.crowded_with_strings(), 4))
   strings = strokes_of(page, "strings")
   crests = Tracing(crests_of(page))
   for line in strings {
@@ -463,10 +482,10 @@ test "no two strings of the first 20 seeds run together" {
 }
 
 test "nor do those of a real call, or of a fan from a long note" {
-  expect_parted(tune.parse(each(ink.real_call, "g3:20 c6 g3 c3 g3 c3 g5 g3 c6:20")), each(3, 4))
+  expect_parted(tune.parse(each(tunes.slow_call, "g3:20 c6 g3 c3 g3 c3 g5 g3 c6:20")), each(3, 4))
 }
 
-test "nor those of the crowded tunes" { expect_parted(ink.crowded_tune(), 4) }
+test "nor those of the crowded tunes" { expect_parted(tunes.crowded_with_strings(), 4) }
 
 test "an excused pennant keeps 0.75 mm from the melodies, in a valley with few strings" {
   melody = tune.parse(each("c6:6 c3:4 r:12 c6:7 r:2 c6:8", compose.from_seed(236).text()))
@@ -512,8 +531,8 @@ test "and for any other seed" (seed: Int, ridges: RidgeCount) {
 
 test "and for a slow call, a quick one, and a string beside its own ridge's summits" {
   notes = each(
-    ink.real_call,
-    "c4:0.5 e4:0.5 g4 c5:0.5 g5:0.5 r ".repeat(7) + "c4:0.5 e4:0.5 g4 c5:0.5 g5:0.5 c5",
+    tunes.slow_call,
+    tunes.quick_call,
     "b5:0.5 bb4:0.5 c5:0.5 c6:0.5 g5:0.5 g3:0.5 c6:0.5 g5:10 g4:0.5 c3:0.5",
   )
   expect_distances(tune.parse(notes), each(3, 4))

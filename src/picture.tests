@@ -4,6 +4,7 @@ import ./echoes { RidgeCount }
 import ./ink { Tracing, dots, strokes_of }
 import ./sheet { Point }
 import ./tune
+import ./tunes
 import ./valley { Sound }
 
 // Reads a crest as a person would, by its summits, the cols between them and its level passes.
@@ -225,30 +226,40 @@ test "any tune's picture keeps the rules" (melody: Tune, ridges: RidgeCount) {
   expect_rules(melody, ridges)
 }
 
-test "so does any whole tune's" (notes: ink.WholeNotes, ridges: RidgeCount) {
-  expect_rules(ink.whole_tune(notes), ridges)
+test "so does any whole tune's" (notes: tunes.WholeNotes, ridges: RidgeCount) {
+  expect_rules(tunes.in_whole_beats(notes), ridges)
 }
 
 test "so does any tune's under a long title" (melody: Tune, ridges: RidgeCount) {
-  expect_rules(melody, ridges, ink.widest_title())
+  expect_rules(melody, ridges, tunes.widest_title())
 }
 
 test "so do those whose ridges a title moves furthest" {
-  expect_rules(ink.lofty_tune(), each(3, 4), ink.widest_title())
+  expect_rules(tunes.reaching_a_long_title(), each(3, 4), tunes.widest_title())
 }
 
-test "so do the liveliest tunes'" { expect_rules(ink.lively_tune(), each(3, 4)) }
-
-test "so does a seed's" { expect_rules(compose.from_seed(each(0..3)), each(3, 4)) }
-
-test "so do the shortest, longest, flattest and steepest tunes'" {
-  notes =
-    each("c4", "c6:48", "c4 ".repeat(48), "c3 c6 ".repeat(24), "c3 c6:46 g3", "c5 d5 ".repeat(24))
-  expect_rules(tune.parse(notes), each(3, 4))
+test "the picture keeps every rule for the first seeds" {
+  expect_rules(tunes.from_first_seeds(), each(3, 4))
 }
 
-test "so does a very festive tune's, which takes a lot of ink" {
-  expect_rules(tune.parse("c4 e4 g4 ".repeat(16)), each(3, 4))
+test "the picture keeps every rule for a slow call and a quick one" {
+  expect_rules(tunes.slow_or_quick_call(), each(3, 4))
+}
+
+test "the picture keeps every rule for tunes that are crowded with strings" {
+  expect_rules(tunes.crowded_with_strings(), each(3, 4))
+}
+
+test "the picture keeps every rule for extreme tunes in whole beats" {
+  expect_rules(tunes.extreme_in_whole_beats(), each(3, 4))
+}
+
+test "the picture keeps every rule for extreme tunes in half beats" {
+  expect_rules(tunes.extreme_in_half_beats(), each(3, 4))
+}
+
+test "the picture keeps every rule for tunes with rests" {
+  expect_rules(tunes.with_rests(), each(3, 4))
 }
 
 test "a dancer comes for every two strings, until there are 13" {
@@ -273,7 +284,7 @@ fn Sheet.ink_of(self, name: Str) -> F64 {
 }
 
 test "the brush runs dry with distance" {
-  page = draw(Valley.best_for(compose.from_seed(each(0..3)), 4))
+  page = draw(Valley.best_for(tunes.from_first_seeds(), 4))
   ink = List.filled_by(4, index => page.ink_of("slope-{index + 1}"))
   expect ink.reversed().is_sorted() and ink[0] > 2.0 * ink[3]
 }
@@ -318,7 +329,7 @@ test "the brush swells on a long note" {
 }
 
 test "the second ridge's melody is heavier than the strings that crowd it" {
-  page = draw(Valley.best_for(ink.crowded_tune(), 4))
+  page = draw(Valley.best_for(tunes.crowded_with_strings(), 4))
   melody = strokes_of(page, "melody-2")
   inked = Tracing(melody)
   crest = melody[0]
