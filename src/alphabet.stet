@@ -1,5 +1,5 @@
 // Plain capitals for a pen, with digits and a few marks.
-import ./sheet { Stroke }
+import ./geometry { Point, Stroke }
 import ./sketch { Spot }
 
 pub const width = 5.0
@@ -60,10 +60,10 @@ fn trace_stroke(spot: Spot, written: Str) -> Stroke {
   points = spot.path(written.replace("~", ""))
   if points is [center] { return dot(Spot { ..spot, at: center }, 0.0, 0.0) }
 
-  var stroke = List<sheet.Point>()
+  var stroke = List<Point>()
   for i, word in written.words().list() {
     if word.starts_with("~") {
-      bend = sheet.curve(points[i - 1], points[i], points[i + 1])
+      bend = geometry.curve(points[i - 1], points[i], points[i + 1])
       stroke.extend(bend[1..bend.size - 1])
     } else {
       stroke.push(points[i])

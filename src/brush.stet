@@ -2,18 +2,8 @@
 import math { pi, tau }
 import random
 import vectors { vec2 }
-import ./sheet { Point, Stroke }
-
-// Splits a line's segments so that none is longer than `step`.
-pub fn subdivide(line: [Point], step: F64) -> Stroke {
-  var points: Stroke = [line[0]]
-  for i in 1..line.size {
-    count = ((line[i] - line[i - 1]).length() / step).ceil().to_int() else panic("not a length")
-    for k in 1..=count { points.push(line[i - 1].mix(line[i], F64(k) / F64(count))) }
-  }
-
-  points
-}
+import ./geometry { Point, Stroke }
+import ./sheet
 
 // The unbroken runs of a line's points that pass a test.
 pub fn runs_where(line: [Point], keep: fn(Int, Point) -> Bool) -> List<Stroke> {
@@ -42,8 +32,8 @@ fn Grain.at(self, millimeters: F64) -> F64 {
 // off again. With a `dryness` of 0 it's nearly solid, and by 1 only a few scratches are left. The
 // outer bristles and the end of the sweep run dry first.
 pub fn sweep(edit rng: random.Rng, spine: [Point], spread: Point, dryness: F64) -> List<Stroke> {
-  points = subdivide(spine, 0.7)
-  length = sheet.length_of(spine)
+  points = geometry.subdivide(spine, 0.7)
+  length = geometry.length_of(spine)
   bristles = (spread.length() / (0.36 + 0.4 * dryness)).ceil().to_int() else panic("not a width")
   paper = Grain.new(edit rng)
 

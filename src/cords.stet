@@ -1,7 +1,8 @@
 // Finds the way of each string, from its far summit to a pole on its near one.
 import random
 import vectors { vec2 }
-import ./sheet { Point, Stroke }
+import ./geometry { Point, Stroke }
+import ./sheet
 import ./skyline { Peak, Skyline }
 import ./valley { Meeting, Sound, Valley }
 import ./zone { Zone }
@@ -50,7 +51,7 @@ fn hang(skylines: [Skyline], meeting: Meeting, route: Route, pole_height: F64) -
     vec2(shifted.x, shifted.y.clamp(foot.y, top.y))
   })
 
-  sheet.winding_curve(top, pulls[0], pulls[1], foot)
+  geometry.winding_curve(top, pulls[0], pulls[1], foot)
 }
 
 // It starts from the knot, where a pole that's too short is soonest found out.
@@ -74,7 +75,8 @@ pub fn cord(skylines: [Skyline], meeting: Meeting, route: Route) -> Stroke {
   // The next melody is at least 5 mm above all those peaks, so this leaves the string its headroom.
   above = skylines[meeting.near.ridge + 1].crest()
   summit = summit_of(skylines, meeting.near)
-  while zone.gap_between(above, summit + vec2(0.0, pole_height + tip_past_knot)) < tip_from_melody {
+  while geometry.gap_between(above, summit + vec2(0.0, pole_height + tip_past_knot))
+      < tip_from_melody {
     pole_height -= 0.1
   }
 
@@ -115,18 +117,18 @@ data Obstacles { peaks: List<Peak>, melodies: Zone, hung: Zone }
 // A string's faults, if they're less than `to_beat`. The measures that take longest come last.
 fn Obstacles.lesser_faults(self, line: [Point], meeting: Meeting, to_beat: Faults) -> Faults? {
   var faults = Faults {}
-  box = sheet.bounds_of(line)
+  box = geometry.bounds_of(line)
   for peak in @peaks {
     is_close = (peak.summit.max(box.low).min(box.high) - peak.summit).length() < from_summit
     if is_close and peak.sound != meeting.near and peak.sound != meeting.far {
       faults.near_summit =
-        max(faults.near_summit, from_summit - zone.gap_between(line, peak.summit))
+        max(faults.near_summit, from_summit - geometry.gap_between(line, peak.summit))
     }
   }
 
   if faults.rank() >= to_beat.rank() { return none }
 
-  faults.lost = max(0.5 - @melodies.length_outside(line) / sheet.length_of(line), 0.0)
+  faults.lost = max(0.5 - @melodies.length_outside(line) / geometry.length_of(line), 0.0)
   if faults.rank() >= to_beat.rank() { return none }
 
   faults.beside = @hung.longest_beside(line)

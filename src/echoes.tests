@@ -1,5 +1,4 @@
 import ./compose
-import ./tune
 
 // The pitch that's heard from a ridge on a half beat, if any.
 fn heard(melody: Tune, delay: Int, half: Int) -> Pitch? {

@@ -1,12 +1,13 @@
 // Those who live in the valley. Each figure's parts are drawn from front to back.
 import vectors { vec2 }
-import ./sheet { Point, Sheet }
+import ./geometry { Point }
+import ./sheet { Sheet }
 import ./sketch { Spot, ink_in }
 
 // The horn runs from the player's lips down to the grass, and turns up into its bell.
 fn horn(edit page: Sheet, spot: Spot) {
-  tube = sheet.curve(spot.point(1.0, 10.3), spot.point(30.0, 5.5), spot.point(58.0, 1.0))
-  bell = sheet.curve(spot.point(58.0, 1.0), spot.point(63.5, 0.2), spot.point(65.5, 5.0))
+  tube = geometry.curve(spot.point(1.0, 10.3), spot.point(30.0, 5.5), spot.point(58.0, 1.0))
+  bell = geometry.curve(spot.point(58.0, 1.0), spot.point(63.5, 0.2), spot.point(65.5, 5.0))
   spine = tube + bell[1..]
   var upper = List<Point>(), lower = List<Point>()
   for i, point in spine {
@@ -38,7 +39,7 @@ pub fn player(edit page: Sheet, spot: Spot) {
   ink_in(edit page, spot.path("1.1,2.7 1.7,2.8 1.8,0.5 2.9,0 1.2,0"))
   ink_in(edit page, spot.path("-1.5,2.7 -0.9,2.6 -1.5,0.5 -0.5,0 -2.1,0"))
   for radius in [4.0, 6.5, 9.0] {
-    page.draw(sketch.arc(spot.point(65.0, 4.0), radius * spot.scale, 42.0, 92.0))
+    page.draw(geometry.arc(spot.point(65.0, 4.0), radius * spot.scale, 42.0, 92.0))
   }
 }
 
@@ -73,7 +74,7 @@ pub fn cow(edit page: Sheet, spot: Spot) {
   for teat in ["3.8,3.6 3.7,2.8", "4.8,3.6 4.8,2.8"] { page.draw(spot.path(teat)) }
   ink_in(edit page, spot.path("-3.2,5 -2,5 -2.3,2.6 -2.2,0.2 -3.2,0.2 -3,2.6"))
   ink_in(edit page, spot.path("5.4,5 6.8,5 6.4,3 6,0.2 5.1,0.2 5.6,3"))
-  page.draw(sheet.curve(spot.point(7.7, 10.9), spot.point(9.6, 10.4), spot.point(9.6, 5.6)))
+  page.draw(geometry.curve(spot.point(7.7, 10.9), spot.point(9.6, 10.4), spot.point(9.6, 5.6)))
   ink_in(edit page, spot.blob("9.6,6.2 10.3,4.4 9.9,3 9.1,4.4"))
 }
 
@@ -81,6 +82,6 @@ pub fn cow(edit page: Sheet, spot: Spot) {
 pub fn arriving_echo(edit page: Sheet, spot: Spot) {
   for ring in 0..4 {
     radius = 7.0 + 4.0 * F64(ring)
-    page.draw(sketch.arc(spot.point(0.0, 38.0), radius * spot.scale, 246.0, 294.0))
+    page.draw(geometry.arc(spot.point(0.0, 38.0), radius * spot.scale, 246.0, 294.0))
   }
 }

@@ -1,5 +1,3 @@
-import ./tune
-
 fn chord_of(names: Str) -> Chord {
   pitches = tune.parse(names).notes.filter_map(note => note.pitch)
   chord(pitches[0], pitches[1])

@@ -1,6 +1,7 @@
 // Ways for tests to read a sheet from its ink alone. They share no geometry with the drawing.
 import vectors { vec2 }
-import ./sheet { Point, Sheet, Stroke }
+import ./geometry { Point, Stroke }
+import ./sheet { Sheet }
 
 pub fn strokes_of(page: Sheet, name: Str) -> List<Stroke> {
   page.layers.filter(layer => layer.name == name).flat_map(layer => layer.strokes)

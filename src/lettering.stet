@@ -1,7 +1,8 @@
 // Sets a title on one line at the top left of the sheet, and keeps the paper around it clear.
 import vectors { vec2 }
 import ./alphabet
-import ./sheet { Stroke, paper_height, paper_width, pen_width, slack }
+import ./geometry { Stroke }
+import ./sheet { paper_height, paper_width, pen_width, slack }
 import ./sketch { Spot }
 import ./title { Title }
 
@@ -30,14 +31,15 @@ pub fn Lettering.of(name: Title) -> Lettering {
 pub fn Lettering.drop_for(self, lines: [Stroke]) -> F64 {
   if @strokes.is_empty() { return 0.0 }
 
-  box = sheet.bounds_of(@strokes.flat_map(stroke => copy stroke))
+  box = geometry.bounds_of(@strokes.flat_map(stroke => copy stroke))
   ceiling = box.low.y - clearance
-  beyond =
-    sheet.edges_of(sheet.rectangle(box.high.x + clearance, 0.0, 2.0 * paper_width, paper_height))
+  beyond = geometry.edges_of(
+    geometry.rectangle(box.high.x + clearance, 0.0, 2.0 * paper_width, paper_height)
+  )
   var drop = 0.0
   for line in lines {
-    for part in sheet.parts_outside(line, beyond) {
-      drop = max(drop, sheet.bounds_of(part).high.y - ceiling)
+    for part in geometry.parts_outside(line, beyond) {
+      drop = max(drop, geometry.bounds_of(part).high.y - ceiling)
     }
   }
 

@@ -1,8 +1,8 @@
 import ./compose
 import ./echoes { RidgeCount }
+import ./geometry { Point }
 import ./ink { Tracing, dots, strokes_of }
 import ./picture
-import ./sheet { Point }
 import ./tune { Tune }
 import ./tunes
 import ./valley { Valley }

@@ -3,9 +3,9 @@ import random
 import vectors { vec2 }
 import ./brush
 import ./figures
-import ./sheet { Sheet, Stroke }
+import ./geometry { Stroke }
+import ./sheet { Sheet }
 import ./sketch { Spot }
-import ./skyline
 import ./village
 
 const alp_y = 76.0
@@ -18,16 +18,16 @@ fn edge(cow_x: F64) -> Stroke {
   require cow_x >= first_cow_x
 
   rest = [
-    sheet.curve(vec2(130.0, 46.0), vec2(185.0, 44.0), vec2(215.0, 42.0)),
-    sheet.curve(vec2(215.0, 42.0), vec2(cow_x - 82.0, 40.0), vec2(cow_x - 54.0, 58.0)),
-    sheet.curve(vec2(cow_x - 54.0, 58.0), vec2(cow_x - 30.0, alp_y), vec2(cow_x - 10.0, alp_y)),
-    sheet.curve(
+    geometry.curve(vec2(130.0, 46.0), vec2(185.0, 44.0), vec2(215.0, 42.0)),
+    geometry.curve(vec2(215.0, 42.0), vec2(cow_x - 82.0, 40.0), vec2(cow_x - 54.0, 58.0)),
+    geometry.curve(vec2(cow_x - 54.0, 58.0), vec2(cow_x - 30.0, alp_y), vec2(cow_x - 10.0, alp_y)),
+    geometry.curve(
       vec2(cow_x + 10.0, alp_y),
       vec2(cow_x + 30.0, alp_y),
       vec2(sheet.paper_width, 92.0),
     ),
   ]
-  var line = sheet.curve(vec2(0.0, 66.0), vec2(50.0, 48.0), vec2(130.0, 46.0))
+  var line = geometry.curve(vec2(0.0, 66.0), vec2(50.0, 48.0), vec2(130.0, 46.0))
   for part in rest { line.extend(part[1..]) }
   line
 }
@@ -51,7 +51,7 @@ fn draw_ground(edit rng: random.Rng, edit page: Sheet, line: Stroke) {
   for _ in 0..16 {
     // The grass is trodden flat where the player and the dancers stand.
     x = 245.0 + 115.0 * rng.float()
-    tuft(edit rng, edit page, x, 16.0 + (skyline.height_at(line, x) - 24.0) * rng.float())
+    tuft(edit rng, edit page, x, 16.0 + (geometry.height_at(line, x) - 24.0) * rng.float())
   }
 }
 
@@ -81,7 +81,7 @@ pub fn draw(edit rng: random.Rng, edit page: Sheet, cow_x: F64, dancers: Size) -
 
   page.begin_layer("meadow")
   draw_ground(edit rng, edit page, line)
-  page.cover(skyline.ground_below(line))
+  page.cover(sheet.ground_below(line))
   page.cover(mist(cow_x))
   village_ink
 }

@@ -20,7 +20,7 @@ fn expect_in_front(page: Sheet) {
   houses = Tracing(strokes_of(page, "village"))
   for x in [13.0, 60.0, 100.0, 300.0, 405.0] {
     // The village may stand in front of the edge, at the two places that are within its reach.
-    point = vec2(x, skyline.height_at(line, x))
+    point = vec2(x, geometry.height_at(line, x))
     expect drawn.any(stroke => passes(stroke, point, 1e-6))
       or (60.0 <= x <= 100.0 and houses.passes(point, 3.0))
   }
@@ -28,7 +28,7 @@ fn expect_in_front(page: Sheet) {
   for point in dots(strokes_among(page, [
     "melody", "strings", "poles", "pennants", "slope", "sky",
   ])) {
-    expect point.y > skyline.height_at(line, point.x) - 1e-6
+    expect point.y > geometry.height_at(line, point.x) - 1e-6
     expect (point.x - echo_x(page)).abs() > 16.0 or point.y > 94.0
     expect not houses.passes(point, 1.0)
   }

@@ -1,10 +1,11 @@
 // Hangs a string of pennants for each meeting, between the summits of its two notes.
 import ./cords
+import ./geometry { Point, Stroke }
 import ./harmony
-import ./sheet { Point, Sheet, Stroke }
+import ./sheet { Sheet }
 import ./skyline { Skyline }
 import ./spacing { Bunting, pennant_at }
-import ./valley { Meeting, Sound, Valley }
+import ./valley { Meeting, Valley }
 
 fn draw_pennant(edit page: Sheet, outline: [Point], is_inked: Bool) {
   [from, tip, to] = outline else panic("a pennant has three corners")
@@ -47,8 +48,8 @@ pub data Hung { strings: List<Stroke>, pennants: List<Stroke> }
 
 pub fn Hung.lowered(self, drop: F64) -> Hung {
   Hung {
-    strings: @strings.map(line => sheet.lowered(line, drop)),
-    pennants: @pennants.map(outline => sheet.lowered(outline, drop)),
+    strings: @strings.map(line => geometry.lowered(line, drop)),
+    pennants: @pennants.map(outline => geometry.lowered(outline, drop)),
   }
 }
 

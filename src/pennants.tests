@@ -34,7 +34,7 @@ fn colors(page: Sheet) -> Text {
     filling = strokes.filter(
       stroke => stroke != outline and encloses(outline, stroke[0].mix(stroke[1], 0.5))
     )
-    inked = filling.sum(stroke => sheet.length_of(stroke)) * sheet.pen_width
+    inked = filling.sum(stroke => geometry.length_of(stroke)) * sheet.pen_width
     row.add(if inked >= area { "#" } else if inked == 0.0 { "." } else { "?" })
   }
 
@@ -117,7 +117,7 @@ fn expect_above_nearer_ridges(valley: Valley, page: Sheet) {
     for crest in crests[..meeting.near.ridge + 1] {
       expect points.first_where(
         point => crest[0].x <= point.x <= crest[crest.size - 1].x
-          and point.y <= skyline.height_at(crest, point.x)
+          and point.y <= geometry.height_at(crest, point.x)
       ) is none
     }
   }
@@ -126,7 +126,7 @@ fn expect_above_nearer_ridges(valley: Valley, page: Sheet) {
 // How far along a line a point of it lies.
 fn distance_along(line: [Point], point: Point) -> F64 {
   for i in 1..line.size {
-    if passes(line[i - 1..=i], point, 1e-6) { return sheet.length_of(line[..i] + [point]) }
+    if passes(line[i - 1..=i], point, 1e-6) { return geometry.length_of(line[..i] + [point]) }
   }
 
   panic("the point is off the line")
@@ -179,7 +179,7 @@ fn expect_spaced_out(page: Sheet) {
     first = outlines[sewn[0]]
     size = distance_along(line, first[2]) - distance_along(line, first[0])
     var at = 0.0
-    while at + size < sheet.length_of(line) - 0.3 {
+    while at + size < geometry.length_of(line) - 0.3 {
       other = pennant_at(line, at, size)
       if is_excused {
         expect not neighbors.allow(other, string, sewn[0], 0.4)
@@ -273,7 +273,7 @@ fn expect_seen(page: Sheet) {
       seen += (points[i] - points[i - 1]).length() * F64(clear) / 5.0
     }
 
-    expect seen >= 0.5 * sheet.length_of(line)
+    expect seen >= 0.5 * geometry.length_of(line)
   }
 }
 
@@ -421,7 +421,7 @@ test "a string to a low summit doesn't show through the high peak beside it" {
   page = picture.draw(Valley.best_for(tune.parse("c3 g3:8 e5 g3"), 4))
   crest = strokes_of(page, "melody-1")[0]
   for point in dots(strokes_of(page, "strings")) {
-    expect point.x > crest[crest.size - 1].x or point.y > skyline.height_at(crest, point.x)
+    expect point.x > crest[crest.size - 1].x or point.y > geometry.height_at(crest, point.x)
   }
 }
 
@@ -432,7 +432,7 @@ test "in a crowded valley, pennants keep 2 mm from the melodies, and don't pile 
   for line in strings {
     sewn = strokes_of(page, "pennants").filter(stroke => is_whole_pennant(stroke, [line]))
     expect sewn.size == 1 or not dots(sewn).any(point => crests.passes(point, 2.0))
-    expect 4.0 * F64(sewn.size - 1) <= sheet.length_of(line)
+    expect 4.0 * F64(sewn.size - 1) <= geometry.length_of(line)
   }
 }
 

@@ -1,9 +1,8 @@
 import vectors { vec2 }
 import ./compose
 import ./echoes { RidgeCount }
+import ./geometry { Point }
 import ./ink { Tracing, dots, strokes_of }
-import ./sheet { Point }
-import ./tune
 import ./tunes
 import ./valley { Sound }
 
@@ -100,7 +99,7 @@ fn expect_hidden(valley: Valley, page: Sheet) {
     for nearer, line in lines.first_items(index + 1) {
       for point in points {
         if not (line[0].x <= point.x <= line[line.size - 1].x) { continue }
-        above = point.y - skyline.height_at(line, point.x)
+        above = point.y - geometry.height_at(line, point.x)
         expect if nearer == index { above < 1e-6 } else { above > -1e-6 }
       }
     }
@@ -120,7 +119,7 @@ fn is_on(line: [Point], point: Point) -> Bool {
   List
     .filled_by(
       line.size - 1,
-      i => sheet.length_of([line[i], point, line[i + 1]]) - sheet.length_of(line[i..i + 2]),
+      i => geometry.length_of([line[i], point, line[i + 1]]) - geometry.length_of(line[i..i + 2]),
     )
     .any(detour => detour < 1e-9)
 }
@@ -192,7 +191,7 @@ fn expect_ends_in_mist(valley: Valley, page: Sheet) {
 fn dancers_in(page: Sheet) -> Int {
   strokes_of(page, "dancers").count(stroke => {
     across = stroke.map(point => (point - stroke[0]).length()).max_by(length => length) else 0.0
-    stroke.size > 10 and sheet.length_of(stroke).is_near(3.1 * across, 0.1)
+    stroke.size > 10 and geometry.length_of(stroke).is_near(3.1 * across, 0.1)
   })
 }
 
@@ -204,7 +203,7 @@ fn expect_plottable(page: Sheet) {
     expect stroke.all(point => 11.999 < point.x < 408.001 and 11.999 < point.y < 285.001)
   }
 
-  expect strokes.sum(stroke => sheet.length_of(stroke)) * 0.25 < 0.1 * 420.0 * 297.0
+  expect strokes.sum(stroke => geometry.length_of(stroke)) * 0.25 < 0.1 * 420.0 * 297.0
 }
 
 fn expect_rules(melody: Tune, ridges: RidgeCount, name: Title? = none) {
@@ -280,7 +279,7 @@ test "a tiny player stands at the bottom, with a very long horn" {
 }
 
 fn Sheet.ink_of(self, name: Str) -> F64 {
-  strokes_of(self, name).sum(stroke => sheet.length_of(stroke))
+  strokes_of(self, name).sum(stroke => geometry.length_of(stroke))
 }
 
 test "the brush runs dry with distance" {
@@ -305,7 +304,7 @@ test "the sky is behind the ridges" {
   expect not strokes_of(page, "sky").is_empty()
   crest = strokes_of(page, "melody-3")[0]
   for point in strokes_of(page, "sky").flat_map(stroke => copy stroke) {
-    expect point.x < crest[0].x or point.y > skyline.height_at(crest, point.x) - 1e-6
+    expect point.x < crest[0].x or point.y > geometry.height_at(crest, point.x) - 1e-6
   }
 }
 
@@ -321,7 +320,7 @@ test "the brush swells on a long note" {
   // How deep the ink goes, a third of the way through each note, where there's no rib.
   depths = [0.7, 4.7].map(beats => {
     near = ink.filter(point => (point.x - 42.0 - beats * 342.0 / 22.0).abs() < 1.0)
-    near.map(point => skyline.height_at(crest, point.x) - point.y).max_by(depth => depth)
+    near.map(point => geometry.height_at(crest, point.x) - point.y).max_by(depth => depth)
       else panic("no ink")
   })
 

@@ -2,8 +2,9 @@
 import random
 import vectors { vec2 }
 import ./brush
+import ./geometry { Edge, Point, Stroke }
 import ./pennants { Hung }
-import ./sheet { Edge, Point, Sheet, Stroke, slack }
+import ./sheet { Sheet, slack }
 import ./skyline { Peak, Skyline }
 import ./zone { Zone }
 
@@ -24,7 +25,7 @@ fn rib(edit rng: random.Rng, top: Point, drop: F64, lean: F64) -> Stroke {
 
 // The shadow to the right of a rib: hatching that follows the slope, and thins out into the mist.
 fn shadow(edit rng: random.Rng, edge: [Point], reach: F64, dryness: F64) -> List<Stroke> {
-  starts = brush.subdivide(edge, 0.75 + 0.8 * dryness)
+  starts = geometry.subdivide(edge, 0.75 + 0.8 * dryness)
   var strokes = List<Stroke>()
   for i, start in starts {
     down = F64(i) / F64(starts.size)
@@ -85,14 +86,14 @@ fn folds(edit rng: random.Rng, flank: [Point], dryness: F64) -> List<Stroke> {
 
 // Leaves out the ink in an upright strip of the paper.
 fn without_strip(strokes: [Stroke], left: F64, right: F64) -> List<Stroke> {
-  strip = sheet.edges_of(sheet.rectangle(left, 0.0, right, sheet.paper_height))
-  strokes.flat_map(stroke => sheet.parts_outside(stroke, strip))
+  strip = geometry.edges_of(geometry.rectangle(left, 0.0, right, sheet.paper_height))
+  strokes.flat_map(stroke => geometry.parts_outside(stroke, strip))
 }
 
 // A ridge's ink ends where its right flank goes into the mist, and doesn't come out on the far
 // side. It ends at the bend before, or a gap in a dry flank could leave just a speck.
 fn until_mist(take strokes: List<Stroke>, flank: [Point], mist: [Point]) -> List<Stroke> {
-  seen = sheet.parts_outside(flank, sheet.edges_of(mist))[0]
+  seen = geometry.parts_outside(flank, geometry.edges_of(mist))[0]
   if seen == flank { return strokes }
 
   without_strip(strokes, seen[seen.size - 2].x, 2.0 * sheet.paper_width)
@@ -157,6 +158,6 @@ pub fn draw(
 
   // No ink may stray above the skyline, where it would blur the tune. A flank's own line lies just
   // on it.
-  page.draw_outside(strokes, skyline.sky_above(line.map(point => point + vec2(0.0, 1e-7))))
-  page.cover(skyline.ground_below(line))
+  page.draw_outside(strokes, sheet.sky_above(line.map(point => point + vec2(0.0, 1e-7))))
+  page.cover(sheet.ground_below(line))
 }

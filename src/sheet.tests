@@ -11,7 +11,7 @@ fn Sheet.ends(self) -> List<(F64, F64)> {
 test "a cover hides what's drawn after it, and not before" {
   var sheet = blank()
   sheet.draw([vec2(20.0, 50.0), vec2(90.0, 50.0)])
-  sheet.cover(rectangle(40.0, 40.0, 60.0, 60.0))
+  sheet.cover(geometry.rectangle(40.0, 40.0, 60.0, 60.0))
   sheet.draw([vec2(20.0, 55.0), vec2(90.0, 55.0)])
   sheet.draw([vec2(45.0, 45.0), vec2(55.0, 55.0)])
   expect sheet.ends() == [(20.0, 90.0), (20.0, 40.0), (60.0, 90.0)]
@@ -19,9 +19,9 @@ test "a cover hides what's drawn after it, and not before" {
 
 test "a solid is outlined and hides what's drawn after it" {
   var sheet = blank()
-  sheet.draw_solid(rectangle(40.0, 40.0, 60.0, 60.0))
+  sheet.draw_solid(geometry.rectangle(40.0, 40.0, 60.0, 60.0))
   sheet.draw([vec2(20.0, 50.0), vec2(90.0, 50.0)])
-  expect length_of(sheet.layers[0].strokes[0]) == 80.0
+  expect geometry.length_of(sheet.layers[0].strokes[0]) == 80.0
   expect sheet.ends()[1..] == [(20.0, 40.0), (60.0, 90.0)]
 }
 
@@ -58,19 +58,22 @@ test "as much of a line is drawn as lies outside a diamond" (a: (Near, Near), b:
 
   samples = List.filled_by(1000, i => line[0].mix(line[1], (F64(i) + 0.5) / 1000.0))
   outside = samples.count(point => (point.x - 30.0).abs() + (point.y - 30.0).abs() > 6.5)
-  drawn = sheet.layers[0].strokes.sum(stroke => length_of(stroke))
-  expect drawn.is_near(length_of(line) * F64(outside) / 1000.0, 0.06)
+  drawn = sheet.layers[0].strokes.sum(stroke => geometry.length_of(stroke))
+  expect drawn.is_near(geometry.length_of(line) * F64(outside) / 1000.0, 0.06)
 }
 
 test "another sheet is added lower down, with what it hides but without its margins" {
   var sheet = Sheet.new(), other = Sheet.new()
   other.begin_layer("box")
-  other.draw_solid(rectangle(40.0, 40.0, 60.0, 60.0))
+  other.draw_solid(geometry.rectangle(40.0, 40.0, 60.0, 60.0))
   sheet.add_lowered(other, 10.0)
   sheet.begin_layer("behind")
   sheet.draw([vec2(50.0, 20.0), vec2(50.0, 280.0)])
-  expect sheet.layers[0]
-    == Layer { name: "box", strokes: [rectangle(40.0, 30.0, 60.0, 50.0) + [vec2(40.0, 30.0)]] }
+  expect sheet.layers[0] == Layer {
+    name: "box",
+    strokes: [geometry.rectangle(40.0, 30.0, 60.0, 50.0) + [vec2(40.0, 30.0)]],
+  }
+
   expect sheet.layers[1].strokes.flat_map(line => line.map(point => point.y.round()))
     == [20.0, 30.0, 50.0, 280.0]
 }

@@ -1,6 +1,7 @@
 // Draws small figures from outlines that are written as points, such as "0,0 1,2 3,0".
 import vectors { vec2 }
-import ./sheet { Point, Sheet, Stroke }
+import ./geometry { Point, Stroke }
+import ./sheet { Sheet }
 
 // Where a figure's feet are, and how many millimeters each of its units is.
 pub data Spot { at: Point, scale: F64 }
@@ -15,29 +16,12 @@ pub fn Spot.path(self, points: Str) -> Stroke {
 }
 
 // The polygon with its corners rounded off.
-pub fn Spot.blob(self, points: Str) -> Stroke { cut_corners(cut_corners(@path(points))) }
-
-fn cut_corners(polygon: [Point]) -> Stroke {
-  var cut = List<Point>()
-  for i, point in polygon {
-    next = polygon[(i + 1) % polygon.size]
-    cut.extend([point.mix(next, 0.25), point.mix(next, 0.75)])
-  }
-
-  cut
-}
-
-// Angles are in degrees, counterclockwise from the right.
-pub fn arc(center: Point, radius: F64, from: F64, to: F64) -> Stroke {
-  steps = 10 + radius.to_int_clamped(0, 100) * 2
-  List.filled_by(steps + 1, i => {
-    angle = (from + (to - from) * F64(i) / F64(steps)).to_radians()
-    center + vec2(angle.cos(), angle.sin()) * radius
-  })
+pub fn Spot.blob(self, points: Str) -> Stroke {
+  geometry.cut_corners(geometry.cut_corners(@path(points)))
 }
 
 pub fn Spot.circle(self, x: F64, y: F64, radius: F64) -> Stroke {
-  arc(@point(x, y), radius * @scale, 0.0, 360.0)
+  geometry.arc(@point(x, y), radius * @scale, 0.0, 360.0)
 }
 
 // Blackens a polygon with strokes that lie side by side, and hides what's behind it.

@@ -11,6 +11,6 @@ test "inking fills both arms of a U, and not the gap" {
 
   area = 500.0
   outline = 120.0
-  drawn = page.layers[0].strokes.sum(stroke => sheet.length_of(stroke))
+  drawn = page.layers[0].strokes.sum(stroke => geometry.length_of(stroke))
   expect area < (drawn - outline) * sheet.pen_width < 1.15 * area
 }

@@ -2,7 +2,8 @@
 // and each ridge's melody has a band of the paper to itself, so that no other can cover it.
 import random
 import vectors { vec2 }
-import ./sheet { Edge, Point, Stroke }
+import ./geometry { Edge, Point, Stroke }
+import ./sheet
 import ./tune { Pitch }
 import ./valley { Sound, Valley }
 
@@ -133,13 +134,13 @@ pub fn Skyline.of(edit rng: random.Rng, valley: Valley, ridge: Size) -> Skyline 
 
 pub fn Skyline.lowered(self, drop: F64) -> Skyline {
   Skyline {
-    left_flank: sheet.lowered(@left_flank, drop),
+    left_flank: geometry.lowered(@left_flank, drop),
     peaks: @peaks.map(peak => Peak {
-      outline: sheet.lowered(peak.outline, drop),
+      outline: geometry.lowered(peak.outline, drop),
       summit: peak.summit - vec2(0.0, drop),
       sound: peak.sound,
     }),
-    right_flank: sheet.lowered(@right_flank, drop),
+    right_flank: geometry.lowered(@right_flank, drop),
   }
 }
 
@@ -162,37 +163,18 @@ pub fn Skyline.line(self) -> Stroke {
   @left_flank[..@left_flank.size - 1] + @crest() + @right_flank[1..]
 }
 
-// The height at x of a line that runs from left to right, and stays level beyond its ends.
-pub fn height_at(line: [Point], x: F64) -> F64 {
-  next = line.partition_point(point => point.x <= x)
-  if next == 0 { return line[0].y }
-  if next == line.size { return line[next - 1].y }
-
-  from = line[next - 1]
-  from.mix(line[next], (x - from.x) / (line[next].x - from.x)).y
-}
-
 // Whether a line that runs from left to right enters the box around a shape, or passes so close
 // that their ink would run together.
 pub fn comes_near(line: [Point], shape: [Point]) -> Bool {
   reach = 2.0 * sheet.pen_width
-  box = sheet.bounds_of(shape)
+  box = geometry.bounds_of(shape)
   left = max(box.low.x - reach, line[0].x)
   right = min(box.high.x + reach, line[line.size - 1].x)
   if left > right { return false }
 
   first = line.partition_point(point => point.x < left)
   end = line.partition_point(point => point.x <= right)
-  heights = line[first..end].map(point => point.y) + [height_at(line, left), height_at(line, right)]
+  heights = line[first..end].map(point => point.y)
+    + [geometry.height_at(line, left), geometry.height_at(line, right)]
   heights.any(y => y >= box.low.y - reach) and heights.any(y => y <= box.high.y + reach)
-}
-
-// The polygon between a line that runs from left to right and the top of the paper.
-pub fn sky_above(line: [Point]) -> Stroke {
-  line + [vec2(line[line.size - 1].x, sheet.paper_height), vec2(line[0].x, sheet.paper_height)]
-}
-
-// The polygon between a line that runs from left to right and the bottom of the paper.
-pub fn ground_below(line: [Point]) -> Stroke {
-  line + [vec2(line[line.size - 1].x, 0.0), vec2(line[0].x, 0.0)]
 }

@@ -1,6 +1,7 @@
 // Finds the places on the strings where there's room for a pennant.
 import vectors { vec2 }
-import ./sheet { Point, Stroke, pen_width, slack }
+import ./geometry { Point, Stroke }
+import ./sheet { pen_width, slack }
 import ./skyline
 import ./zone { Zone }
 
@@ -25,24 +26,12 @@ pub data Bunting {
   starts: List<F64> = [],  // how far along the string each one starts
 }
 
-// The point that lies `distance` along a line.
-fn point_along(line: [Point], distance: F64) -> Point {
-  var left = distance
-  for i in 1..line.size {
-    length = (line[i] - line[i - 1]).length()
-    if left < length { return line[i - 1].mix(line[i], left / length) }
-    left -= length
-  }
-
-  line[line.size - 1]
-}
-
 // A pennant is sewn to the cord `at` some way along it, and flies from its lower side.
 pub fn pennant_at(line: [Point], at: F64, size: F64) -> Stroke {
   sags_right = (line[line.size - 1] - line[0]).cross(line[line.size / 2] - line[0]) > 0.0
   side = if sags_right { -1.0 } else { 1.0 }
-  from = point_along(line, at)
-  to = point_along(line, at + size)
+  from = geometry.point_along(line, at)
+  to = geometry.point_along(line, at + size)
   hem = to - from
   tip = from.mix(to, 0.5) + vec2(hem.y, -hem.x) * side * 1.1 + vec2(0.0, -0.4 * hem.length())
   [from, tip, to]
@@ -52,7 +41,7 @@ fn Bunting.pennant(self, at: F64) -> Stroke { pennant_at(@line, at, @size) }
 
 // Each distance along the string at which a pennant could start, from the top.
 fn Bunting.places(self) -> List<F64> {
-  last = sheet.length_of(@line) - @size
+  last = geometry.length_of(@line) - @size
   var places = List<F64>(), at = 0.0
   while at < last {
     places.push(at)
@@ -135,7 +124,7 @@ pub fn arrange(take strings: List<Bunting>, poles: [Stroke], crests: [Stroke]) -
   }
 
   numbers = List.filled_by(strings.size, i => i)
-  shortest_first = numbers.sorted_by(i => sheet.length_of(strings[i].line))
+  shortest_first = numbers.sorted_by(i => geometry.length_of(strings[i].line))
   var open = numbers.map(i => obstacles.open_places(strings[i], i))
 
   // The strings with the fewest places choose first. Those with none go last, so that an excused

@@ -1,6 +1,7 @@
 // Writes a sheet as SVG that a plotter can follow: groups of unfilled polylines, in millimeters.
 import markup
-import ./sheet { Layer, Point, Sheet, paper_height, paper_width, pen_width }
+import ./geometry { Point }
+import ./sheet { Layer, Sheet, paper_height, paper_width, pen_width }
 
 // SVG measures down from the top.
 fn coordinates(point: Point) -> Text {

@@ -1,5 +1,3 @@
-import ./tune
-
 fn spans(notes: Str, delays: List<Size>) -> List<(Int, Int, Int, Int)> {
   Valley { melody: tune.parse(notes), delays }.meetings().map(
     meeting => (Int(meeting.near.ridge), Int(meeting.far.ridge), meeting.start(), meeting.end())

@@ -1,9 +1,9 @@
 // The village on the valley's floor, and the people who come out when it's dressed for a festival.
 import random
 import vectors { vec2 }
-import ./sheet { Sheet, Stroke }
+import ./geometry { Stroke }
+import ./sheet { Sheet }
 import ./sketch { Spot, ink_in }
-import ./skyline
 
 // One dancer comes for every two strings of pennants, until the green is full.
 pub fn dancer_count(strings: Size) -> Size { min(strings.ceil_div(2), 13) }
@@ -88,7 +88,7 @@ fn fir(edit rng: random.Rng, edit page: Sheet, spot: Spot) {
 }
 
 fn on_ground(ground: Stroke, x: F64, below: F64, scale: F64) -> Spot {
-  Spot { at: vec2(x, skyline.height_at(ground, x) - below), scale }
+  Spot { at: vec2(x, geometry.height_at(ground, x) - below), scale }
 }
 
 // The village keeps to the level part of the meadow's edge, behind the player and the dancers and

@@ -1,7 +1,6 @@
 // The paper that lies within some reach of a set of lines, measured from their centers.
 import vectors { vec2 }
-import ./brush
-import ./sheet { Point, Stroke }
+import ./geometry { Bounds, Edge, Point, Stroke }
 
 // `line` is the position of the segment's line among those that were added.
 data Segment { from: Point, to: Point, line: Size }
@@ -26,7 +25,7 @@ fn square_of(point: Point) -> (Int, Int) {
 }
 
 fn each_square(shape: [Point], reach: F64, visit: fn(Int)) {
-  box = sheet.bounds_of(shape)
+  box = geometry.bounds_of(shape)
   (left, bottom) = square_of(box.low - vec2(reach, reach))
   (right, top) = square_of(box.high + vec2(reach, reach))
   for row in bottom..=top {
@@ -43,21 +42,6 @@ pub fn Zone.add(edit self, line: [Point]) {
   @lines += 1
 }
 
-fn distance(point: Point, from: Point, to: Point) -> F64 {
-  along = to - from
-  foot = (point - from).dot(along)
-  if foot <= 0.0 { return (point - from).length() }
-  if foot >= along.length_squared() { return (point - to).length() }
-  along.cross(point - from).abs() / along.length()
-}
-
-// How close a line comes to a point.
-pub fn gap_between(line: [Point], point: Point) -> F64 {
-  var gap = F64.infinity()
-  for i in 1..line.size { gap = min(gap, distance(point, line[i - 1], line[i])) }
-  gap
-}
-
 fn Segment.gap_to(self, from: Point, to: Point) -> F64 {
   if (@to - @from).cross(from - @from) * (@to - @from).cross(to - @from) < 0.0
       and (to - from).cross(@from - from) * (to - from).cross(@to - from) < 0.0 {
@@ -65,20 +49,21 @@ fn Segment.gap_to(self, from: Point, to: Point) -> F64 {
   }
 
   min(
-    min(distance(from, @from, @to), distance(to, @from, @to)),
-    min(distance(@from, from, to), distance(@to, from, to)),
+    min(geometry.distance(from, @from, @to), geometry.distance(to, @from, @to)),
+    min(geometry.distance(@from, from, to), geometry.distance(@to, from, to)),
   )
 }
 
 // How close a polygon's outline comes to the lines, or the reach if it stays out of the zone. The
 // line that was added in position `except` doesn't count.
 pub fn Zone.gap_to(self, polygon: [Point], except: Size? = none) -> F64 {
-  box = sheet.bounds_of(polygon)
-  near = sheet.Bounds { low: box.low - vec2(@reach, @reach), high: box.high + vec2(@reach, @reach) }
+  box = geometry.bounds_of(polygon)
+  near = Bounds { low: box.low - vec2(@reach, @reach), high: box.high + vec2(@reach, @reach) }
+
   var gap = @reach
   each_square(polygon, 0.0, square => {
     for segment in @squares[square] {
-      if segment.line == except or not near.touch(sheet.bounds_of([segment.from, segment.to])) {
+      if segment.line == except or not near.touch(geometry.bounds_of([segment.from, segment.to])) {
         continue
       }
 
@@ -94,19 +79,20 @@ pub fn Zone.gap_to(self, polygon: [Point], except: Size? = none) -> F64 {
 pub fn Zone.has(self, point: Point) -> Bool {
   (column, row) = square_of(point)
   @squares[row * columns + column].any(
-    segment => distance(point, segment.from, segment.to) < @reach
+    segment => geometry.distance(point, segment.from, segment.to) < @reach
   )
 }
 
 // The greatest length of a line that's within reach of any one of the zone's lines.
 pub fn Zone.longest_beside(self, line: [Point]) -> F64 {
   var beside = List.filled(@lines, 0.0), counted_at = List.filled(@lines, 0), longest = 0.0
-  points = brush.subdivide(line, @reach)
+  points = geometry.subdivide(line, @reach)
   for i in 1..points.size {
     middle = points[i - 1].mix(points[i], 0.5)
     (column, row) = square_of(middle)
     for segment in @squares[row * columns + column] {
-      if counted_at[segment.line] < i and distance(middle, segment.from, segment.to) < @reach {
+      if counted_at[segment.line] < i
+          and geometry.distance(middle, segment.from, segment.to) < @reach {
         counted_at[segment.line] = i
         beside[segment.line] += (points[i] - points[i - 1]).length()
         longest = max(longest, beside[segment.line])
@@ -136,8 +122,8 @@ fn Zone.add_crossings(self, edit cuts: List<F64>, from: Point, to: Point) {
 
       along = (segment.to - segment.from).normalize_or_zero()
       for aside in [vec2(-along.y, along.x) * @reach, vec2(along.y, -along.x) * @reach] {
-        side = sheet.Edge { from: segment.from + aside, to: segment.to + aside }
-        if sheet.crossing(from, to, side) is some(cut) { cuts.push(cut) }
+        side = Edge { from: segment.from + aside, to: segment.to + aside }
+        if geometry.crossing(from, to, side) is some(cut) { cuts.push(cut) }
       }
     }
   })
@@ -145,7 +131,7 @@ fn Zone.add_crossings(self, edit cuts: List<F64>, from: Point, to: Point) {
 
 // How much of a line's length is out of the zone.
 pub fn Zone.length_outside(self, line: [Point]) -> F64 {
-  parts = sheet.parts_where(
+  parts = geometry.parts_where(
     line,
     point => not @has(point),
     (from, to) => {
@@ -155,12 +141,12 @@ pub fn Zone.length_outside(self, line: [Point]) -> F64 {
     },
   )
 
-  parts.sum(part => sheet.length_of(part))
+  parts.sum(part => geometry.length_of(part))
 }
 
 // The parts of a line whose points pass a test, which may only ask which of the zones have them.
 pub fn parts_where(line: [Point], zones: [Zone], keep: fn(Point) -> Bool) -> List<Stroke> {
-  sheet.parts_where(line, keep, (from, to) => {
+  geometry.parts_where(line, keep, (from, to) => {
     var cuts = List<F64>()
     for zone in zones { zone.add_crossings(edit cuts, from, to) }
     cuts
