@@ -97,6 +97,5 @@ fn to_left(along: Point, turn: F64) -> Point {
 // A loop around a line, which thickens it to 0.65 mm of solid ink. It goes on both sides, since
 // there's no room for it inside the tip of a narrow peak.
 pub fn border(line: [Point]) -> Stroke {
-  around = left_edge(line) + left_edge(line.reversed())
-  around + [around[0]]
+  geometry.closed(left_edge(line) + left_edge(line.reversed()))
 }

@@ -13,6 +13,9 @@ pub fn rectangle(left: F64, bottom: F64, right: F64, top: F64) -> Stroke {
   [vec2(left, bottom), vec2(right, bottom), vec2(right, top), vec2(left, top)]
 }
 
+// The line that goes all the way around a polygon, and back to its first corner.
+pub fn closed(polygon: [Point]) -> Stroke { polygon + [polygon[0]] }
+
 // A smooth line from one point to another, which is pulled toward a third.
 pub fn curve(from: Point, pull: Point, to: Point) -> Stroke { winding_curve(from, pull, pull, to) }
 
@@ -99,6 +102,19 @@ pub fn gap_between(line: [Point], point: Point) -> F64 {
   var gap = F64.infinity()
   for i in 1..line.size { gap = min(gap, distance(point, line[i - 1], line[i])) }
   gap
+}
+
+// How close the edge comes to a segment, which is 0 if they cross.
+pub fn Edge.gap_to(self, from: Point, to: Point) -> F64 {
+  if (@to - @from).cross(from - @from) * (@to - @from).cross(to - @from) < 0.0
+      and (to - from).cross(@from - from) * (to - from).cross(@to - from) < 0.0 {
+    return 0.0
+  }
+
+  min(
+    min(distance(from, @from, @to), distance(to, @from, @to)),
+    min(distance(@from, from, to), distance(@to, from, to)),
+  )
 }
 
 pub fn bounds_of(points: [Point]) -> Bounds {

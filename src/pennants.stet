@@ -92,6 +92,6 @@ pub fn draw(edit page: Sheet, valley: Valley, skylines: [Skyline]) -> Hung {
   for outline in outlines { page.cover(outline) }
   Hung {
     strings: strings.map(((_, line)) => line),
-    pennants: outlines.map(outline => outline + [outline[0]]),
+    pennants: outlines.map(outline => geometry.closed(outline)),
   }
 }

@@ -124,11 +124,15 @@ fn clear_away(strokes: [Stroke], crest: Stroke, hung: Hung, village: [Stroke]) -
     Zone.around(hung.pennants + village, 1.0 + slack),
   ]
   [on_melody, by_melody, by_string, by_pennant_or_village] = zones
-  strokes.flat_map(stroke => zone.parts_where(stroke, zones, point => {
-    not on_melody.has(point)
-      and not by_pennant_or_village.has(point)
-      and (not by_string.has(point) or by_melody.has(point))
-  }))
+  strokes.flat_map(
+    stroke => geometry.parts_where(
+      stroke,
+      point => not on_melody.has(point)
+        and not by_pennant_or_village.has(point)
+        and (not by_string.has(point) or by_melody.has(point)),
+      (from, to) => zones.flat_map(zone => zone.crossings(from, to)),
+    )
+  )
 }
 
 // Draws all but the line of the melody itself, and hides what lies behind the ridge. `dryness` is

@@ -76,7 +76,7 @@ pub fn Sheet.cover(edit self, polygon: [Point]) {
 
 // Outlines a polygon, and hides what's behind it.
 pub fn Sheet.draw_solid(edit self, polygon: [Point]) {
-  @draw(polygon + [polygon[0]])
+  @draw(geometry.closed(polygon))
   @cover(polygon)
 }
 

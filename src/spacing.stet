@@ -78,7 +78,7 @@ fn Obstacles.least_crowded(self, bunting: Bunting, string: Size, near_crest: [Po
   }) else panic("a string's top is well above its near ridge")
 }
 
-fn Obstacles.add(edit self, pennant: Stroke) { @pennants.add(pennant + [pennant[0]]) }
+fn Obstacles.add(edit self, pennant: Stroke) { @pennants.add(geometry.closed(pennant)) }
 
 fn Obstacles.open_places(self, bunting: Bunting, string: Size) -> List<F64> {
   bunting.places().filter(at => @allow(bunting.pennant(at), string))

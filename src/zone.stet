@@ -42,18 +42,6 @@ pub fn Zone.add(edit self, line: [Point]) {
   @lines += 1
 }
 
-fn Segment.gap_to(self, from: Point, to: Point) -> F64 {
-  if (@to - @from).cross(from - @from) * (@to - @from).cross(to - @from) < 0.0
-      and (to - from).cross(@from - from) * (to - from).cross(@to - from) < 0.0 {
-    return 0.0
-  }
-
-  min(
-    min(geometry.distance(from, @from, @to), geometry.distance(to, @from, @to)),
-    min(geometry.distance(@from, from, to), geometry.distance(@to, from, to)),
-  )
-}
-
 // How close a polygon's outline comes to the lines, or the reach if it stays out of the zone. The
 // line that was added in position `except` doesn't count.
 pub fn Zone.gap_to(self, polygon: [Point], except: Size? = none) -> F64 {
@@ -67,8 +55,9 @@ pub fn Zone.gap_to(self, polygon: [Point], except: Size? = none) -> F64 {
         continue
       }
 
+      edge = Edge { from: segment.from, to: segment.to }
       for i, corner in polygon {
-        gap = min(gap, segment.gap_to(corner, polygon[(i + 1) % polygon.size]))
+        gap = min(gap, edge.gap_to(corner, polygon[(i + 1) % polygon.size]))
       }
     }
   })
@@ -103,9 +92,10 @@ pub fn Zone.longest_beside(self, line: [Point]) -> F64 {
   longest
 }
 
-// Adds each place where the way from one point to another may go in or out of the zone, as a
+// Each place where the way from one point to another may go in or out of the zone, as a
 // fraction of that way. Around a segment, the zone has two round ends and two straight sides.
-fn Zone.add_crossings(self, edit cuts: List<F64>, from: Point, to: Point) {
+pub fn Zone.crossings(self, from: Point, to: Point) -> List<F64> {
+  var cuts = List<F64>()
   way = to - from
   each_square([from, to], 0.0, square => {
     for segment in @squares[square] {
@@ -127,28 +117,14 @@ fn Zone.add_crossings(self, edit cuts: List<F64>, from: Point, to: Point) {
       }
     }
   })
+
+  cuts
 }
 
-// How much of a line's length is out of the zone.
+pub fn Zone.parts_outside(self, line: [Point]) -> List<Stroke> {
+  geometry.parts_where(line, point => not @has(point), (from, to) => @crossings(from, to))
+}
+
 pub fn Zone.length_outside(self, line: [Point]) -> F64 {
-  parts = geometry.parts_where(
-    line,
-    point => not @has(point),
-    (from, to) => {
-      var cuts = List<F64>()
-      @add_crossings(edit cuts, from, to)
-      cuts
-    },
-  )
-
-  parts.sum(part => geometry.length_of(part))
-}
-
-// The parts of a line whose points pass a test, which may only ask which of the zones have them.
-pub fn parts_where(line: [Point], zones: [Zone], keep: fn(Point) -> Bool) -> List<Stroke> {
-  geometry.parts_where(line, keep, (from, to) => {
-    var cuts = List<F64>()
-    for zone in zones { zone.add_crossings(edit cuts, from, to) }
-    cuts
-  })
+  @parts_outside(line).sum(part => geometry.length_of(part))
 }

@@ -17,13 +17,13 @@ test "as much of a line is kept as lies outside the zone" (
 ) {
   other = points_of(bends)
   line = points_of(ends)
-  zones = [Zone.around([other], 1.05)]
-  parts = parts_where(line, zones, point => not zones[0].has(point))
+  zone = Zone.around([other], 1.05)
+  parts = zone.parts_outside(line)
   outside = samples(line[0], line[1]).count(point => not passes(other, point, 1.05))
   kept = parts.sum(part => geometry.length_of(part))
   expect kept.is_near(geometry.length_of(line) * F64(outside) / 1000.0, 0.06)
   expect parts.all(part => part.size == 2)
-  expect zones[0].length_outside(line) == kept
+  expect zone.length_outside(line) == kept
 }
 
 test "the gap to a triangle is that of its nearest point, up to the reach" (
