@@ -13,7 +13,7 @@ fn strength(mix: [F64], beat: Int, hertz: F64) -> F64 {
 }
 
 test "each note is heard at its pitch after each delay, fainter every time" {
-  mix = samples(Valley { melody: tune.parse("c5 g5"), delays: [0, 6, 12] }, 200)
+  mix = samples(Valley { tune: tune.parse("c5 g5"), delays: [0, 6, 12] }, 200)
   for (beat, hertz) in [(0, 349.2), (1, 523.8)] {
     heard = List.filled_by(3, ridge => strength(mix, beat + 3 * ridge, hertz))
     expect heard[0] > heard[1] > heard[2] > 0.05
@@ -23,13 +23,13 @@ test "each note is heard at its pitch after each delay, fainter every time" {
 }
 
 test "a rest is silent, once the note before it has died away" {
-  mix = samples(Valley { melody: tune.parse("c5 r:4 g5"), delays: [0, 2, 4] }, 200)
+  mix = samples(Valley { tune: tune.parse("c5 r:4 g5"), delays: [0, 2, 4] }, 200)
   expect mix[3 * 6615 + 1323..5 * 6615].all(sample => sample == 0.0)
   expect strength(mix, 5, 523.8) > 0.05
 }
 
 test "four ridges in unison don't clip" {
-  mix = samples(Valley { melody: tune.parse("c3:4 c3 c3"), delays: [0, 2, 4, 6] }, 200)
+  mix = samples(Valley { tune: tune.parse("c3:4 c3 c3"), delays: [0, 2, 4, 6] }, 200)
   expect mix.all(sample => sample.abs() < 1.0)
 }
 
@@ -38,7 +38,7 @@ fn times(valley: Valley, tempo: Tempo) -> List<(F64, F64)> {
   var spans = List<(F64, F64)>()
   for delay in valley.delays {
     var start: Int = delay
-    for note in valley.melody.notes {
+    for note in valley.tune.notes {
       end = start + note.halves
       if not note.is_rest() {
         spans.push((30.0 * F64(start) / F64(tempo), 30.0 * F64(end) / F64(tempo)))
@@ -86,7 +86,7 @@ test "at any tempo, notes keep their times, and there's silence between them" (
   lengths: [FewHalves; 4],
   tempo: Tempo,
 ) {
-  melody = Tune {
+  tune = Tune {
     notes: [
       tune.Note { pitch: pitches[0], halves: lengths[0] },
       tune.Note { pitch: pitches[1], halves: lengths[1] },
@@ -95,21 +95,21 @@ test "at any tempo, notes keep their times, and there's silence between them" (
     ],
   }
 
-  expect_in_time(Valley.best_for(melody, 4), tempo)
+  expect_in_time(Valley.best_for(tune, 4), tempo)
 }
 
 test "they don't drift in a long tune, or clip in a quick one" {
-  melody = tune.parse(each("c3:0.5 r:0.5 ".repeat(23) + "c3:9", "c3:0.5 ".repeat(48)))
-  expect_in_time(Valley { melody, delays: [0, 26, 52, 78] }, each(97, 239, 240))
+  tune = tune.parse(each("c3:0.5 r:0.5 ".repeat(23) + "c3:9", "c3:0.5 ".repeat(48)))
+  expect_in_time(Valley { tune, delays: [0, 26, 52, 78] }, each(97, 239, 240))
 }
 
 test "the tempo changes no pitch" {
-  mix = samples(Valley { melody: tune.parse("c5 g5"), delays: [0, 6, 12] }, 50)
+  mix = samples(Valley { tune: tune.parse("c5 g5"), delays: [0, 6, 12] }, 50)
   expect strength(mix, 3, 349.2) > 0.15 and strength(mix, 4, 523.8) > 0.15
 }
 
 test "the header gives the sizes" {
-  file = wav(Valley { melody: tune.parse("c5"), delays: [0, 2, 4] }, 200)
+  file = wav(Valley { tune: tune.parse("c5"), delays: [0, 2, 4] }, 200)
   expect file.size == 44 + 2 * 4 * 6615
   expect file.le32(4) == u32(file.size - 8) and file.le32(40) == u32(file.size - 44)
 }

@@ -55,9 +55,9 @@ fn hang(skylines: [Skyline], meeting: Meeting, route: Route, pole_height: F64) -
 }
 
 // It starts from the knot, where a pole that's too short is soonest found out.
-fn clears(line: [Point], crest: [Point]) -> Bool {
+fn clears(line: [Point], melody: [Point]) -> Bool {
   for i in reverse 1..line.size {
-    if skyline.comes_near(crest, [line[i - 1], line[i], line[i] - vec2(0.0, headroom)]) {
+    if skyline.comes_near(melody, [line[i - 1], line[i], line[i] - vec2(0.0, headroom)]) {
       return false
     }
   }
@@ -68,12 +68,12 @@ fn clears(line: [Point], crest: [Point]) -> Bool {
 // A string comes from behind the near ridge, so it's tied high enough to clear that ridge's peaks.
 // It never sags below its knot, so a pole a little higher than all of them will do.
 pub fn cord(skylines: [Skyline], meeting: Meeting, route: Route) -> Stroke {
-  crest = skylines[meeting.near.ridge].crest()
+  melody = skylines[meeting.near.ridge].melody()
   var pole_height = usual_knot
-  while not clears(hang(skylines, meeting, route, pole_height), crest) { pole_height += 1.0 }
+  while not clears(hang(skylines, meeting, route, pole_height), melody) { pole_height += 1.0 }
 
   // The next melody is at least 5 mm above all those peaks, so this leaves the string its headroom.
-  above = skylines[meeting.near.ridge + 1].crest()
+  above = skylines[meeting.near.ridge + 1].melody()
   summit = summit_of(skylines, meeting.near)
   while geometry.gap_between(above, summit + vec2(0.0, pole_height + tip_past_knot))
       < tip_from_melody {
@@ -187,7 +187,7 @@ pub fn routes_for(skylines: [Skyline], meetings: [Meeting]) -> List<Route> {
   var chosen = List.filled(meetings.size, Route {})
   var obstacles = Obstacles {
     peaks: skylines.flat_map(outline => outline.peaks),
-    melodies: Zone.around(skylines.map(outline => outline.crest()), from_melody),
+    melodies: Zone.around(skylines.map(outline => outline.melody()), from_melody),
     hung: Zone.around([], too_close),
   }
 

@@ -2,16 +2,16 @@
 part proofs/echoes
 
 import ./harmony
-import ./tune { Pitch, Tune, pitch_on }
+import ./tune { Note, Pitch, Tune, is_in_rest, max_beats, note_is_played, pitch_on }
 
 pub type RidgeCount = Int where 3 <= it <= 4
 
 // The rules for delays, as README.md gives them, in half beats. They share nothing with the search
 // below.
 
-spec fn is_allowed_gap(melody: Tune, gap: Int) -> Bool {
-  halves = melody.notes.sum(note => note.halves)
-  if every note in melody.notes { note.halves % 2 == 0 } {
+spec fn is_allowed_gap(tune: Tune, gap: Int) -> Bool {
+  halves = tune.notes.sum(note => note.halves)
+  if every note in tune.notes { note.halves % 2 == 0 } {
     gap % 2 == 0 and is_late_and_in_time(halves / 2, gap / 2)
   } else {
     is_late_and_in_time(halves, gap)
@@ -22,37 +22,37 @@ spec fn is_late_and_in_time(length: Int, gap: Int) -> Bool {
   max(2 * length / 5, 1) <= gap <= max(2 * length / 3, 1)
 }
 
-spec fn are_allowed(melody: Tune, ridges: Int, delays: [Size]) -> Bool {
+spec fn are_allowed(tune: Tune, ridges: Int, delays: [Size]) -> Bool {
   delays.size == ridges > 0
     and delays[0] == 0
-    and every ridge in 1..ridges { is_allowed_gap(melody, delays[ridge] - delays[ridge - 1]) }
+    and every ridge in 1..ridges { is_allowed_gap(tune, delays[ridge] - delays[ridge - 1]) }
 }
 
 // What two ridges with these delays score on one half beat. A rest scores nothing.
-spec fn points_on(melody: Tune, near: Int, far: Int, half: Int) -> Int {
-  a = pitch_on(melody.notes, half - near) else return 0
-  b = pitch_on(melody.notes, half - far) else return 0
+spec fn points_on(tune: Tune, near: Int, far: Int, half: Int) -> Int {
+  a = pitch_on(tune.notes, half - near) else return 0
+  b = pitch_on(tune.notes, half - far) else return 0
   harmony.points(a, b)
 }
 
-pub proof fn rests_score_nothing(melody: Tune, rest: Size, delay: Int, other: Int, half: Int) {
-  require tune.is_in_rest(melody.notes, rest, half - delay)
-  claim points_on(melody, delay, other, half) == 0 and points_on(melody, other, delay, half) == 0
+pub proof fn rests_score_nothing(tune: Tune, rest: Size, delay: Int, other: Int, half: Int) {
+  require is_in_rest(tune.notes, rest, half - delay)
+  claim points_on(tune, delay, other, half) == 0 and points_on(tune, other, delay, half) == 0
 
-  tune.note_is_played(melody.notes, rest, half - delay)
+  note_is_played(tune.notes, rest, half - delay)
 }
 
 // What they score on all the half beats until the later echo ends.
-spec fn duet_points(melody: Tune, near: Int, far: Int) -> Int {
-  range_list(0, far + melody.notes.sum(note => note.halves))
-    .sum(half => points_on(melody, near, far, half))
+spec fn duet_points(tune: Tune, near: Int, far: Int) -> Int {
+  range_list(0, far + tune.notes.sum(note => note.halves))
+    .sum(half => points_on(tune, near, far, half))
 }
 
 // What every two ridges score together.
-spec fn valley_points(melody: Tune, delays: [Size]) -> Int {
+spec fn valley_points(tune: Tune, delays: [Size]) -> Int {
   farthest = delays.last() else return 0
   nearer = delays[..delays.size - 1]
-  valley_points(melody, nearer) + nearer.sum(near => duet_points(melody, near, farthest))
+  valley_points(tune, nearer) + nearer.sum(near => duet_points(tune, near, farthest))
 }
 
 // The first echo at which they differ, if any, comes sooner in `delays`.
@@ -63,14 +63,14 @@ spec fn are_no_later(delays: [Size], other: [Size]) -> Bool {
 }
 
 // They score more than the others, or the same and come no later.
-spec fn win_over(melody: Tune, delays: [Size], other: [Size]) -> Bool {
-  lead = valley_points(melody, delays) - valley_points(melody, other)
+spec fn win_over(tune: Tune, delays: [Size], other: [Size]) -> Bool {
+  lead = valley_points(tune, delays) - valley_points(tune, other)
   lead > 0 or (lead == 0 and are_no_later(delays, other))
 }
 
-pub spec fn are_best(melody: Tune, ridges: Int, delays: [Size]) -> Bool {
-  are_allowed(melody, ridges, delays) and every other: List<Size> {
-    if are_allowed(melody, ridges, other) { win_over(melody, delays, other) }
+pub spec fn are_best(tune: Tune, ridges: Int, delays: [Size]) -> Bool {
+  are_allowed(tune, ridges, delays) and every other: List<Size> {
+    if are_allowed(tune, ridges, other) { win_over(tune, delays, other) }
   }
 }
 
@@ -87,21 +87,21 @@ fn GapRange.has(self, gap: Int) -> Bool { @shortest <= gap <= @longest and gap %
 // An echo is late: it waits for two fifths of the tune, or the strings between the ridges would
 // bury them. But it comes while a third is still to play, or the safest valley would be one in
 // which no notes ever met.
-fn GapRange.of(melody: Tune) -> GapRange {
-  claim every gap: Int { result.has(gap) == is_allowed_gap(melody, gap) }
+fn GapRange.of(tune: Tune) -> GapRange {
+  claim every gap: Int { result.has(gap) == is_allowed_gap(tune, gap) }
   claim result.has(result.shortest)
 
-  step: Step = if melody.is_whole() { 2 } else { 1 }
-  steps = melody.halves() / step
+  step: Step = if tune.is_whole() { 2 } else { 1 }
+  steps = tune.halves() / step
   GapRange { shortest: step * max(2 * steps / 5, 1), longest: step * max(2 * steps / 3, 1), step }
 }
 
 // The pitch that sounds on each half beat, or none in a rest.
-fn pitches_by_half(melody: Tune) -> List<Pitch?> {
-  claim spells(result, melody.notes)
+fn pitches_by_half(tune: Tune) -> List<Pitch?> {
+  claim spells(result, tune.notes)
 
-  proof halves_spell(melody.notes)
-  melody.notes.flat_map(note => List.filled(note.halves, note.pitch))
+  proof halves_spell(tune.notes)
+  tune.notes.flat_map(note => List.filled(note.halves, note.pitch))
 }
 
 // How sweet the tune sounds against one copy of itself that's `lag` half beats behind.
@@ -191,24 +191,24 @@ fn best_gaps(pitches: [Pitch?], ridges: RidgeCount, range: GapRange) -> Gaps {
 }
 
 // Returns each ridge's delay in half beats, from the nearest, which answers the horn at once.
-pub fn best_delays(melody: Tune, ridges: RidgeCount) -> List<Size> {
-  claim are_best(melody, ridges, result)
+pub fn best_delays(tune: Tune, ridges: RidgeCount) -> List<Size> {
+  claim are_best(tune, ridges, result)
   claim result.size == ridges and result[0] == 0
   claim every ridge in 1..ridges { result[ridge - 1] < result[ridge] }
 
-  range = GapRange.of(melody)
-  pitches = pitches_by_half(melody)
+  range = GapRange.of(tune)
+  pitches = pitches_by_half(tune)
   gaps = best_gaps(pitches, ridges, range)
   var delays: List<Size> = [0, gaps.first, gaps.first + gaps.second]
   if ridges == 4 { delays.push(gaps.first + gaps.second + gaps.third) }
 
-  proof score_is_heard(melody, pitches, ridges, gaps, delays)
+  proof score_is_heard(tune, pitches, ridges, gaps, delays)
   prove every other: List<Size> {
-    if are_allowed(melody, ridges, other) { win_over(melody, delays, other) }
+    if are_allowed(tune, ridges, other) { win_over(tune, delays, other) }
   } by {
     spec other_gaps = gaps_of(other)
     prove other_gaps.are_within(range)
-    score_is_heard(melody, pitches, ridges, other_gaps, other)
+    score_is_heard(tune, pitches, ridges, other_gaps, other)
   }
 
   delays

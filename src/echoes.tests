@@ -1,9 +1,9 @@
 import ./compose
 
 // The pitch that's heard from a ridge on a half beat, if any.
-fn heard(melody: Tune, delay: Int, half: Int) -> Pitch? {
+fn heard(tune: Tune, delay: Int, half: Int) -> Pitch? {
   var start = delay
-  for note in melody.notes {
+  for note in tune.notes {
     if start <= half < start + note.halves { return note.pitch }
     start += note.halves
   }
@@ -33,10 +33,10 @@ test "a beat of any two notes scores what README.md says" {
 }
 
 // A plain model of the score, which listens to the whole valley one half beat at a time.
-fn listen(melody: Tune, delays: [Int]) -> Int {
+fn listen(tune: Tune, delays: [Int]) -> Int {
   var total = 0
-  for half in 0..3 * melody.halves() + 6 {
-    sounding = delays.filter_map(delay => heard(melody, delay, half))
+  for half in 0..3 * tune.halves() + 6 {
+    sounding = delays.filter_map(delay => heard(tune, delay, half))
     for index, pitch in sounding {
       total += sounding[..index].sum(other => points(pitch, other))
     }
@@ -45,22 +45,22 @@ fn listen(melody: Tune, delays: [Int]) -> Int {
   total
 }
 
-fn expect_best(melody: Tune, ridges: RidgeCount) {
-  step = if melody.text().contains(".5") { 1 } else { 2 }
-  steps = melody.halves() / step
+fn expect_best(tune: Tune, ridges: RidgeCount) {
+  step = if tune.text().contains(".5") { 1 } else { 2 }
+  steps = tune.halves() / step
   allowed = List
     .filled_by(steps, gap => gap + 1)
     .filter(gap => 5 * (gap + 1) > 2 * steps and (3 * gap <= 2 * steps or gap == 1))
     .map(gap => gap * step)
-  found: List<Int> = best_delays(melody, ridges).map(delay => Int(delay))
+  found: List<Int> = best_delays(tune, ridges).map(delay => Int(delay))
   for ridge in 1..ridges { expect allowed.has(found[ridge] - found[ridge - 1]) }
 
-  best = listen(melody, found)
+  best = listen(tune, found)
   for a in allowed {
     for b in allowed {
       for c in allowed {
         other: List<Int> = [0, a, a + b, a + b + c][..ridges]
-        total = listen(melody, other)
+        total = listen(tune, other)
         expect total < best or (total == best and found <= other)
       }
     }
@@ -72,7 +72,7 @@ type FewBeats = Int where 1 <= it <= 3
 
 test "no allowed delays sound better, or as good and sooner" (notes: FewNotes, ridges: RidgeCount) {
   expect_best(
-    Tune { notes: notes.map(((pitch, beats)) => tune.Note { pitch, halves: 2 * beats }) },
+    Tune { notes: notes.map(((pitch, beats)) => Note { pitch, halves: 2 * beats }) },
     ridges,
   )
 }
@@ -81,20 +81,20 @@ type ShortNotes = List<(Pitch, FewHalves)> where 1 <= it.size <= 6
 type FewHalves = Int where 1 <= it <= 4
 
 test "nor do any for a tune with half beats" (notes: ShortNotes, ridges: RidgeCount) {
-  expect_best(Tune { notes: notes.map(((pitch, halves)) => tune.Note { pitch, halves }) }, ridges)
+  expect_best(Tune { notes: notes.map(((pitch, halves)) => Note { pitch, halves }) }, ridges)
 }
 
 type Phrases = List<(Pitch, FewHalves, FewHalves)> where 1 <= it.size <= 3
 
 test "nor for one with rests" (phrases: Phrases, last: Pitch, is_whole: Bool, ridges: RidgeCount) {
   scale = if is_whole { 2 } else { 1 }
-  var notes = List<tune.Note>()
+  var notes = List<Note>()
   for (pitch, sung, rest) in phrases {
-    notes.push(tune.Note { pitch, halves: scale * sung })
-    notes.push(tune.Note { pitch: none, halves: scale * rest })
+    notes.push(Note { pitch, halves: scale * sung })
+    notes.push(Note { pitch: none, halves: scale * rest })
   }
 
-  expect_best(Tune { notes: notes + [tune.Note { pitch: last, halves: scale }] }, ridges)
+  expect_best(Tune { notes: notes + [Note { pitch: last, halves: scale }] }, ridges)
 }
 
 test "a rest scores nothing, against a note or a rest" {
@@ -116,7 +116,7 @@ test "a tune that rocks between two clashing notes is echoed in step" {
 test "even a single beat has echoes" { expect best_delays(tune.parse("c4"), 3) == [0, 2, 4] }
 
 test "of delays that tie, the earliest win" {
-  melody = tune.parse("c5 d5 e5 f5 g5 a5")
-  expect listen(melody, [0, 4, 12, 16]) == listen(melody, [0, 8, 16, 24])
-  expect best_delays(melody, 4) == [0, 4, 12, 16]
+  tune = tune.parse("c5 d5 e5 f5 g5 a5")
+  expect listen(tune, [0, 4, 12, 16]) == listen(tune, [0, 8, 16, 24])
+  expect best_delays(tune, 4) == [0, 4, 12, 16]
 }

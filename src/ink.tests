@@ -16,7 +16,7 @@ pub fn strokes_among(page: Sheet, names: [Str]) -> List<Stroke> {
 }
 
 // Each melody's skyline, from the nearest. It's the first stroke, and the other only thickens it.
-pub fn crests_of(page: Sheet) -> List<Stroke> {
+pub fn melodies_of(page: Sheet) -> List<Stroke> {
   page.layers.filter(layer => layer.name.starts_with("melody")).map(layer => layer.strokes[0])
 }
 

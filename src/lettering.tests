@@ -80,7 +80,7 @@ fn expect_titled(valley: Valley, text: Str) -> F64 {
   expect page.layers.size == plain.layers.size + 1
 
   lettered = Tracing(strokes_of(page, "title"))
-  drop = ink.crests_of(plain)[0][0].y - ink.crests_of(page)[0][0].y
+  drop = ink.melodies_of(plain)[0][0].y - ink.melodies_of(page)[0][0].y
   expect 0.0 <= drop <= 14.0
   for layer in plain.layers {
     strokes = strokes_of(page, layer.name)
@@ -107,14 +107,14 @@ type Character = Int where 0 <= it < 44
 type Length = Int where 1 <= it <= 40
 
 test "any title can be read over any valley, and leaves its echoes as they were" (
-  melody: Tune,
+  tune: Tune,
   ridges: RidgeCount,
   characters: [Character; 40],
   length: Length,
 ) {
   text = characters[..length].map(i => "{tunes.every_character.char_list()[i]}").join("")
   if not text.is_blank() {
-    _ = expect_titled(Valley.best_for(melody, ridges), text.trim())
+    _ = expect_titled(Valley.best_for(tune, ridges), text.trim())
   }
 }
 

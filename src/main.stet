@@ -55,11 +55,11 @@ claim before io.save_or_print(_, _) { read_title returned _ }
 
 spec fn is_as_asked(found: Valley) -> Bool {
   any cli.read<Options>(_, _, _, _, _) returned options {
-    any choose_tune(notes, seed) returned melody {
+    any choose_tune(notes, seed) returned tune {
       notes == options.notes
         and seed == options.seed
-        and found.melody == melody
-        and echoes.are_best(melody, options.ridges, found.delays)
+        and found.tune == tune
+        and echoes.are_best(tune, options.ridges, found.delays)
     }
   }
 }
@@ -84,7 +84,7 @@ fn is_one_file(picture_path: Path?, sound_path: Path?) -> Bool {
 }
 
 fn print_summary(found: Valley, given_tempo: Tempo?) {
-  io.print_error("tune: {found.melody.text()}")
+  io.print_error("tune: {found.tune.text()}")
   io.print_error(
     "echoes: {found.delays[1..].map(delay => tune.in_beats(delay)).join(", ")} beats late"
   )
@@ -118,10 +118,10 @@ fn main() -> u8 {
   claim print_summary.calls.size == Int(io.save_or_print returned _)
 
   options = cli.read<Options>("valley") catch e { return cli.report(e) }
-  melody = choose_tune(options.notes, options.seed) catch e { return report_error(2, e.message()) }
+  tune = choose_tune(options.notes, options.seed) catch e { return report_error(2, e.message()) }
   name = read_title(options.title) catch e { return report_error(2, e.message()) }
 
-  found = Valley.best_for(melody, options.ridges)
+  found = Valley.best_for(tune, options.ridges)
   deliver(found, name, options.tempo, options.out?.path(), options.wav?.path()) catch e {
     return report_error(1, "{e}")
   }

@@ -34,8 +34,8 @@ fn expect_in_front(page: Sheet) {
   }
 }
 
-test "the meadow and the cow hide what's behind them" (melody: Tune, ridges: RidgeCount) {
-  expect_in_front(picture.draw(Valley.best_for(melody, ridges)))
+test "the meadow and the cow hide what's behind them" (tune: Tune, ridges: RidgeCount) {
+  expect_in_front(picture.draw(Valley.best_for(tune, ridges)))
 }
 
 test "they do so for any whole tune" (notes: tunes.WholeNotes, ridges: RidgeCount) {
@@ -43,9 +43,9 @@ test "they do so for any whole tune" (notes: tunes.WholeNotes, ridges: RidgeCoun
 }
 
 test "the meadow and the cow hide what's behind them for seeds, extreme tunes and crowded ones" {
-  melody =
+  tune =
     each(tunes.from_first_seeds(), tunes.extreme_in_whole_beats(), tunes.crowded_with_strings())
-  expect_in_front(picture.draw(Valley.best_for(melody, each(3, 4))))
+  expect_in_front(picture.draw(Valley.best_for(tune, each(3, 4))))
 }
 
 test "they do so when a title has moved the ridges down" {

@@ -81,7 +81,7 @@ pub fn draw(edit page: Sheet, valley: Valley, skylines: [Skyline]) -> Hung {
     near_ridge: meeting.near.ridge,
   })
 
-  bunting = spacing.arrange(bare, poles, skylines.map(outline => outline.crest()))
+  bunting = spacing.arrange(bare, poles, skylines.map(outline => outline.melody()))
   page.begin_layer("pennants")
   var outlines = List<Stroke>()
   for i, (meeting, line) in strings {

@@ -2,7 +2,7 @@ import random
 import vectors { vec2 }
 import ./compose
 import ./echoes { RidgeCount }
-import ./ink { Tracing, crests_of, dots, encloses, passes, strokes_among, strokes_of }
+import ./ink { Tracing, melodies_of, dots, encloses, passes, strokes_among, strokes_of }
 import ./picture
 import ./title { Title }
 import ./tune { Note, Pitch, Tune }
@@ -18,8 +18,8 @@ fn is_whole_pennant(stroke: Stroke, strings: [Stroke]) -> Bool {
 // neither, it passes a ridge.
 fn hang_alone(first: Pitch, second: Pitch, passes_ridge: Bool) -> Sheet {
   pitches: List<Pitch> = if passes_ridge { [first, 11, second] } else { [first, second] }
-  melody = Tune { notes: pitches.map(pitch => Note { pitch, halves: 2 }) }
-  valley = Valley { melody, delays: if passes_ridge { [0, 2, 4] } else { [0, 2, 6] } }
+  tune = Tune { notes: pitches.map(pitch => Note { pitch, halves: 2 }) }
+  valley = Valley { tune, delays: if passes_ridge { [0, 2, 4] } else { [0, 2, 6] } }
   var rng = random.new(0), page = Sheet.new()
   _ = draw(edit page, valley, List.filled_by(3, ridge => Skyline.of(edit rng, valley, ridge)))
   page
@@ -99,9 +99,9 @@ fn expect_none_bare(page: Sheet) {
 
 // Every pennant keeps 0.75 mm from every melody, even if it's excused from the 2 mm.
 fn expect_off_skylines(page: Sheet) {
-  crests = Tracing(crests_of(page))
+  melodies = Tracing(melodies_of(page))
   for stroke in strokes_of(page, "pennants") {
-    expect not crests.nears([stroke[0], stroke[1], stroke[stroke.size - 1]], 0.75)
+    expect not melodies.nears([stroke[0], stroke[1], stroke[stroke.size - 1]], 0.75)
   }
 }
 
@@ -110,14 +110,14 @@ fn expect_off_skylines(page: Sheet) {
 fn expect_above_nearer_ridges(valley: Valley, page: Sheet) {
   strings = strokes_of(page, "strings")
   strokes = strokes_of(page, "pennants")
-  crests = crests_of(page)
+  melodies = melodies_of(page)
   for i, meeting in valley.meetings() {
     sewn = strokes.filter(stroke => passes(strings[i], stroke[0], 1e-6))
     points = dots(sewn + [strings[i]])
-    for crest in crests[..meeting.near.ridge + 1] {
+    for melody in melodies[..meeting.near.ridge + 1] {
       expect points.first_where(
-        point => crest[0].x <= point.x <= crest[crest.size - 1].x
-          and point.y <= geometry.height_at(crest, point.x)
+        point => melody[0].x <= point.x <= melody[melody.size - 1].x
+          and point.y <= geometry.height_at(melody, point.x)
       ) is none
     }
   }
@@ -133,12 +133,12 @@ fn distance_along(line: [Point], point: Point) -> F64 {
 }
 
 // What a pennant has to keep away from.
-data Neighbors { crests: Tracing, strings: Tracing, pennants: Tracing }
+data Neighbors { melodies: Tracing, strings: Tracing, pennants: Tracing }
 
 // Whether a pennant on a string is 2 mm from every melody, and touches no other string and no
 // pennant but `itself`, all with some millimeters to `spare`.
 fn Neighbors.allow(self, outline: [Point], string: Size, itself: Size?, spare: F64) -> Bool {
-  not @crests.nears(outline, 2.0 + spare)
+  not @melodies.nears(outline, 2.0 + spare)
     and not @strings.nears(outline, sheet.pen_width + spare, string)
     and not @pennants.nears(outline, sheet.pen_width + spare, itself)
 }
@@ -149,7 +149,7 @@ fn expect_spaced_out(page: Sheet) {
   outlines = strokes.filter(stroke => is_whole_pennant(stroke, strings))
   poles = Tracing(strokes_of(page, "poles"))
   neighbors = Neighbors {
-    crests: Tracing(crests_of(page)),
+    melodies: Tracing(melodies_of(page)),
     strings: Tracing(strings),
     pennants: Tracing(outlines.map(outline => outline + [outline[0]])),
   }
@@ -214,10 +214,10 @@ fn expect_counted(valley: Valley, page: Sheet) {
 fn expect_clear_of_slopes(page: Sheet) {
   strings = Tracing(strokes_of(page, "strings"))
   pennants = Tracing(strokes_of(page, "pennants").map(stroke => stroke + [stroke[0]]))
-  crests = Tracing(crests_of(page))
+  melodies = Tracing(melodies_of(page))
   for point in dots(strokes_among(page, ["slope"])) {
     expect not pennants.passes(point, 1.0)
-    expect not strings.passes(point, 1.0) or crests.passes(point, 1.5)
+    expect not strings.passes(point, 1.0) or melodies.passes(point, 1.5)
   }
 }
 
@@ -225,23 +225,23 @@ fn expect_clear_of_slopes(page: Sheet) {
 fn expect_poles_clear(page: Sheet) {
   knots = strokes_of(page, "strings").map(line => line[line.size - 1])
   for pole in strokes_of(page, "poles") {
-    others = crests_of(page).filter(crest => not crest.has(pole[0]))
+    others = melodies_of(page).filter(melody => not melody.has(pole[0]))
     for point in knots.filter(knot => passes(pole, knot, 1e-6)) + [pole[1]] {
-      expect not others.any(crest => passes(crest, point, 1.5))
+      expect not others.any(melody => passes(melody, point, 1.5))
     }
   }
 }
 
-fn summits_of(crest: [Point]) -> List<Point> {
+fn summits_of(melody: [Point]) -> List<Point> {
   List
-    .filled_by(crest.size - 2, i => i + 1)
-    .filter(i => crest[i].y > max(crest[i - 1].y, crest[i + 1].y))
-    .map(i => crest[i])
+    .filled_by(melody.size - 2, i => i + 1)
+    .filter(i => melody[i].y > max(melody[i - 1].y, melody[i + 1].y))
+    .map(i => melody[i])
 }
 
 // The least distance from one note's summit to the next.
 fn narrowest_gap(page: Sheet) -> F64 {
-  summits = summits_of(crests_of(page)[0])
+  summits = summits_of(melodies_of(page)[0])
   var gap = F64.infinity()
   for i in 1..summits.size { gap = min(gap, (summits[i] - summits[i - 1]).length()) }
   gap
@@ -249,7 +249,7 @@ fn narrowest_gap(page: Sheet) -> F64 {
 
 // A string keeps `reach` from every summit but the one where it starts and the one under its pole.
 fn expect_off_summits(page: Sheet, reach: F64) {
-  summits = crests_of(page).flat_map(crest => summits_of(crest))
+  summits = melodies_of(page).flat_map(melody => summits_of(melody))
   poles = strokes_of(page, "poles")
   for line in strokes_of(page, "strings") {
     [pole] =
@@ -263,13 +263,13 @@ fn expect_off_summits(page: Sheet, reach: F64) {
 // At least half of each string is 1 mm or more from every melody. It's measured in pieces of 0.1 mm
 // or less.
 fn expect_seen(page: Sheet) {
-  crests = Tracing(crests_of(page))
+  melodies = Tracing(melodies_of(page))
   for line in strokes_of(page, "strings") {
     points = dots([line])
     var seen = 0.0
     for i in 1..points.size {
       middles = [0.1, 0.3, 0.5, 0.7, 0.9].map(along => points[i - 1].mix(points[i], along))
-      clear = middles.count(middle => not crests.passes(middle, 1.0))
+      clear = middles.count(middle => not melodies.passes(middle, 1.0))
       seen += (points[i] - points[i - 1]).length() * F64(clear) / 5.0
     }
 
@@ -277,8 +277,8 @@ fn expect_seen(page: Sheet) {
   }
 }
 
-fn expect_rules(melody: Tune, ridges: RidgeCount, name: Title? = none) {
-  valley = Valley.best_for(melody, ridges)
+fn expect_rules(tune: Tune, ridges: RidgeCount, name: Title? = none) {
+  valley = Valley.best_for(tune, ridges)
   page = picture.draw(valley, name)
   expect_above_nearer_ridges(valley, page)
   expect_only_on_strings(page)
@@ -297,10 +297,10 @@ fn expect_rules(melody: Tune, ridges: RidgeCount, name: Title? = none) {
 }
 
 test "pennants hang on every string and nowhere else, off the skylines, and hide what's behind them" (
-  melody: Tune,
+  tune: Tune,
   ridges: RidgeCount,
 ) {
-  expect_rules(melody, ridges)
+  expect_rules(tune, ridges)
 }
 
 test "they do so for any whole tune" (notes: tunes.WholeNotes, ridges: RidgeCount) {
@@ -396,42 +396,42 @@ test "and for tunes whose highest note lies under an echo's rest" (
 }
 
 test "a string that runs close behind another still shows a whole pennant" {
-  melody = tune.parse(each("c3 e5:2 c5:14 c6:14", "e5:6 g4 g5:6", "c6:9 g4 g3 c5:10 c5:2 c4:2"))
-  expect_rules(melody, 4)
+  tune = tune.parse(each("c3 e5:2 c5:14 c6:14", "e5:6 g4 g5:6", "c6:9 g4 g3 c5:10 c5:2 c4:2"))
+  expect_rules(tune, 4)
 }
 
 test "pennants keep off the skylines, so that the tune stays readable" {
   page = picture.draw(Valley.best_for(tunes.from_first_seeds(), 4))
   strings = strokes_of(page, "strings")
-  crests = crests_of(page)
+  melodies = melodies_of(page)
   for outline in strokes_of(page, "pennants").filter(stroke => is_whole_pennant(stroke, strings)) {
-    expect not crests.any(crest => passes(crest, outline[0], 1.0))
+    expect not melodies.any(melody => passes(melody, outline[0], 1.0))
   }
 }
 
 test "no pennant lies across the steep side of a short, high note" {
   page = picture.draw(Valley.best_for(compose.from_seed(494), 3))
-  crests = crests_of(page)
+  melodies = melodies_of(page)
   for point in dots(strokes_of(page, "pennants")) {
-    expect not crests.any(crest => passes(crest, point, sheet.pen_width))
+    expect not melodies.any(melody => passes(melody, point, sheet.pen_width))
   }
 }
 
 test "a string to a low summit doesn't show through the high peak beside it" {
   page = picture.draw(Valley.best_for(tune.parse("c3 g3:8 e5 g3"), 4))
-  crest = strokes_of(page, "melody-1")[0]
+  melody = strokes_of(page, "melody-1")[0]
   for point in dots(strokes_of(page, "strings")) {
-    expect point.x > crest[crest.size - 1].x or point.y > geometry.height_at(crest, point.x)
+    expect point.x > melody[melody.size - 1].x or point.y > geometry.height_at(melody, point.x)
   }
 }
 
 test "in a crowded valley, pennants keep 2 mm from the melodies, and don't pile up" {
   page = picture.draw(Valley.best_for(tunes.crowded_with_strings(), 4))
   strings = strokes_of(page, "strings")
-  crests = Tracing(crests_of(page))
+  melodies = Tracing(melodies_of(page))
   for line in strings {
     sewn = strokes_of(page, "pennants").filter(stroke => is_whole_pennant(stroke, [line]))
-    expect sewn.size == 1 or not dots(sewn).any(point => crests.passes(point, 2.0))
+    expect sewn.size == 1 or not dots(sewn).any(point => melodies.passes(point, 2.0))
     expect 4.0 * F64(sewn.size - 1) <= geometry.length_of(line)
   }
 }
@@ -439,9 +439,9 @@ test "in a crowded valley, pennants keep 2 mm from the melodies, and don't pile 
 test "strings and pennants don't run through the hatching" {
   page = picture.draw(Valley.best_for(tune.parse(each("g4 c5 e5", "c3 g3:8 e5 g3")), 4))
   hung = Tracing(strokes_among(page, ["strings", "pennants"]))
-  crests = Tracing(crests_of(page))
+  melodies = Tracing(melodies_of(page))
   for point in dots(strokes_among(page, ["slope"])) {
-    expect not hung.passes(point, 1.0) or crests.passes(point, 1.5)
+    expect not hung.passes(point, 1.0) or melodies.passes(point, 1.5)
   }
 }
 
@@ -461,8 +461,8 @@ test "in a fan of strings with no room, each excused pennant finds a place of it
 }
 
 // No string is within 0.5 mm of another for more than 15 mm, even in several stretches.
-fn expect_parted(melody: Tune, ridges: RidgeCount) {
-  strings = strokes_of(picture.draw(Valley.best_for(melody, ridges)), "strings")
+fn expect_parted(tune: Tune, ridges: RidgeCount) {
+  strings = strokes_of(picture.draw(Valley.best_for(tune, ridges)), "strings")
   traced = strings.map(line => Tracing([line]))
   for i, line in strings {
     points = dots([line])
@@ -488,14 +488,14 @@ test "nor do those of a real call, or of a fan from a long note" {
 test "nor those of the crowded tunes" { expect_parted(tunes.crowded_with_strings(), 4) }
 
 test "an excused pennant keeps 0.75 mm from the melodies, in a valley with few strings" {
-  melody = tune.parse(each("c6:6 c3:4 r:12 c6:7 r:2 c6:8", compose.from_seed(236).text()))
-  expect_rules(melody, 4)
+  tune = tune.parse(each("c6:6 c3:4 r:12 c6:7 r:2 c6:8", compose.from_seed(236).text()))
+  expect_rules(tune, 4)
 }
 
 test "a pole stops short of the pass above it" {
   page = picture.draw(Valley.best_for(tune.parse("g5 r:3 c6"), 4))
   for pole in strokes_of(page, "poles") {
-    expect not crests_of(page).any(crest => passes(crest, pole[1], 1.5))
+    expect not melodies_of(page).any(melody => passes(melody, pole[1], 1.5))
   }
 }
 
@@ -512,8 +512,8 @@ test "a string doesn't run through the summit of a note that clashes" {
 }
 
 // All the distances are kept in full, however narrow the notes are.
-fn expect_distances(melody: Tune, ridges: RidgeCount) {
-  page = picture.draw(Valley.best_for(melody, ridges))
+fn expect_distances(tune: Tune, ridges: RidgeCount) {
+  page = picture.draw(Valley.best_for(tune, ridges))
   expect_off_summits(page, 1.5)
   expect_poles_clear(page)
   expect_seen(page)

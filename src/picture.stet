@@ -15,9 +15,9 @@ import ./valley { Valley }
 import ./village
 
 // Every accident of the drawing comes from the tune, so a tune always gets the same picture.
-fn seed_of(melody: Tune) -> u64 {
+fn seed_of(tune: Tune) -> u64 {
   var seed: u64 = 0
-  for byte in melody.text().bytes { seed = seed *% 1_000_003 +% u64(byte) }
+  for byte in tune.text().bytes { seed = seed *% 1_000_003 +% u64(byte) }
   seed
 }
 
@@ -32,7 +32,7 @@ pub fn draw(valley: Valley, name: Title? = none) -> Sheet {
     any figures.cow(_, spot) returned _ { identical(spot, under) }
   }
 
-  var rng = random.new(seed_of(valley.melody)), page = Sheet.new()
+  var rng = random.new(seed_of(valley.tune)), page = Sheet.new()
   letters = name.map(given => Lettering.of(given)) else Lettering {}
   if name is not none {
     page.begin_layer("title")
@@ -51,8 +51,8 @@ pub fn draw(valley: Valley, name: Title? = none) -> Sheet {
   var heights = Sheet.new()
   for index, outline in skylines {
     heights.begin_layer("melody-{index + 1}")
-    heights.draw(outline.crest())
-    heights.draw(brush.border(outline.crest()))
+    heights.draw(outline.melody())
+    heights.draw(brush.border(outline.melody()))
   }
 
   hung = pennants.draw(edit heights, valley, skylines)

@@ -6,19 +6,19 @@ import ./ink { Tracing, dots, strokes_of }
 import ./tunes
 import ./valley { Sound }
 
-// Reads a crest as a person would, by its summits, the cols between them and its level passes.
+// Reads a melody as a person would, by its summits, the cols between them and its level passes.
 fn expect_readable(valley: Valley, page: Sheet, index: Size) {
-  [crest, _border] =
+  [melody, _border] =
     strokes_of(page, "melody-{index + 1}") else panic("the melody isn't one unbroken line")
-  var summits = List<Point>(), cols = [crest[0]] + List<Point>()
-  for i in 1..crest.size - 1 {
-    if crest[i - 1].y <= crest[i].y and crest[i].y >= crest[i + 1].y { summits.push(crest[i]) }
-    if crest[i - 1].y >= crest[i].y and crest[i].y <= crest[i + 1].y { cols.push(crest[i]) }
+  var summits = List<Point>(), cols = [melody[0]] + List<Point>()
+  for i in 1..melody.size - 1 {
+    if melody[i - 1].y <= melody[i].y and melody[i].y >= melody[i + 1].y { summits.push(melody[i]) }
+    if melody[i - 1].y >= melody[i].y and melody[i].y <= melody[i + 1].y { cols.push(melody[i]) }
   }
 
-  cols.push(crest[crest.size - 1])
+  cols.push(melody[melody.size - 1])
 
-  notes = valley.melody.notes
+  notes = valley.tune.notes
   pitches = notes.filter_map(note => note.pitch)
   expect summits.size == pitches.size and cols.size == notes.size + 1
   half = 342.0 / F64(valley.halves())
@@ -31,7 +31,7 @@ fn expect_readable(valley: Valley, page: Sheet, index: Size) {
     if note.is_rest() {
       expect above.is_empty() and summits.all(summit => summit.y >= cols[i].y + 2.0)
       pass_heights.append(
-        crest.filter(point => cols[i].x <= point.x <= cols[i + 1].x).map(point => point.y)
+        melody.filter(point => cols[i].x <= point.x <= cols[i + 1].x).map(point => point.y)
       )
       expect dots(strokes_of(page, "slope-{index + 1}"))
         .all(point => not (cols[i].x + 1e-6 < point.x < cols[i + 1].x - 1e-6))
@@ -60,25 +60,25 @@ fn expect_readable(valley: Valley, page: Sheet, index: Size) {
 // A disk 0.6 mm wide can slide along the whole skyline, over every summit and through every col,
 // and stay on the melody's ink. None of that ink strays far enough to blur a note.
 fn expect_heavy(page: Sheet, index: Size) {
-  melody = strokes_of(page, "melody-{index + 1}")
-  inked = Tracing(melody)
+  strokes = strokes_of(page, "melody-{index + 1}")
+  inked = Tracing(strokes)
   rim = List.filled_by(10, i => vec2((0.63 * F64(i)).cos(), (0.63 * F64(i)).sin()) * 0.3)
-  for center in dots(melody[..1]) {
+  for center in dots(strokes[..1]) {
     expect rim.all(
       aside => inked.passes(center + aside, sheet.pen_width / 2.0)
         and inked.passes(center + aside * 0.5, sheet.pen_width / 2.0)
     )
   }
 
-  crest = Tracing(melody[..1])
-  expect dots(melody).all(point => crest.passes(point, sheet.pen_width))
+  melody = Tracing(strokes[..1])
+  expect dots(strokes).all(point => melody.passes(point, sheet.pen_width))
 }
 
 // The ridges' whole skylines, at the height where the nearest one's melody was drawn.
 fn skylines_on(valley: Valley, page: Sheet) -> List<Skyline> {
-  var rng = random.new(seed_of(valley.melody))
+  var rng = random.new(seed_of(valley.tune))
   usual = List.filled_by(valley.delays.size, index => Skyline.of(edit rng, valley, index))
-  drop = usual[0].crest()[0].y - strokes_of(page, "melody-1")[0][0].y
+  drop = usual[0].melody()[0].y - strokes_of(page, "melody-1")[0][0].y
   usual.map(outline => outline.lowered(drop))
 }
 
@@ -144,8 +144,8 @@ fn expect_strings(valley: Valley, page: Sheet) {
 
     // It's tied more than 4 mm up only to clear higher ground, and then no more than 4 mm over
     // that.
-    crest = strokes_of(page, "melody-{meeting.near.ridge + 1}")[0]
-    passed = crest.filter(
+    melody = strokes_of(page, "melody-{meeting.near.ridge + 1}")[0]
+    passed = melody.filter(
       point => strings[i].any(bend => bend.x > point.x - 3.0)
         and strings[i].any(bend => bend.x < point.x + 3.0)
     )
@@ -180,7 +180,7 @@ fn expect_ends_in_mist(valley: Valley, page: Sheet) {
   last = valley.sounds().max_by(sound => sound.end) else panic("the valley is silent")
   mist = meadow.mist(max(highest_point(valley, page, last).x, 340.0))
   for index, outline in skylines_on(valley, page) {
-    expect not dots([outline.left_flank, outline.crest()]).any(point => ink.encloses(mist, point))
+    expect not dots([outline.left_flank, outline.melody()]).any(point => ink.encloses(mist, point))
     if dots([outline.right_flank]).first_where(point => ink.encloses(mist, point)) is some(lost) {
       expect dots(strokes_of(page, "slope-{index + 1}")).all(point => point.x <= lost.x)
     }
@@ -206,8 +206,8 @@ fn expect_plottable(page: Sheet) {
   expect strokes.sum(stroke => geometry.length_of(stroke)) * 0.25 < 0.1 * 420.0 * 297.0
 }
 
-fn expect_rules(melody: Tune, ridges: RidgeCount, name: Title? = none) {
-  valley = Valley.best_for(melody, ridges)
+fn expect_rules(tune: Tune, ridges: RidgeCount, name: Title? = none) {
+  valley = Valley.best_for(tune, ridges)
   page = draw(valley, name)
   expect_strings(valley, page)
   expect_cow(valley, page)
@@ -221,16 +221,16 @@ fn expect_rules(melody: Tune, ridges: RidgeCount, name: Title? = none) {
   }
 }
 
-test "any tune's picture keeps the rules" (melody: Tune, ridges: RidgeCount) {
-  expect_rules(melody, ridges)
+test "any tune's picture keeps the rules" (tune: Tune, ridges: RidgeCount) {
+  expect_rules(tune, ridges)
 }
 
 test "so does any whole tune's" (notes: tunes.WholeNotes, ridges: RidgeCount) {
   expect_rules(tunes.in_whole_beats(notes), ridges)
 }
 
-test "so does any tune's under a long title" (melody: Tune, ridges: RidgeCount) {
-  expect_rules(melody, ridges, tunes.widest_title())
+test "so does any tune's under a long title" (tune: Tune, ridges: RidgeCount) {
+  expect_rules(tune, ridges, tunes.widest_title())
 }
 
 test "so do those whose ridges a title moves furthest" {
@@ -289,8 +289,8 @@ test "the brush runs dry with distance" {
 }
 
 test "a string between a low note and a high one just below it still has a pennant" {
-  melody = tune.parse("g4:3 c5 bb4:2 e4:3 g3 e4:2 g4 d5 g5:4 c5:6")
-  valley = Valley { melody, delays: [0, 12, 24, 40] }
+  tune = tune.parse("g4:3 c5 bb4:2 e4:3 g3 e4:2 g4 d5 g5:4 c5:6")
+  valley = Valley { tune, delays: [0, 12, 24, 40] }
   expect_strings(valley, draw(valley))
 }
 
@@ -302,9 +302,9 @@ test "a tune that never agrees with its echoes gets no festival" {
 test "the sky is behind the ridges" {
   page = draw(Valley.best_for(tune.parse("c6:3"), each(3, 4)))
   expect not strokes_of(page, "sky").is_empty()
-  crest = strokes_of(page, "melody-3")[0]
+  melody = strokes_of(page, "melody-3")[0]
   for point in strokes_of(page, "sky").flat_map(stroke => copy stroke) {
-    expect point.x < crest[0].x or point.y > geometry.height_at(crest, point.x) - 1e-6
+    expect point.x < melody[0].x or point.y > geometry.height_at(melody, point.x) - 1e-6
   }
 }
 
@@ -313,14 +313,14 @@ test "the cow stays clear of the nearest ridge when one note spans most of the p
 }
 
 test "the brush swells on a long note" {
-  page = draw(Valley { melody: tune.parse("c5:2 c5:8"), delays: [0, 12, 24] })
-  crest = strokes_of(page, "melody-1")[0]
+  page = draw(Valley { tune: tune.parse("c5:2 c5:8"), delays: [0, 12, 24] })
+  melody = strokes_of(page, "melody-1")[0]
   ink = strokes_of(page, "slope-1").flat_map(stroke => copy stroke)
 
   // How deep the ink goes, a third of the way through each note, where there's no rib.
   depths = [0.7, 4.7].map(beats => {
     near = ink.filter(point => (point.x - 42.0 - beats * 342.0 / 22.0).abs() < 1.0)
-    near.map(point => geometry.height_at(crest, point.x) - point.y).max_by(depth => depth)
+    near.map(point => geometry.height_at(melody, point.x) - point.y).max_by(depth => depth)
       else panic("no ink")
   })
 
@@ -329,13 +329,13 @@ test "the brush swells on a long note" {
 
 test "the second ridge's melody is heavier than the strings that crowd it" {
   page = draw(Valley.best_for(tunes.crowded_with_strings(), 4))
-  melody = strokes_of(page, "melody-2")
-  inked = Tracing(melody)
-  crest = melody[0]
-  for i in 1..crest.size {
-    along = (crest[i] - crest[i - 1]).normalize_or_zero()
+  strokes = strokes_of(page, "melody-2")
+  inked = Tracing(strokes)
+  melody = strokes[0]
+  for i in 1..melody.size {
+    along = (melody[i] - melody[i - 1]).normalize_or_zero()
     for aside in [-0.3, -0.15, 0.15, 0.3] {
-      point = crest[i - 1].mix(crest[i], 0.5) + vec2(-along.y, along.x) * aside
+      point = melody[i - 1].mix(melody[i], 0.5) + vec2(-along.y, along.x) * aside
       expect inked.passes(point, sheet.pen_width / 2.0)
     }
   }

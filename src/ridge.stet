@@ -116,10 +116,10 @@ fn until_passes(take strokes: List<Stroke>, x: F64, passes: [Edge]) -> List<Stro
 // The brush stops 1 mm short of what's hung, and of the village. For 1.5 mm below the melody it
 // runs on across strings, so that they don't cut the tune, but never across a pennant, which would
 // be lost there. It also skips the melody's own line, where it would only wear the paper.
-fn clear_away(strokes: [Stroke], crest: Stroke, hung: Hung, village: [Stroke]) -> List<Stroke> {
+fn clear_away(strokes: [Stroke], melody: Stroke, hung: Hung, village: [Stroke]) -> List<Stroke> {
   zones = [
-    Zone.around([crest], brush.border_offset),
-    Zone.around([crest], 1.5 - slack),
+    Zone.around([melody], brush.border_offset),
+    Zone.around([melody], 1.5 - slack),
     Zone.around(hung.strings, 1.0 + slack),
     Zone.around(hung.pennants + village, 1.0 + slack),
   ]
@@ -158,7 +158,7 @@ pub fn draw(
   }
 
   strokes =
-    clear_away(until_mist(strokes, outline.right_flank, mist), outline.crest(), hung, village)
+    clear_away(until_mist(strokes, outline.right_flank, mist), outline.melody(), hung, village)
 
   // No ink may stray above the skyline, where it would blur the tune. A flank's own line lies just
   // on it.

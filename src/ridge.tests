@@ -10,7 +10,7 @@ test "a ridge hides what's below its skyline and nothing above, however dry its 
   outline = Skyline.of(edit rng, Valley.best_for(tune.parse("g4:2 c5 e5:3"), 3), 1)
   page.begin_layer("slope")
   draw(edit rng, edit page, outline, each(0.0, 1.0), nothing_hung, [], meadow.mist(380.0))
-  for point in outline.crest() {
+  for point in outline.melody() {
     expect is_hidden(page, point - vec2(0.0, 2.0)) and is_hidden(page, vec2(point.x, 20.0))
     expect not is_hidden(page, point + vec2(0.0, 2.0))
   }
@@ -32,7 +32,7 @@ test "a string takes only the ink beside it, and none that's close under the mel
   taken = dots(slope_ink(outline, nothing_hung)).filter(point => not left.passes(point, 0.13))
   expect not taken.is_empty()
   for point in taken {
-    expect ink.passes(string, point, 1.1) and not ink.passes(outline.crest(), point, 1.3)
+    expect ink.passes(string, point, 1.1) and not ink.passes(outline.melody(), point, 1.3)
   }
 }
 

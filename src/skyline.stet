@@ -37,7 +37,7 @@ fn x_of(valley: Valley, half: Int) -> F64 { first_beat_x + F64(half) * half_widt
 data Band { lowest_pitch: Pitch, lowest_summit_y: F64, step: F64, deepest_col: F64 }
 
 fn Band.of(valley: Valley, ridge: Size) -> Band {
-  pitches = valley.melody.notes.filter_map(note => note.pitch).sorted()
+  pitches = valley.tune.notes.filter_map(note => note.pitch).sorted()
   steps = F64(pitches[pitches.size - 1] - pitches[0])
   spacing = (highest_band_y + gap_between_bands - lowest_band_y) / F64(valley.delays.size)
   height = spacing - gap_between_bands
@@ -147,10 +147,10 @@ pub fn Skyline.lowered(self, drop: F64) -> Skyline {
 pub fn Skyline.mean_peak_width(self) -> F64 { @peaks.sum(peak => peak.width()) / F64(@peaks.size) }
 
 // The part of the skyline that is the melody.
-pub fn Skyline.crest(self) -> Stroke {
-  var crest = @peaks.flat_map(peak => copy peak.outline)
-  crest.dedup()
-  crest
+pub fn Skyline.melody(self) -> Stroke {
+  var melody = @peaks.flat_map(peak => copy peak.outline)
+  melody.dedup()
+  melody
 }
 
 pub fn Skyline.passes(self) -> List<Edge> {
@@ -160,7 +160,7 @@ pub fn Skyline.passes(self) -> List<Edge> {
 }
 
 pub fn Skyline.line(self) -> Stroke {
-  @left_flank[..@left_flank.size - 1] + @crest() + @right_flank[1..]
+  @left_flank[..@left_flank.size - 1] + @melody() + @right_flank[1..]
 }
 
 // Whether a line that runs from left to right enters the box around a shape, or passes so close

@@ -63,8 +63,8 @@ fn Obstacles.allow(self, pennant: [Point], string: Size) -> Bool {
 
 // Where a string with no room has its one pennant. That's never on the near ridge, which is in
 // front of it. The gaps are listed by how much it would hurt to lose them.
-fn Obstacles.least_crowded(self, bunting: Bunting, string: Size, near_crest: [Point]) -> F64 {
-  above = bunting.places().filter(at => not skyline.comes_near(near_crest, bunting.pennant(at)))
+fn Obstacles.least_crowded(self, bunting: Bunting, string: Size, near_melody: [Point]) -> F64 {
+  above = bunting.places().filter(at => not skyline.comes_near(near_melody, bunting.pennant(at)))
   above.max_by(at => {
     pennant = bunting.pennant(at)
     to_melody = @melodies.gap_to(pennant)
@@ -96,13 +96,13 @@ fn Obstacles.hang_one_each(
   edit strings: [Bunting],
   order: [Int],
   open: [List<F64>],
-  crests: [Stroke],
+  melodies: [Stroke],
 ) -> Int? {
   var squeezed: Int? = none
   for turn, i in order {
     edit bunting = strings[i]
     first = open[i].first_where(at => @allow(bunting.pennant(at), i))
-      else @least_crowded(bunting, i, crests[bunting.near_ridge])
+      else @least_crowded(bunting, i, melodies[bunting.near_ridge])
     if @squeeze(bunting.pennant(first)) and shrink * bunting.size >= smallest_size {
       squeezed = turn
     }
@@ -115,9 +115,9 @@ fn Obstacles.hang_one_each(
 }
 
 // Says where each string's pennants start, from its top. In a tight spot, it makes them smaller.
-pub fn arrange(take strings: List<Bunting>, poles: [Stroke], crests: [Stroke]) -> List<Bunting> {
+pub fn arrange(take strings: List<Bunting>, poles: [Stroke], melodies: [Stroke]) -> List<Bunting> {
   var obstacles = Obstacles {
-    melodies: Zone.around(crests, from_melody),
+    melodies: Zone.around(melodies, from_melody),
     strings: Zone.around(strings.map(bunting => bunting.line), apart),
     poles: Zone.around(poles, apart),
     pennants: Zone.around([], apart),
@@ -133,7 +133,7 @@ pub fn arrange(take strings: List<Bunting>, poles: [Stroke], crests: [Stroke]) -
 
   // A few short strings from one summit may not hold a pennant each, and one between two melodies
   // may hold none. Then one that was squeezed goes first on the next try, with a smaller pennant.
-  while obstacles.hang_one_each(edit strings, order, open, crests) is some(turn) {
+  while obstacles.hang_one_each(edit strings, order, open, melodies) is some(turn) {
     i = order.remove(turn)
     order.insert(0, i)
     strings[i].size *= shrink

@@ -15,30 +15,29 @@ pub data Meeting { near: Sound, far: Sound }
 pub fn Meeting.start(self) -> Int { max(@near.start, @far.start) }
 pub fn Meeting.end(self) -> Int { min(@near.end, @far.end) }
 
-pub data Valley { melody: Tune, delays: List<Size> }
+pub data Valley { tune: Tune, delays: List<Size> }
 
-pub fn Valley.best_for(melody: Tune, ridges: echoes.RidgeCount) -> Valley {
-  claim result.melody == melody and echoes.are_best(melody, ridges, result.delays)
+pub fn Valley.best_for(tune: Tune, ridges: echoes.RidgeCount) -> Valley {
+  claim result.tune == tune and echoes.are_best(tune, ridges, result.delays)
 
-  Valley { melody, delays: echoes.best_delays(melody, ridges) }
+  Valley { tune, delays: echoes.best_delays(tune, ridges) }
 }
 
 // The half beat on which the last echo ends.
-pub fn Valley.halves(self) -> Int { @delays[@delays.size - 1] + @melody.halves() }
+pub fn Valley.halves(self) -> Int { @delays[@delays.size - 1] + @tune.halves() }
 
 // The sound is one of the tune's notes, which a ridge gives back after its delay and all the notes
 // and rests before it.
 pub spec fn Valley.has_sound(self, sound: Sound) -> Bool {
   sound.ridge < @delays.size
-    and @melody.notes.get(sound.note) is some(note)
+    and @tune.notes.get(sound.note) is some(note)
     and note.pitch == sound.pitch
-    and sound.start
-      == @delays[sound.ridge] + @melody.notes[..sound.note].sum(before => before.halves)
+    and sound.start == @delays[sound.ridge] + @tune.notes[..sound.note].sum(before => before.halves)
     and sound.end == sound.start + note.halves
 }
 
 pub fn Valley.sounds_from(self, ridge: Size) -> List<Sound> {
-  claim result.size == @melody.notes.count(note => not note.is_rest())
+  claim result.size == @tune.notes.count(note => not note.is_rest())
   claim every sound in result { sound.ridge == ridge and @has_sound(sound) }
   claim every index in 1..result.size { result[index - 1].note < result[index].note }
   claim every sound: Sound {
@@ -46,8 +45,8 @@ pub fn Valley.sounds_from(self, ridge: Size) -> List<Sound> {
   }
 
   var sounds = List<Sound>(), start: Int = @delays[ridge]
-  for index, note in @melody.notes {
-    invariant start == @delays[ridge] + @melody.notes[..index].sum(before => before.halves)
+  for index, note in @tune.notes {
+    invariant start == @delays[ridge] + @tune.notes[..index].sum(before => before.halves)
     invariant every sound: Sound {
       sounds.count_of(sound)
         == Int(sound.ridge == ridge and sound.note < index and @has_sound(sound))
@@ -96,15 +95,15 @@ spec fn Sound.is_heard_on(self, half: Int) -> Bool { @start <= half < @end }
 // the one that the search scores.
 pub proof fn sounds_are_scored(valley: Valley, sound: Sound, half: Int) {
   require valley.has_sound(sound), sound.is_heard_on(half)
-  claim tune.pitch_on(valley.melody.notes, half - valley.delays[sound.ridge]) == sound.pitch
+  claim tune.pitch_on(valley.tune.notes, half - valley.delays[sound.ridge]) == sound.pitch
 
-  tune.note_is_played(valley.melody.notes, sound.note, half - valley.delays[sound.ridge])
+  tune.note_is_played(valley.tune.notes, sound.note, half - valley.delays[sound.ridge])
 }
 
 // While a ridge gives back a rest, none of its sounds is heard. So none is played or meets another.
 pub proof fn rests_are_silent(valley: Valley, sound: Sound, rest: Size, half: Int) {
   require valley.has_sound(sound)
-  require tune.is_in_rest(valley.melody.notes, rest, half - valley.delays[sound.ridge])
+  require tune.is_in_rest(valley.tune.notes, rest, half - valley.delays[sound.ridge])
   claim not sound.is_heard_on(half)
 }
 

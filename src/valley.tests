@@ -1,5 +1,5 @@
 fn spans(notes: Str, delays: List<Size>) -> List<(Int, Int, Int, Int)> {
-  Valley { melody: tune.parse(notes), delays }.meetings().map(
+  Valley { tune: tune.parse(notes), delays }.meetings().map(
     meeting => (Int(meeting.near.ridge), Int(meeting.far.ridge), meeting.start(), meeting.end())
   )
 }
@@ -19,12 +19,12 @@ expect spans("c4 r:2 e4", [0, 2]) == []
 expect spans("c4 r:2 e4", [0, 6]) == [(0, 1, 6, 8)]
 
 test "on every half beat, two ridges have one meeting if they agree and else none" (
-  melody: Tune,
+  tune: Tune,
   ridges: echoes.RidgeCount,
 ) {
-  valley = Valley.best_for(melody, ridges)
+  valley = Valley.best_for(tune, ridges)
   meetings = valley.meetings()
-  pitches = melody.notes.flat_map(note => List.filled(note.halves, note.pitch))
+  pitches = tune.notes.flat_map(note => List.filled(note.halves, note.pitch))
   for half in 0..=valley.halves() {
     for near in 0..ridges {
       for far in 0..ridges {
