@@ -6,7 +6,7 @@ pub const width = 5.0
 
 // Each character is at most `width` units wide, and a letter or a digit is 8 tall. Semicolons part
 // its strokes. A stroke curves toward a point that's marked ~, and a point by itself is a dot.
-table outline(character: Char) -> Str? {
+table shape_of(character: Char) -> Str? {
   'A' or 'Ä' => "0,0 2.5,8 5,0; 0.75,2.4 4.25,2.4"
   'B'        => "0,4.3 2.7,4.3 ~5,4.3 5,2.15 ~5,0 2.7,0 0,0 0,8 2.5,8 ~4.5,8 4.5,6.15 ~4.5,4.3 2.5,4.3"
   'C'        => "5,6.3 ~4.5,8 2.7,8 ~0,8 0,4 ~0,0 2.7,0 ~4.5,0 5,1.7"
@@ -51,7 +51,7 @@ table outline(character: Char) -> Str? {
   else       => none
 }
 
-pub fn has(character: Char) -> Bool { outline(character) is not none }
+pub fn has(character: Char) -> Bool { shape_of(character) is not none }
 
 // Two rings make a solid dot.
 fn dot(spot: Spot, x: F64, y: F64) -> Stroke { spot.circle(x, y, 0.35) + spot.circle(x, y, 0.12) }
@@ -75,7 +75,7 @@ fn trace_stroke(spot: Spot, written: Str) -> Stroke {
 
 // The spot is at the character's left, on the baseline.
 pub fn strokes(character: Char, spot: Spot) -> List<Stroke> {
-  written = outline(character) else panic("the alphabet has no such character")
+  written = shape_of(character) else panic("the alphabet has no such character")
   if written.is_empty() { return [] }
 
   var drawn = written.split(';').map(part => trace_stroke(spot, part))

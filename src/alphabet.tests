@@ -43,7 +43,7 @@ test "an umlaut is its vowel, with two dots well above it" {
 // Whether some of one character's ink is more than a millimeter from all of the other's.
 fn stands_out(character: Char, other: Char) -> Bool {
   inked = Tracing(at_origin(other))
-  dots(at_origin(character)).any(point => not inked.passes(point, 1.0))
+  dots(at_origin(character)).any(point => not inked.comes_within(point, 1.0))
 }
 
 test "no two characters look the same" {
@@ -57,6 +57,6 @@ test "no two characters look the same" {
 }
 
 test "a zero has a slash through its middle, where an O is empty" {
-  expect Tracing(at_origin('0')).passes(vec2(2.5, 4.0), 0.1)
-  expect not Tracing(at_origin('O')).passes(vec2(2.5, 4.0), 2.0)
+  expect Tracing(at_origin('0')).comes_within(vec2(2.5, 4.0), 0.1)
+  expect not Tracing(at_origin('O')).comes_within(vec2(2.5, 4.0), 2.0)
 }

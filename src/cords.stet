@@ -23,7 +23,7 @@ fn summit_of(skylines: [Skyline], sound: Sound) -> Point {
   peak.summit
 }
 
-fn passes_a_ridge(meeting: Meeting) -> Bool { meeting.far.ridge > meeting.near.ridge + 1 }
+fn skips_a_ridge(meeting: Meeting) -> Bool { meeting.far.ridge > meeting.near.ridge + 1 }
 
 // How a string departs from the way that it would hang by itself. `sway` pulls all of it that many
 // millimeters to one side. `upper` and `lower` each pull one half, by -1 to 1 on each axis, where 1
@@ -43,7 +43,7 @@ fn hang(skylines: [Skyline], meeting: Meeting, route: Route, pole_height: F64) -
   span = foot - top
   room = 0.4 * skylines[0].mean_peak_width() * F64(meeting.far.ridge - meeting.near.ridge)
   belly = max(min(0.4 * -span.y, room) - 0.45 * span.x.abs(), 0.0)
-  wind = vec2(if passes_a_ridge(meeting) { belly } else { -belly }, 0.0)
+  wind = vec2(if skips_a_ridge(meeting) { belly } else { -belly }, 0.0)
   pull =
     top + span * vec2(0.3, 0.82) + wind + vec2(-span.y, span.x).normalize_or_zero() * route.sway
   pulls = [route.upper, route.lower].map(shift => {
@@ -186,8 +186,8 @@ fn best_route(skylines: [Skyline], meeting: Meeting, obstacles: Obstacles) -> Ro
 pub fn routes_for(skylines: [Skyline], meetings: [Meeting]) -> List<Route> {
   var chosen = List.filled(meetings.size, Route {})
   var obstacles = Obstacles {
-    peaks: skylines.flat_map(outline => outline.peaks),
-    melodies: Zone.around(skylines.map(outline => outline.melody()), from_melody),
+    peaks: skylines.flat_map(skyline => skyline.peaks),
+    melodies: Zone.around(skylines.map(skyline => skyline.melody()), from_melody),
     hung: Zone.around([], too_close),
   }
 

@@ -74,8 +74,10 @@ pub spec fn are_best(tune: Tune, ridges: Int, delays: [Size]) -> Bool {
   }
 }
 
-// The half beats by which each echo follows the one before it.
-type Gap = Int where 1 <= it <= 64
+// The half beats by which each echo follows the one before it. That's at most two thirds of the
+// longest tune.
+const max_gap = 2 * (2 * max_beats) / 3
+type Gap = Int where 1 <= it <= max_gap
 data Gaps { first: Gap, second: Gap, third: Gap }
 
 // The gaps that a tune allows: the multiples of `step` from the shortest to the longest.
@@ -193,8 +195,6 @@ fn best_gaps(pitches: [Pitch?], ridges: RidgeCount, range: GapRange) -> Gaps {
 // Returns each ridge's delay in half beats, from the nearest, which answers the horn at once.
 pub fn best_delays(tune: Tune, ridges: RidgeCount) -> List<Size> {
   claim are_best(tune, ridges, result)
-  claim result.size == ridges and result[0] == 0
-  claim every ridge in 1..ridges { result[ridge - 1] < result[ridge] }
 
   range = GapRange.of(tune)
   pitches = pitches_by_half(tune)

@@ -26,7 +26,7 @@ fn points(a: Pitch, b: Pitch) -> Int {
   }
 }
 
-test "a beat of any two notes scores what README.md says" {
+test "a half beat of any two notes scores what README.md says" {
   for a in 2..=16 {
     for b in 2..=16 { expect duet_score([a, b], 1) == points(a, b) }
   }

@@ -12,8 +12,9 @@ fn horn(edit page: Sheet, spot: Spot) {
   var upper = List<Point>(), lower = List<Point>()
   for i, point in spine {
     heading = (spine[min(i + 1, spine.size - 1)] - spine[max(i - 1, 0)]).normalize_or_zero()
-    flare = max(F64(i) / 24.0 - 1.0, 0.0).powi(3)
-    radius = (0.14 + 0.7 * min(F64(i) / 24.0, 1.25) + 1.5 * flare) * spot.scale
+    along = F64(i) / F64(geometry.curve_segments)  // This is 1 where the bell starts.
+    flare = max(along - 1.0, 0.0).powi(3)
+    radius = (0.14 + 0.7 * min(along, 1.25) + 1.5 * flare) * spot.scale
     upper.push(point + vec2(-heading.y, heading.x) * radius)
     lower.push(point - vec2(-heading.y, heading.x) * radius)
   }

@@ -16,13 +16,15 @@ pub fn rectangle(left: F64, bottom: F64, right: F64, top: F64) -> Stroke {
 // The line that goes all the way around a polygon, and back to its first corner.
 pub fn closed(polygon: [Point]) -> Stroke { polygon + [polygon[0]] }
 
+pub const curve_segments = 24
+
 // A smooth line from one point to another, which is pulled toward a third.
 pub fn curve(from: Point, pull: Point, to: Point) -> Stroke { winding_curve(from, pull, pull, to) }
 
 // The same, but the point that pulls it moves on the way.
 pub fn winding_curve(from: Point, first_pull: Point, last_pull: Point, to: Point) -> Stroke {
-  List.filled_by(25, i => {
-    along = F64(i) / 24.0
+  List.filled_by(curve_segments + 1, i => {
+    along = F64(i) / F64(curve_segments)
     pull = first_pull.mix(last_pull, along)
     from.mix(pull, along).mix(pull.mix(to, along), along)
   })

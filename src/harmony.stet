@@ -1,7 +1,7 @@
 // How two alphorn notes sound together.
 import ./tune { Pitch }
 
-// A chord's sweetness is what each beat of it adds to a score.
+// A chord's sweetness is what each half beat of it adds to a score.
 pub table Chord    | sweetness: Int {
   third_or_sixth   | 3
   fourth_or_fifth  | 2
@@ -50,8 +50,8 @@ spec fn is_fourth_or_fifth(a: Pitch, b: Pitch) -> Bool {
   is_interval(a, b, 4, 3) or is_interval(a, b, 3, 2)
 }
 
-// What README.md says that a beat of two notes scores. It mustn't read Chord's table, which it
-// checks.
+// What README.md says that a half beat of two notes scores. It mustn't read Chord's table, which
+// it checks.
 pub spec fn points(a: Pitch, b: Pitch) -> Int {
   if is_third_or_sixth(a, b) { return 3 }
   if is_fourth_or_fifth(a, b) { return 2 }

@@ -37,8 +37,8 @@ pub fn dots(strokes: [Stroke]) -> List<Point> {
   found
 }
 
-// Whether the line passes within `reach` of the point.
-pub fn passes(line: [Point], point: Point, reach: F64) -> Bool {
+// Whether the line comes within `reach` of the point.
+pub fn comes_within(line: [Point], point: Point, reach: F64) -> Bool {
   for i in 1..line.size {
     from = line[i - 1]
     to = line[i]
@@ -104,9 +104,9 @@ fn Tracing.any_near(self, low: Point, high: Point, reach: F64, fits: fn(Piece) -
   false
 }
 
-// Whether any of the strokes passes within `reach` of the point.
-pub fn Tracing.passes(self, point: Point, reach: F64) -> Bool {
-  @any_near(point, point, reach, piece => passes(piece.ends, point, reach))
+// Whether any of the strokes comes within `reach` of the point.
+pub fn Tracing.comes_within(self, point: Point, reach: F64) -> Bool {
+  @any_near(point, point, reach, piece => comes_within(piece.ends, point, reach))
 }
 
 // Whether a stroke, other than number `except`, comes within `reach` of a triangle's outline.
@@ -116,7 +116,7 @@ pub fn Tracing.nears(self, triangle: [Point], reach: F64, except: Size? = none) 
   [a, b, c] = triangle else panic("not a triangle")
   @any_near(a.min(b).min(c), a.max(b).max(c), reach, piece => {
     piece.stroke != except
-      and (piece.ends.any(end => passes([a, b, c, a], end, reach))
-        or triangle.any(corner => passes(piece.ends, corner, reach)))
+      and (piece.ends.any(end => comes_within([a, b, c, a], end, reach))
+        or triangle.any(corner => comes_within(piece.ends, corner, reach)))
   })
 }

@@ -84,7 +84,7 @@ fn expect_titled(valley: Valley, text: Str) -> F64 {
   expect 0.0 <= drop <= 14.0
   for layer in plain.layers {
     strokes = strokes_of(page, layer.name)
-    expect not dots(strokes).any(point => point.y > 255.0 and lettered.passes(point, 3.25))
+    expect not dots(strokes).any(point => point.y > 255.0 and lettered.comes_within(point, 3.25))
     if layer.name.starts_with("melody") or layer.name is "strings" | "poles" | "pennants" {
       expect are_moved(strokes, layer.strokes, vec2(0.0, -drop))
     } else if layer.name.starts_with("slope") {

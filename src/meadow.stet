@@ -3,7 +3,7 @@ import random
 import vectors { vec2 }
 import ./brush
 import ./figures
-import ./geometry { Stroke }
+import ./geometry { Stroke, curve_segments }
 import ./sheet { Sheet }
 import ./sketch { Spot }
 import ./village
@@ -13,7 +13,9 @@ const alp_y = 76.0
 // The alp needs room to rise between the village and the cow.
 pub const first_cow_x = 340.0
 
-// The meadow's far edge. It's level where the cow stands.
+// The meadow's far edge, as five curves from left to right. They come down behind the player, run
+// along the village, reach the foot of the alp, climb it, and go on from the cow to the margin. One
+// level segment joins the last two, where the cow stands.
 fn edge(cow_x: F64) -> Stroke {
   require cow_x >= first_cow_x
 
@@ -39,11 +41,21 @@ fn tuft(edit rng: random.Rng, edit page: Sheet, x: F64, y: F64) {
   }
 }
 
-// The edge is laid down in a few long sweeps.
+// One sweep of the brush along the edge, from the point with index `start` to the one before `end`.
+data Sweep { start: Int, end: Int, width: F64 }
+
+// The edge is laid down in four long sweeps. The brush lifts briefly between the first three.
+const sweeps = [
+  Sweep { start: 0, end: curve_segments - 2, width: 3.2 },  // behind the player
+  Sweep { start: curve_segments, end: 2 * curve_segments + 2, width: 1.6 },  // along the village
+  Sweep { start: 2 * curve_segments + 6, end: 4 * curve_segments + 1, width: 4.6 },  // up the alp
+  Sweep { start: 4 * curve_segments + 1, end: 5 * curve_segments + 1, width: 2.6 },  // past the cow
+]
+
 fn draw_ground(edit rng: random.Rng, edit page: Sheet, line: Stroke) {
   page.draw(line)
-  for (from, to, width) in [(0, 22, 3.2), (24, 50, 1.6), (54, 97, 4.6), (97, 121, 2.6)] {
-    for stroke in brush.sweep(edit rng, line[from..to], vec2(0.0, -width), 0.3) {
+  for Sweep { start, end, width } in sweeps {
+    for stroke in brush.sweep(edit rng, line[start..end], vec2(0.0, -width), 0.3) {
       page.draw(stroke)
     }
   }

@@ -7,13 +7,13 @@ import ./skyline { Skyline }
 import ./spacing { Bunting, pennant_at }
 import ./valley { Meeting, Valley }
 
-fn draw_pennant(edit page: Sheet, outline: [Point], is_inked: Bool) {
-  [from, tip, to] = outline else panic("a pennant has three corners")
+fn draw_pennant(edit page: Sheet, pennant: [Point], is_inked: Bool) {
+  [from, tip, to] = pennant else panic("a pennant has three corners")
   if is_inked {
     for i in 1..9 { page.draw([from.mix(to, F64(i) / 9.0), tip]) }
   }
 
-  page.draw(outline)
+  page.draw(pennant)
 }
 
 // The sweeter the chord, the more of its pennants are inked in.
@@ -25,7 +25,7 @@ fn is_inked(chord: harmony.Chord, position: Int) -> Bool {
   }
 }
 
-// Returns the pennants' outlines.
+// Returns the pennants.
 fn dress(
   edit page: Sheet,
   line: [Point],
@@ -34,22 +34,22 @@ fn dress(
   size: F64,
 ) -> List<Stroke> {
   chord = harmony.chord(meeting.near.pitch, meeting.far.pitch)
-  outlines = starts.map(at => pennant_at(line, at, size))
-  for position, outline in outlines { draw_pennant(edit page, outline, is_inked(chord, position)) }
-  outlines
+  pennants = starts.map(at => pennant_at(line, at, size))
+  for position, pennant in pennants { draw_pennant(edit page, pennant, is_inked(chord, position)) }
+  pennants
 }
 
 fn pennant_size(skylines: [Skyline], meeting: Meeting) -> F64 {
   min(2.9 - 0.2 * F64(meeting.near.ridge), 0.7 + 0.11 * skylines[0].mean_peak_width())
 }
 
-// What was hung, for the slopes to keep clear of. Each pennant is a closed outline.
+// What was hung, for the slopes to keep clear of. Each pennant is a closed line.
 pub data Hung { strings: List<Stroke>, pennants: List<Stroke> }
 
 pub fn Hung.lowered(self, drop: F64) -> Hung {
   Hung {
     strings: @strings.map(line => geometry.lowered(line, drop)),
-    pennants: @pennants.map(outline => geometry.lowered(outline, drop)),
+    pennants: @pennants.map(pennant => geometry.lowered(pennant, drop)),
   }
 }
 
@@ -81,17 +81,17 @@ pub fn draw(edit page: Sheet, valley: Valley, skylines: [Skyline]) -> Hung {
     near_ridge: meeting.near.ridge,
   })
 
-  bunting = spacing.arrange(bare, poles, skylines.map(outline => outline.melody()))
+  bunting = spacing.arrange(bare, poles, skylines.map(skyline => skyline.melody()))
   page.begin_layer("pennants")
-  var outlines = List<Stroke>()
+  var pennants = List<Stroke>()
   for i, (meeting, line) in strings {
-    outlines.append(dress(edit page, line, meeting, bunting[i].starts, bunting[i].size))
+    pennants.append(dress(edit page, line, meeting, bunting[i].starts, bunting[i].size))
   }
 
   // They hide what's behind them only now, so that none can cut another.
-  for outline in outlines { page.cover(outline) }
+  for pennant in pennants { page.cover(pennant) }
   Hung {
     strings: strings.map(((_, line)) => line),
-    pennants: outlines.map(outline => geometry.closed(outline)),
+    pennants: pennants.map(pennant => geometry.closed(pennant)),
   }
 }

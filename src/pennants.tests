@@ -2,7 +2,7 @@ import random
 import vectors { vec2 }
 import ./compose
 import ./echoes { RidgeCount }
-import ./ink { Tracing, melodies_of, dots, encloses, passes, strokes_among, strokes_of }
+import ./ink { Tracing, comes_within, dots, encloses, melodies_of, strokes_among, strokes_of }
 import ./picture
 import ./title { Title }
 import ./tune { Note, Pitch, Tune }
@@ -11,15 +11,17 @@ import ./tunes
 // A pennant that nothing hides is one stroke, from its string out to a tip and back.
 fn is_whole_pennant(stroke: Stroke, strings: [Stroke]) -> Bool {
   stroke.size == 3
-    and strings.any(line => passes(line, stroke[0], 1e-6) and passes(line, stroke[2], 1e-6))
+    and strings.any(
+      line => comes_within(line, stroke[0], 1e-6) and comes_within(line, stroke[2], 1e-6)
+    )
 }
 
 // Hangs the one string, if any, that two notes get. With a note between them that agrees with
-// neither, it passes a ridge.
-fn hang_alone(first: Pitch, second: Pitch, passes_ridge: Bool) -> Sheet {
-  pitches: List<Pitch> = if passes_ridge { [first, 11, second] } else { [first, second] }
+// neither, it skips a ridge.
+fn hang_alone(first: Pitch, second: Pitch, skips_ridge: Bool) -> Sheet {
+  pitches: List<Pitch> = if skips_ridge { [first, 11, second] } else { [first, second] }
   tune = Tune { notes: pitches.map(pitch => Note { pitch, halves: 2 }) }
-  valley = Valley { tune, delays: if passes_ridge { [0, 2, 4] } else { [0, 2, 6] } }
+  valley = Valley { tune, delays: if skips_ridge { [0, 2, 4] } else { [0, 2, 6] } }
   var rng = random.new(0), page = Sheet.new()
   _ = draw(edit page, valley, List.filled_by(3, ridge => Skyline.of(edit rng, valley, ridge)))
   page
@@ -29,10 +31,10 @@ fn hang_alone(first: Pitch, second: Pitch, passes_ridge: Bool) -> Sheet {
 fn colors(page: Sheet) -> Text {
   strokes = strokes_of(page, "pennants")
   var row = ""
-  for outline in strokes.filter(stroke => is_whole_pennant(stroke, strokes_of(page, "strings"))) {
-    area = (outline[1] - outline[0]).cross(outline[2] - outline[0]).abs() / 2.0
+  for pennant in strokes.filter(stroke => is_whole_pennant(stroke, strokes_of(page, "strings"))) {
+    area = (pennant[1] - pennant[0]).cross(pennant[2] - pennant[0]).abs() / 2.0
     filling = strokes.filter(
-      stroke => stroke != outline and encloses(outline, stroke[0].mix(stroke[1], 0.5))
+      stroke => stroke != pennant and encloses(pennant, stroke[0].mix(stroke[1], 0.5))
     )
     inked = filling.sum(stroke => geometry.length_of(stroke)) * sheet.pen_width
     row.add(if inked >= area { "#" } else if inked == 0.0 { "." } else { "?" })
@@ -42,11 +44,11 @@ fn colors(page: Sheet) -> Text {
 }
 
 test "every second pennant is black for a third or a sixth, and every fourth for a fourth or a fifth" {
-  passes_ridge = each(false, true)
+  skips_ridge = each(false, true)
   pitches: List<Pitch> = [2, 3, 4, 5, 6, 7, 8, 9, 10, 12, 13, 14, 15, 16]
   for first in pitches {
     for second in pitches {
-      page = hang_alone(first, second, passes_ridge)
+      page = hang_alone(first, second, skips_ridge)
       row = colors(page)
       pattern = match harmony.chord(first, second) {
         :third_or_sixth => "#."
@@ -71,7 +73,7 @@ test "every second pennant is black for a third or a sixth, and every fourth for
 fn expect_only_on_strings(page: Sheet) {
   strings = strokes_of(page, "strings")
   for stroke in strokes_of(page, "pennants") {
-    expect strings.any(line => stroke.all(point => passes(line, point, 4.5)))
+    expect strings.any(line => stroke.all(point => comes_within(line, point, 4.5)))
   }
 }
 
@@ -112,7 +114,7 @@ fn expect_above_nearer_ridges(valley: Valley, page: Sheet) {
   strokes = strokes_of(page, "pennants")
   melodies = melodies_of(page)
   for i, meeting in valley.meetings() {
-    sewn = strokes.filter(stroke => passes(strings[i], stroke[0], 1e-6))
+    sewn = strokes.filter(stroke => comes_within(strings[i], stroke[0], 1e-6))
     points = dots(sewn + [strings[i]])
     for melody in melodies[..meeting.near.ridge + 1] {
       expect points.first_where(
@@ -126,7 +128,7 @@ fn expect_above_nearer_ridges(valley: Valley, page: Sheet) {
 // How far along a line a point of it lies.
 fn distance_along(line: [Point], point: Point) -> F64 {
   for i in 1..line.size {
-    if passes(line[i - 1..=i], point, 1e-6) { return geometry.length_of(line[..i] + [point]) }
+    if comes_within(line[i - 1..=i], point, 1e-6) { return geometry.length_of(line[..i] + [point]) }
   }
 
   panic("the point is off the line")
@@ -137,46 +139,46 @@ data Neighbors { melodies: Tracing, strings: Tracing, pennants: Tracing }
 
 // Whether a pennant on a string is 2 mm from every melody, and touches no other string and no
 // pennant but `itself`, all with some millimeters to `spare`.
-fn Neighbors.allow(self, outline: [Point], string: Size, itself: Size?, spare: F64) -> Bool {
-  not @melodies.nears(outline, 2.0 + spare)
-    and not @strings.nears(outline, sheet.pen_width + spare, string)
-    and not @pennants.nears(outline, sheet.pen_width + spare, itself)
+fn Neighbors.allow(self, pennant: [Point], string: Size, itself: Size?, spare: F64) -> Bool {
+  not @melodies.nears(pennant, 2.0 + spare)
+    and not @strings.nears(pennant, sheet.pen_width + spare, string)
+    and not @pennants.nears(pennant, sheet.pen_width + spare, itself)
 }
 
 fn expect_spaced_out(page: Sheet) {
   strings = strokes_of(page, "strings")
   strokes = strokes_of(page, "pennants")
-  outlines = strokes.filter(stroke => is_whole_pennant(stroke, strings))
+  pennants = strokes.filter(stroke => is_whole_pennant(stroke, strings))
   poles = Tracing(strokes_of(page, "poles"))
   neighbors = Neighbors {
     melodies: Tracing(melodies_of(page)),
     strings: Tracing(strings),
-    pennants: Tracing(outlines.map(outline => outline + [outline[0]])),
+    pennants: Tracing(pennants.map(pennant => pennant + [pennant[0]])),
   }
 
   // None is drawn in part: any other stroke fills a whole pennant, from its hem to its tip.
   for stroke in strokes {
-    expect outlines.any(
-      outline => outline[1] == stroke[1]
-        and (outline == stroke or passes([outline[0], outline[2]], stroke[0], 1e-6))
+    expect pennants.any(
+      pennant => pennant[1] == stroke[1]
+        and (pennant == stroke or comes_within([pennant[0], pennant[2]], stroke[0], 1e-6))
     )
   }
 
   // Not even an excused pennant is lost in another.
-  for index, outline in outlines {
-    expect not neighbors.pennants.nears(outline, sheet.pen_width, index)
+  for index, pennant in pennants {
+    expect not neighbors.pennants.nears(pennant, sheet.pen_width, index)
   }
 
   for string, line in strings {
-    sewn = List.filled_by(outlines.size, i => i).filter(i => is_whole_pennant(outlines[i], [line]))
-    starts = sewn.map(i => distance_along(line, outlines[i][0])).sorted_by(at => at)
+    sewn = List.filled_by(pennants.size, i => i).filter(i => is_whole_pennant(pennants[i], [line]))
+    starts = sewn.map(i => distance_along(line, pennants[i][0])).sorted_by(at => at)
     for i in 1..starts.size { expect starts[i] - starts[i - 1] >= 4.0 }
 
-    is_excused = sewn.any(i => not neighbors.allow(outlines[i], string, i, 0.0))
+    is_excused = sewn.any(i => not neighbors.allow(pennants[i], string, i, 0.0))
     expect if is_excused { sewn.size == 1 } else { sewn.size >= 1 }
 
     // No roomy place was passed over, either for the excused pennant or for one more.
-    first = outlines[sewn[0]]
+    first = pennants[sewn[0]]
     size = distance_along(line, first[2]) - distance_along(line, first[0])
     var at = 0.0
     while at + size < geometry.length_of(line) - 0.3 {
@@ -198,8 +200,8 @@ fn expect_counted(valley: Valley, page: Sheet) {
   strokes = strokes_of(page, "pennants")
   for i, meeting in valley.meetings() {
     sewn = strokes.filter(stroke => is_whole_pennant(stroke, strings[i..=i]))
-    for position, outline in sewn.sorted_by(outline => distance_along(strings[i], outline[0])) {
-      is_black = strokes.any(stroke => stroke.size == 2 and stroke[1] == outline[1])
+    for position, pennant in sewn.sorted_by(pennant => distance_along(strings[i], pennant[0])) {
+      is_black = strokes.any(stroke => stroke.size == 2 and stroke[1] == pennant[1])
       expect is_black == match harmony.chord(meeting.near.pitch, meeting.far.pitch) {
         :third_or_sixth => position % 2 == 0
         :fourth_or_fifth => position % 4 == 0
@@ -216,8 +218,8 @@ fn expect_clear_of_slopes(page: Sheet) {
   pennants = Tracing(strokes_of(page, "pennants").map(stroke => stroke + [stroke[0]]))
   melodies = Tracing(melodies_of(page))
   for point in dots(strokes_among(page, ["slope"])) {
-    expect not pennants.passes(point, 1.0)
-    expect not strings.passes(point, 1.0) or melodies.passes(point, 1.5)
+    expect not pennants.comes_within(point, 1.0)
+    expect not strings.comes_within(point, 1.0) or melodies.comes_within(point, 1.5)
   }
 }
 
@@ -226,8 +228,8 @@ fn expect_poles_clear(page: Sheet) {
   knots = strokes_of(page, "strings").map(line => line[line.size - 1])
   for pole in strokes_of(page, "poles") {
     others = melodies_of(page).filter(melody => not melody.has(pole[0]))
-    for point in knots.filter(knot => passes(pole, knot, 1e-6)) + [pole[1]] {
-      expect not others.any(melody => passes(melody, point, 1.5))
+    for point in knots.filter(knot => comes_within(pole, knot, 1e-6)) + [pole[1]] {
+      expect not others.any(melody => comes_within(melody, point, 1.5))
     }
   }
 }
@@ -253,9 +255,9 @@ fn expect_off_summits(page: Sheet, reach: F64) {
   poles = strokes_of(page, "poles")
   for line in strokes_of(page, "strings") {
     [pole] =
-      poles.filter(pole => passes(pole, line[line.size - 1], 1e-6)) else panic("not one pole")
+      poles.filter(pole => comes_within(pole, line[line.size - 1], 1e-6)) else panic("not one pole")
     expect summits.first_where(
-      summit => summit != line[0] and summit != pole[0] and passes(line, summit, reach)
+      summit => summit != line[0] and summit != pole[0] and comes_within(line, summit, reach)
     ) is none
   }
 }
@@ -269,7 +271,7 @@ fn expect_seen(page: Sheet) {
     var seen = 0.0
     for i in 1..points.size {
       middles = [0.1, 0.3, 0.5, 0.7, 0.9].map(along => points[i - 1].mix(points[i], along))
-      clear = middles.count(middle => not melodies.passes(middle, 1.0))
+      clear = middles.count(middle => not melodies.comes_within(middle, 1.0))
       seen += (points[i] - points[i - 1]).length() * F64(clear) / 5.0
     }
 
@@ -404,8 +406,8 @@ test "pennants keep off the skylines, so that the tune stays readable" {
   page = picture.draw(Valley.best_for(tunes.from_first_seeds(), 4))
   strings = strokes_of(page, "strings")
   melodies = melodies_of(page)
-  for outline in strokes_of(page, "pennants").filter(stroke => is_whole_pennant(stroke, strings)) {
-    expect not melodies.any(melody => passes(melody, outline[0], 1.0))
+  for pennant in strokes_of(page, "pennants").filter(stroke => is_whole_pennant(stroke, strings)) {
+    expect not melodies.any(melody => comes_within(melody, pennant[0], 1.0))
   }
 }
 
@@ -413,7 +415,7 @@ test "no pennant lies across the steep side of a short, high note" {
   page = picture.draw(Valley.best_for(compose.from_seed(494), 3))
   melodies = melodies_of(page)
   for point in dots(strokes_of(page, "pennants")) {
-    expect not melodies.any(melody => passes(melody, point, sheet.pen_width))
+    expect not melodies.any(melody => comes_within(melody, point, sheet.pen_width))
   }
 }
 
@@ -431,7 +433,7 @@ test "in a crowded valley, pennants keep 2 mm from the melodies, and don't pile 
   melodies = Tracing(melodies_of(page))
   for line in strings {
     sewn = strokes_of(page, "pennants").filter(stroke => is_whole_pennant(stroke, [line]))
-    expect sewn.size == 1 or not dots(sewn).any(point => melodies.passes(point, 2.0))
+    expect sewn.size == 1 or not dots(sewn).any(point => melodies.comes_within(point, 2.0))
     expect 4.0 * F64(sewn.size - 1) <= geometry.length_of(line)
   }
 }
@@ -441,7 +443,7 @@ test "strings and pennants don't run through the hatching" {
   hung = Tracing(strokes_among(page, ["strings", "pennants"]))
   melodies = Tracing(melodies_of(page))
   for point in dots(strokes_among(page, ["slope"])) {
-    expect not hung.passes(point, 1.0) or melodies.passes(point, 1.5)
+    expect not hung.comes_within(point, 1.0) or melodies.comes_within(point, 1.5)
   }
 }
 
@@ -469,7 +471,7 @@ fn expect_parted(tune: Tune, ridges: RidgeCount) {
     for j, other in traced {
       var beside = 0.0
       for k in 1..points.size {
-        if other.passes(points[k], 0.5) { beside += (points[k] - points[k - 1]).length() }
+        if other.comes_within(points[k], 0.5) { beside += (points[k] - points[k - 1]).length() }
       }
 
       expect i == j or beside <= 15.0
@@ -495,7 +497,7 @@ test "an excused pennant keeps 0.75 mm from the melodies, in a valley with few s
 test "a pole stops short of the pass above it" {
   page = picture.draw(Valley.best_for(tune.parse("g5 r:3 c6"), 4))
   for pole in strokes_of(page, "poles") {
-    expect not melodies_of(page).any(melody => passes(melody, pole[1], 1.5))
+    expect not melodies_of(page).any(melody => comes_within(melody, pole[1], 1.5))
   }
 }
 
@@ -507,7 +509,7 @@ test "a string doesn't run through the summit of a note that clashes" {
   page = picture.draw(Valley.best_for(tune.parse(notes), ridges))
   summit = vec2(x, sheet.paper_height - y)
   for line in strokes_of(page, "strings") {
-    expect (line[0] - summit).length() < 0.1 or not passes(line, summit, 1.4)
+    expect (line[0] - summit).length() < 0.1 or not comes_within(line, summit, 1.4)
   }
 }
 

@@ -49,10 +49,10 @@ pub fn draw(valley: Valley, name: Title? = none) -> Sheet {
 
   // The melodies come before the pennants, so that an excused one doesn't break them.
   var heights = Sheet.new()
-  for index, outline in skylines {
+  for index, skyline in skylines {
     heights.begin_layer("melody-{index + 1}")
-    heights.draw(outline.melody())
-    heights.draw(brush.border(outline.melody()))
+    heights.draw(skyline.melody())
+    heights.draw(brush.border(skyline.melody()))
   }
 
   hung = pennants.draw(edit heights, valley, skylines)
@@ -60,15 +60,15 @@ pub fn draw(valley: Valley, name: Title? = none) -> Sheet {
   // A long title can reach the farthest ridge. The ridges then move down together, already dressed,
   // so that no melody, string or pennant changes.
   drop = letters.drop_for(
-    heights.layers.flat_map(layer => layer.strokes) + skylines.map(outline => outline.line())
+    heights.layers.flat_map(layer => layer.strokes) + skylines.map(skyline => skyline.line())
   )
   page.add_lowered(heights, drop)
-  for index, outline in skylines {
+  for index, skyline in skylines {
     page.begin_layer("slope-{index + 1}")
     ridge.draw(
       edit rng,
       edit page,
-      outline.lowered(drop),
+      skyline.lowered(drop),
       F64(index) / F64(skylines.size - 1),
       hung.lowered(drop),
       village_ink,

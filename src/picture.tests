@@ -65,13 +65,13 @@ fn expect_heavy(page: Sheet, index: Size) {
   rim = List.filled_by(10, i => vec2((0.63 * F64(i)).cos(), (0.63 * F64(i)).sin()) * 0.3)
   for center in dots(strokes[..1]) {
     expect rim.all(
-      aside => inked.passes(center + aside, sheet.pen_width / 2.0)
-        and inked.passes(center + aside * 0.5, sheet.pen_width / 2.0)
+      aside => inked.comes_within(center + aside, sheet.pen_width / 2.0)
+        and inked.comes_within(center + aside * 0.5, sheet.pen_width / 2.0)
     )
   }
 
   melody = Tracing(strokes[..1])
-  expect dots(strokes).all(point => melody.passes(point, sheet.pen_width))
+  expect dots(strokes).all(point => melody.comes_within(point, sheet.pen_width))
 }
 
 // The ridges' whole skylines, at the height where the nearest one's melody was drawn.
@@ -79,14 +79,14 @@ fn skylines_on(valley: Valley, page: Sheet) -> List<Skyline> {
   var rng = random.new(seed_of(valley.tune))
   usual = List.filled_by(valley.delays.size, index => Skyline.of(edit rng, valley, index))
   drop = usual[0].melody()[0].y - strokes_of(page, "melody-1")[0][0].y
-  usual.map(outline => outline.lowered(drop))
+  usual.map(skyline => skyline.lowered(drop))
 }
 
 // Nothing of a ridge is above its own skyline, and nothing of a farther one or of the sky is below
 // it, flanks included. The melody's width lies on both sides, and `expect_heavy` bounds that.
 fn expect_hidden(valley: Valley, page: Sheet) {
   ridges = valley.delays.size
-  lines = skylines_on(valley, page).map(outline => outline.line())
+  lines = skylines_on(valley, page).map(skyline => skyline.line())
   for index in 0..=ridges {
     points = dots(
       if index == ridges {
@@ -140,7 +140,7 @@ fn expect_strings(valley: Valley, page: Sheet) {
 
     // It's tied less than 4 mm up only where the usual pole would come too near the next melody.
     above = strokes_of(page, "melody-{meeting.near.ridge + 2}")[0]
-    expect pole.y > 4.0 - 1e-6 or ink.passes(above, summit + vec2(0.0, 4.8), 1.6)
+    expect pole.y > 4.0 - 1e-6 or ink.comes_within(above, summit + vec2(0.0, 4.8), 1.6)
 
     // It's tied more than 4 mm up only to clear higher ground, and then no more than 4 mm over
     // that.
@@ -179,9 +179,9 @@ fn expect_cow(valley: Valley, page: Sheet) {
 fn expect_ends_in_mist(valley: Valley, page: Sheet) {
   last = valley.sounds().max_by(sound => sound.end) else panic("the valley is silent")
   mist = meadow.mist(max(highest_point(valley, page, last).x, 340.0))
-  for index, outline in skylines_on(valley, page) {
-    expect not dots([outline.left_flank, outline.melody()]).any(point => ink.encloses(mist, point))
-    if dots([outline.right_flank]).first_where(point => ink.encloses(mist, point)) is some(lost) {
+  for index, skyline in skylines_on(valley, page) {
+    expect not dots([skyline.left_flank, skyline.melody()]).any(point => ink.encloses(mist, point))
+    if dots([skyline.right_flank]).first_where(point => ink.encloses(mist, point)) is some(lost) {
       expect dots(strokes_of(page, "slope-{index + 1}")).all(point => point.x <= lost.x)
     }
   }
@@ -336,7 +336,7 @@ test "the second ridge's melody is heavier than the strings that crowd it" {
     along = (melody[i] - melody[i - 1]).normalize_or_zero()
     for aside in [-0.3, -0.15, 0.15, 0.3] {
       point = melody[i - 1].mix(melody[i], 0.5) + vec2(-along.y, along.x) * aside
-      expect inked.passes(point, sheet.pen_width / 2.0)
+      expect inked.comes_within(point, sheet.pen_width / 2.0)
     }
   }
 }

@@ -5,7 +5,7 @@ import ./brush
 import ./geometry { Edge, Point, Stroke }
 import ./pennants { Hung }
 import ./sheet { Sheet, slack }
-import ./skyline { Peak, Skyline }
+import ./skyline { Peak, Skyline, slope }
 import ./zone { Zone }
 
 // The brush swells with a note's length.
@@ -44,13 +44,13 @@ fn peak_ink(edit rng: random.Rng, peak: Peak, dryness: F64) -> List<Stroke> {
   width = swell(peak)
   drop = (8.0 + 2.8 * width) * (1.15 - 0.3 * dryness) * (0.8 + 0.4 * rng.float())
   edge = rib(edit rng, peak.summit, drop, 0.3 * rng.float() - 0.05)
-  var strokes = brush.sweep(edit rng, peak.outline, vec2(0.0, -width), dryness)
+  var strokes = brush.sweep(edit rng, peak.profile, vec2(0.0, -width), dryness)
   strokes.append(brush.sweep(edit rng, edge, vec2(0.3 + 0.14 * width, 0.0), dryness))
   strokes.append(shadow(edit rng, edge, 1.0 + 2.4 * width, dryness))
 
   if peak.sound.halves() > 2 {
     col = peak.end()
-    spur = skyline.slope(edit rng, col, col + vec2(0.55, -0.6) * drop, 1.3)
+    spur = slope(edit rng, col, col + vec2(0.55, -0.6) * drop, 1.3)
     strokes.append(brush.sweep(edit rng, spur, vec2(-0.2, -0.3) * width, 0.3 + 0.7 * dryness))
   }
 
@@ -140,25 +140,25 @@ fn clear_away(strokes: [Stroke], melody: Stroke, hung: Hung, village: [Stroke]) 
 pub fn draw(
   edit rng: random.Rng,
   edit page: Sheet,
-  outline: Skyline,
+  skyline: Skyline,
   dryness: F64,
   hung: Hung,
   village: [Stroke],
   mist: [Point],
 ) {
-  line = outline.line()
-  var strokes = flank_ink(edit rng, outline.left_flank.reversed(), dryness)
-  strokes.append(flank_ink(edit rng, outline.right_flank, dryness))
-  passes = outline.passes()
+  line = skyline.line()
+  var strokes = flank_ink(edit rng, skyline.left_flank.reversed(), dryness)
+  strokes.append(flank_ink(edit rng, skyline.right_flank, dryness))
+  passes = skyline.passes()
   strokes.append(
-    until_passes(folds(edit rng, outline.right_flank, dryness), outline.right_flank[0].x, passes)
+    until_passes(folds(edit rng, skyline.right_flank, dryness), skyline.right_flank[0].x, passes)
   )
-  for peak in outline.peaks {
+  for peak in skyline.peaks {
     strokes.append(until_passes(peak_ink(edit rng, peak, dryness), peak.summit.x, passes))
   }
 
   strokes =
-    clear_away(until_mist(strokes, outline.right_flank, mist), outline.melody(), hung, village)
+    clear_away(until_mist(strokes, skyline.right_flank, mist), skyline.melody(), hung, village)
 
   // No ink may stray above the skyline, where it would blur the tune. A flank's own line lies just
   // on it.

@@ -19,12 +19,12 @@ const shallowest_pass = 3.0
 // The height at which the slopes meet the valley's floor.
 const floor_y = 40.0
 
-// The mountain that stands for one note. Its outline rises from the col where the note starts to
+// The mountain that stands for one note. Its profile rises from the col where the note starts to
 // one summit, and falls to the col where it ends.
-pub data Peak { outline: Stroke, summit: Point, sound: Sound }
+pub data Peak { profile: Stroke, summit: Point, sound: Sound }
 
-pub fn Peak.start(self) -> Point { @outline[0] }
-pub fn Peak.end(self) -> Point { @outline[@outline.size - 1] }
+pub fn Peak.start(self) -> Point { @profile[0] }
+pub fn Peak.end(self) -> Point { @profile[@profile.size - 1] }
 pub fn Peak.width(self) -> F64 { @end().x - @start().x }
 
 // A rest has no peak. It's the level pass from the end of one peak to the start of the next.
@@ -118,7 +118,7 @@ pub fn Skyline.of(edit rng: random.Rng, valley: Valley, ridge: Size) -> Skyline 
     summit = vec2(start.mix(end, 0.5).x, band.summit_y(sound))
     rise = slope(edit rng, summit, start, 1.15).reversed()
     fall = slope(edit rng, summit, end, 1.15)
-    peaks.push(Peak { outline: rise + fall[1..], summit, sound })
+    peaks.push(Peak { profile: rise + fall[1..], summit, sound })
   }
 
   first = peaks[0].start()
@@ -136,7 +136,7 @@ pub fn Skyline.lowered(self, drop: F64) -> Skyline {
   Skyline {
     left_flank: geometry.lowered(@left_flank, drop),
     peaks: @peaks.map(peak => Peak {
-      outline: geometry.lowered(peak.outline, drop),
+      profile: geometry.lowered(peak.profile, drop),
       summit: peak.summit - vec2(0.0, drop),
       sound: peak.sound,
     }),
@@ -148,7 +148,7 @@ pub fn Skyline.mean_peak_width(self) -> F64 { @peaks.sum(peak => peak.width()) /
 
 // The part of the skyline that is the melody.
 pub fn Skyline.melody(self) -> Stroke {
-  var melody = @peaks.flat_map(peak => copy peak.outline)
+  var melody = @peaks.flat_map(peak => copy peak.profile)
   melody.dedup()
   melody
 }

@@ -37,12 +37,13 @@ pub spec fn Valley.has_sound(self, sound: Sound) -> Bool {
 }
 
 pub fn Valley.sounds_from(self, ridge: Size) -> List<Sound> {
-  claim result.size == @tune.notes.count(note => not note.is_rest())
-  claim every sound in result { sound.ridge == ridge and @has_sound(sound) }
-  claim every index in 1..result.size { result[index - 1].note < result[index].note }
+  // The ridge gives back each note once, and nothing else.
   claim every sound: Sound {
     result.count_of(sound) == Int(sound.ridge == ridge and @has_sound(sound))
   }
+
+  // They come in the tune's order, which a skyline needs to tell each peak's neighbors.
+  claim every index in 1..result.size { result[index - 1].note < result[index].note }
 
   var sounds = List<Sound>(), start: Int = @delays[ridge]
   for index, note in @tune.notes {

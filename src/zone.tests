@@ -1,4 +1,4 @@
-import ./ink { passes }
+import ./ink { comes_within }
 
 type Near = Int where 0 <= it <= 24
 
@@ -19,7 +19,7 @@ test "as much of a line is kept as lies outside the zone" (
   line = points_of(ends)
   zone = Zone.around([other], 1.05)
   parts = zone.parts_outside(line)
-  outside = samples(line[0], line[1]).count(point => not passes(other, point, 1.05))
+  outside = samples(line[0], line[1]).count(point => not comes_within(other, point, 1.05))
   kept = parts.sum(part => geometry.length_of(part))
   expect kept.is_near(geometry.length_of(line) * F64(outside) / 1000.0, 0.06)
   expect parts.all(part => part.size == 2)
@@ -35,8 +35,8 @@ test "the gap to a triangle is that of its nearest point, up to the reach" (
   outline = samples(a, b) + samples(b, c) + samples(c, a)
   gap = Zone.around([line], 2.0).gap_to([a, b, c])
   expect 0.0 <= gap <= 2.0
-  expect not outline.any(point => passes(line, point, gap - 1e-9))
-  expect gap == 2.0 or outline.any(point => passes(line, point, gap + 0.01))
+  expect not outline.any(point => comes_within(line, point, gap - 1e-9))
+  expect gap == 2.0 or outline.any(point => comes_within(line, point, gap + 0.01))
 }
 
 test "one line can be left out of the gap" {

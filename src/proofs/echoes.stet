@@ -53,7 +53,8 @@ proof fn duet_is_heard(tune: Tune, pitches: [Pitch?], near: Int, far: Int) {
 
 // With three ridges, the third gap doesn't count, so any that's allowed will do.
 spec fn gaps_of(delays: [Size]) -> Gaps {
-  require 3 <= delays.size <= 4, every i in 1..delays.size { 1 <= delays[i] - delays[i - 1] <= 64 }
+  require 3 <= delays.size <= 4
+  require every i in 1..delays.size { 1 <= delays[i] - delays[i - 1] <= max_gap }
 
   Gaps {
     first: delays[1] - delays[0],
