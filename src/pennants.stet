@@ -1,11 +1,12 @@
 // Hangs a string of pennants for each meeting, between the summits of its two notes.
-import ./cords
-import ./geometry { Point, Stroke }
+import ./geometry { Point }
 import ./harmony
+import ./routing
 import ./sheet { Sheet }
 import ./skyline { Skyline }
-import ./spacing { Bunting, pennant_at }
-import ./valley { Meeting, Valley }
+import ./spacing
+import ./string { Route, String, poles_for }
+import ./valley { Valley }
 
 fn draw_pennant(edit page: Sheet, pennant: [Point], is_inked: Bool) {
   [from, tip, to] = pennant else panic("a pennant has three corners")
@@ -25,73 +26,44 @@ fn is_inked(chord: harmony.Chord, position: Int) -> Bool {
   }
 }
 
-// Returns the pennants.
-fn dress(
-  edit page: Sheet,
-  line: [Point],
-  meeting: Meeting,
-  starts: [F64],
-  size: F64,
-) -> List<Stroke> {
-  chord = harmony.chord(meeting.near.pitch, meeting.far.pitch)
-  pennants = starts.map(at => pennant_at(line, at, size))
-  for position, pennant in pennants { draw_pennant(edit page, pennant, is_inked(chord, position)) }
-  pennants
-}
-
-fn pennant_size(skylines: [Skyline], meeting: Meeting) -> F64 {
-  min(2.9 - 0.2 * F64(meeting.near.ridge), 0.7 + 0.11 * skylines[0].mean_peak_width())
-}
-
-// What was hung, for the slopes to keep clear of. Each pennant is a closed line.
-pub data Hung { strings: List<Stroke>, pennants: List<Stroke> }
-
-pub fn Hung.lowered(self, drop: F64) -> Hung {
-  Hung {
-    strings: @strings.map(line => geometry.lowered(line, drop)),
-    pennants: @pennants.map(pennant => geometry.lowered(pennant, drop)),
+fn dress(edit page: Sheet, string: String) {
+  chord = harmony.chord(string.meeting.near.pitch, string.meeting.far.pitch)
+  for position, pennant in string.pennants {
+    draw_pennant(edit page, pennant, is_inked(chord, position))
   }
 }
 
-pub fn draw(edit page: Sheet, valley: Valley, skylines: [Skyline]) -> Hung {
-  // Pennants are sewn to the cord of every meeting, and to nothing else.
-  claim before dress(_, line, meeting, _, _) {
-    valley.meetings().has(meeting)
-      and any route: cords.Route { identical(line, cords.cord(skylines, meeting, route)) }
+// Returns the strings, for the slopes to keep clear of.
+pub fn draw(edit page: Sheet, valley: Valley, skylines: [Skyline]) -> List<String> {
+  // Pennants are sewn to the string of every meeting, and to nothing else.
+  claim before dress(_, string) {
+    valley.meetings().has(string.meeting) and string.joins_its_notes(skylines)
   }
 
-  claim every met in valley.meetings() { dress(meeting: met) called }
+  claim every met in valley.meetings() {
+    any dress(_, string) returned _ { string.meeting == met }
+  }
+
   claim dress.calls.size == valley.meetings().size
   claim never uses draw_pennant except [dress]
 
-  meetings = valley.meetings()
-  chosen = cords.routes_for(skylines, meetings)
-  strings =
-    List.filled_by(meetings.size, i => (meetings[i], cords.cord(skylines, meetings[i], chosen[i])))
-  page.begin_layer("strings")
-  for (_, line) in strings { page.draw(line) }
+  var strings = routing.hang_all(skylines, valley.meetings())
+  poles = poles_for(valley, skylines, strings)
+  spacing.add_pennants(edit strings, poles, skylines)
 
-  poles = cords.poles_for(valley, skylines, strings)
+  page.begin_layer("strings")
+  for string in strings { page.draw(string.path) }
+
   page.begin_layer("poles")
   for pole in poles { page.draw(pole) }
 
-  bare = strings.map(((meeting, line)) => Bunting {
-    line,
-    size: pennant_size(skylines, meeting),
-    near_ridge: meeting.near.ridge,
-  })
-
-  bunting = spacing.arrange(bare, poles, skylines.map(skyline => skyline.melody()))
   page.begin_layer("pennants")
-  var pennants = List<Stroke>()
-  for i, (meeting, line) in strings {
-    pennants.append(dress(edit page, line, meeting, bunting[i].starts, bunting[i].size))
-  }
+  for string in strings { dress(edit page, string) }
 
   // They hide what's behind them only now, so that none can cut another.
-  for pennant in pennants { page.cover(pennant) }
-  Hung {
-    strings: strings.map(((_, line)) => line),
-    pennants: pennants.map(pennant => geometry.closed(pennant)),
+  for string in strings {
+    for pennant in string.pennants { page.cover(pennant) }
   }
+
+  strings
 }

@@ -2,6 +2,7 @@ import random
 import vectors { vec2 }
 import ./compose
 import ./echoes { RidgeCount }
+import ./geometry { Stroke }
 import ./ink { Tracing, comes_within, dots, encloses, melodies_of, strokes_among, strokes_of }
 import ./picture
 import ./title { Title }
@@ -182,7 +183,7 @@ fn expect_spaced_out(page: Sheet) {
     size = distance_along(line, first[2]) - distance_along(line, first[0])
     var at = 0.0
     while at + size < geometry.length_of(line) - 0.3 {
-      other = pennant_at(line, at, size)
+      other = spacing.pennant_at(line, at, size)
       if is_excused {
         expect not neighbors.allow(other, string, sewn[0], 0.4)
       } else if starts.all(start => (start - at).abs() > 4.4) {

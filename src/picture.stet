@@ -55,7 +55,7 @@ pub fn draw(valley: Valley, name: Title? = none) -> Sheet {
     heights.draw(brush.border(skyline.melody()))
   }
 
-  hung = pennants.draw(edit heights, valley, skylines)
+  strings = pennants.draw(edit heights, valley, skylines)
 
   // A long title can reach the farthest ridge. The ridges then move down together, already dressed,
   // so that no melody, string or pennant changes.
@@ -70,7 +70,7 @@ pub fn draw(valley: Valley, name: Title? = none) -> Sheet {
       edit page,
       skyline.lowered(drop),
       F64(index) / F64(skylines.size - 1),
-      hung.lowered(drop),
+      strings.map(string => string.lowered(drop)),
       village_ink,
       meadow.mist(cow_x),
     )

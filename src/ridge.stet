@@ -3,9 +3,9 @@ import random
 import vectors { vec2 }
 import ./brush
 import ./geometry { Edge, Point, Stroke }
-import ./pennants { Hung }
 import ./sheet { Sheet, slack }
 import ./skyline { Peak, Skyline, slope }
+import ./string { String }
 import ./zone { Zone }
 
 // The brush swells with a note's length.
@@ -113,15 +113,21 @@ fn until_passes(take strokes: List<Stroke>, x: F64, passes: [Edge]) -> List<Stro
   strokes
 }
 
-// The brush stops 1 mm short of what's hung, and of the village. For 1.5 mm below the melody it
+// The brush stops 1 mm short of strings, pennants and the village. For 1.5 mm below the melody it
 // runs on across strings, so that they don't cut the tune, but never across a pennant, which would
 // be lost there. It also skips the melody's own line, where it would only wear the paper.
-fn clear_away(strokes: [Stroke], melody: Stroke, hung: Hung, village: [Stroke]) -> List<Stroke> {
+fn clear_away(
+  strokes: [Stroke],
+  melody: Stroke,
+  strings: [String],
+  village: [Stroke],
+) -> List<Stroke> {
+  pennants = strings.flat_map(string => string.pennants.map(pennant => geometry.closed(pennant)))
   zones = [
     Zone.around([melody], brush.border_offset),
     Zone.around([melody], 1.5 - slack),
-    Zone.around(hung.strings, 1.0 + slack),
-    Zone.around(hung.pennants + village, 1.0 + slack),
+    Zone.around(strings.map(string => string.path), 1.0 + slack),
+    Zone.around(pennants + village, 1.0 + slack),
   ]
   [on_melody, by_melody, by_string, by_pennant_or_village] = zones
   strokes.flat_map(
@@ -142,7 +148,7 @@ pub fn draw(
   edit page: Sheet,
   skyline: Skyline,
   dryness: F64,
-  hung: Hung,
+  strings: [String],
   village: [Stroke],
   mist: [Point],
 ) {
@@ -158,7 +164,7 @@ pub fn draw(
   }
 
   strokes =
-    clear_away(until_mist(strokes, skyline.right_flank, mist), skyline.melody(), hung, village)
+    clear_away(until_mist(strokes, skyline.right_flank, mist), skyline.melody(), strings, village)
 
   // No ink may stray above the skyline, where it would blur the tune. A flank's own line lies just
   // on it.

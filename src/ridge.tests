@@ -3,37 +3,35 @@ import ./meadow
 import ./tune
 import ./valley { Valley }
 
-const nothing_hung = Hung { strings: [], pennants: [] }
-
 test "a ridge hides what's below its skyline and nothing above, however dry its brush" {
   var rng = random.new(0), page = Sheet.new()
   skyline = Skyline.of(edit rng, Valley.best_for(tune.parse("g4:2 c5 e5:3"), 3), 1)
   page.begin_layer("slope")
-  draw(edit rng, edit page, skyline, each(0.0, 1.0), nothing_hung, [], meadow.mist(380.0))
+  draw(edit rng, edit page, skyline, each(0.0, 1.0), [], [], meadow.mist(380.0))
   for point in skyline.melody() {
     expect is_hidden(page, point - vec2(0.0, 2.0)) and is_hidden(page, vec2(point.x, 20.0))
     expect not is_hidden(page, point + vec2(0.0, 2.0))
   }
 }
 
-fn slope_ink(skyline: Skyline, hung: Hung) -> List<Stroke> {
+fn slope_ink(skyline: Skyline, strings: [String]) -> List<Stroke> {
   var rng = random.new(0), page = Sheet.new()
   page.begin_layer("slope")
-  draw(edit rng, edit page, skyline, 0.0, hung, [], meadow.mist(380.0))
+  draw(edit rng, edit page, skyline, 0.0, strings, [], meadow.mist(380.0))
   strokes_of(page, "slope")
 }
 
 test "a string takes only the ink beside it, and none that's close under the melody" {
   var rng = random.new(0)
-  skyline = Skyline.of(edit rng, Valley.best_for(tune.parse("g4:2 c5 e5:3"), 3), 1)
+  valley = Valley.best_for(tune.parse("g4:2 c5 e5:3"), 3)
+  skyline = Skyline.of(edit rng, valley, 1)
   summit = skyline.peaks[2].summit
-  string: Stroke = [summit + vec2(-8.0, 20.0), summit + vec2(12.0, -40.0)]
-  left = Tracing(slope_ink(skyline, Hung { strings: [string], pennants: [] }))
-  taken = dots(slope_ink(skyline, nothing_hung)).filter(point => not left.comes_within(point, 0.13))
+  path: Stroke = [summit + vec2(-8.0, 20.0), summit + vec2(12.0, -40.0)]
+  left = Tracing(slope_ink(skyline, [String { meeting: valley.meetings()[0], path }]))
+  taken = dots(slope_ink(skyline, [])).filter(point => not left.comes_within(point, 0.13))
   expect not taken.is_empty()
   for point in taken {
-    expect ink.comes_within(string, point, 1.1)
-      and not ink.comes_within(skyline.melody(), point, 1.3)
+    expect ink.comes_within(path, point, 1.1) and not ink.comes_within(skyline.melody(), point, 1.3)
   }
 }
 

@@ -2,7 +2,9 @@
 import vectors { vec2 }
 import ./geometry { Point, Stroke }
 import ./sheet { pen_width, slack }
-import ./skyline
+import ./skyline { Skyline, comes_near }
+import ./string { String }
+import ./valley { Meeting }
 import ./zone { Zone }
 
 // The least distances: between the starts of a string's pennants, from a pennant to a melody, and
@@ -11,37 +13,47 @@ const from_last_pennant = 4.0 + slack
 const from_melody = 2.0 + slack
 const apart = pen_width + slack
 
-// Even a pennant that's excused from those keeps this far from a melody.
+// A string with no room still gets one pennant, which is excused from those distances. Even that
+// one keeps this far from a melody.
 const excused_from_melody = 0.75 + slack
 
 // A pennant with a shorter hem would only be a blot.
-const smallest_size = 3.0 * pen_width
+const shortest_hem = 3.0 * pen_width
 const shrink = 0.9
 
-// A string with its pennants.
-pub data Bunting {
-  line: Stroke,
-  near_ridge: Size,        // the ridge that has its pole
-  size: F64,               // the length of each pennant's hem
-  starts: List<F64> = [],  // how far along the string each one starts
+// Pennants are smaller on farther ridges, and among narrow peaks.
+fn usual_hem(skylines: [Skyline], meeting: Meeting) -> F64 {
+  min(2.9 - 0.2 * F64(meeting.near.ridge), 0.7 + 0.11 * skylines[0].mean_peak_width())
 }
 
-// A pennant is sewn to the cord `at` some way along it, and flies from its lower side.
-pub fn pennant_at(line: [Point], at: F64, size: F64) -> Stroke {
-  sags_right = (line[line.size - 1] - line[0]).cross(line[line.size / 2] - line[0]) > 0.0
+// A pennant is sewn to a path `at` some way along it, and flies from its lower side.
+pub fn pennant_at(path: [Point], at: F64, hem_length: F64) -> Stroke {
+  sags_right = (path[path.size - 1] - path[0]).cross(path[path.size / 2] - path[0]) > 0.0
   side = if sags_right { -1.0 } else { 1.0 }
-  from = geometry.point_along(line, at)
-  to = geometry.point_along(line, at + size)
+  from = geometry.point_along(path, at)
+  to = geometry.point_along(path, at + hem_length)
   hem = to - from
   tip = from.mix(to, 0.5) + vec2(hem.y, -hem.x) * side * 1.1 + vec2(0.0, -0.4 * hem.length())
   [from, tip, to]
 }
 
-fn Bunting.pennant(self, at: F64) -> Stroke { pennant_at(@line, at, @size) }
+// A string while its pennants are being placed. A place is a distance along it, from its top.
+data Draft {
+  string: String,
+  number: Size,  // the string's position among all of them
+  hem_length: F64,
+  open: List<F64> = [],       // the places that nothing but another pennant could spoil
+  chosen: List<F64> = [],     // the places where its pennants start
+  is_squeezed: Bool = false,  // its first pennant is too close to something, even if it's excused
+}
 
-// Each distance along the string at which a pennant could start, from the top.
-fn Bunting.places(self) -> List<F64> {
-  last = geometry.length_of(@line) - @size
+fn Draft.pennant(self, at: F64) -> Stroke { pennant_at(@string.path, at, @hem_length) }
+fn Draft.length(self) -> F64 { geometry.length_of(@string.path) }
+fn Draft.can_shrink(self) -> Bool { shrink * @hem_length >= shortest_hem }
+
+// Each place at which a pennant could start, from the top.
+fn Draft.places(self) -> List<F64> {
+  last = @length() - @hem_length
   var places = List<F64>(), at = 0.0
   while at < last {
     places.push(at)
@@ -51,109 +63,124 @@ fn Bunting.places(self) -> List<F64> {
   places
 }
 
-data Obstacles { melodies: Zone, strings: Zone, poles: Zone, pennants: Zone }
+// The paper that a pennant should keep out of.
+data Occupied { melodies: Zone, strings: Zone, poles: Zone, pennants: Zone }
 
-// Whether there's room for a pennant on string number `string`.
-fn Obstacles.allow(self, pennant: [Point], string: Size) -> Bool {
+fn Occupied.add(edit self, pennant: Stroke) { @pennants.add(geometry.closed(pennant)) }
+
+fn Occupied.has_room(self, draft: Draft, at: F64) -> Bool {
+  pennant = draft.pennant(at)
   @pennants.gap_to(pennant) >= apart
     and @poles.gap_to(pennant) >= apart
-    and @strings.gap_to(pennant, except: string) >= apart
+    and @strings.gap_to(pennant, except: draft.number) >= apart
     and @melodies.gap_to(pennant) >= from_melody
 }
 
-// Where a string with no room has its one pennant. That's never on the near ridge, which is in
-// front of it. The gaps are listed by how much it would hurt to lose them.
-fn Obstacles.least_crowded(self, bunting: Bunting, string: Size, near_melody: [Point]) -> F64 {
-  above = bunting.places().filter(at => not skyline.comes_near(near_melody, bunting.pennant(at)))
-  above.max_by(at => {
-    pennant = bunting.pennant(at)
-    to_melody = @melodies.gap_to(pennant)
-    (
-      @pennants.gap_to(pennant),
-      min(to_melody, excused_from_melody),
-      @strings.gap_to(pennant, except: string),
-      to_melody,
-      @poles.gap_to(pennant),
-    )
-  }) else panic("a string's top is well above its near ridge")
-}
-
-fn Obstacles.add(edit self, pennant: Stroke) { @pennants.add(geometry.closed(pennant)) }
-
-fn Obstacles.open_places(self, bunting: Bunting, string: Size) -> List<F64> {
-  bunting.places().filter(at => @allow(bunting.pennant(at), string))
+fn Occupied.open_places(self, draft: Draft) -> List<F64> {
+  draft.places().filter(at => @has_room(draft, at))
 }
 
 // Whether a pennant is closer to another, or to a melody, than even an excused one may be.
-fn Obstacles.squeeze(self, pennant: [Point]) -> Bool {
+fn Occupied.squeezes(self, pennant: [Point]) -> Bool {
   @pennants.gap_to(pennant) < apart or @melodies.gap_to(pennant) < excused_from_melody
 }
 
-// Gives each string one pennant, in the given order. `open` has the places that only another
-// pennant could take. Returns the turn of a string whose pennant is squeezed, and could be smaller.
-fn Obstacles.hang_one_each(
-  edit self,
-  edit strings: [Bunting],
-  order: [Int],
-  open: [List<F64>],
-  melodies: [Stroke],
-) -> Int? {
-  var squeezed: Int? = none
-  for turn, i in order {
-    edit bunting = strings[i]
-    first = open[i].first_where(at => @allow(bunting.pennant(at), i))
-      else @least_crowded(bunting, i, melodies[bunting.near_ridge])
-    if @squeeze(bunting.pennant(first)) and shrink * bunting.size >= smallest_size {
-      squeezed = turn
-    }
-
-    bunting.starts = [first]
-    @add(bunting.pennant(first))
-  }
-
-  squeezed
+// The gaps around an excused pennant, in the order of how much it would hurt to lose them.
+data Leeway {
+  to_pennant: F64,
+  needed_to_melody: F64,  // as much of `excused_from_melody` as it keeps
+  to_string: F64,
+  to_melody: F64,
+  to_pole: F64,
 }
 
-// Says where each string's pennants start, from its top. In a tight spot, it makes them smaller.
-pub fn arrange(take strings: List<Bunting>, poles: [Stroke], melodies: [Stroke]) -> List<Bunting> {
-  var obstacles = Obstacles {
+Leeway is Ordered
+
+// Where a string with no room has its one pennant. That's never on the near ridge, which is in
+// front of it.
+fn Occupied.least_crowded(self, draft: Draft, melodies: [Stroke]) -> F64 {
+  near_melody = melodies[draft.string.meeting.near.ridge]
+  above = draft.places().filter(at => not comes_near(near_melody, draft.pennant(at)))
+  above.max_by(at => {
+    pennant = draft.pennant(at)
+    to_melody = @melodies.gap_to(pennant)
+    Leeway {
+      to_pennant: @pennants.gap_to(pennant),
+      needed_to_melody: min(to_melody, excused_from_melody),
+      to_string: @strings.gap_to(pennant, except: draft.number),
+      to_melody,
+      to_pole: @poles.gap_to(pennant),
+    }
+  }) else panic("a string's top is well above its near ridge")
+}
+
+fn Occupied.choose_first(edit self, edit draft: Draft, melodies: [Stroke]) {
+  at = draft.open.first_where(at => @has_room(draft, at)) else @least_crowded(draft, melodies)
+  pennant = draft.pennant(at)
+  draft.chosen = [at]
+  draft.is_squeezed = @squeezes(pennant)
+  @add(pennant)
+}
+
+// Gives each string one pennant. A few short strings from one summit may not hold one each, and a
+// string between two melodies may hold none, so this can take several rounds. Each round that
+// fails shrinks a hem, and they can only shrink so far.
+fn Occupied.choose_one_each(edit self, edit queue: List<Draft>, melodies: [Stroke]) {
+  // The strings with the fewest places choose first. Those with none go last, so that an excused
+  // pennant takes no other string's only place.
+  queue.sort_by(draft => (draft.open.is_empty(), draft.open.size, draft.length()))
+  loop {
+    for edit draft in queue { @choose_first(edit draft, melodies) }
+    last = queue.find_last_where(draft => draft.is_squeezed and draft.can_shrink()) else return
+
+    // All the pennants come down, and the last to be squeezed goes first, with a shorter hem.
+    @pennants = Zone.around([], apart)
+    var squeezed = queue.remove(last)
+    squeezed.hem_length *= shrink
+    squeezed.open = @open_places(squeezed)
+    queue.insert(0, squeezed)
+  }
+}
+
+fn Occupied.fill_up(edit self, edit draft: Draft) {
+  for at in draft.open {
+    if draft.chosen.all(start => (start - at).abs() >= from_last_pennant) and @has_room(draft, at) {
+      draft.chosen.push(at)
+      @add(draft.pennant(at))
+    }
+  }
+
+  draft.chosen.sort_by(at => at)
+}
+
+// Every string gets one pennant before any gets a second. Then each gets all that it has room for.
+pub fn add_pennants(edit strings: [String], poles: [Stroke], skylines: [Skyline]) {
+  // Nothing else about a string changes.
+  claim every i, string in strings {
+    string.meeting == (old strings)[i].meeting and identical(string.path, (old strings)[i].path)
+  }
+
+  melodies = skylines.map(skyline => skyline.melody())
+  var occupied = Occupied {
     melodies: Zone.around(melodies, from_melody),
-    strings: Zone.around(strings.map(bunting => bunting.line), apart),
+    strings: Zone.around(strings.map(string => string.path), apart),
     poles: Zone.around(poles, apart),
     pennants: Zone.around([], apart),
   }
 
-  numbers = List.filled_by(strings.size, i => i)
-  shortest_first = numbers.sorted_by(i => geometry.length_of(strings[i].line))
-  var open = numbers.map(i => obstacles.open_places(strings[i], i))
-
-  // The strings with the fewest places choose first. Those with none go last, so that an excused
-  // pennant takes no other string's only place.
-  var order = shortest_first.sorted_by(i => (open[i].is_empty(), open[i].size))
-
-  // A few short strings from one summit may not hold a pennant each, and one between two melodies
-  // may hold none. Then one that was squeezed goes first on the next try, with a smaller pennant.
-  while obstacles.hang_one_each(edit strings, order, open, melodies) is some(turn) {
-    i = order.remove(turn)
-    order.insert(0, i)
-    strings[i].size *= shrink
-    obstacles.pennants = Zone.around([], apart)
-    open[i] = obstacles.open_places(strings[i], i)
+  var drafts = List<Draft>()
+  for number, string in strings {
+    var draft = Draft { string, number, hem_length: usual_hem(skylines, string.meeting) }
+    draft.open = occupied.open_places(draft)
+    drafts.push(draft)
   }
+
+  occupied.choose_one_each(edit drafts, melodies)
 
   // Short strings fill up first, since they have no pennants to spare.
-  for i in shortest_first {
-    edit bunting = strings[i]
-    for at in open[i] {
-      if bunting.starts.all(start => (start - at).abs() >= from_last_pennant)
-          and obstacles.allow(bunting.pennant(at), i) {
-        bunting.starts.push(at)
-        obstacles.add(bunting.pennant(at))
-      }
-    }
-
-    bunting.starts.sort_by(at => at)
+  drafts.sort_by(draft => (draft.length(), draft.number))
+  for edit draft in drafts {
+    occupied.fill_up(edit draft)
+    strings[draft.number].pennants = draft.chosen.map(at => draft.pennant(at))
   }
-
-  strings
 }
