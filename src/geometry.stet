@@ -60,7 +60,9 @@ pub fn subdivide(line: [Point], step: F64) -> Stroke {
   points
 }
 
-pub fn lowered(line: [Point], drop: F64) -> Stroke { line.map(point => point - vec2(0.0, drop)) }
+pub fn lower(edit line: [Point], drop: F64) {
+  for edit point in line { point.y -= drop }
+}
 
 pub fn length_of(line: [Point]) -> F64 {
   var length = 0.0

@@ -2,7 +2,7 @@
 import vectors { vec2 }
 import ./alphabet
 import ./geometry { Stroke }
-import ./sheet { paper_height, paper_width, pen_width, slack }
+import ./sheet { Sheet, paper_height, paper_width, pen_width, slack }
 import ./sketch { Spot }
 import ./title { Title }
 
@@ -13,8 +13,7 @@ const baseline_y = paper_height - 32.0
 // This leaves 3 mm of paper between the edges of two lines.
 const clearance = 3.0 + pen_width + slack
 
-// A sheet with no title has no strokes here.
-pub data Lettering { strokes: List<Stroke> = [] }
+pub type Lettering { strokes: List<Stroke> }
 
 pub fn Lettering.of(name: Title) -> Lettering {
   var strokes = List<Stroke>()
@@ -26,11 +25,14 @@ pub fn Lettering.of(name: Title) -> Lettering {
   Lettering { strokes }
 }
 
+pub fn Lettering.draw(self, edit page: Sheet) {
+  page.begin_layer("title")
+  for stroke in @strokes { page.draw(stroke) }
+}
+
 // How far these lines have to move down to clear the box around the lettering. Only what's to its
 // right may stay as high as it is.
 pub fn Lettering.drop_for(self, lines: [Stroke]) -> F64 {
-  if @strokes.is_empty() { return 0.0 }
-
   box = geometry.bounds_of(@strokes.flat_map(stroke => copy stroke))
   ceiling = box.low.y - clearance
   beyond = geometry.edges_of(

@@ -11,7 +11,7 @@ import ./village
 const alp_y = 76.0
 
 // The alp needs room to rise between the village and the cow.
-pub const first_cow_x = 340.0
+const first_cow_x = 340.0
 
 // The meadow's far edge, as five curves from left to right. They come down behind the player, run
 // along the village, reach the foot of the alp, climb it, and go on from the cow to the margin. One
@@ -74,8 +74,18 @@ pub fn mist(cow_x: F64) -> Stroke {
   pasture(cow_x).blob("-24,-14 24,-14 22,16 13,38 -13,38 -24,16")
 }
 
-// Returns the ink of the firs and buildings, for the slopes to keep clear of.
-pub fn draw(edit rng: random.Rng, edit page: Sheet, cow_x: F64, dancers: Size) -> List<Stroke> {
+// What the slopes have to keep clear of: the ink of the firs and buildings, and the cow's mist.
+pub data Foreground { village_ink: List<Stroke>, mist: Stroke }
+
+// The cow stands under the last note's summit, and the dancers come for the strings.
+pub fn draw(
+  edit rng: random.Rng,
+  edit page: Sheet,
+  last_summit_x: F64,
+  strings: Size,
+) -> Foreground {
+  // Under a very wide last note, she moves over toward its end, away from the nearest ridge.
+  cow_x = max(last_summit_x, first_cow_x)
   line = edge(cow_x)
   page.begin_layer("player")
   figures.player(edit page, Spot { at: vec2(38.0, 24.0), scale: 1.15 })
@@ -86,14 +96,12 @@ pub fn draw(edit rng: random.Rng, edit page: Sheet, cow_x: F64, dancers: Size) -
   figures.arriving_echo(edit page, pasture(cow_x))
 
   page.begin_layer("dancers")
-  village.draw_dancers(edit rng, edit page, dancers)
-  page.begin_layer("village")
-  village.draw(edit rng, edit page, line)
-  village_ink = page.layers[page.layers.size - 1].strokes
+  village.draw_dancers(edit rng, edit page, strings)
+  village_ink = village.draw(edit rng, edit page, line)
 
   page.begin_layer("meadow")
   draw_ground(edit rng, edit page, line)
   page.cover(sheet.ground_below(line))
   page.cover(mist(cow_x))
-  village_ink
+  Foreground { village_ink, mist: mist(cow_x) }
 }

@@ -74,7 +74,7 @@ test "the village stays 2 mm clear of the player, the dancers and the cow" (
   cow_x: CowX,
 ) {
   var rng = random.new(seed), page = Sheet.new()
-  _ = draw(edit rng, edit page, F64(cow_x), 13)
+  _ = draw(edit rng, edit page, F64(cow_x), strings: 26)  // That brings all 13 dancers.
   others = Tracing(strokes_among(page, ["player", "dancers", "cow", "last-echo"]))
   expect not dots(strokes_of(page, "village")).any(point => others.comes_within(point, 2.0))
 }

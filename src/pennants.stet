@@ -5,7 +5,7 @@ import ./routing
 import ./sheet { Sheet }
 import ./skyline { Skyline }
 import ./spacing
-import ./string { Route, String, poles_for }
+import ./string { String, poles_for }
 import ./valley { Valley }
 
 fn draw_pennant(edit page: Sheet, pennant: [Point], is_inked: Bool) {
@@ -33,7 +33,7 @@ fn dress(edit page: Sheet, string: String) {
   }
 }
 
-// Returns the strings, for the slopes to keep clear of.
+// Returns the strings. Their pennants hide nothing yet, so that none can cut another.
 pub fn draw(edit page: Sheet, valley: Valley, skylines: [Skyline]) -> List<String> {
   // Pennants are sewn to the string of every meeting, and to nothing else.
   claim before dress(_, string) {
@@ -59,11 +59,5 @@ pub fn draw(edit page: Sheet, valley: Valley, skylines: [Skyline]) -> List<Strin
 
   page.begin_layer("pennants")
   for string in strings { dress(edit page, string) }
-
-  // They hide what's behind them only now, so that none can cut another.
-  for string in strings {
-    for pennant in string.pennants { page.cover(pennant) }
-  }
-
   strings
 }

@@ -3,6 +3,7 @@ import ./compose
 import ./echoes { RidgeCount }
 import ./geometry { Point }
 import ./ink { Tracing, dots, strokes_of }
+import ./skyline { Peak, Skyline }
 import ./tunes
 import ./valley { Sound }
 
@@ -78,8 +79,16 @@ fn expect_heavy(page: Sheet, index: Size) {
 fn skylines_on(valley: Valley, page: Sheet) -> List<Skyline> {
   var rng = random.new(seed_of(valley.tune))
   usual = List.filled_by(valley.delays.size, index => Skyline.of(edit rng, valley, index))
-  drop = usual[0].melody()[0].y - strokes_of(page, "melody-1")[0][0].y
-  usual.map(skyline => skyline.lowered(drop))
+  down = vec2(0.0, usual[0].melody()[0].y - strokes_of(page, "melody-1")[0][0].y)
+  usual.map(skyline => Skyline {
+    left_flank: skyline.left_flank.map(point => point - down),
+    peaks: skyline.peaks.map(peak => Peak {
+      profile: peak.profile.map(point => point - down),
+      summit: peak.summit - down,
+      sound: peak.sound,
+    }),
+    right_flank: skyline.right_flank.map(point => point - down),
+  })
 }
 
 // Nothing of a ridge is above its own skyline, and nothing of a farther one or of the sky is below

@@ -3,6 +3,7 @@ import random
 import vectors { vec2 }
 import ./brush
 import ./geometry { Edge, Point, Stroke }
+import ./meadow { Foreground }
 import ./sheet { Sheet, slack }
 import ./skyline { Peak, Skyline, slope }
 import ./string { String }
@@ -149,8 +150,7 @@ pub fn draw(
   skyline: Skyline,
   dryness: F64,
   strings: [String],
-  village: [Stroke],
-  mist: [Point],
+  foreground: Foreground,
 ) {
   line = skyline.line()
   var strokes = flank_ink(edit rng, skyline.left_flank.reversed(), dryness)
@@ -163,8 +163,8 @@ pub fn draw(
     strokes.append(until_passes(peak_ink(edit rng, peak, dryness), peak.summit.x, passes))
   }
 
-  strokes =
-    clear_away(until_mist(strokes, skyline.right_flank, mist), skyline.melody(), strings, village)
+  strokes = until_mist(strokes, skyline.right_flank, foreground.mist)
+  strokes = clear_away(strokes, skyline.melody(), strings, foreground.village_ink)
 
   // No ink may stray above the skyline, where it would blur the tune. A flank's own line lies just
   // on it.

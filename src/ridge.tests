@@ -1,13 +1,14 @@
 import ./ink { Tracing, dots, is_hidden, strokes_of }
-import ./meadow
 import ./tune
 import ./valley { Valley }
+
+const no_village = Foreground { village_ink: [], mist: meadow.mist(380.0) }
 
 test "a ridge hides what's below its skyline and nothing above, however dry its brush" {
   var rng = random.new(0), page = Sheet.new()
   skyline = Skyline.of(edit rng, Valley.best_for(tune.parse("g4:2 c5 e5:3"), 3), 1)
   page.begin_layer("slope")
-  draw(edit rng, edit page, skyline, each(0.0, 1.0), [], [], meadow.mist(380.0))
+  draw(edit rng, edit page, skyline, each(0.0, 1.0), [], no_village)
   for point in skyline.melody() {
     expect is_hidden(page, point - vec2(0.0, 2.0)) and is_hidden(page, vec2(point.x, 20.0))
     expect not is_hidden(page, point + vec2(0.0, 2.0))
@@ -17,7 +18,7 @@ test "a ridge hides what's below its skyline and nothing above, however dry its 
 fn slope_ink(skyline: Skyline, strings: [String]) -> List<Stroke> {
   var rng = random.new(0), page = Sheet.new()
   page.begin_layer("slope")
-  draw(edit rng, edit page, skyline, 0.0, strings, [], meadow.mist(380.0))
+  draw(edit rng, edit page, skyline, 0.0, strings, no_village)
   strokes_of(page, "slope")
 }
 

@@ -80,20 +80,14 @@ pub fn Sheet.draw_solid(edit self, polygon: [Point]) {
   @cover(polygon)
 }
 
-// Adds another sheet's layers, and what they hide, `drop` further down. Nothing here hides them, so
-// they have to stay inside the margins.
-pub fn Sheet.add_lowered(edit self, other: Sheet, drop: F64) {
-  for layer in other.layers {
-    @layers.push(Layer {
-      name: layer.name,
-      strokes: layer.strokes.map(line => geometry.lowered(line, drop)),
-    })
-  }
+// Adds layers that were drawn on another sheet. Nothing here hides them, so they have to be inside
+// the margins.
+pub fn Sheet.add_layers(edit self, layers: [Layer]) { @layers.extend(layers) }
 
-  // The other sheet's margins don't move with it.
-  for cover in other.covers[Sheet.new().covers.size..] {
-    @cover(geometry.lowered(cover.edges.map(edge => edge.from), drop))
-  }
+// What reached the paper in the layer with this name.
+pub fn Sheet.ink_in_layer(self, name: Str) -> List<Stroke> {
+  layer = @layers.first_where(layer => layer.name == name) else panic("there's no such layer")
+  layer.strokes
 }
 
 // The polygon between a line that runs from left to right and the top of the paper.

@@ -62,18 +62,16 @@ test "as much of a line is drawn as lies outside a diamond" (a: (Near, Near), b:
   expect drawn.is_near(geometry.length_of(line) * F64(outside) / 1000.0, 0.06)
 }
 
-test "another sheet is added lower down, with what it hides but without its margins" {
-  var sheet = Sheet.new(), other = Sheet.new()
+test "another sheet's layers are added whole, and each layer's ink can be found by its name" {
+  var sheet = blank(), other = Sheet.new()
+  box = geometry.rectangle(40.0, 40.0, 60.0, 60.0)
   other.begin_layer("box")
-  other.draw_solid(geometry.rectangle(40.0, 40.0, 60.0, 60.0))
-  sheet.add_lowered(other, 10.0)
+  other.draw_solid(box)
+  sheet.cover(geometry.rectangle(30.0, 30.0, 50.0, 50.0))
+  sheet.add_layers(other.layers)
   sheet.begin_layer("behind")
-  sheet.draw([vec2(50.0, 20.0), vec2(50.0, 280.0)])
-  expect sheet.layers[0] == Layer {
-    name: "box",
-    strokes: [geometry.rectangle(40.0, 30.0, 60.0, 50.0) + [vec2(40.0, 30.0)]],
-  }
-
-  expect sheet.layers[1].strokes.flat_map(line => line.map(point => point.y.round()))
+  sheet.draw([vec2(45.0, 20.0), vec2(45.0, 280.0)])
+  expect sheet.ink_in_layer("box") == [box + [vec2(40.0, 40.0)]]
+  expect sheet.ink_in_layer("behind").flat_map(line => line.map(point => point.y.round()))
     == [20.0, 30.0, 50.0, 280.0]
 }

@@ -29,9 +29,10 @@ fn bird(edit page: Sheet, spot: Spot, lift: F64) {
   }
 }
 
-pub fn draw(edit rng: random.Rng, edit page: Sheet, letters: Lettering) {
+pub fn draw(edit rng: random.Rng, edit page: Sheet, lettering: Lettering?) {
+  page.begin_layer("sky")
   usual = vec2(58.0 + 22.0 * rng.float(), 244.0 + 10.0 * rng.float())
-  drop = letters.drop_for([geometry.arc(usual, sun_radius, 0.0, 360.0)])
+  drop = lettering?.drop_for([geometry.arc(usual, sun_radius, 0.0, 360.0)]) else 0.0
   sun = Spot { at: usual - vec2(0.0, drop), scale: 1.0 }
   cloud(edit rng, edit page, Spot { at: sun.point(16.0, -7.0), scale: 1.1 })
   cloud(edit rng, edit page, Spot { at: sun.point(-8.0, -16.0), scale: 0.8 })

@@ -132,18 +132,6 @@ pub fn Skyline.of(edit rng: random.Rng, valley: Valley, ridge: Size) -> Skyline 
   }
 }
 
-pub fn Skyline.lowered(self, drop: F64) -> Skyline {
-  Skyline {
-    left_flank: geometry.lowered(@left_flank, drop),
-    peaks: @peaks.map(peak => Peak {
-      profile: geometry.lowered(peak.profile, drop),
-      summit: peak.summit - vec2(0.0, drop),
-      sound: peak.sound,
-    }),
-    right_flank: geometry.lowered(@right_flank, drop),
-  }
-}
-
 pub fn Skyline.mean_peak_width(self) -> F64 { @peaks.sum(peak => peak.width()) / F64(@peaks.size) }
 
 // The part of the skyline that is the melody.

@@ -11,14 +11,6 @@ pub data String { meeting: Meeting, path: Stroke, pennants: List<Stroke> = [] }
 
 pub fn String.knot(self) -> Point { @path[@path.size - 1] }
 
-pub fn String.lowered(self, drop: F64) -> String {
-  String {
-    meeting: @meeting,
-    path: geometry.lowered(@path, drop),
-    pennants: @pennants.map(pennant => geometry.lowered(pennant, drop)),
-  }
-}
-
 // The near end is tied to a pole, to keep the strings off the skyline.
 const usual_knot = 4.0
 const tip_past_knot = 0.8

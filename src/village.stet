@@ -6,7 +6,7 @@ import ./sheet { Sheet }
 import ./sketch { Spot, ink_in }
 
 // One dancer comes for every two strings of pennants, until the green is full.
-pub fn dancer_count(strings: Size) -> Size { min(strings.ceil_div(2), 13) }
+fn dancer_count(strings: Size) -> Size { min(strings.ceil_div(2), 13) }
 
 // Raised hands are 3 units to each side, where a neighbor's meet them.
 fn dancer(edit rng: random.Rng, edit page: Sheet, spot: Spot, wears_skirt: Bool) {
@@ -32,7 +32,8 @@ fn dancer(edit rng: random.Rng, edit page: Sheet, spot: Spot, wears_skirt: Bool)
 }
 
 // They dance hand in hand, in a line that winds across the green.
-pub fn draw_dancers(edit rng: random.Rng, edit page: Sheet, count: Size) {
+pub fn draw_dancers(edit rng: random.Rng, edit page: Sheet, strings: Size) {
+  count = dancer_count(strings)
   for i in 0..count {
     x = 190.0 + 6.6 * (F64(i) - F64(count) / 2.0)
     spot = Spot { at: vec2(x, 21.0 + 1.1 * (x / 15.0).sin()), scale: 1.1 }
@@ -125,8 +126,12 @@ fn plots(edit rng: random.Rng) -> List<Plot> {
   row.map(plot => Plot { ..plot, left: plot.left + shift, right: plot.right + shift })
 }
 
+const layer_name = "village"
+
 // Houses and woods stand along the meadow's far edge, and a few big firs below the cow's alp.
-pub fn draw(edit rng: random.Rng, edit page: Sheet, ground: Stroke) {
+// Returns their ink.
+pub fn draw(edit rng: random.Rng, edit page: Sheet, ground: Stroke) -> List<Stroke> {
+  page.begin_layer(layer_name)
   for (x, y, scale) in [(396.0, 16.0, 3.6), (383.0, 20.0, 2.6), (369.0, 17.0, 1.7)] {
     fir(edit rng, edit page, Spot { at: vec2(x + 2.0 * rng.float(), y), scale })
   }
@@ -150,4 +155,6 @@ pub fn draw(edit rng: random.Rng, edit page: Sheet, ground: Stroke) {
       x += 2.6 + 4.0 * rng.float()
     }
   }
+
+  page.ink_in_layer(layer_name)
 }
