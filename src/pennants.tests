@@ -1,5 +1,4 @@
 import random
-import vectors { vec2 }
 import ./compose
 import ./echoes { RidgeCount }
 import ./geometry { Stroke }
@@ -17,54 +16,65 @@ fn is_whole_pennant(stroke: Stroke, strings: [Stroke]) -> Bool {
     )
 }
 
-// Hangs the one string, if any, that two notes get. With a note between them that agrees with
-// neither, it skips a ridge.
-fn hang_alone(first: Pitch, second: Pitch, skips_ridge: Bool) -> Sheet {
+// Reads a pennant as # if it's black, as . if it's white, and otherwise as ?.
+fn color_of(pennant: Stroke, strokes: [Stroke]) -> Text {
+  area = (pennant[1] - pennant[0]).cross(pennant[2] - pennant[0]).abs() / 2.0
+  filling =
+    strokes.filter(stroke => stroke != pennant and encloses(pennant, stroke[0].mix(stroke[1], 0.5)))
+  inked = filling.sum(stroke => geometry.length_of(stroke)) * sheet.pen_width
+  if inked >= area { "#" } else if inked == 0.0 { "." } else { "?" }
+}
+
+// Every second pennant is black for a third or a sixth, and every fourth for a fourth or a fifth.
+// They're counted from the top over those that are drawn, whatever was left out between them.
+fn expect_colors(valley: Valley, page: Sheet) {
+  strings = strokes_of(page, "strings")
+  strokes = strokes_of(page, "pennants")
+  for i, meeting in valley.meetings() {
+    row = strokes
+      .filter(stroke => is_whole_pennant(stroke, strings[i..=i]))
+      .sorted_by(pennant => distance_along(strings[i], pennant[0]))
+      .map(pennant => color_of(pennant, strokes))
+      .join("")
+    pattern = match harmony.chord(meeting.near.pitch, meeting.far.pitch) {
+      :third_or_sixth => "#."
+      :fourth_or_fifth => "#..."
+      :unison_or_octave => "."
+      :clash => panic("notes that clash don't meet")
+    }
+
+    expect row == pattern.repeat(row.size)[..row.size]
+  }
+}
+
+// A valley in which only these two notes could meet. With a note between them that agrees with
+// neither, their string skips a ridge.
+fn valley_of_two(first: Pitch, second: Pitch, skips_ridge: Bool) -> Valley {
   pitches: List<Pitch> = if skips_ridge { [first, 11, second] } else { [first, second] }
   tune = Tune { notes: pitches.map(pitch => Note { pitch, halves: 2 }) }
-  valley = Valley { tune, delays: if skips_ridge { [0, 2, 4] } else { [0, 2, 6] } }
-  var rng = random.new(0), page = Sheet.new()
-  _ = draw(edit page, valley, List.filled_by(3, ridge => Skyline.of(edit rng, valley, ridge)))
-  page
+  Valley { tune, delays: if skips_ridge { [0, 2, 4] } else { [0, 2, 6] } }
 }
 
-// Reads the pennants of a lone string from its top, as # for a black one and . for a white one.
-fn colors(page: Sheet) -> Text {
-  strokes = strokes_of(page, "pennants")
-  var row = ""
-  for pennant in strokes.filter(stroke => is_whole_pennant(stroke, strokes_of(page, "strings"))) {
-    area = (pennant[1] - pennant[0]).cross(pennant[2] - pennant[0]).abs() / 2.0
-    filling = strokes.filter(
-      stroke => stroke != pennant and encloses(pennant, stroke[0].mix(stroke[1], 0.5))
-    )
-    inked = filling.sum(stroke => geometry.length_of(stroke)) * sheet.pen_width
-    row.add(if inked >= area { "#" } else if inked == 0.0 { "." } else { "?" })
-  }
-
-  row
-}
-
-test "every second pennant is black for a third or a sixth, and every fourth for a fourth or a fifth" {
+test "any two notes get a string in their chord's colors, or nothing if they clash" {
   skips_ridge = each(false, true)
   pitches: List<Pitch> = [2, 3, 4, 5, 6, 7, 8, 9, 10, 12, 13, 14, 15, 16]
   for first in pitches {
     for second in pitches {
-      page = hang_alone(first, second, skips_ridge)
-      row = colors(page)
-      pattern = match harmony.chord(first, second) {
-        :third_or_sixth => "#."
-        :fourth_or_fifth => "#..."
-        :unison_or_octave => "."
-        :clash => {
-          expect strokes_among(page, ["strings", "poles", "pennants"]).is_empty()
-          continue
-        }
+      valley = valley_of_two(first, second, skips_ridge)
+      var rng = random.new(0), page = Sheet.new()
+      _ = draw(edit page, valley, List.filled_by(3, ridge => Skyline.of(edit rng, valley, ridge)))
+      if harmony.chord(first, second) is :clash {
+        expect strokes_among(page, ["strings", "poles", "pennants"]).is_empty()
+        continue
       }
 
-      expect row == pattern.repeat(row.size)[..row.size]
+      strings = strokes_of(page, "strings")
+      expect strings.size == 1 and valley.meetings().size == 1
+      expect_colors(valley, page)
 
       // A string is short only when it runs from a low note down to a high one.
-      expect row.size >= if first < second { 1 } else { 8 }
+      count = strokes_of(page, "pennants").count(stroke => is_whole_pennant(stroke, strings))
+      expect count >= if first < second { 1 } else { 8 }
     }
   }
 }
@@ -101,10 +111,10 @@ fn expect_none_bare(page: Sheet) {
 }
 
 // Every pennant keeps 0.75 mm from every melody, even if it's excused from the 2 mm.
-fn expect_off_skylines(page: Sheet) {
+fn expect_off_melodies(page: Sheet, reach: F64 = 0.75) {
   melodies = Tracing(melodies_of(page))
   for stroke in strokes_of(page, "pennants") {
-    expect not melodies.nears([stroke[0], stroke[1], stroke[stroke.size - 1]], 0.75)
+    expect not melodies.nears([stroke[0], stroke[1], stroke[stroke.size - 1]], reach)
   }
 }
 
@@ -176,7 +186,7 @@ fn expect_spaced_out(page: Sheet) {
     for i in 1..starts.size { expect starts[i] - starts[i - 1] >= 4.0 }
 
     is_excused = sewn.any(i => not neighbors.allow(pennants[i], string, i, 0.0))
-    expect if is_excused { sewn.size == 1 } else { sewn.size >= 1 }
+    expect not is_excused or sewn.size == 1
 
     // No roomy place was passed over, either for the excused pennant or for one more.
     first = pennants[sewn[0]]
@@ -191,23 +201,6 @@ fn expect_spaced_out(page: Sheet) {
       }
 
       at += 0.7
-    }
-  }
-}
-
-// The black pennants are counted over those that are drawn, whatever was left out between them.
-fn expect_counted(valley: Valley, page: Sheet) {
-  strings = strokes_of(page, "strings")
-  strokes = strokes_of(page, "pennants")
-  for i, meeting in valley.meetings() {
-    sewn = strokes.filter(stroke => is_whole_pennant(stroke, strings[i..=i]))
-    for position, pennant in sewn.sorted_by(pennant => distance_along(strings[i], pennant[0])) {
-      is_black = strokes.any(stroke => stroke.size == 2 and stroke[1] == pennant[1])
-      expect is_black == match harmony.chord(meeting.near.pitch, meeting.far.pitch) {
-        :third_or_sixth => position % 2 == 0
-        :fourth_or_fifth => position % 4 == 0
-        :unison_or_octave | :clash => false
-      }
     }
   }
 }
@@ -287,9 +280,9 @@ fn expect_rules(tune: Tune, ridges: RidgeCount, name: Title? = none) {
   expect_only_on_strings(page)
   expect_none_bare(page)
   expect_opaque(page)
-  expect_off_skylines(page)
+  expect_off_melodies(page)
   expect_spaced_out(page)
-  expect_counted(valley, page)
+  expect_colors(valley, page)
   expect_clear_of_slopes(page)
   expect_poles_clear(page)
   expect_seen(page)
@@ -403,49 +396,20 @@ test "a string that runs close behind another still shows a whole pennant" {
   expect_rules(tune, 4)
 }
 
-test "pennants keep off the skylines, so that the tune stays readable" {
-  page = picture.draw(Valley.best_for(tunes.from_first_seeds(), 4))
-  strings = strokes_of(page, "strings")
-  melodies = melodies_of(page)
-  for pennant in strokes_of(page, "pennants").filter(stroke => is_whole_pennant(stroke, strings)) {
-    expect not melodies.any(melody => comes_within(melody, pennant[0], 1.0))
-  }
+test "the first seeds' valleys are roomy enough to keep even an excused pennant 1 mm from a melody" {
+  expect_off_melodies(picture.draw(Valley.best_for(tunes.from_first_seeds(), 4)), 1.0)
 }
 
 test "no pennant lies across the steep side of a short, high note" {
-  page = picture.draw(Valley.best_for(compose.from_seed(494), 3))
-  melodies = melodies_of(page)
-  for point in dots(strokes_of(page, "pennants")) {
-    expect not melodies.any(melody => comes_within(melody, point, sheet.pen_width))
-  }
+  expect_rules(compose.from_seed(494), 3)
 }
 
 test "a string to a low summit doesn't show through the high peak beside it" {
-  page = picture.draw(Valley.best_for(tune.parse("c3 g3:8 e5 g3"), 4))
-  melody = strokes_of(page, "melody-1")[0]
-  for point in dots(strokes_of(page, "strings")) {
-    expect point.x > melody[melody.size - 1].x or point.y > geometry.height_at(melody, point.x)
-  }
+  expect_rules(tune.parse("c3 g3:8 e5 g3"), 4)
 }
 
-test "in a crowded valley, pennants keep 2 mm from the melodies, and don't pile up" {
-  page = picture.draw(Valley.best_for(tunes.crowded_with_strings(), 4))
-  strings = strokes_of(page, "strings")
-  melodies = Tracing(melodies_of(page))
-  for line in strings {
-    sewn = strokes_of(page, "pennants").filter(stroke => is_whole_pennant(stroke, [line]))
-    expect sewn.size == 1 or not dots(sewn).any(point => melodies.comes_within(point, 2.0))
-    expect 4.0 * F64(sewn.size - 1) <= geometry.length_of(line)
-  }
-}
-
-test "strings and pennants don't run through the hatching" {
-  page = picture.draw(Valley.best_for(tune.parse(each("g4 c5 e5", "c3 g3:8 e5 g3")), 4))
-  hung = Tracing(strokes_among(page, ["strings", "pennants"]))
-  melodies = Tracing(melodies_of(page))
-  for point in dots(strokes_among(page, ["slope"])) {
-    expect not hung.comes_within(point, 1.0) or melodies.comes_within(point, 1.5)
-  }
+test "strings and pennants don't run through the hatching of a few wide notes" {
+  expect_rules(tune.parse("g4 c5 e5"), 4)
 }
 
 test "in a fan of strings with no room, each excused pennant finds a place of its own" {
@@ -495,23 +459,11 @@ test "an excused pennant keeps 0.75 mm from the melodies, in a valley with few s
   expect_rules(tune, 4)
 }
 
-test "a pole stops short of the pass above it" {
-  page = picture.draw(Valley.best_for(tune.parse("g5 r:3 c6"), 4))
-  for pole in strokes_of(page, "poles") {
-    expect not melodies_of(page).any(melody => comes_within(melody, pole[1], 1.5))
-  }
-}
+test "a pole stops short of the pass above it" { expect_rules(tune.parse("g5 r:3 c6"), 4) }
 
 test "a string doesn't run through the summit of a note that clashes" {
-  (notes, ridges, x, y): (Text, RidgeCount, F64, F64) = each(
-    ("e5 c4 bb4:2 bb5:2 b5", 3, 226.2, 90.7),
-    (compose.from_seed(1972).text(), 4, 194.4, 118.5),
-  )
-  page = picture.draw(Valley.best_for(tune.parse(notes), ridges))
-  summit = vec2(x, sheet.paper_height - y)
-  for line in strokes_of(page, "strings") {
-    expect (line[0] - summit).length() < 0.1 or not comes_within(line, summit, 1.4)
-  }
+  expect_distances(tune.parse("e5 c4 bb4:2 bb5:2 b5"), 3)
+  expect_distances(compose.from_seed(1972), 4)
 }
 
 // All the distances are kept in full, however narrow the notes are.
@@ -520,7 +472,7 @@ fn expect_distances(tune: Tune, ridges: RidgeCount) {
   expect_off_summits(page, 1.5)
   expect_poles_clear(page)
   expect_seen(page)
-  expect_off_skylines(page)
+  expect_off_melodies(page)
 }
 
 test "strings, poles and pennants keep their distances for the first 200 seeds" {

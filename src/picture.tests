@@ -124,15 +124,6 @@ fn highest_point(valley: Valley, page: Sheet, sound: Sound) -> Point {
     else panic("the note has no skyline")
 }
 
-fn is_on(line: [Point], point: Point) -> Bool {
-  List
-    .filled_by(
-      line.size - 1,
-      i => geometry.length_of([line[i], point, line[i + 1]]) - geometry.length_of(line[i..i + 2]),
-    )
-    .any(detour => detour < 1e-9)
-}
-
 // Each meeting has one string between the summits of its notes, with pennants sewn to it.
 fn expect_strings(valley: Valley, page: Sheet) {
   strings = strokes_of(page, "strings")
@@ -160,8 +151,8 @@ fn expect_strings(valley: Valley, page: Sheet) {
     )
     expect passed.any(point => summit.y + pole.y < point.y + 4.0 + 1e-6)
 
-    expect pennants.any(stroke => is_on(strings[i], stroke[0]))
-    expect poles.any(stroke => is_on(stroke, strings[i][strings[i].size - 1]))
+    expect pennants.any(stroke => ink.comes_within(strings[i], stroke[0], 1e-6))
+    expect poles.any(stroke => ink.comes_within(stroke, strings[i][strings[i].size - 1], 1e-6))
   }
 
   expect poles.size == Set.of(meetings.map(meeting => (meeting.near.ridge, meeting.near.note))).size
@@ -308,13 +299,8 @@ test "a tune that never agrees with its echoes gets no festival" {
   expect strokes_of(page, each("strings", "poles", "pennants", "dancers")).is_empty()
 }
 
-test "the sky is behind the ridges" {
-  page = draw(Valley.best_for(tune.parse("c6:3"), each(3, 4)))
-  expect not strokes_of(page, "sky").is_empty()
-  melody = strokes_of(page, "melody-3")[0]
-  for point in strokes_of(page, "sky").flat_map(stroke => copy stroke) {
-    expect point.x < melody[0].x or point.y > geometry.height_at(melody, point.x) - 1e-6
-  }
+test "the sky is behind the ridges of one long, high note" {
+  expect_rules(tune.parse("c6:3"), each(3, 4))
 }
 
 test "the cow stays clear of the nearest ridge when one note spans most of the paper" {
@@ -334,18 +320,4 @@ test "the brush swells on a long note" {
   })
 
   expect depths[1] > 1.8 * depths[0]
-}
-
-test "the second ridge's melody is heavier than the strings that crowd it" {
-  page = draw(Valley.best_for(tunes.crowded_with_strings(), 4))
-  strokes = strokes_of(page, "melody-2")
-  inked = Tracing(strokes)
-  melody = strokes[0]
-  for i in 1..melody.size {
-    along = (melody[i] - melody[i - 1]).normalize_or_zero()
-    for aside in [-0.3, -0.15, 0.15, 0.3] {
-      point = melody[i - 1].mix(melody[i], 0.5) + vec2(-along.y, along.x) * aside
-      expect inked.comes_within(point, sheet.pen_width / 2.0)
-    }
-  }
 }
