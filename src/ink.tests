@@ -1,7 +1,9 @@
-// Ways for tests to read a sheet from its ink alone. They share no geometry with the drawing.
+// Ways for tests to read a sheet from its ink alone. They share only the types of points and lines
+// with the drawing, and none of its geometry.
 import vectors { vec2 }
 import ./geometry { Point, Stroke }
 import ./sheet { Sheet }
+import ./valley { Sound, Valley }
 
 pub fn strokes_of(page: Sheet, name: Str) -> List<Stroke> {
   page.layers.filter(layer => layer.name == name).flat_map(layer => layer.strokes)
@@ -49,6 +51,34 @@ pub fn comes_within(line: [Point], point: Point, reach: F64) -> Bool {
   }
 
   false
+}
+
+// A pennant that nothing hides is one stroke, from its string out to a tip and back.
+pub fn is_whole_pennant(stroke: Stroke, strings: [Stroke]) -> Bool {
+  stroke.size == 3
+    and strings.any(
+      line => comes_within(line, stroke[0], 1e-6) and comes_within(line, stroke[2], 1e-6)
+    )
+}
+
+// How far along a line a point of it lies.
+pub fn distance_along(line: [Point], point: Point) -> F64 {
+  var behind = 0.0
+  for i in 1..line.size {
+    if comes_within(line[i - 1..=i], point, 1e-6) { return behind + (point - line[i - 1]).length() }
+    behind += (line[i] - line[i - 1]).length()
+  }
+
+  panic("the point is off the line")
+}
+
+// The highest point of a ridge's melody while a sound lasts.
+pub fn highest_point(valley: Valley, page: Sheet, sound: Sound) -> Point {
+  half = 342.0 / F64(valley.halves())
+  strokes_of(page, "melody-{sound.ridge + 1}")[0]
+      .filter(point => F64(sound.start) < (point.x - 42.0) / half < F64(sound.end))
+      .max_by(point => point.y)
+    else panic("the note has no skyline")
 }
 
 // Whether the point is inside a convex polygon, and not just on its outline.

@@ -1,8 +1,7 @@
 import ./compose
-import ./echoes { RidgeCount }
 import ./ink { Tracing, comes_within, dots, strokes_among, strokes_of }
 import ./picture
-import ./tune { Tune }
+import ./tune
 import ./tunes
 import ./valley { Valley }
 
@@ -14,7 +13,7 @@ fn echo_x(page: Sheet) -> F64 {
 
 // Nothing of the mountains or the sky shows through the meadow, or tangles with the cow. The slopes
 // stop 1 mm short of the firs and buildings.
-fn expect_in_front(page: Sheet) {
+pub fn expect_in_front(page: Sheet) {
   line = edge(max(echo_x(page), first_cow_x))
   drawn = strokes_of(page, "meadow")
   houses = Tracing(strokes_of(page, "village"))
@@ -32,26 +31,6 @@ fn expect_in_front(page: Sheet) {
     expect (point.x - echo_x(page)).abs() > 16.0 or point.y > 94.0
     expect not houses.comes_within(point, 1.0)
   }
-}
-
-test "the meadow and the cow hide what's behind them" (tune: Tune, ridges: RidgeCount) {
-  expect_in_front(picture.draw(Valley.best_for(tune, ridges)))
-}
-
-test "they do so for any whole tune" (notes: tunes.WholeNotes, ridges: RidgeCount) {
-  expect_in_front(picture.draw(Valley.best_for(tunes.in_whole_beats(notes), ridges)))
-}
-
-test "the meadow and the cow hide what's behind them for seeds, extreme tunes and crowded ones" {
-  tune =
-    each(tunes.from_first_seeds(), tunes.extreme_in_whole_beats(), tunes.crowded_with_strings())
-  expect_in_front(picture.draw(Valley.best_for(tune, each(3, 4))))
-}
-
-test "they do so when a title has moved the ridges down" {
-  expect_in_front(
-    picture.draw(Valley.best_for(tunes.reaching_a_long_title(), each(3, 4)), tunes.widest_title())
-  )
 }
 
 test "no scrap of mountain floats to the right of the cow" {

@@ -2,10 +2,13 @@ import vectors { vec2 }
 import ./compose
 import ./echoes { RidgeCount }
 import ./geometry { Point }
-import ./ink { Tracing, dots, strokes_of }
+import ./ink { Tracing, dots, highest_point, strokes_of }
+import ./ridge
+import ./routing
 import ./skyline { Peak, Skyline }
+import ./spacing
+import ./string
 import ./tunes
-import ./valley { Sound }
 
 // Reads a melody as a person would, by its summits, the cols between them and its level passes.
 fn expect_readable(valley: Valley, page: Sheet, index: Size) {
@@ -115,49 +118,6 @@ fn expect_hidden(valley: Valley, page: Sheet) {
   }
 }
 
-// The highest point of a ridge's melody while a sound lasts.
-fn highest_point(valley: Valley, page: Sheet, sound: Sound) -> Point {
-  half = 342.0 / F64(valley.halves())
-  strokes_of(page, "melody-{sound.ridge + 1}")[0]
-      .filter(point => F64(sound.start) < (point.x - 42.0) / half < F64(sound.end))
-      .max_by(point => point.y)
-    else panic("the note has no skyline")
-}
-
-// Each meeting has one string between the summits of its notes, with pennants sewn to it.
-fn expect_strings(valley: Valley, page: Sheet) {
-  strings = strokes_of(page, "strings")
-  pennants = strokes_of(page, "pennants")
-  poles = strokes_of(page, "poles")
-  meetings = valley.meetings()
-  expect strings.size == meetings.size
-  expect pennants.is_empty() == meetings.is_empty()
-  for i, meeting in meetings {
-    expect strings[i][0] == highest_point(valley, page, meeting.far)
-    summit = highest_point(valley, page, meeting.near)
-    pole = strings[i][strings[i].size - 1] - summit
-    expect pole.x.abs() < 1e-6 and pole.y >= 2.0
-
-    // It's tied less than 4 mm up only where the usual pole would come too near the next melody.
-    above = strokes_of(page, "melody-{meeting.near.ridge + 2}")[0]
-    expect pole.y > 4.0 - 1e-6 or ink.comes_within(above, summit + vec2(0.0, 4.8), 1.6)
-
-    // It's tied more than 4 mm up only to clear higher ground, and then no more than 4 mm over
-    // that.
-    melody = strokes_of(page, "melody-{meeting.near.ridge + 1}")[0]
-    passed = melody.filter(
-      point => strings[i].any(bend => bend.x > point.x - 3.0)
-        and strings[i].any(bend => bend.x < point.x + 3.0)
-    )
-    expect passed.any(point => summit.y + pole.y < point.y + 4.0 + 1e-6)
-
-    expect pennants.any(stroke => ink.comes_within(strings[i], stroke[0], 1e-6))
-    expect poles.any(stroke => ink.comes_within(stroke, strings[i][strings[i].size - 1], 1e-6))
-  }
-
-  expect poles.size == Set.of(meetings.map(meeting => (meeting.near.ridge, meeting.near.note))).size
-}
-
 // There's one cow's worth of ink, and its middle is under the last note that's heard.
 fn expect_cow(valley: Valley, page: Sheet) {
   expect page.layers.count(layer => layer.name == "cow") == 1
@@ -206,59 +166,80 @@ fn expect_plottable(page: Sheet) {
   expect strokes.sum(stroke => geometry.length_of(stroke)) * 0.25 < 0.1 * 420.0 * 297.0
 }
 
-fn expect_rules(tune: Tune, ridges: RidgeCount, name: Title? = none) {
+// Draws a valley once, and checks it against every rule that holds for all tunes. A rule about one
+// part of the picture is in the tests of the module that draws it.
+pub fn expect_every_rule(tune: Tune, ridges: RidgeCount, name: Title? = none) {
   valley = Valley.best_for(tune, ridges)
   page = draw(valley, name)
-  expect_strings(valley, page)
+  expect_plottable(page)
+  expect_hidden(valley, page)
   expect_cow(valley, page)
   expect_ends_in_mist(valley, page)
-  expect_plottable(page)
   expect dancers_in(page) == min((strokes_of(page, "strings").size + 1) / 2, 13)
-  expect_hidden(valley, page)
   for index in 0..ridges {
     expect_readable(valley, page, index)
     expect_heavy(page, index)
   }
+
+  meadow.expect_in_front(page)
+  ridge.expect_clear_of_strings(page)
+  string.expect_tied(valley, page)
+  string.expect_poles_clear(page)
+  string.expect_above_nearer_ridges(valley, page)
+  routing.expect_off_summits_as_room_allows(page)
+  routing.expect_seen(page)
+  spacing.expect_none_bare(page)
+  spacing.expect_off_melodies(page)
+  spacing.expect_spaced_out(page)
+  pennants.expect_whole_and_on_strings(page)
+  pennants.expect_opaque(page)
+  pennants.expect_colors(valley, page)
 }
 
-test "any tune's picture keeps the rules" (tune: Tune, ridges: RidgeCount) {
-  expect_rules(tune, ridges)
+test "the picture keeps every rule for any tune" (tune: Tune, ridges: RidgeCount) {
+  expect_every_rule(tune, ridges)
 }
 
-test "so does any whole tune's" (notes: tunes.WholeNotes, ridges: RidgeCount) {
-  expect_rules(tunes.in_whole_beats(notes), ridges)
+test "the picture keeps every rule for any tune in whole beats" (
+  notes: tunes.WholeNotes,
+  ridges: RidgeCount,
+) {
+  expect_every_rule(tunes.in_whole_beats(notes), ridges)
 }
 
-test "so does any tune's under a long title" (tune: Tune, ridges: RidgeCount) {
-  expect_rules(tune, ridges, tunes.widest_title())
+test "the picture keeps every rule for any tune under a long title" (
+  tune: Tune,
+  ridges: RidgeCount,
+) {
+  expect_every_rule(tune, ridges, tunes.widest_title())
 }
 
-test "so do those whose ridges a title moves furthest" {
-  expect_rules(tunes.reaching_a_long_title(), each(3, 4), tunes.widest_title())
+test "the picture keeps every rule where a title moves the ridges furthest" {
+  expect_every_rule(tunes.reaching_a_long_title(), each(3, 4), tunes.widest_title())
 }
 
 test "the picture keeps every rule for the first seeds" {
-  expect_rules(tunes.from_first_seeds(), each(3, 4))
+  expect_every_rule(tunes.from_first_seeds(), each(3, 4))
 }
 
 test "the picture keeps every rule for a slow call and a quick one" {
-  expect_rules(tunes.slow_or_quick_call(), each(3, 4))
+  expect_every_rule(tunes.slow_or_quick_call(), each(3, 4))
 }
 
 test "the picture keeps every rule for tunes that are crowded with strings" {
-  expect_rules(tunes.crowded_with_strings(), each(3, 4))
+  expect_every_rule(tunes.crowded_with_strings(), each(3, 4))
 }
 
 test "the picture keeps every rule for extreme tunes in whole beats" {
-  expect_rules(tunes.extreme_in_whole_beats(), each(3, 4))
+  expect_every_rule(tunes.extreme_in_whole_beats(), each(3, 4))
 }
 
 test "the picture keeps every rule for extreme tunes in half beats" {
-  expect_rules(tunes.extreme_in_half_beats(), each(3, 4))
+  expect_every_rule(tunes.extreme_in_half_beats(), each(3, 4))
 }
 
 test "the picture keeps every rule for tunes with rests" {
-  expect_rules(tunes.with_rests(), each(3, 4))
+  expect_every_rule(tunes.with_rests(), each(3, 4))
 }
 
 test "a dancer comes for every two strings, until there are 13" {
@@ -288,23 +269,17 @@ test "the brush runs dry with distance" {
   expect ink.reversed().is_sorted() and ink[0] > 2.0 * ink[3]
 }
 
-test "a string between a low note and a high one just below it still has a pennant" {
-  tune = tune.parse("g4:3 c5 bb4:2 e4:3 g3 e4:2 g4 d5 g5:4 c5:6")
-  valley = Valley { tune, delays: [0, 12, 24, 40] }
-  expect_strings(valley, draw(valley))
-}
-
 test "a tune that never agrees with its echoes gets no festival" {
   page = draw(Valley.best_for(tune.parse("bb4 d5 e5 f5 a5"), 3))
   expect strokes_of(page, each("strings", "poles", "pennants", "dancers")).is_empty()
 }
 
 test "the sky is behind the ridges of one long, high note" {
-  expect_rules(tune.parse("c6:3"), each(3, 4))
+  expect_every_rule(tune.parse("c6:3"), each(3, 4))
 }
 
 test "the cow stays clear of the nearest ridge when one note spans most of the paper" {
-  expect_rules(tune.parse(each("c4:4", "c3 c6:3", "c6 c3:3")), 3)
+  expect_every_rule(tune.parse(each("c4:4", "c3 c6:3", "c6 c3:3")), 3)
 }
 
 test "the brush swells on a long note" {

@@ -1,6 +1,23 @@
-import ./ink { Tracing, dots, is_hidden, strokes_of }
+import ./ink { Tracing, dots, is_hidden, melodies_of, strokes_among, strokes_of }
+import ./picture
 import ./tune
 import ./valley { Valley }
+
+// The slopes' ink stops 1 mm short of every string, unless it's within 1.5 mm of a melody. It
+// stops short of a pennant even there, or an excused one could be lost in it.
+pub fn expect_clear_of_strings(page: Sheet) {
+  strings = Tracing(strokes_of(page, "strings"))
+  pennants = Tracing(strokes_of(page, "pennants").map(stroke => stroke + [stroke[0]]))
+  melodies = Tracing(melodies_of(page))
+  for point in dots(strokes_among(page, ["slope"])) {
+    expect not pennants.comes_within(point, 1.0)
+    expect not strings.comes_within(point, 1.0) or melodies.comes_within(point, 1.5)
+  }
+}
+
+test "strings and pennants don't run through the hatching of a few wide notes" {
+  picture.expect_every_rule(tune.parse("g4 c5 e5"), 4)
+}
 
 const no_village = Foreground { village_ink: [], mist: meadow.mist(380.0) }
 
