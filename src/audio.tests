@@ -98,7 +98,7 @@ test "at any tempo, notes keep their times, and there's silence between them" (
   expect_in_time(Valley.best_for(tune, 4), tempo)
 }
 
-test "they don't drift in a long tune, or clip in a quick one" {
+test "notes don't drift in a long tune, or clip in a quick one" {
   tune = tune.parse(each("c3:0.5 r:0.5 ".repeat(23) + "c3:9", "c3:0.5 ".repeat(48)))
   expect_in_time(Valley { tune, delays: [0, 26, 52, 78] }, each(97, 239, 240))
 }
@@ -108,7 +108,7 @@ test "the tempo changes no pitch" {
   expect strength(mix, 3, 349.2) > 0.15 and strength(mix, 4, 523.8) > 0.15
 }
 
-test "the header gives the sizes" {
+test "the WAV's header gives the sizes" {
   file = wav(Valley { tune: tune.parse("c5"), delays: [0, 2, 4] }, 200)
   expect file.size == 44 + 2 * 4 * 6615
   expect file.le32(4) == u32(file.size - 8) and file.le32(40) == u32(file.size - 44)

@@ -45,6 +45,7 @@ fn listen(tune: Tune, delays: [Int]) -> Int {
   total
 }
 
+// No allowed delays sound better than those that are found, or as good and sooner.
 fn expect_best(tune: Tune, ridges: RidgeCount) {
   step = if tune.text().contains(".5") { 1 } else { 2 }
   steps = tune.halves() / step
@@ -70,7 +71,7 @@ fn expect_best(tune: Tune, ridges: RidgeCount) {
 type FewNotes = List<(Pitch, FewBeats)> where 1 <= it.size <= 5
 type FewBeats = Int where 1 <= it <= 3
 
-test "no allowed delays sound better, or as good and sooner" (notes: FewNotes, ridges: RidgeCount) {
+test "the best delays are found for any tune in whole beats" (notes: FewNotes, ridges: RidgeCount) {
   expect_best(
     Tune { notes: notes.map(((pitch, beats)) => Note { pitch, halves: 2 * beats }) },
     ridges,
@@ -80,13 +81,21 @@ test "no allowed delays sound better, or as good and sooner" (notes: FewNotes, r
 type ShortNotes = List<(Pitch, FewHalves)> where 1 <= it.size <= 6
 type FewHalves = Int where 1 <= it <= 4
 
-test "nor do any for a tune with half beats" (notes: ShortNotes, ridges: RidgeCount) {
+test "the best delays are found for any tune with half beats" (
+  notes: ShortNotes,
+  ridges: RidgeCount,
+) {
   expect_best(Tune { notes: notes.map(((pitch, halves)) => Note { pitch, halves }) }, ridges)
 }
 
 type Phrases = List<(Pitch, FewHalves, FewHalves)> where 1 <= it.size <= 3
 
-test "nor for one with rests" (phrases: Phrases, last: Pitch, is_whole: Bool, ridges: RidgeCount) {
+test "the best delays are found for any tune with rests" (
+  phrases: Phrases,
+  last: Pitch,
+  is_whole: Bool,
+  ridges: RidgeCount,
+) {
   scale = if is_whole { 2 } else { 1 }
   var notes = List<Note>()
   for (pitch, sung, rest) in phrases {
@@ -107,7 +116,9 @@ test "delays are whole if every length is, and otherwise go by half beats" {
   expect best_delays(tune.parse("c4:0.5"), 4) == [0, 1, 2, 3]
 }
 
-test "nor do any for a seed's tune" { expect_best(compose.from_seed(each(1, 2)), each(3, 4)) }
+test "the best delays are found for a seed's tune" {
+  expect_best(compose.from_seed(each(1, 2)), each(3, 4))
+}
 
 test "a tune that rocks between two clashing notes is echoed in step" {
   expect best_delays(tune.parse("c5 d5 c5 d5 c5 d5 c5 d5 c5 d5 c5 d5"), 4) == [0, 8, 16, 24]

@@ -124,7 +124,7 @@ test "the ridges make way for a title that reaches them, and not for a shorter o
   expect expect_titled(valley, "RANZ DES VACHES") == 0.0
 }
 
-test "they make way as a title's end comes up to a flank, a string or a summit" {
+test "the ridges make way as a title's end comes up to a flank, a string or a summit" {
   valley = Valley.best_for(tune.parse(each("c6:0.5 c3:8", "c6 c5:9 c3")), 3)
   drops = List.filled_by(10, i => expect_titled(valley, "H".repeat(19 + 2 * i)))
   expect drops[0] == 0.0 and drops.is_sorted() and drops[9] > 10.0

@@ -47,14 +47,14 @@ test "the summary gives the tune, its delays and its strings" with scenarios {
   })
 }
 
-test "it writes half beats as .5, and whole ones plainly" with scenarios {
+test "the summary writes half beats as .5, and whole ones plainly" with scenarios {
   with_tool(() => {
     expect run_command("g4:1.5 c5:0.5 e5:2").stderr
       == "tune: g4:1.5 c5:0.5 e5:2\nechoes: 1.5, 3, 4.5 beats late\npennants: 14 strings\n"
   })
 }
 
-test "it gives the tune that's left when the rests are tidied, and they have no strings"
+test "the summary gives the tune with its rests tidied, and counts no strings for them"
     with scenarios {
   with_tool(() => {
     expect run_command("r:2.5 G4 R:0.5 r:0.5 c5:2 r").stderr
@@ -65,7 +65,7 @@ test "it gives the tune that's left when the rests are tidied, and they have no 
   })
 }
 
-test "with a tempo, and only then, it says how far away the cliffs are" with scenarios {
+test "with a tempo, and only then, the summary says how far away the cliffs are" with scenarios {
   with_tool(() => {
     expect run_command("--seed 1 --tempo 64").stderr
       == run_command("--seed 1").stderr + "cliffs: 1275, 2709, 3984 m away\n"

@@ -40,7 +40,7 @@ test "no scrap of mountain floats to the right of the cow" {
   }
 }
 
-test "one flank runs up to the mist, and the next passes over it to the margin" {
+test "one flank runs up to the mist, and the next goes over it to the margin" {
   page = picture.draw(Valley.best_for(tune.parse("g4 c5 e5"), 4))
   expect dots(strokes_of(page, "slope-2")).any(point => point.x > echo_x(page) - 15.0)
   expect dots(strokes_of(page, "slope-3")).any(point => point.x > 405.0)

@@ -45,7 +45,7 @@ test "a tune has 1 to 48 beats" {
   expect parse("c4:47 e4:2") fails Problem.too_long
 }
 
-test "with a half length, it has 32 beats at most" {
+test "with a half length, a tune has 32 beats at most" {
   expect parse("c4:31.5 e4:0.5").halves() == 64
   expect parse(each("c4:32.5", "c4:31.5 e4:1.5", "c4:48 e4:0.5")) fails Problem.too_long_with_halves
 }

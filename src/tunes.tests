@@ -25,8 +25,8 @@ pub fn slow_or_quick_call() -> Tune { tune.parse(each(slow_call, quick_call)) }
 // Their middle ridges lie behind dozens of strings.
 pub fn crowded_with_strings() -> Tune { tune.parse(each(arpeggios, widest_leaps, long_call)) }
 
-// The shortest, the longest, the flattest, the most uneven, one that clashes on every beat and one
-// that never does.
+// The shortest, the longest, the flattest, the most uneven, one whose two notes clash and one whose
+// notes all agree.
 pub fn extreme_in_whole_beats() -> Tune {
   tune.parse(
     each(
