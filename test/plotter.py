@@ -4,10 +4,6 @@ import xml.etree.ElementTree as xml
 from collections import defaultdict
 
 SVG = "{http://www.w3.org/2000/svg}"
-REAL_CALL = (
-    "g4:1.5 c5:0.5 e5:3 r d5:0.5 c5:0.5 d5:1.5 g4:0.5 g4:2 r e4:1.5 g4:0.5 c5 e5 d5:1.5 g4:0.5 c5:4"
-)
-QUICK_CALL = "c4:0.5 e4:0.5 g4 c5:0.5 g5:0.5 r " * 7 + "c4:0.5 e4:0.5 g4 c5:0.5 g5:0.5 c5"
 
 
 def plot(text):
@@ -29,6 +25,22 @@ def plot(text):
             strokes.append(points)
     assert ink < 0.1 * 420 * 297, "the paper should stay nine tenths white"
     return layers
+
+
+def melodies_of(layers):
+    """Each melody's skyline, from the nearest. It's the first stroke of its group."""
+    return [strokes[0] for name, strokes in layers.items() if name.startswith("melody")]
+
+
+def slopes_of(layers):
+    return [stroke for name in layers if name.startswith("slope") for stroke in layers[name]]
+
+
+def pole_of(layers, string):
+    """The foot and the tip of the one pole that a string's knot is on."""
+    knot = string[-1]
+    [(foot, tip)] = [(a, b) for a, b in layers["poles"] if a[0] == knot[0] and b < knot < a]
+    return foot, tip
 
 
 def dots(line, step):

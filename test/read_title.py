@@ -1,21 +1,13 @@
 #!/usr/bin/env python3
 """Measures titles in the built program's saved pictures, sharing none of its code."""
-import os
-import subprocess
 from itertools import combinations
-from pathlib import Path
 
-from plotter import REAL_CALL, dots, near, plot
+from plotter import dots, near, plot, slopes_of
+from program import run
+from tunes import LONG_REST, SLOW_CALL, WIDEST_LEAPS
 
 # Each character's strokes as they were first seen, measured from the left of its cell.
 shapes = {}
-
-
-def run(arguments):
-    """Returns the picture's layers, and then the summary with the sound."""
-    command = [os.environ["PROGRAM"], *arguments, "-o", "valley.svg", "--wav", "valley.wav"]
-    done = subprocess.run(command, capture_output=True, check=True)
-    return plot(Path("valley.svg").read_text()), (done.stderr, Path("valley.wav").read_bytes())
 
 
 def points_of(strokes):
@@ -43,10 +35,10 @@ def read_cells(strokes, capitals):
 
 
 def check(arguments, title):
-    plain, plain_rest = run(arguments.split())
-    titled, titled_rest = run([*arguments.split(), "--title", title])
-    assert titled_rest == plain_rest
+    without_title, with_title = run(arguments), run(arguments, title)
+    assert (with_title.summary, with_title.wav) == (without_title.summary, without_title.wav)
 
+    plain, titled = plot(without_title.svg), plot(with_title.svg)
     lettering = titled.pop("title")
     assert titled.keys() == plain.keys()
     read_cells(lettering, title.strip().upper())
@@ -57,18 +49,17 @@ def check(arguments, title):
         assert all(p.real >= right + 3.25 or p.imag >= bottom + 3.25 for p in points_of(strokes)), name
 
     for layers in plain, titled:
-        slopes = [stroke for name in layers if name.startswith("slope") for stroke in layers[name]]
-        assert not any(map(near(layers["village"], 1), points_of(slopes)))
+        assert not any(map(near(layers["village"], 1), points_of(slopes_of(layers))))
 
 
 for arguments, title in [
-    (f"{REAL_CALL} --tempo 72", "Ranz des vaches"),
+    (f"{SLOW_CALL} --tempo 72", "Ranz des vaches"),
     ("--seed 1", "Über d'Höchi, spät"),
-    ("g4 r:6 c5 e5:2 --ridges 3", "  ABCDEFGHIJKLMNOPQRSTUVWXYZ0123456789.,'- "),
-    ("g4 r:6 c5 e5:2 --ridges 3", "äöüÄÖÜäöüÄÖÜäöüÄÖÜäöüÄÖÜ"),
-    (REAL_CALL, "abcdefghijklmnopqrstuvwxyz0123456789.,'-"),
+    (f"{LONG_REST} --ridges 3", "  ABCDEFGHIJKLMNOPQRSTUVWXYZ0123456789.,'- "),
+    (f"{LONG_REST} --ridges 3", "äöüÄÖÜäöüÄÖÜäöüÄÖÜäöüÄÖÜ"),
+    (SLOW_CALL, "abcdefghijklmnopqrstuvwxyz0123456789.,'-"),
     ("c6 c3:3 --ridges 3", "A" + " " * 38 + "Z"),
-    ("c3 c6 " * 24, "Ü," * 20),
+    (WIDEST_LEAPS, "Ü," * 20),
 ]:
     print(arguments, ascii(title))
     check(arguments, title)
